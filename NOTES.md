@@ -1,0 +1,28 @@
+# Notes
+
+## Open questions about the spec
+The brief leaves these open. Each has the answer that the app gives today.
+- **What is a step?** One square up, down, left or right, or standing still. If nobody could stand still, an actor could be left with no step to take.
+- **May I step onto a square whose actor hasn't moved yet?** No. It's theirs until they commit a step off it, since three friends could otherwise take every square that they can reach. So actors can follow each other, but can't swap places.
+- **Where is a shadow on beat 1?** In the wings. Actors take their places on beat 0, and their shadows appear there on beat 2.
+- **Does the director act?** Not in their own show, since "the other friends are actors". Anyone can direct a show of their own.
+- **What if an actor goes quiet?** Beats have no clock. The director can call the beat, and whoever hasn't stepped then stands still, for good.
+
+## Rules that must always hold
+### The stage
+- A step that I've committed is never changed or taken back, by me or by the director.
+- I take one step on each beat, and the beat is played once everyone has taken theirs.
+- A step goes one square at most, and never off the stage or into scenery.
+- A step onto a square that another actor has just claimed is refused, so two actors never stand on one square.
+- I'm never left without a step that I can take.
+- My shadow stands where I stood two beats earlier. It's in nobody's way.
+- A cue counts only if every one of its marks holds an actor or a shadow on that exact beat.
+- A run's scene and cast don't change once the curtain is up, and a run that's over stays as it ended.
+
+### Who may see and do what
+- **A visitor** can create an account, sign in, and try the practice scene.
+- **Anyone who is signed in** can start a show, which they then direct, or join one with its invitation code. Without the code, they can't tell that a show exists.
+- **The company** is a show's director and its actors. Only they see its scene, its runs, its pencilled routes and its whispers. Nobody whispers in someone else's name.
+- **An actor** commits and pencils their own steps, and nobody else's. They can leave the company.
+- **The director** alone sets the scene, sees and renews the invitation code, dismisses actors, starts and stops runs, calls a beat, and deletes the show. They can't move an actor.
+- **Staff and admins** look after accounts. That gives them no way into a show.
