@@ -1,0 +1,91 @@
+// What a director sets out: a stage, where the actors enter, and the cues.
+import ./square { max_columns, max_rows, Square }
+
+pub const min_side = 3
+pub const max_actors = 6
+pub const max_cues = 8
+pub const max_beat = 24
+
+pub type Columns = Int where min_side <= it <= max_columns, "Choose from 3 to 8 columns."
+pub type Rows = Int where min_side <= it <= max_rows, "Choose from 3 to 6 rows."
+pub type CueBeat = Int where 1 <= it <= max_beat, "Choose a beat from 1 to 24."
+
+pub data Cue { name: Text, beat: CueBeat, marks: List<Square> }
+
+// The first actor starts on the first entrance, and so on. Nobody can stand on scenery.
+pub data Scene {
+  columns: Columns,
+  rows: Rows,
+  scenery: List<Square>,
+  entrances: List<Square>,
+  cues: List<Cue>,
+}
+
+// A Scene may be half finished while it's being edited, but only one of these is ever saved.
+pub type ReadyScene = Scene where it.problem() is none, "That scene isn't ready to be played."
+
+pub fn Scene.contains(self, square: Square) -> Bool {
+  square.column < @columns and square.row < @rows
+}
+
+pub fn Scene.is_open(self, square: Square) -> Bool {
+  @contains(square) and not @scenery.has(square)
+}
+
+// Lists the stage's squares in reading order.
+pub fn Scene.squares(self) -> List<Square> {
+  var all = List<Square>()
+  for row in 0..@rows {
+    for column in 0..@columns { all.push(Square { column, row }) }
+  }
+
+  all
+}
+
+// A run ends on the beat of its last cue.
+pub fn Scene.last_beat(self) -> CueBeat { @cues.max_by(cue => cue.beat)?.beat else 1 }
+
+pub fn Scene.running_order(self) -> List<Cue> { @cues.sorted_by(cue => cue.beat) }
+
+// Says what keeps the scene from being played, if anything does.
+pub fn Scene.problem(self) -> Text? {
+  if not 1 <= @entrances.size <= max_actors {
+    return "A scene needs from 1 to {max_actors} entrances."
+  }
+
+  if not 1 <= @cues.size <= max_cues { return "A scene needs from 1 to {max_cues} cues." }
+  if has_repeats(@scenery) or not @scenery.all(square => @contains(square)) {
+    return "Each piece of scenery needs a square of its own on the stage."
+  }
+
+  if not @has_room_for(@entrances) { return "Each entrance needs an open square of its own." }
+  if has_repeats(@cues.map(cue => cue.beat)) { return "Give each cue a beat of its own." }
+  @cues.filter_map(cue => @problem_with(cue)).first()
+}
+
+fn Scene.problem_with(self, cue: Cue) -> Text? {
+  if cue.name.is_blank() or cue.name.char_count() > 40 {
+    return "Give the cue on beat {cue.beat} a name of up to 40 characters."
+  }
+
+  if cue.marks.is_empty() { return "“{cue.name}” needs at least one mark." }
+  if not @has_room_for(cue.marks) {
+    return "Each mark of “{cue.name}” needs an open square of its own."
+  }
+
+  none
+}
+
+fn Scene.has_room_for(self, places: [Square]) -> Bool {
+  places.all(square => @is_open(square)) and not has_repeats(places)
+}
+
+fn has_repeats<T: Equal>(items: [T]) -> Bool {
+  claim result == (any later in 0..items.size { items[..later].has(items[later]) })
+
+  for index, item in items {
+    if items[..index].has(item) { return true }
+  }
+
+  false
+}

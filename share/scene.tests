@@ -1,0 +1,57 @@
+import ./square { at, squares }
+
+pub fn cue_of(name: Str, beat: CueBeat, marks: Str) -> Cue {
+  Cue { name, beat, marks: squares(marks) }
+}
+
+// The scene that most tests play. Its cues are out of order, as a director may leave them.
+//
+//       A B C D E
+//     1 1 . . . 2
+//     2 . . # . .
+//     3 . . . . .
+pub fn duet() -> Scene {
+  Scene {
+    columns: 5,
+    rows: 3,
+    scenery: squares("C2"),
+    entrances: squares("A1 E1"),
+    cues: [cue_of("Bow", 4, "C1 B2 E2"), cue_of("Meet", 2, "A1 C1 D2")],
+  }
+}
+
+fn problem_after(change: fn(edit Scene)) -> Text {
+  var changed = duet()
+  change(edit changed)
+  changed.problem() else "none"
+}
+
+test "a scene runs to its latest cue, whatever order they're listed in" {
+  expect duet().last_beat() == 4
+  expect duet().running_order().map(cue => cue.name) == ["Meet", "Bow"]
+  expect duet().problem() is none
+}
+
+test "a scene needs entrances and cues, but not too many" {
+  expect problem_after(it => { it.entrances = squares(each("", "A1 B1 C1 D1 E1 A2 B2")) })
+    == "A scene needs from 1 to 6 entrances."
+  count = each(0, 9)
+  expect problem_after(it => {
+    it.cues = List.filled_by(count, i => cue_of("Go", i + 1, "A1"))
+  }) == "A scene needs from 1 to 8 cues."
+}
+
+test "nothing is put off the stage, under scenery or twice on one square" {
+  misplaced = at(each("F1", "A4", "C2", "A1"))
+  expect problem_after(it => it.entrances.push(misplaced)).starts_with("Each entrance needs")
+  expect problem_after(it => it.cues[1].marks.push(misplaced)).starts_with("Each mark of “Meet”")
+  expect problem_after(it => it.scenery.push(at(each("F1", "C2")))).starts_with("Each piece")
+}
+
+test "a cue needs a name, a mark and a beat of its own" {
+  name: Text = each(" ", "x".repeat(41))
+  expect problem_after(it => { it.cues[0].name = name })
+    .starts_with("Give the cue on beat 4 a name")
+  expect problem_after(it => it.cues[0].marks.clear()) == "“Bow” needs at least one mark."
+  expect problem_after(it => { it.cues[0].beat = 2 }) == "Give each cue a beat of its own."
+}
