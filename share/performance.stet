@@ -1,4 +1,6 @@
 // The rules of the game. The server plays by them, and the page uses them for its previews.
+part fair_play
+
 import ./scene { Cue, Scene }
 import ./square { Square }
 
@@ -114,6 +116,7 @@ pub fn Performance.step(edit self, actor: Size, beat: Size, to: Square) {
   claim succeeds
     == (is_due and is_free and old @scene.is_open(to) and to.is_a_step_from(end_of(track)))
   claim if fails { identical(self, old self) } else { @tracks[actor] == track + [to] }
+  claim if old @is_fair() { @is_fair() }
   claim @scene == old @scene and @tracks.size == old @tracks.size
   claim every other in 0..@tracks.size { other == actor or @tracks[other] == old @tracks[other] }
 
@@ -123,10 +126,20 @@ pub fn Performance.step(edit self, actor: Size, beat: Size, to: Square) {
 
 // Plays the coming beat, on which those who haven't stepped stand still.
 pub fn Performance.call_beat(edit self) {
-  coming = @beat() + 1
-  for edit track in @tracks {
-    if track.size == coming { track.push(end_of(track)) }
+  claim @scene == old @scene and @tracks.size == old @tracks.size
+  claim every actor, track in old @tracks {
+    @tracks[actor] == if old @has_stepped(actor) { track } else { track + [end_of(track)] }
   }
+
+  claim if old @is_fair() { @is_fair() }
+
+  coming = @beat() + 1
+  @tracks = @tracks.map(track => held_for(track, coming))
+}
+
+fn held_for(take track: Track, beat: Int) -> Track {
+  if track.size == beat { track.push(end_of(track)) }
+  track
 }
 
 // `cast` has each actor's name.

@@ -80,3 +80,21 @@ test "calling a beat keeps the steps that were taken, and holds the others still
   played.call_beat()
   expect played == duet_after("B1 E1  B1 E1")
 }
+
+// A performance of the duet with any tracks at all.
+pub fn duet_with(tracks: [Str]) -> Performance {
+  Performance { scene: duet(), tracks: tracks.map(names => Track.of(squares(names)) else never) }
+}
+
+test "a performance isn't fair if an actor leaps, crosses scenery, collides or runs ahead" {
+  expect duet_with(["A1 B1 C1", "E1 D1"]).is_fair()
+  expect not duet_with([each("A1 C1", "A1 B2", "B2 C2", "C1 D1 C1", "A1 A1 A1 A1"), "E1 D1"])
+    .is_fair()
+}
+
+test "a performance continues another only if it keeps each of its steps" {
+  earlier = duet_with(["A1 B1", "E1"])
+  expect duet_with(["A1 B1 C1", "E1 E2"]).continues(earlier)
+  expect not duet_with([each("A1", "A1 A2 A3"), "E1 E2"]).continues(earlier)
+  expect not duet_with(["A1 B1"]).continues(earlier)
+}
