@@ -47,6 +47,11 @@ pub fn Scene.last_beat(self) -> CueBeat { @cues.max_by(cue => cue.beat)?.beat el
 
 pub fn Scene.running_order(self) -> List<Cue> { @cues.sorted_by(cue => cue.beat) }
 
+// The first cue that's on this beat or later.
+pub fn Scene.next_cue(self, beat: Int) -> Cue? {
+  @running_order().first_where(cue => cue.beat >= beat)
+}
+
 // Says what keeps the scene from being played, if anything does.
 pub fn Scene.problem(self) -> Text? {
   if not 1 <= @entrances.size <= max_actors {

@@ -10,6 +10,26 @@
 
 .brand { font-family: var(--font-heading); font-size: 1.15rem }
 
+h1 { font-size: 1.8rem; font-weight: 500 }
+h2 { font-family: var(--font-heading); font-size: 1.15rem; font-weight: 500 }
+
+/* A stage or a list, with a column of cards beside it. */
+.house { display: grid; grid-template-columns: minmax(0, 1fr) 22rem; gap: 1.5rem; align-items: start }
+.house .card { padding: 1rem; --gap: 0.65rem }
+.pair { display: grid; grid-template-columns: 1fr 1fr; gap: 0.75rem }
+
+@media (max-width: 56rem) {
+  .house { grid-template-columns: minmax(0, 1fr) }
+}
+
+/* Each actor's color. */
+.costume-0 { --costume: #c92a4b }
+.costume-1 { --costume: #1668c7 }
+.costume-2 { --costume: #0b7f62 }
+.costume-3 { --costume: #7c3fcf }
+.costume-4 { --costume: #c2500a }
+.costume-5 { --costume: #b3239a }
+
 .sign-in { width: 100%; max-width: 24rem; margin-inline: auto }
 .signed-out { visibility: hidden }
 .sign-in-again { width: 26rem; border: 0; background: none; box-shadow: none }

@@ -1,9 +1,11 @@
 import server/access_test { Customer }
 import server/scenarios { anonymous }
 import server/two_worlds
+import ../share/scene { duet }
 import ./account { joined, signed_in }
 import ./main { play }
 import ./people { invited }
+import ./shows
 
 // This fails if a user can see or change what's another's, or use what's only for staff. It finds
 // each export by itself.
@@ -22,6 +24,7 @@ test "only staff can tell what a member's email address is" with scenarios {
   set_time_limit(5m)
   two_worlds.run(play, worlds => {
     (admin, (bo, _)) = (signed_in("admin"), invited("bo"))
+    _ = bo.send(Server.shows.create("Dusk", duet()))
     _ = worlds.secretly_either(
       owner: admin,
       outsiders: [bo, anonymous()],
@@ -44,6 +47,7 @@ fn set_up_users(name: Str) -> Customer {
   expect signed_out.post("/_calls/sign_out", "").status() == 204
   ((clerk, _), (leaver, leaver_id)) =
     (invited("clerk-{name}", :staff), invited("left-{name}", :staff))
+  _ = user.send(Server.shows.create("{name}'s show", duet()))
   Customer {
     people: [user],
     staff: [copy admin, copy clerk],  // They may see every user's data.

@@ -1,19 +1,42 @@
-// Starting a show, and listing the ones that someone is in.
+// Starting a show, and reading the ones that someone is in.
 import server/backend { Tx, User }
+import ../share/scene { ReadyScene, Scene }
 import ./access
+import ./access { Member }
+import ./account
 import ./state { Show, State }
 
 pub type Title = state.Title
 
-// A show as it's listed on the first screen.
-pub data Poster { key id: Text, title: Text }
+// A show, as one member of its company sees it.
+pub data Playbill { key id: Text, title: Text, director: Text, scene: Scene, is_director: Bool }
 
-export query mine(user: User, db: State) -> List<Poster> {
-  access.shows_of(db, user).map(((id, show)) => Poster { id, title: show.title })
+fn Playbill.new(db: State, member: Member) -> Playbill {
+  Playbill {
+    id: member.show_id,
+    title: member.show.title,
+    director: account.name_of(db, member.show.director_id),
+    scene: member.show.scene,
+    is_director: member.is_director(),
+  }
 }
 
-export mutation create(user: User, edit db: State, edit tx: Tx, title: Title) -> Text {
+export query mine(user: User, db: State) -> List<Playbill> {
+  access.memberships(db, user).map(member => Playbill(db, member))
+}
+
+export query playbill(user: User, db: State, id: Text) -> Playbill {
+  Playbill(db, access.member(db, user, id))
+}
+
+export mutation create(
+  user: User,
+  edit db: State,
+  edit tx: Tx,
+  title: Title,
+  scene: ReadyScene,
+) -> Text {
   id = tx.new_id()
-  db.shows.insert(id, Show { title, director_id: user.id })
+  db.shows.insert(id, Show { title, director_id: user.id, scene })
   id
 }

@@ -3,6 +3,7 @@
 import server/members
 import server/saved_state
 import server/store
+import ../share/scene { ReadyScene }
 import ./roles { Role }
 
 // A form shows the message that follows each `where`.
@@ -12,7 +13,7 @@ pub type UserName = Text
 pub type Title = Text
   where not it.is_blank() and it.char_count() <= 60, "Enter a title of up to 60 characters."
 
-pub data Show { title: Title, director_id: Text }
+pub data Show { title: Title, director_id: Text, scene: ReadyScene }
 
 pub data ShowIndexes { member: store.Index<Text> }
 

@@ -1,11 +1,14 @@
 // These tests break each rule in `State.rules` on purpose. The mutations never do, so nothing else
-// would notice if a rule were weakened or removed. The same works for a rule that you add.
+// would notice if a rule were weakened or removed.
+import ../share/scene { duet }
+
+fn show_by(director_id: Str) -> Show { Show { title: "Dusk", director_id, scene: duet() } }
 
 // Returns whether the rules let `user_id` make this edit, starting from a State in which Dee
 // directs a show.
 fn is_allowed(user_id: Str, role: Int = 0, make_edit: fn(edit State)) -> Bool {
   var before = State {}
-  before.shows.insert("show", Show { title: "Dusk", director_id: "dee" })
+  before.shows.insert("show", show_by("dee"))
   var after = copy before, tx = saved_state.fake_tx(user_id, Moment.epoch(), role)
   make_edit(edit after)
   saved_state.run_rules(before, after, edit tx)
@@ -19,7 +22,7 @@ test "only staff can set someone else's name" {
 }
 
 test "whoever starts a show directs it" {
-  anns_show = Show { title: "Dawn", director_id: "ann" }
+  anns_show = show_by("ann")
   expect is_allowed("ann", current => current.shows.put("new", anns_show))
   expect not is_allowed("bo", current => current.shows.put("new", anns_show))
   expect not is_allowed("ann", current => current.shows.put("show", anns_show))

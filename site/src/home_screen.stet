@@ -1,16 +1,88 @@
-// The first screen lists a member's shows.
-import ../../src/shows
+// The first screen lists a member's shows, and lets them start another.
+import router
+import ../../share/improvise { ActorCount, Level }
+import ../../share/scene { max_actors, Scene }
+import ../../src/shows { Playbill, Title }
 import ./layout { Field, MemberLayout }
 
 view Home() at "/" in MemberLayout {
-  live posters = await Server.shows.mine()
+  live playbills = await Server.shows.mine()
 
   <h1>"Your shows"</h1>
-  <ul class="list">
-    for poster in @posters { <li>{poster.title}</li> }
-  </ul>
-  <form class="card" on.submit={_ = await Server.shows.create(form)}>
-    <Field label="Title" name="title" required/>
+  <div class="house">
+    if @playbills.is_empty() {
+      <div class="empty">
+        <h2>"The stage is dark"</h2>
+        <p>"Direct a show and invite your friends to act in it, or join theirs with a code."</p>
+      </div>
+    } else {
+      <ul class="posters">
+        for show in @playbills { <Poster show={show}/> }
+      </ul>
+    }
+    <aside class="stack">
+      <NewShowForm/>
+    </aside>
+  </div>
+}
+
+view Poster(show: Playbill) {
+  <li class="card poster">
+    <FloorPlan scene={show.scene}/>
+    <h2><a href="/shows/{show.id}">{show.title}</a></h2>
+    <p class="muted">
+      if show.is_director { "You direct" } else { "Directed by {show.director}" }
+      " · {show.scene.cues.size.with_noun("cue", "cues")}"
+    </p>
+  </li>
+}
+
+view FloorPlan(scene: Scene) {
+  <svg class="floor-plan" viewBox="0 0 {scene.columns * 10} {scene.rows * 10}" aria-hidden="true">
+    for place in scene.squares() key place.name() {
+      <rect
+        x={place.column * 10}
+        y={place.row * 10}
+        width="10"
+        height="10"
+        class.blocked={not scene.is_open(place)}
+        class.lit={scene.cues.any(cue => cue.marks.has(place))}
+      />
+    }
+    for actor, place in scene.entrances key actor {
+      <circle class="costume-{actor}" cx={place.column * 10 + 5} cy={place.row * 10 + 5} r="3.2"/>
+    }
+  </svg>
+}
+
+view NewShowForm() {
+  action create(title: Title, actors: ActorCount, level: Level) {
+    skip if running
+
+    id = await Server.shows.create(title, improvise.new_scene(actors, level, Random.below(1 << 30)))
+    router.push("/shows/{id}")
+  }
+
+  <form class="card" on.submit={create(form)}>
+    <h2>"Direct a show"</h2>
+    <Field label="Title" name="title" required autocomplete="off" placeholder="A Midnight Errand"/>
+    <div class="pair">
+      <label>
+        "Actors, besides you"
+        <select name="actors" value="2">
+          for count in 1..=max_actors { <option value="{count}">"{count}"</option> }
+        </select>
+      </label>
+      <label>
+        "Difficulty"
+        <select name="level">
+          for level in Level.all { <option value={level.name}>{level.label}</option> }
+        </select>
+      </label>
+    </div>
+    <small class="muted">
+      "You start with a scene that can be solved, and can change all of it."
+    </small>
     <button class="primary">"Start the show"</button>
   </form>
 }

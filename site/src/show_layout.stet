@@ -1,0 +1,28 @@
+// Goes around each of a show's screens.
+import router
+import ../../src/shows
+import ./layout { MemberLayout }
+
+pub view ShowLayout(id: Text, children: view()) at "/shows/{id}" in MemberLayout {
+  live show = await Server.shows.playbill(id)
+
+  <title>"{@show.title} · The Late Shadow"</title>
+  <header class="marquee">
+    <hgroup>
+      <h1>{@show.title}</h1>
+      <p>
+        if @show.is_director { "You direct" } else { "Directed by {@show.director}" }
+      </p>
+    </hgroup>
+    <nav aria-label="This show">
+      <ScreenLink screen="" href="/shows/{id}">"Stage"</ScreenLink>
+    </nav>
+  </header>
+  children()
+}
+
+view ScreenLink(screen: Str, children: view(), ...a) {
+  <a aria-current={if (router.segments().get(2) else "") == screen { "page" }} ...>
+    children()
+  </a>
+}

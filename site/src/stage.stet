@@ -1,0 +1,52 @@
+// Draws a stage's floor, with its scenery and marks. figures.stet draws what stands on it.
+import icons { Icon }
+import ../../share/scene { Cue, Scene }
+import ../../share/square { Square }
+
+// `cue` is the one whose marks are shown, and `filled` has those to light up. `offered` has the
+// squares that it makes sense to pick.
+pub view Stage(
+  scene: Scene,
+  cue: Cue?,
+  filled: [Square] = [],
+  offered: [Square] = [],
+  is_pickable: Bool = false,
+  on.pick: Square,
+  children: view(),
+) {
+  <div class="proscenium" style.--columns={scene.columns} style.--rows={scene.rows}>
+    <div class="boards" role="group" aria-label="The stage">
+      for place in scene.squares() key place.name() {
+        is_mark = cue is some(shown) and shown.marks.has(place)
+        <button
+          type="button"
+          class="plain square"
+          class.mark={is_mark}
+          class.filled={filled.has(place)}
+          class.offered={offered.has(place)}
+          class.scenery={scene.scenery.has(place)}
+          disabled={not is_pickable}
+          data-square={place.name()}
+          on.click={on.pick(place)}
+        >
+          <span class="name">{place.name()}</span>
+          if scene.scenery.has(place) { <Prop place={place}/> }
+          if is_mark and cue is some(shown) { <span class="due">"beat {shown.beat}"</span> }
+        </button>
+      }
+      children()
+    </div>
+  </div>
+}
+
+// Which prop stands on a square is only for looks.
+view Prop(place: Square) {
+  <span class="prop" role="img" aria-label="scenery">
+    match (place.column + place.row * 3) % 4 {
+      0 => <Icon name={icons.armchair}/>
+      1 => <Icon name={icons.tree_deciduous}/>
+      2 => <Icon name={icons.lamp_floor}/>
+      else => <Icon name={icons.piano}/>
+    }
+  </span>
+}
