@@ -3,6 +3,8 @@
 
 import calls
 import server/backend { User }
+import server/private_rows { Private }
+import ./invitation_code
 import ./state { Show, State }
 
 // Someone who is in a show's company. Only this module can make one.
@@ -10,7 +12,10 @@ pub check Member { pub readonly show_id: Text, pub readonly show: Show, user_id:
 
 // A stranger is told the same whether or not the show exists.
 pub fn member(db: State, user: User, show_id: Str) -> Member {
-  if db.shows.get(show_id) is some(show) and show.director_id == user.id {
+  claim succeeds == (db.shows.row(show_id) is some(saved) and saved.includes(user.id))
+  claim if succeeds { result.show_id == show_id and result.user_id == user.id }
+
+  if db.shows.get(show_id) is some(show) and show.includes(user.id) {
     return Member { show_id, show, user_id: user.id }
   }
 
@@ -22,4 +27,39 @@ pub fn Member.is_director(self) -> Bool { @show.director_id == @user_id }
 // Has one for each show that the user is in, with the newest first.
 pub fn memberships(db: State, user: User) -> List<Member> {
   db.shows.all_with_key(it => it.member, user.id).reversed().keys().map(id => member(db, user, id))
+}
+
+pub fn director(db: State, user: User, show_id: Str) -> Member {
+  claim succeeds == (db.shows.row(show_id)?.director_id == user.id)
+
+  asking = member(db, user, show_id)
+  if not asking.is_director() { fail calls.forbidden("Only the director can do that.") }
+  asking
+}
+
+// This is the only way to look inside a private row. It returns none for another show's.
+pub fn open<T>(reader: Member, stored: Private<T>) -> read T? {
+  from stored
+
+  claim if result is not none { stored.owner == reader.show_id }
+
+  stored.read(private_rows.read_as(reader.show_id))
+}
+
+// Returns none for an actor.
+pub fn Member.invitation_code(self, db: State) -> Text? {
+  claim if result is not none { @show.director_id == @user_id }
+
+  if not @is_director() { return none }
+  stored = try db.invitations.get(@show_id)
+  open(self, stored)?.code
+}
+
+// Whoever has a show's code may see its title and company, and join it. Returns its id too.
+pub fn invited_to(db: State, code: Str) -> (Text, Show) {
+  (show_id, _) = db.invitations.find(it => it.code_hash, invitation_code.hash(code))
+    else fail calls.not_found(
+      "That code doesn't open any show. Ask the director for the latest one."
+    )
+  (show_id, db.shows.get(show_id) else panic("an invitation goes with its show"))
 }

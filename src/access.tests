@@ -3,6 +3,7 @@ import server/scenarios { anonymous }
 import server/two_worlds
 import ../share/scene { duet }
 import ./account { joined, signed_in }
+import ./company { cast_in }
 import ./main { play }
 import ./people { invited }
 import ./shows
@@ -14,6 +15,7 @@ test "each route keeps users apart" with scenarios {
   access_test.run(play, set_up_users, [
     :shared("/_calls/account/join"),
     :shared("/_calls/reset/*"),
+    :shared_input("/_calls/company/invitation /_calls/company/join", "code"),
   ])
 }
 
@@ -47,12 +49,21 @@ fn set_up_users(name: Str) -> Customer {
   expect signed_out.post("/_calls/sign_out", "").status() == 204
   ((clerk, _), (leaver, leaver_id)) =
     (invited("clerk-{name}", :staff), invited("left-{name}", :staff))
-  _ = user.send(Server.shows.create("{name}'s show", duet()))
+  show_id = user.send(Server.shows.create("{name}'s show", duet()))
+  actor = cast_in(user, show_id, "actor-{name}")
+  (dismissed, dismissed_id) = invited("dismissed-{name}")
+  for person in [copy dismissed, copy leaver] {
+    _ = person.send(Server.company.join(user.send(Server.company.code(show_id))))
+  }
+
   Customer {
-    people: [user],
+    people: [copy user, actor],
     staff: [copy admin, copy clerk],  // They may see every user's data.
     staff_only: ["/_calls/people/*"],
     refused: [(signed_out, "/_calls/account/my_name"), (clerk, only_for_admins)],
-    leavers: [(leaver, admin.new_call(Server.people.set_disabled(leaver_id, true)))],
+    leavers: [
+      (leaver, admin.new_call(Server.people.set_disabled(leaver_id, true))),
+      (dismissed, user.new_call(Server.company.dismiss(show_id, dismissed_id))),
+    ],
   }
 }

@@ -4,18 +4,29 @@ import ../share/scene { ReadyScene, Scene }
 import ./access
 import ./access { Member }
 import ./account
+import ./company
 import ./state { Show, State }
 
 pub type Title = state.Title
 
+pub data Actor { key id: Text, name: Text }
+
 // A show, as one member of its company sees it.
-pub data Playbill { key id: Text, title: Text, director: Text, scene: Scene, is_director: Bool }
+pub data Playbill {
+  key id: Text,
+  title: Text,
+  director: Text,
+  cast: List<Actor>,
+  scene: Scene,
+  is_director: Bool,
+}
 
 fn Playbill.new(db: State, member: Member) -> Playbill {
   Playbill {
     id: member.show_id,
     title: member.show.title,
     director: account.name_of(db, member.show.director_id),
+    cast: member.show.cast.map(id => Actor { id, name: account.name_of(db, id) }),
     scene: member.show.scene,
     is_director: member.is_director(),
   }
@@ -38,5 +49,6 @@ export mutation create(
 ) -> Text {
   id = tx.new_id()
   db.shows.insert(id, Show { title, director_id: user.id, scene })
+  company.issue_code(edit db, edit tx, id)
   id
 }

@@ -1,9 +1,13 @@
-// What the server saves, and the rules that it follows. Rows are held in memory, and each change is
-// synced to a log on disk before the reply is sent.
+// What the server saves, and, in rules.stet, how it may change. Rows are held in memory, and each
+// change is synced to a log on disk before the reply is sent.
+part rules
+
 import server/members
+import server/private_rows { Private }
 import server/saved_state
 import server/store
-import ../share/scene { ReadyScene }
+import ../share/scene { max_actors, ReadyScene }
+import ./invitation_code
 import ./roles { Role }
 
 // A form shows the message that follows each `where`.
@@ -13,18 +17,44 @@ pub type UserName = Text
 pub type Title = Text
   where not it.is_blank() and it.char_count() <= 60, "Enter a title of up to 60 characters."
 
-pub data Show { title: Title, director_id: Text, scene: ReadyScene }
+// `cast` has the actors' ids, in the order that they joined.
+pub data Show { title: Title, director_id: Text, scene: ReadyScene, cast: List<Text> = [] }
+  where cast.size <= max_actors and not cast.has(director_id)
+
+pub fn Show.includes(self, user_id: Str) -> Bool {
+  claim result == (user_id == @director_id or any actor_id in @cast { actor_id == user_id })
+
+  user_id == @director_id or @cast.has(user_id)
+}
 
 pub data ShowIndexes { member: store.Index<Text> }
 
 pub ShowIndexes is store.Indexes<Text, Show> {
-  fn add_keys(edit self, _id: Text, show: Show) { @member.add(show.director_id) }
+  fn add_keys(edit self, _id: Text, show: Show) {
+    @member.add(show.director_id)
+    for actor_id in show.cast { @member.add(actor_id) }
+  }
 }
 
+pub data Invitation { code: Text }
+
+pub data InvitationIndexes { code_hash: store.Index<[u8; 32]> }
+
+pub InvitationIndexes is store.Indexes<Text, Private<Invitation>> {
+  fn add_keys(edit self, _show_id: Text, stored: Private<Invitation>) {
+    code_hash = invitation_code.hash(stored.read_for_index(@code_hash).code)
+    @code_hash.add_unique(code_hash)
+  }
+}
+
+// A private row's owner is its show.
 pub type State {
   // By user id. Show these to others, and not email addresses.
   pub names: store.Table<Text, UserName> = store.Table(),
   pub shows: store.Table<Text, Show, store.InMemory, ShowIndexes> = store.Table(),  // by id
+  // By show.
+  pub invitations: store.Table<Text, Private<Invitation>, store.InMemory, InvitationIndexes> =
+    store.Table(),
 }
 
 pub State is store.Tables
@@ -48,10 +78,10 @@ pub State is saved_state.Stored {
   staff_role = Role.staff.rank()  // The lowest rank for an export that takes `Staff`.
 
   // This runs after every change, whichever mutation, job or sign-up made it. If a rule is broken,
-  // nothing is saved. To add a rule, copy one of these, and test it in state.tests.
+  // nothing is saved.
   fn rules(before: State, after: State, edit tx: saved_state.Tx) {
     // A new table won't compile until it's listed here. Give it a rule, or write `name: _`.
-    State { names, shows } = after
+    State { names, shows: _, invitations: _ } = after
 
     only_own_name = names.all_changes(before.names, (member_id, _, _) => member_id == tx.user_id)
     tx.guard_rule(
@@ -59,10 +89,27 @@ pub State is saved_state.Stored {
       only_own_name or tx.role >= Role.staff.rank(),
     )
 
-    same_director = shows.all_changes(before.shows, (_, old_show, new_show) => {
-      new_show is none or new_show?.director_id == (old_show?.director_id else tx.user_id)
-    })
+    user_id = copy tx.user_id
+    kept_director =
+      tx.keeps_rule("whoever starts a show directs it", starter_directs(before, after, user_id))
+    proved require kept_director
 
-    tx.guard_rule("whoever starts a show directs it", same_director)
+    kept_show = tx.keeps_rule(
+      "only the director changes a show, though actors come and go",
+      director_changes_show(before, after, user_id),
+    )
+    proved require kept_show
+
+    kept_cast = tx.keeps_rule(
+      "nobody is put in a cast by someone else",
+      cast_by_choice(before, after, user_id),
+    )
+    proved require kept_cast
+
+    kept_codes = tx.keeps_rule(
+      "only the director issues an invitation code",
+      director_invites(before, after, user_id),
+    )
+    proved require kept_codes
   }
 }

@@ -1,0 +1,71 @@
+// Inviting friends to a show, and joining or leaving its cast.
+import calls
+import server/backend { Tx, User }
+import server/private_rows { Private }
+import ../share/scene { max_actors }
+import ./access
+import ./access { Member }
+import ./account
+import ./invitation_code
+import ./state { State }
+
+// `joined_show_id` is there for someone who is in the company already.
+pub data Invitation { title: Text, director: Text, cast: List<Text>, joined_show_id: Text? }
+
+// Any earlier code stops working. A new id can't be guessed, and this one is never shown.
+pub fn issue_code(edit db: State, edit tx: Tx, show_id: Str) {
+  new_code = invitation_code.from_secret(tx.new_id())
+  db.invitations.put(show_id, Private(show_id, state.Invitation { code: new_code }))
+}
+
+export query code(user: User, db: State, id: Text) -> Text {
+  access.director(db, user, id).invitation_code(db) else panic("every show has a code")
+}
+
+export mutation renew_code(user: User, edit db: State, edit tx: Tx, id: Text) {
+  issue_code(edit db, edit tx, access.director(db, user, id).show_id)
+}
+
+export query invitation(user: User, db: State, code: Text) -> Invitation {
+  (show_id, show) = access.invited_to(db, code)
+  Invitation {
+    title: show.title,
+    director: account.name_of(db, show.director_id),
+    cast: show.cast.map(id => account.name_of(db, id)),
+    joined_show_id: if show.includes(user.id) { show_id } else { none },
+  }
+}
+
+// Returns the show's id.
+export mutation join(user: User, edit db: State, code: Text) -> Text {
+  (show_id, show) = access.invited_to(db, code)
+  if show.includes(user.id) { return show_id }
+  if show.cast.size >= max_actors {
+    fail calls.invalid("That show's cast is full. It has room for {max_actors} actors.")
+  }
+
+  db.shows.put(show_id, state.Show { ..show, cast: show.cast + [user.id] })
+  show_id
+}
+
+export mutation leave(user: User, edit db: State, id: Text) {
+  leaver = access.member(db, user, id)
+  if leaver.is_director() {
+    fail calls.forbidden("A director can close their show, but can't leave it.")
+  }
+
+  remove_actor(edit db, leaver, user.id)
+}
+
+// The code changes too, or the actor could walk straight back in.
+export mutation dismiss(user: User, edit db: State, edit tx: Tx, id: Text, actor_id: Text) {
+  director = access.director(db, user, id)
+  if not director.show.cast.has(actor_id) { fail calls.not_found("That actor isn't in the cast.") }
+  remove_actor(edit db, director, actor_id)
+  issue_code(edit db, edit tx, id)
+}
+
+fn remove_actor(edit db: State, asking: Member, actor_id: Str) {
+  cast = asking.show.cast.filter(id => id != actor_id)
+  db.shows.put(asking.show_id, state.Show { ..asking.show, cast })
+}

@@ -1,0 +1,71 @@
+import tasks
+import server/scenarios { TestClient }
+import ../share/scene { duet }
+import ./account { joined, signed_in }
+import ./main { play }
+import ./shows
+
+with scenarios
+
+pub fn cast_in(director: TestClient, show_id: Str, name: Str) -> TestClient {
+  actor = joined(name)
+  _ = actor.send(Server.company.join(director.send(Server.company.code(show_id))))
+  actor
+}
+
+// Dee directs Ann and Bo in the duet, in the show that has this id.
+pub data Troupe { id: Text, dee: TestClient, ann: TestClient, bo: TestClient }
+
+pub fn troupe() -> Troupe {
+  dee = joined("Dee")
+  id = dee.send(Server.shows.create("Dusk", duet()))
+  (ann, bo) = (cast_in(dee, id, "Ann"), cast_in(dee, id, "Bo"))
+  Troupe { id, dee, ann, bo }
+}
+
+fn cast_of(member: TestClient, id: Str) -> List<Text> {
+  member.send(Server.shows.playbill(id)).cast.map(actor => actor.name)
+}
+
+test "friends join by the code, and nobody joins twice or acts in their own show" {
+  play(() => {
+    Troupe { id, dee, ann, .. } = troupe()
+    joining = Server.company.join(dee.send(Server.company.code(id)).lower_ascii())
+    expect ann.send(joining) == id and dee.send(joining) == id
+    expect cast_of(ann, id) == ["Ann", "Bo"] and ann.send(Server.shows.mine()).size == 1
+  })
+}
+
+test "when five friends race for the last four parts, one is told that the cast is full" {
+  play(() => {
+    Troupe { id, dee, .. } = troupe()
+    joining = Server.company.join(dee.send(Server.company.code(id)))
+    friends = ["Cy", "Ed", "Flo", "Gus", "Hal"].map(name => joined(name))
+    replies = tasks.map_index(friends.size, i => friends[i].post_call(joining))
+    expect replies.count(reply => reply.contains("cast is full")) == 1
+    expect cast_of(dee, id).size == 6
+  })
+}
+
+test "an actor who is dismissed loses the show, and can't come back with the old code" {
+  play(() => {
+    Troupe { id, dee, ann, .. } = troupe()
+    old_code = dee.send(Server.company.code(id))
+    dee.send(Server.company.dismiss(id, dee.send(Server.shows.playbill(id)).cast[0].id))
+    expect cast_of(dee, id) == ["Bo"] and ann.send(Server.shows.mine()).is_empty()
+    expect cast_of(ann, id) fails e and e.kind is :not_found
+    expect ann.send(Server.company.join(old_code)) fails e and e.kind is :not_found
+  })
+}
+
+test "only the director sees or renews the code, or dismisses anyone, and they can't leave" {
+  play(() => {
+    Troupe { id, dee, ann, .. } = troupe()
+    bo_id = dee.send(Server.shows.playbill(id)).cast[1].id
+    expect ann.send(Server.company.code(id)) fails e and e.kind is :forbidden
+    expect ann.send(Server.company.renew_code(id)) fails e and e.kind is :forbidden
+    expect ann.send(Server.company.dismiss(id, bo_id)) fails e and e.kind is :forbidden
+    expect dee.send(Server.company.leave(id)) fails e and e.kind is :forbidden
+    expect cast_of(signed_in("admin"), id) fails e and e.kind is :not_found
+  })
+}
