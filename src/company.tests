@@ -1,5 +1,6 @@
 import tasks
-import server/scenarios { TestClient }
+import test_tabs { css }
+import server/scenarios { TestClient, becomes_true }
 import ../share/scene { duet }
 import ./account { joined, signed_in }
 import ./main { play }
@@ -67,5 +68,54 @@ test "only the director sees or renews the code, or dismisses anyone, and they c
     expect ann.send(Server.company.dismiss(id, bo_id)) fails e and e.kind is :forbidden
     expect dee.send(Server.company.leave(id)) fails e and e.kind is :forbidden
     expect cast_of(signed_in("admin"), id) fails e and e.kind is :not_found
+  })
+}
+
+// ## Through the page
+
+test "a friend follows the director's link, and appears on the stage" with test_tabs {
+  play(() => {
+    dee = joined("Dee")
+    id = dee.send(Server.shows.create("Dusk", duet()))
+    desk = dee.open_tab("/shows/{id}")
+    desk.click("Copy the link")
+    link: Text = "/join/{dee.send(Server.company.code(id))}"
+    expect desk.copied() is some(copied) and copied.starts_with("http") and copied.ends_with(link)
+
+    tab = joined("Ann").open_tab(link)
+    expect tab.is_visible("Dee invites you to act in")
+    tab.click("Join the cast")
+    expect tab.address() == "/shows/{id}" and not tab.is_visible("Invite your friends")
+    expect becomes_true(2s, () => desk.texts(css(".actor text")) == ["A", "2"])
+  })
+}
+
+test "a code can be typed, and one that has been replaced is explained" with test_tabs {
+  play(() => {
+    Troupe { id, dee, .. } = troupe()
+    (old_code, tab) = (dee.send(Server.company.code(id)), joined("Cy").open_tab("/"))
+    tab.type("Invitation code", old_code)
+    tab.click("Find it")
+    expect tab.is_visible("With Ann, Bo")
+    dee.open_tab("/shows/{id}").click("New code")
+    tab.reload()
+    expect tab.has_text(css("h1"), "That code doesn't open any show.")
+  })
+}
+
+test "when one actor leaves, the next takes their entrance, and can be dismissed" with test_tabs {
+  play(() => {
+    Troupe { id, dee, ann, .. } = troupe()
+    tab = ann.open_tab("/shows/{id}/company")
+    expect tab.texts(css(".cast small")) == ["Enters on A1", "Enters on E1"]
+    tab.click("Leave the company")
+    tab.click("Leave")
+    expect tab.is_visible("The stage is dark")
+
+    desk = dee.open_tab("/shows/{id}/company")
+    expect desk.texts(css(".cast b, .cast small")) == ["Bo", "Enters on A1"]
+    desk.click("Dismiss Bo")
+    desk.click(css("dialog .danger"))
+    expect desk.is_visible("Nobody has joined yet.")
   })
 }

@@ -13,6 +13,20 @@
 .actor { z-index: 3 }
 .actor path { fill: var(--costume); stroke: #fff; stroke-width: 3 }
 
+.costume {
+  display: inline-grid;
+  flex: none;
+  place-items: center;
+  width: 1.6rem;
+  height: 1.6rem;
+  border: 1.5px solid #fff;
+  border-radius: 50%;
+  background: var(--costume);
+  color: #fff;
+  font-size: 0.8rem;
+  font-weight: 700;
+}
+
 @media (prefers-reduced-motion: reduce) {
   .figure { transition: none }
 }

@@ -9,6 +9,11 @@ pub view Entrances(entrances: [Square], cast: [Text]) {
   }
 }
 
+// An actor's color and initial, to go beside their name.
+pub view Costume(actor: Int, name: Str) {
+  <span class="costume costume-{actor}" aria-hidden="true">{initial(name)}</span>
+}
+
 type Kind = actor
 
 view Figure(kind: Kind, actor: Int, name: Str, place: Square, label: Str) {

@@ -2,6 +2,7 @@
 import ../../src/shows { Playbill }
 import ./cue_sheet { CueSheet }
 import ./figures { Entrances }
+import ./invitation { InvitationCard }
 import ./stage { Stage }
 
 pub view GreenRoom(show: Playbill) {
@@ -11,10 +12,11 @@ pub view GreenRoom(show: Playbill) {
   <div class="house">
     <div class="stack">
       <Stage scene={show.scene} cue={@cue}>
-        <Entrances entrances={show.scene.entrances} cast={[]}/>
+        <Entrances entrances={show.scene.entrances} cast={show.cast.map(actor => actor.name)}/>
       </Stage>
     </div>
     <aside class="stack">
+      if show.is_director { <InvitationCard id={show.id}/> }
       <section class="card stack">
         <h2>"Cues"</h2>
         <CueSheet scene={show.scene} shown={@cue} on.pick={@beat = value.beat}/>

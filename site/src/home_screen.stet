@@ -3,6 +3,7 @@ import router
 import ../../share/improvise { ActorCount, Level }
 import ../../share/scene { max_actors, Scene }
 import ../../src/shows { Playbill, Title }
+import ./invitation { CodeForm }
 import ./layout { Field, MemberLayout }
 
 view Home() at "/" in MemberLayout {
@@ -22,6 +23,7 @@ view Home() at "/" in MemberLayout {
     }
     <aside class="stack">
       <NewShowForm/>
+      <CodeForm/>
     </aside>
   </div>
 }

@@ -16,6 +16,7 @@ pub view ShowLayout(id: Text, children: view()) at "/shows/{id}" in MemberLayout
     </hgroup>
     <nav aria-label="This show">
       <ScreenLink screen="" href="/shows/{id}">"Stage"</ScreenLink>
+      <ScreenLink screen="company" href="/shows/{id}/company">"Company"</ScreenLink>
     </nav>
   </header>
   children()

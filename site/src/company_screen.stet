@@ -1,0 +1,71 @@
+// Who is in a show.
+import router
+import widgets/dialog
+import ../../src/company
+import ../../src/shows { Actor }
+import ./figures { Costume }
+import ./invitation { InvitationCard }
+import ./show_layout { ShowLayout }
+
+view CompanyScreen(id: Text) at "/shows/{id}/company" in ShowLayout {
+  live show = await Server.shows.playbill(id)
+
+  <div class="house">
+    <section class="stack">
+      <h2>"The cast"</h2>
+      if @show.cast.is_empty() { <p class="empty">"Nobody has joined yet."</p> }
+      <ul class="list cast" tabindex="-1">
+        for index, actor in @show.cast {
+          <li>
+            <Costume actor={index} name={actor.name}/>
+            <div>
+              <b>{actor.name}</b>
+              <small>
+                match @show.scene.entrances.get(index) {
+                  some(entrance) => "Enters on {entrance.name()}"
+                  none => "Needs an entrance"
+                }
+              </small>
+            </div>
+            if @show.is_director { <DismissButton id={id} actor={actor}/> }
+          </li>
+        }
+      </ul>
+    </section>
+    <aside class="stack">
+      if @show.is_director { <InvitationCard id={id}/> } else { <LeaveButton id={id}/> }
+    </aside>
+  </div>
+}
+
+view DismissButton(id: Text, actor: Actor) {
+  action dismiss() {
+    skip if running
+
+    detail = "The invitation code will change, so that they can't rejoin."
+    if await dialog.confirm(
+      "Dismiss {actor.name}?",
+      detail,
+      accept: "Dismiss",
+      is_destructive: true,
+    ) {
+      await Server.company.dismiss(id, actor.id)
+    }
+  }
+
+  <button class="ghost" aria-label="Dismiss {actor.name}" on.click={dismiss()}>"Dismiss"</button>
+}
+
+view LeaveButton(id: Text) {
+  action leave() {
+    skip if running
+
+    detail = "You'll need the invitation code to come back."
+    if await dialog.confirm("Leave the company?", detail, accept: "Leave", is_destructive: true) {
+      await Server.company.leave(id)
+      router.replace("/")
+    }
+  }
+
+  <button on.click={leave()}>"Leave the company"</button>
+}

@@ -1,0 +1,76 @@
+// Handing out a show's invitation code, and using one.
+import browser
+import icons { Icon }
+import router
+import widgets/toasts
+import ../../src/company
+import ./layout { MemberLayout }
+
+// Only a director is shown this.
+pub view InvitationCard(id: Text) {
+  live found = Server.company.code(id)
+
+  action copy_link(code: Text) {
+    skip if running
+
+    if await Clipboard.write("{window.origin}/join/{code}") {
+      toasts.show("The link is copied. Send it to your friends.", kind: :success)
+    } else {
+      toasts.show("Your browser wouldn't copy the link. Send the code instead.", kind: :warning)
+    }
+  }
+
+  <section class="card stack">
+    <h2>"Invite your friends"</h2>
+    if @found is some(code) {
+      <output class="ticket" aria-label="Invitation code">{code}</output>
+      <div class="row">
+        <button on.click={copy_link(code)}><Icon name={icons.link}/>"Copy the link"</button>
+        <button class="ghost" on.click={await Server.company.renew_code(id)}>"New code"</button>
+      </div>
+      <small class="muted">"Anyone who has it can join the cast, until you make a new one."</small>
+    }
+  </section>
+}
+
+pub view CodeForm() {
+  fn open_invitation(code: Text) { router.push("/join/{code.trim()}") }
+
+  <form class="card" on.submit={open_invitation(form)}>
+    <h2>"Join a friend's show"</h2>
+    <div class="one-line">
+      <input
+        name="code"
+        aria-label="Invitation code"
+        placeholder="Invitation code"
+        required
+        autocomplete="off"
+      />
+      <button>"Find it"</button>
+    </div>
+  </form>
+}
+
+view JoinScreen(code: Text) at "/join/{code}" in MemberLayout {
+  live invited = await Server.company.invitation(code)
+
+  <title>"You're invited"</title>
+  <article class="card stack invited">
+    <p class="muted">"{@invited.director} invites you to act in"</p>
+    <h1>{@invited.title}</h1>
+    if not @invited.cast.is_empty() { <p class="muted">"With {@invited.cast.join(", ")}"</p> }
+    if @invited.joined_show_id is some(id) {
+      <a class="button primary" href="/shows/{id}">"You're in this company. Go to the stage"</a>
+    } else {
+      <button
+        class="primary"
+        on.click={
+          id = await Server.company.join(code)
+          router.replace("/shows/{id}")
+        }
+      >
+        "Join the cast"
+      </button>
+    }
+  </article>
+}
