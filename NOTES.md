@@ -26,3 +26,11 @@ The brief leaves these open. Each has the answer that the app gives today.
 - **An actor** commits and pencils their own steps, and nobody else's. They can leave the company.
 - **The director** alone sets the scene, sees and renews the invitation code, dismisses actors, starts and stops runs, calls a beat, and deletes the show. They can't move an actor.
 - **Staff and admins** look after accounts. That gives them no way into a show.
+
+## Other rules
+- A stage has 3 to 8 columns and 3 to 6 rows. A scene has 1 to 6 entrances and 1 to 8 cues, each on a beat of its own from 1 to 24.
+- A cast has up to 6 actors, who take the entrances in the order that they joined.
+- A run needs an entrance for each actor, and may leave spare ones empty. It ends on its last cue's beat, and a show has one going at a time.
+- Someone who joins during a run watches it, and acts in the next.
+- A run stops if one of its actors leaves or is dismissed. The cues that were hit still count.
+- An invitation code works until it's renewed. Dismissing an actor renews it.

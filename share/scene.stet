@@ -68,6 +68,19 @@ pub fn Scene.problem(self) -> Text? {
   @cues.filter_map(cue => @problem_with(cue)).first()
 }
 
+// Says what keeps this many actors from starting a run, if anything does.
+pub fn Scene.casting_problem(self, actor_count: Int) -> Text? {
+  if actor_count == 0 {
+    return "At least one friend has to join before the curtain can rise."
+  }
+
+  if actor_count > @entrances.size {
+    return "There are {actor_count} actors, and the scene needs an entrance for each."
+  }
+
+  none
+}
+
 fn Scene.problem_with(self, cue: Cue) -> Text? {
   if cue.name.is_blank() or cue.name.char_count() > 40 {
     return "Give the cue on beat {cue.beat} a name of up to 40 characters."

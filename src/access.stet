@@ -5,7 +5,7 @@ import calls
 import server/backend { User }
 import server/private_rows { Private }
 import ./invitation_code
-import ./state { Show, State }
+import ./state { Run, Show, State }
 
 // Someone who is in a show's company. Only this module can make one.
 pub check Member { pub readonly show_id: Text, pub readonly show: Show, user_id: Text }
@@ -35,6 +35,19 @@ pub fn director(db: State, user: User, show_id: Str) -> Member {
   asking = member(db, user, show_id)
   if not asking.is_director() { fail calls.forbidden("Only the director can do that.") }
   asking
+}
+
+pub fn Member.run(self, db: State, number: Int) -> Run {
+  db.runs.get((@show_id, number)) else fail calls.not_found("This show has no run {number}.")
+}
+
+// Which of the run's actors this member is, if any.
+pub fn Member.part_in(self, run: Run) -> Size? { run.cast.find(@user_id) }
+
+pub fn Member.own_part(self, run: Run) -> Size {
+  if @is_director() { fail calls.forbidden("The director doesn't take steps.") }
+  @part_in(run)
+    else fail calls.forbidden("This run began before you joined. You're in the next one.")
 }
 
 // This is the only way to look inside a private row. It returns none for another show's.

@@ -1,12 +1,14 @@
 import server/access_test { Customer }
 import server/scenarios { anonymous }
 import server/two_worlds
-import ../share/scene { duet }
+import ../share/scene { duet, Scene }
+import ../share/square { at, squares }
 import ./account { joined, signed_in }
 import ./company { cast_in }
 import ./main { play }
 import ./people { invited }
 import ./shows
+import ./runs
 
 // This fails if a user can see or change what's another's, or use what's only for staff. It finds
 // each export by itself.
@@ -49,13 +51,17 @@ fn set_up_users(name: Str) -> Customer {
   expect signed_out.post("/_calls/sign_out", "").status() == 204
   ((clerk, _), (leaver, leaver_id)) =
     (invited("clerk-{name}", :staff), invited("left-{name}", :staff))
-  show_id = user.send(Server.shows.create("{name}'s show", duet()))
+  trio = Scene { ..duet(), entrances: squares("A1 E1 A3") }
+  show_id = user.send(Server.shows.create("{name}'s show", trio))
   actor = cast_in(user, show_id, "actor-{name}")
   (dismissed, dismissed_id) = invited("dismissed-{name}")
   for person in [copy dismissed, copy leaver] {
     _ = person.send(Server.company.join(user.send(Server.company.code(show_id))))
   }
 
+  user.send(Server.runs.start(show_id))
+  user.send(Server.runs.call_beat(show_id, 1, 1))
+  actor.send(Server.runs.step(show_id, 1, 2, at("B1")))
   Customer {
     people: [copy user, actor],
     staff: [copy admin, copy clerk],  // They may see every user's data.

@@ -65,7 +65,11 @@ export mutation dismiss(user: User, edit db: State, edit tx: Tx, id: Text, actor
   issue_code(edit db, edit tx, id)
 }
 
+// A run can't go on without one of its actors, so it stops.
 fn remove_actor(edit db: State, asking: Member, actor_id: Str) {
   cast = asking.show.cast.filter(id => id != actor_id)
   db.shows.put(asking.show_id, state.Show { ..asking.show, cast })
+  _ = db.runs.update((asking.show_id, db.run_count(asking.show_id)), run => {
+    if run.cast.has(actor_id) and not run.is_over() { run.is_stopped = true }
+  })
 }

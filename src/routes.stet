@@ -6,6 +6,7 @@ import ./account_mail
 import ./company
 import ./people
 import ./reset
+import ./runs
 import ./shows
 import ./state { database }
 
@@ -22,6 +23,7 @@ pub fn add(edit router: backend.Router) {
   company.add_routes(edit router)
   people.add_routes(edit router)
   reset.add_routes(edit router)
+  runs.add_routes(edit router)
   shows.add_routes(edit router)
   backend.add_sign_out(edit router, database)
   router.background(() => account_mail.send_codes(database))

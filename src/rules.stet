@@ -39,3 +39,48 @@ fn director_invites(before: State, after: State, user_id: Str) -> Bool {
     before.is_directed_by(show_id, user_id) or after.is_directed_by(show_id, user_id)
   })
 }
+
+// ## Runs
+
+// A run can only go when its whole show does.
+fn steps_are_final(before: State, after: State) -> Bool {
+  after.runs.all_changes(before.runs, (key, old_run, new_run) => {
+    was = old_run else return true
+    now = new_run else return not after.shows.has(key.0)
+    now.cast == was.cast and now.performance.continues(was.performance)
+  })
+}
+
+fn ended_runs_stay(before: State, after: State) -> Bool {
+  after.runs.all_changes(before.runs, (_, old_run, new_run) => {
+    new_run is none or not (old_run is some(was) and was.is_over())
+  })
+}
+
+// All that a director can do to an actor is have them stand still for a beat.
+fn actors_move_themselves(before: State, after: State, user_id: Str) -> Bool {
+  after.runs.all_changes(before.runs, (key, old_run, new_run) => {
+    now = new_run else return true
+    was = old_run else return now.performance.tracks.all(track => track.size == 1)
+    moves_nobody_else(user_id, was, now, may_hold: before.is_directed_by(key.0, user_id))
+  })
+}
+
+fn moves_nobody_else(user_id: Str, was: Run, now: Run, may_hold: Bool) -> Bool {
+  for actor, old_track in was.performance.tracks {
+    new_track = now.performance.tracks.get(actor) else return false
+    if new_track == old_track or was.cast[actor] == user_id { continue }
+    if not (may_hold and new_track == old_track + [end_of(old_track)]) { return false }
+  }
+
+  true
+}
+
+fn director_works_curtain(before: State, after: State, user_id: Str) -> Bool {
+  after.runs.all_changes(before.runs, (key, old_run, new_run) => {
+    if before.is_directed_by(key.0, user_id) { return true }
+    (some(was), some(now)) = (old_run, new_run) else return false
+    has_left = after.shows.get(key.0) is some(show) and not show.cast.has(user_id)
+    now.is_stopped == was.is_stopped or (was.cast.has(user_id) and has_left)
+  })
+}

@@ -6,6 +6,7 @@ import server/members
 import server/private_rows { Private }
 import server/saved_state
 import server/store
+import ../share/performance { end_of, Performance }
 import ../share/scene { max_actors, ReadyScene }
 import ./invitation_code
 import ./roles { Role }
@@ -47,6 +48,17 @@ pub InvitationIndexes is store.Indexes<Text, Private<Invitation>> {
   }
 }
 
+// One try at a show's scene. It has its own copy of the scene and the cast, so later changes to the
+// show leave it alone. `cast` has the id of each track's actor.
+pub data Run {
+  cast: List<Text>,
+  performance: Performance,
+  started: Moment,
+  is_stopped: Bool = false,
+} where cast.size == performance.tracks.size and performance.is_fair()
+
+pub fn Run.is_over(self) -> Bool { @is_stopped or @performance.is_finished() }
+
 // A private row's owner is its show.
 pub type State {
   // By user id. Show these to others, and not email addresses.
@@ -55,9 +67,13 @@ pub type State {
   // By show.
   pub invitations: store.Table<Text, Private<Invitation>, store.InMemory, InvitationIndexes> =
     store.Table(),
+  pub runs: store.Table<(Text, Int), Run> = store.Table(),  // by show and number
 }
 
 pub State is store.Tables
+
+// A show's runs are numbered from 1, so this is also the number of its latest.
+pub fn State.run_count(self, show_id: Str) -> Int { @runs.count_under(show_id) }
 
 pub const database = saved_state.Database<State>.new()
 
@@ -81,7 +97,7 @@ pub State is saved_state.Stored {
   // nothing is saved.
   fn rules(before: State, after: State, edit tx: saved_state.Tx) {
     // A new table won't compile until it's listed here. Give it a rule, or write `name: _`.
-    State { names, shows: _, invitations: _ } = after
+    State { names, shows: _, invitations: _, runs: _ } = after
 
     only_own_name = names.all_changes(before.names, (member_id, _, _) => member_id == tx.user_id)
     tx.guard_rule(
@@ -111,5 +127,24 @@ pub State is saved_state.Stored {
       director_invites(before, after, user_id),
     )
     proved require kept_codes
+
+    kept_final = tx.keeps_rule("a committed step is final", steps_are_final(before, after))
+    proved require kept_final
+
+    kept_ended =
+      tx.keeps_rule("a run that's over stays as it ended", ended_runs_stay(before, after))
+    proved require kept_ended
+
+    kept_moves = tx.keeps_rule(
+      "only an actor moves themselves",
+      actors_move_themselves(before, after, user_id),
+    )
+    proved require kept_moves
+
+    kept_curtain = tx.keeps_rule(
+      "only the director starts a run, or stops it without leaving",
+      director_works_curtain(before, after, user_id),
+    )
+    proved require kept_curtain
   }
 }

@@ -42,7 +42,8 @@ view DismissButton(id: Text, actor: Actor) {
   action dismiss() {
     skip if running
 
-    detail = "The invitation code will change, so that they can't rejoin."
+    detail =
+      "The invitation code will change, so that they can't rejoin. A run that they're in will stop."
     if await dialog.confirm(
       "Dismiss {actor.name}?",
       detail,
@@ -60,7 +61,7 @@ view LeaveButton(id: Text) {
   action leave() {
     skip if running
 
-    detail = "You'll need the invitation code to come back."
+    detail = "You'll need the invitation code to come back. A run that you're in will stop."
     if await dialog.confirm("Leave the company?", detail, accept: "Leave", is_destructive: true) {
       await Server.company.leave(id)
       router.replace("/")

@@ -1,0 +1,164 @@
+// These call the server directly, as anyone could.
+import calls { ExportCall }
+import tasks
+import server/scenarios { anonymous, wait }
+import ../share/scene { duet }
+import ../share/square { at, names_of }
+import ./account { joined }
+import ./company { cast_in, Troupe, troupe }
+import ./main { play }
+import ./shows
+
+with scenarios
+
+// The troupe, with the curtain up on its first run.
+pub fn on_stage() -> Troupe {
+  show = troupe()
+  show.dee.send(Server.runs.start(show.id))
+  show
+}
+
+pub fn stepping(show: Troupe, beat: Size, to: Str) -> ExportCall<()> {
+  Server.runs.step(show.id, 1, beat, at(to))
+}
+
+// Has Ann and Bo take these steps by turns, in the latest run.
+pub fn perform(show: Troupe, steps: Str) {
+  run = latest_run(show)
+  for turn, to in steps.words().list() {
+    actor = if turn % 2 == 0 { show.ann } else { show.bo }
+    actor.send(Server.runs.step(show.id, run.number, run.performance.beat() + 1 + turn / 2, at(to)))
+  }
+}
+
+fn latest_run(show: Troupe) -> RunView {
+  show.dee.send(Server.runs.latest(show.id)) else panic("no run has started")
+}
+
+pub fn tracks_of(show: Troupe) -> List<Text> {
+  latest_run(show).performance.tracks.map(track => names_of(track))
+}
+
+test "a run ends on its last cue, and the next starts afresh" {
+  play(() => {
+    show = on_stage()
+    perform(show, "B1 E2  C1 D2  B1 E2  A1 E2")
+    expect latest_run(show).is_over and latest_run(show).performance.score() == 1
+    show.dee.send(Server.runs.start(show.id))
+    expect show.ann.send(stepping(show, 1, "B1")) fails e
+      and e.message.contains("already come down")
+    expect latest_run(show).number == 2 and tracks_of(show) == ["A1", "E1"]
+  })
+}
+
+test "a step can't be changed, and one that comes late isn't taken for the next beat" {
+  play(() => {
+    show = on_stage()
+    show.ann.send(stepping(show, 1, "B1"))
+    expect show.ann.send(stepping(show, 1, "A2")) fails e and e.message.contains("it's final")
+    expect show.ann.send(stepping(show, 2, "C1")) fails e and e.message.contains("Wait for")
+    show.bo.send(stepping(show, 1, "E2"))
+    expect show.ann.send(stepping(show, 1, "A1")) fails e and e.message.contains("it's final")
+    expect tracks_of(show) == ["A1, B1", "E1, E2"]
+  })
+}
+
+test "of two actors who race for a square, one gets it and the other is told who did" {
+  play(() => {
+    show = on_stage()
+    perform(show, "B1 D1")
+    actors = [copy show.ann, copy show.bo]
+    replies = simulate(
+      only: [],
+      () => tasks.map_index(2, i => actors[i].post_call(stepping(show, 2, "C1"))),
+    )
+    if replies[0].contains("Bo has just claimed C1") {
+      expect tracks_of(show) == ["A1, B1", "E1, D1, C1"]
+    } else {
+      expect replies[1].contains("Ann has just claimed C1")
+      expect tracks_of(show) == ["A1, B1, C1", "E1, D1"]
+    }
+  })
+}
+
+test "a step is taken once, even if the server crashes or its disk fails" {
+  play(() => {
+    show = on_stage()
+    same_call = show.ann.with_header("idempotency-key", "first-step")
+    _ = simulate(() => same_call.post_call(stepping(show, 1, "B1")))
+    same_call.send(stepping(show, 1, "B1"))
+    expect tracks_of(show) == ["A1, B1", "E1"]
+  })
+}
+
+test "a claim still stands the next day, after a restart" {
+  play(() => {
+    show = on_stage()
+    perform(show, "B1 D1  C1")
+    scenarios.kill()
+    wait(24h)
+    scenarios.start([])
+    expect show.bo.send(stepping(show, 2, "C1")) fails e and e.message.starts_with("Ann has just")
+  })
+}
+
+test "a beat is called once, and holds only those who hadn't stepped" {
+  play(() => {
+    show = on_stage()
+    perform(show, "B1")
+    expect show.dee.send(Server.runs.call_beat(show.id, 1, 2)) fails e and e.kind is :invalid
+    show.dee.send(Server.runs.call_beat(show.id, 1, 1))
+    expect show.dee.send(Server.runs.call_beat(show.id, 1, 1)) fails e
+      and e.message == "Beat 1 has already been played."
+    expect tracks_of(show) == ["A1, B1", "E1, E1"]
+  })
+}
+
+test "only a run's own actors step, and only the director works the curtain" {
+  play(() => {
+    show = on_stage()
+    (latecomer, a_step) = (cast_in(show.dee, show.id, "Cy"), stepping(show, 1, "B1"))
+    expect anonymous().send(a_step) fails e and e.kind is :signed_out
+    expect joined("Mal").send(a_step) fails e and e.kind is :not_found
+    expect show.dee.send(a_step) fails e and e.kind is :forbidden
+    expect latecomer.send(a_step) fails e and e.message.contains("You're in the next one")
+    for directing in [
+      Server.runs.start(show.id),
+      Server.runs.call_beat(show.id, 1, 1),
+      Server.runs.stop(show.id, 1),
+    ] {
+      expect show.ann.send(directing) fails e and e.kind is :forbidden
+    }
+  })
+}
+
+test "a run needs an actor, an entrance for each, and the last run to be over" {
+  play(() => {
+    Troupe { id, dee, .. } = on_stage()
+    expect dee.send(Server.runs.start(id)) fails e and e.message == "The curtain is already up."
+    dee.send(Server.runs.stop(id, 1))
+    _ = cast_in(dee, id, "Cy")
+    expect dee.send(Server.runs.start(id)) fails e and e.message.contains("an entrance for each")
+    empty_id = dee.send(Server.shows.create("Dawn", duet()))
+    expect dee.send(Server.runs.start(empty_id)) fails e and e.message.contains("one friend")
+  })
+}
+
+test "a run stops if one of its actors leaves, but not if a latecomer does" {
+  play(() => {
+    show = on_stage()
+    cast_in(show.dee, show.id, "Cy").send(Server.company.leave(show.id))
+    expect not latest_run(show).is_over
+    show.bo.send(Server.company.leave(show.id))
+    expect latest_run(show).is_over
+  })
+}
+
+test "an actor who has been dismissed can't step" {
+  play(() => {
+    show = on_stage()
+    ann_id = show.dee.send(Server.shows.playbill(show.id)).cast[0].id
+    show.dee.send(Server.company.dismiss(show.id, ann_id))
+    expect show.ann.send(stepping(show, 1, "B1")) fails e and e.kind is :not_found
+  })
+}
