@@ -34,3 +34,4 @@ The brief leaves these open. Each has the answer that the app gives today.
 - Someone who joins during a run watches it, and acts in the next.
 - A run stops if one of its actors leaves or is dismissed. The cues that were hit still count.
 - An invitation code works until it's renewed. Dismissing an actor renews it.
+- A pencilled route claims nothing, and is dropped if its actor goes another way. The preview takes everyone to stand still where their route ends.

@@ -5,7 +5,7 @@ import calls
 import server/backend { User }
 import server/private_rows { Private }
 import ./invitation_code
-import ./state { Run, Show, State }
+import ./state { Route, Run, Show, State }
 
 // Someone who is in a show's company. Only this module can make one.
 pub check Member { pub readonly show_id: Text, pub readonly show: Show, user_id: Text }
@@ -39,6 +39,10 @@ pub fn director(db: State, user: User, show_id: Str) -> Member {
 
 pub fn Member.run(self, db: State, number: Int) -> Run {
   db.runs.get((@show_id, number)) else fail calls.not_found("This show has no run {number}.")
+}
+
+pub fn Member.route_of(self, db: State, actor_id: Str) -> Route? {
+  db.routes.get((@show_id, actor_id))
 }
 
 // Which of the run's actors this member is, if any.

@@ -9,6 +9,7 @@ import ./main { play }
 import ./people { invited }
 import ./shows
 import ./runs
+import ./pencil
 
 // This fails if a user can see or change what's another's, or use what's only for staff. It finds
 // each export by itself.
@@ -62,6 +63,7 @@ fn set_up_users(name: Str) -> Customer {
   user.send(Server.runs.start(show_id))
   user.send(Server.runs.call_beat(show_id, 1, 1))
   actor.send(Server.runs.step(show_id, 1, 2, at("B1")))
+  actor.send(Server.pencil.draw(show_id, 1, squares("A1 A1 B1 C1")))
   Customer {
     people: [copy user, actor],
     staff: [copy admin, copy clerk],  // They may see every user's data.

@@ -4,6 +4,7 @@ import server/http
 import ./account
 import ./account_mail
 import ./company
+import ./pencil
 import ./people
 import ./reset
 import ./runs
@@ -21,6 +22,7 @@ pub fn config() -> http.Config {
 pub fn add(edit router: backend.Router) {
   account.add_routes(edit router)
   company.add_routes(edit router)
+  pencil.add_routes(edit router)
   people.add_routes(edit router)
   reset.add_routes(edit router)
   runs.add_routes(edit router)

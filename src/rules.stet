@@ -84,3 +84,10 @@ fn director_works_curtain(before: State, after: State, user_id: Str) -> Bool {
     now.is_stopped == was.is_stopped or (was.cast.has(user_id) and has_left)
   })
 }
+
+fn routes_are_own(before: State, after: State, user_id: Str) -> Bool {
+  after.routes.all_changes(before.routes, (key, _, new_route) => {
+    (show_id, actor_id) = key
+    actor_id == user_id or (new_route is none and not after.shows.has(show_id))
+  })
+}

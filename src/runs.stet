@@ -2,7 +2,8 @@
 // refused, and isn't applied to whatever is being played by then.
 import calls
 import server/backend { Tx, User }
-import ../share/performance { Performance }
+import ../share/forecast
+import ../share/performance { Performance, Track }
 import ../share/square { Square }
 import ./access
 import ./access { Member }
@@ -15,6 +16,7 @@ pub data RunView {
   number: Int,
   cast: List<Text>,
   performance: Performance,
+  routes: List<Track>,
   my_part: Size?,
   is_over: Bool,
 }
@@ -25,9 +27,24 @@ fn RunView.new(db: State, member: Member, number: Int) -> RunView {
     number,
     cast: cast_names(db, run),
     performance: run.performance,
+    routes: current_routes(db, member, number, run),
     my_part: member.part_in(run),
     is_over: run.is_over(),
   }
+}
+
+// An actor who has pencilled nothing that still applies gets their track.
+fn current_routes(db: State, member: Member, number: Int, run: Run) -> List<Track> {
+  var routes = copy run.performance.tracks
+  if run.is_over() { return routes }
+  for actor, actor_id in run.cast {
+    route = member.route_of(db, actor_id) else continue
+    if route.run_number == number and forecast.fits(route.squares, run.performance, actor) {
+      routes[actor] = route.squares
+    }
+  }
+
+  routes
 }
 
 fn cast_names(db: State, run: Run) -> List<Text> { run.cast.map(id => account.name_of(db, id)) }
@@ -53,7 +70,7 @@ export mutation start(user: User, edit db: State, edit tx: Tx, id: Text) {
   db.runs.insert((id, previous + 1), Run { cast: show.cast, performance: opening, started: tx.now })
 }
 
-fn run_in_play(db: State, member: Member, number: Int) -> Run {
+pub fn run_in_play(db: State, member: Member, number: Int) -> Run {
   run = member.run(db, number)
   if run.is_over() {
     fail calls.invalid("The curtain has already come down on that run.")

@@ -6,7 +6,7 @@ import server/members
 import server/private_rows { Private }
 import server/saved_state
 import server/store
-import ../share/performance { end_of, Performance }
+import ../share/performance { end_of, Performance, Track }
 import ../share/scene { max_actors, ReadyScene }
 import ./invitation_code
 import ./roles { Role }
@@ -59,6 +59,8 @@ pub data Run {
 
 pub fn Run.is_over(self) -> Bool { @is_stopped or @performance.is_finished() }
 
+pub data Route { run_number: Int, squares: Track }
+
 // A private row's owner is its show.
 pub type State {
   // By user id. Show these to others, and not email addresses.
@@ -67,7 +69,8 @@ pub type State {
   // By show.
   pub invitations: store.Table<Text, Private<Invitation>, store.InMemory, InvitationIndexes> =
     store.Table(),
-  pub runs: store.Table<(Text, Int), Run> = store.Table(),  // by show and number
+  pub runs: store.Table<(Text, Int), Run> = store.Table(),       // by show and number
+  pub routes: store.Table<(Text, Text), Route> = store.Table(),  // by show and actor
 }
 
 pub State is store.Tables
@@ -97,7 +100,7 @@ pub State is saved_state.Stored {
   // nothing is saved.
   fn rules(before: State, after: State, edit tx: saved_state.Tx) {
     // A new table won't compile until it's listed here. Give it a rule, or write `name: _`.
-    State { names, shows: _, invitations: _, runs: _ } = after
+    State { names, shows: _, invitations: _, runs: _, routes: _ } = after
 
     only_own_name = names.all_changes(before.names, (member_id, _, _) => member_id == tx.user_id)
     tx.guard_rule(
@@ -146,5 +149,9 @@ pub State is saved_state.Stored {
       director_works_curtain(before, after, user_id),
     )
     proved require kept_curtain
+
+    kept_routes =
+      tx.keeps_rule("nobody pencils someone else's route", routes_are_own(before, after, user_id))
+    proved require kept_routes
   }
 }

@@ -93,3 +93,10 @@ test "only the director starts a run, or stops it without leaving" {
   expect may_save_run(user_id, 2, stopped) == (user_id == "dee")
   expect may_save_run(user_id, 3, run_of(["A1", "E1"])) == (user_id == "dee")
 }
+
+test "nobody pencils someone else's route" {
+  user_id = each("ann", "bo", "dee")
+  route = Route { run_number: 2, squares: duet_with(["A1 B1 C1"]).tracks[0] }
+  expect is_allowed(user_id, current => current.routes.put(("show", "ann"), route))
+    == (user_id == "ann")
+}
