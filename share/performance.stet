@@ -38,6 +38,16 @@ pub fn Performance.has_stepped(self, actor: Size) -> Bool {
   not @is_played(@tracks[actor].size - 1)
 }
 
+// The actors whom the coming beat is waiting for.
+pub fn Performance.actors_due(self) -> List<Size> {
+  var due = List<Size>()
+  for actor in 0..@tracks.size {
+    if not @has_stepped(actor) { due.push(actor) }
+  }
+
+  due
+}
+
 // ## Shadows and cues
 
 pub fn shadow_on(track: [Square], beat: Int) -> Square? {

@@ -47,6 +47,8 @@ pub fn Scene.last_beat(self) -> CueBeat { @cues.max_by(cue => cue.beat)?.beat el
 
 pub fn Scene.running_order(self) -> List<Cue> { @cues.sorted_by(cue => cue.beat) }
 
+pub fn Scene.cue_on(self, beat: Int) -> Cue? { @cues.first_where(cue => cue.beat == beat) }
+
 // The first cue that's on this beat or later.
 pub fn Scene.next_cue(self, beat: Int) -> Cue? {
   @running_order().first_where(cue => cue.beat >= beat)

@@ -23,6 +23,12 @@ h2 { font-family: var(--font-heading); font-size: 1.15rem; font-weight: 500 }
   .house { grid-template-columns: minmax(0, 1fr) }
 }
 
+/* What there is to do next, under the stage. */
+.prompt { display: flex; flex-wrap: wrap; align-items: center; gap: 0.6rem 1rem }
+.prompt > :first-child { flex: 1 1 14rem; overflow-wrap: anywhere }
+.prompt > * { margin: 0 }
+.prompt small { display: block; color: var(--muted-foreground) }
+
 /* Each actor's color. */
 .costume-0 { --costume: #c92a4b }
 .costume-1 { --costume: #1668c7 }

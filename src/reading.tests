@@ -1,7 +1,24 @@
 // Helpers that use a page's stage, and read back what's drawn on it.
 import test_tabs { BrowserTab, css }
+import ../share/square { at }
 
 // Names the squares that have a class, such as "mark", in reading order.
 pub fn squares_with(tab: BrowserTab, class: Str) -> Text {
   tab.texts(css(".square.{class} .name")).join(" ")
 }
+
+// Lists the figures of one kind, as in "Ann on B1, Bo on E2", and checks that each is drawn on the
+// square that it says.
+pub fn figures(tab: BrowserTab, kind: Str) -> Text {
+  labels = tab.texts(css(".figure.{kind} .sr-only"))
+  for label in labels {
+    place = at(label[label.size - 2..])
+    style = (tab.attribute(css(".figure.{kind}", showing: label), "style") else "").replace(" ", "")
+    expect style.contains("--column:{place.column}") and style.contains("--row:{place.row}")
+  }
+
+  labels.join(", ")
+}
+
+// Gives the score, and then how each cue stands.
+pub fn score_card(tab: BrowserTab) -> List<Text> { tab.texts(css(".score, .cue .badge")) }

@@ -10,8 +10,39 @@
 
 .figure text { font: 700 24px var(--font-sans); text-anchor: middle; fill: #fff }
 
-.actor { z-index: 3 }
+.figure svg { display: block; width: 100%; height: 100% }
+
+.actor, .pencilled { z-index: 3 }
 .actor path { fill: var(--costume); stroke: #fff; stroke-width: 3 }
+.pencilled path { fill: #fff; stroke: var(--costume); stroke-width: 4 }
+.pencilled text, .next_shadow text { fill: var(--costume) }
+
+/* Shadows lean away from the footlights, so that one still shows behind an actor on its square. */
+.shadow { z-index: 2 }
+.shadow path, .next_shadow path { transform: skewX(24deg) scale(1.08, 1); transform-origin: 50px 78px }
+.shadow path { fill: color-mix(in srgb, var(--costume) 32%, #000); opacity: 0.88 }
+.shadow text { fill: #fffb }
+.next_shadow path { fill: #0001; stroke: var(--costume); stroke-width: 3; stroke-dasharray: 6 4 }
+.shadow text, .next_shadow text { translate: -3px 2px }
+
+.route polyline { fill: none; stroke: var(--costume); stroke-width: 4; stroke-dasharray: 0 9; stroke-linecap: round }
+.route circle { fill: #fff; stroke: var(--costume); stroke-width: 2.5 }
+.route text { fill: var(--costume); font: 700 15px var(--font-sans); text-anchor: middle }
+.claimed circle { fill: var(--costume); stroke: #fff }
+.claimed text { fill: #fff }
+
+.legend {
+  display: flex;
+  flex-wrap: wrap;
+  justify-content: center;
+  gap: 0.3rem 1.1rem;
+  padding: 0;
+  color: var(--muted-foreground);
+  font-size: 0.8rem;
+}
+
+.legend li { display: flex; align-items: center; gap: 0.4rem }
+.legend svg { width: 1.6rem; height: 1.6rem; border-radius: 0.25rem; background: #d9ac70 }
 
 .costume {
   display: inline-grid;

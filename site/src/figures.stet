@@ -1,4 +1,5 @@
-// Draws the actors and their shadows, inside a Stage.
+// Draws the actors, their shadows and their routes, inside a Stage.
+import ../../share/performance { Performance, shadow_on, Track }
 import ../../share/square { Square }
 
 // Shows where each actor will start. An entrance that has no actor yet shows its number.
@@ -9,27 +10,92 @@ pub view Entrances(entrances: [Square], cast: [Text]) {
   }
 }
 
+// Shows everyone as they stand, or are expected to, on one beat, and where each shadow falls next.
+pub view Figures(expected: Performance, played: Performance, cast: [Text], beat: Int) {
+  for actor, track in expected.tracks key actor {
+    name = cast[actor]
+    if beat < expected.scene.last_beat() and shadow_on(track, beat + 1) is some(place) {
+      <Figure
+        kind={:next_shadow}
+        actor={actor}
+        name={name}
+        place={place}
+        label="{name}'s next shadow"
+      />
+    }
+    if shadow_on(track, beat) is some(place) {
+      <Figure kind={:shadow} actor={actor} name={name} place={place} label="{name}'s shadow"/>
+    }
+    if track.get(beat) is some(place) {
+      kind: Kind = if beat < played.tracks[actor].size { :actor } else { :pencilled }
+      <Figure kind={kind} actor={actor} name={name} place={place} label={name}/>
+    }
+  }
+}
+
+// Draws a route from the beat that was last played, and numbers each step by its beat. Those within
+// the first `committed` squares are claimed.
+pub view RouteLine(route: Track, actor: Int, beat: Int, committed: Int) {
+  live points =
+    route[beat..].map(place => "{center(place.column, actor)},{center(place.row, actor)}")
+
+  <g class="route costume-{actor}">
+    <polyline points={@points.join(" ")}/>
+    for step, place in route key step {
+      if step <= beat { continue }
+
+      // A square that's visited again has its numbers side by side.
+      x = center(place.column, actor) + route[beat + 1..step].count(it => it == place) % 3 * 20
+      <g class.claimed={step < committed}>
+        <circle cx={x} cy={center(place.row, actor)} r="12"/>
+        <text x={x} y={center(place.row, actor) + 5}>"{step}"</text>
+      </g>
+    }
+  </g>
+}
+
+// Each actor's line is a little off a square's center, so that two don't hide each other.
+fn center(index: Int, actor: Int) -> Int { index * 100 + [44, 58, 30, 51, 37, 65][actor] }
+
 // An actor's color and initial, to go beside their name.
 pub view Costume(actor: Int, name: Str) {
   <span class="costume costume-{actor}" aria-hidden="true">{initial(name)}</span>
 }
 
-type Kind = actor
+pub view Legend() {
+  <ul class="legend costume-0" aria-label="What the figures mean">
+    for kind in Kind.all {
+      <li>
+        <svg class={kind.name} viewBox="0 0 100 100" aria-hidden="true"><Silhouette/></svg>
+        {kind.label}
+      </li>
+    }
+  </ul>
+}
+
+table Kind    | label: Str {
+  actor       | "Actor"
+  pencilled   | "In pencil"
+  shadow      | "Shadow"
+  next_shadow | "Next beat's shadow"
+}
 
 view Figure(kind: Kind, actor: Int, name: Str, place: Square, label: Str) {
-  <svg
+  <div
     class="figure {kind.name} costume-{actor}"
-    viewBox="0 0 100 100"
-    role="img"
-    aria-label="{label} on {place.name()}"
     style.--column={place.column}
     style.--row={place.row}
   >
-    <g>
-      <path d="M43 43a13 13 0 1 1 14 0c10 4 14 22 15 38c0 8-44 8-44 0c1-16 5-34 15-38z"/>
-      <text x="50" y="75">{initial(name)}</text>
-    </g>
-  </svg>
+    <span class="sr-only">"{label} on {place.name()}"</span>
+    <svg viewBox="0 0 100 100" aria-hidden="true">
+      <Silhouette/>
+      <text x="50" y="76">{initial(name)}</text>
+    </svg>
+  </div>
+}
+
+view Silhouette() {
+  <path d="M43 43a13 13 0 1 1 14 0c10 4 14 22 15 38c0 8-44 8-44 0c1-16 5-34 15-38z"/>
 }
 
 fn initial(name: Str) -> Text {

@@ -1,6 +1,7 @@
 // Before the curtain rises, the company can study the scene.
 import ../../src/shows { Playbill }
 import ./cue_sheet { CueSheet }
+import ./directing { StartButton }
 import ./figures { Entrances }
 import ./invitation { InvitationCard }
 import ./stage { Stage }
@@ -14,6 +15,13 @@ pub view GreenRoom(show: Playbill) {
       <Stage scene={show.scene} cue={@cue}>
         <Entrances entrances={show.scene.entrances} cast={show.cast.map(actor => actor.name)}/>
       </Stage>
+      <div class="card prompt">
+        <div role="status">
+          <h2>"The curtain is down"</h2>
+          <small>{readiness(show)}</small>
+        </div>
+        if show.is_director { <StartButton show={show} label="Raise the curtain"/> }
+      </div>
     </div>
     <aside class="stack">
       if show.is_director { <InvitationCard id={show.id}/> }
@@ -23,4 +31,14 @@ pub view GreenRoom(show: Playbill) {
       </section>
     </aside>
   </div>
+}
+
+fn readiness(show: Playbill) -> Text {
+  (actors, parts) = (show.cast.size, show.scene.entrances.size)
+  if show.scene.casting_problem(actors) is some(problem) { return problem }
+  if actors < parts {
+    return "With {actors} of {parts} parts cast, some cues may be out of reach."
+  }
+
+  if show.is_director { "Every part is cast." } else { "Waiting for {show.director} to raise it." }
 }

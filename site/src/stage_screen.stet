@@ -1,10 +1,17 @@
 // A show's main screen.
-import ./green_room { GreenRoom }
-import ./show_layout { ShowLayout }
+import ../../src/runs
 import ../../src/shows
+import ./green_room { GreenRoom }
+import ./live_run { LiveRun }
+import ./show_layout { ShowLayout }
 
 view StageScreen(id: Text) at "/shows/{id}" in ShowLayout {
   live show = await Server.shows.playbill(id)
+  live latest = await Server.runs.latest(id)
 
-  <GreenRoom show={@show}/>
+  if @latest is some(run) {
+    <LiveRun key={run.number} show={@show} run={run}/>
+  } else {
+    <GreenRoom show={@show}/>
+  }
 }

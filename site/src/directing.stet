@@ -1,0 +1,37 @@
+// The director's controls.
+import widgets/dialog
+import ../../src/runs { RunView }
+import ../../src/shows { Playbill }
+
+pub view StartButton(show: Playbill, label: Str) {
+  <button class="primary" on.click={await Server.runs.start(show.id)}>{label}</button>
+}
+
+pub view DirectorButtons(id: Text, run: RunView) {
+  // The beat is the one that was coming when they asked. If it's played while the question is up,
+  // the server refuses, and doesn't call the next.
+  action call_beat(beat: Size) {
+    skip if running
+
+    detail = "Whoever hasn't stepped will stand still, and that's final."
+    if await dialog.confirm("Call beat {beat} now?", detail, accept: "Call it") {
+      await Server.runs.call_beat(id, run.number, beat)
+    }
+  }
+
+  action stop_run() {
+    skip if running
+
+    detail = "It can't be picked up again, but you can start another."
+    if await dialog.confirm("Stop this run?", detail, accept: "Stop it", is_destructive: true) {
+      await Server.runs.stop(id, run.number)
+    }
+  }
+
+  live coming = run.performance.beat() + 1
+
+  <div class="row">
+    <button class="ghost" on.click={stop_run()}>"Stop the run"</button>
+    <button on.click={call_beat(@coming)}>"Call beat {@coming}"</button>
+  </div>
+}

@@ -1,0 +1,85 @@
+// A show's latest run, from the first beat to the curtain call.
+import ../../share/forecast
+import ../../share/performance { end_of, Performance }
+import ../../src/runs { RunView }
+import ../../src/shows { Playbill }
+import ./directing { DirectorButtons, StartButton }
+import ./figures { Costume, Legend }
+import ./run_stage { RunStage, ScoreCard, viewing }
+
+pub view LiveRun(show: Playbill, run: RunView) {
+  live shown = viewing(run)
+
+  <div class="house">
+    <div class="stack">
+      <RunStage run={run} shown={@shown}/>
+      <div class="card prompt" tabindex="-1">
+        if run.is_over {
+          <CurtainCall played={run.performance}/>
+          if show.is_director { <StartButton show={show} label="Run it again"/> }
+        } else {
+          <Waiting run={run}/>
+          if show.is_director { <DirectorButtons id={show.id} run={run}/> }
+        }
+      </div>
+      <Legend/>
+    </div>
+    <aside class="stack">
+      <ScoreCard run={run} shown={@shown}/>
+      if not run.is_over { <CallBoard run={run} expected={@shown.expected}/> }
+    </aside>
+  </div>
+}
+
+view Waiting(run: RunView) {
+  <div role="status">
+    <h2>"Waiting for {still_to_step(run).join(", ")}"</h2>
+    <small>"Beat {run.performance.beat() + 1} is played once everyone has stepped."</small>
+  </div>
+}
+
+fn still_to_step(run: RunView) -> List<Text> {
+  run.performance.actors_due().map(actor => run.cast[actor])
+}
+
+pub view CurtainCall(played: Performance) {
+  <div role="status">
+    <h2>{review(played.is_finished(), played.score(), played.scene.cues.size - played.score())}</h2>
+    <small>
+      "The company hit {played.score()} of {played.scene.cues.size.with_noun("cue", "cues")}."
+    </small>
+  </div>
+}
+
+table review(is_finished: Bool, hit: Int, missed: Int) -> Str {
+  false | _ | _ => "The run was stopped"
+  true  | _ | 0 => "A standing ovation!"
+  true  | 0 | _ => "A cough from the back row"
+  true  | _ | _ => "Warm applause"
+}
+
+// Who has stepped for the coming beat.
+view CallBoard(run: RunView, expected: Performance) {
+  <section class="card stack">
+    <h2>"Steps for beat {run.performance.beat() + 1}"</h2>
+    for actor, name in run.cast key actor {
+      <div class="row call">
+        <Costume actor={actor} name={name}/>
+        <span>{name}</span>
+        if run.performance.has_stepped(actor) {
+          <span class="end badge success">
+            "Claimed {end_of(run.performance.tracks[actor]).name()}"
+          </span>
+        } else {
+          <span class="end badge">"Thinking"</span>
+        }
+      </div>
+    }
+    if forecast.first_clash(expected) is some(clash) {
+      (one, other) = clash.actors
+      <p class="alert warning">
+        "{run.cast[one]} and {run.cast[other]} would collide at {clash.place.name()} on beat {clash.beat}."
+      </p>
+    }
+  </section>
+}

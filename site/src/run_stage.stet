@@ -1,0 +1,136 @@
+// Shows a run on any of its beats: as it was played, or else as the routes forecast it.
+import icons { Icon }
+import ../../share/forecast
+import ../../share/performance { Performance }
+import ../../share/scene { Cue }
+import ../../share/square { Square }
+import ../../src/runs { RunView }
+import ./cue_sheet { CueSheet }
+import ./figures { Figures, RouteLine }
+import ./stage { Stage }
+
+// Which beat of a run is on show. It follows the run unless someone has chosen a beat to look at.
+pub helper viewing(run: RunView) {
+  var chosen: Int? = none
+  live latest = run.performance.beat()
+
+  pub live expected = forecast.following(run.routes, run.performance)
+  pub live last_shown: Int = if run.is_over { @latest } else { @expected.scene.last_beat() }
+  pub live beat = min(@chosen else @latest, @last_shown)
+
+  // While it follows a run, the marks that matter are those still to come.
+  live looks_ahead = @chosen is none and not run.is_over
+  pub live cue = @expected.scene.next_cue(if @looks_ahead { @beat + 1 } else { @chosen else @beat })
+
+  pub fn look_at(wanted: Int) { @chosen = wanted }
+  pub fn follow() { @chosen = none }
+
+  task linger_on_a_cue {
+    restart on @latest
+
+    played = @latest
+    if @expected.scene.cue_on(played) is not none {
+      @chosen = played
+      await sleep(2s)
+      if @chosen != played { return }
+    }
+
+    @chosen = none
+  }
+}
+
+pub view RunStage(
+  run: RunView,
+  shown: viewing,
+  offered: [Square] = [],
+  is_pickable: Bool = false,
+  on.pick: Square,
+) {
+  live played = run.performance
+  live filled: List<Square> = if shown.cue is some(cue) and cue.beat == shown.beat {
+    forecast.filled_marks(shown.expected, cue)
+  } else {
+    []
+  }
+
+  <Stage
+    scene={@played.scene}
+    cue={shown.cue}
+    filled={@filled}
+    offered={offered}
+    is_pickable={is_pickable}
+    on.pick={on.pick(value)}
+  >
+    <svg
+      class="routes"
+      viewBox="0 0 {@played.scene.columns * 100} {@played.scene.rows * 100}"
+      aria-hidden="true"
+    >
+      for actor, route in run.routes key actor {
+        if shown.beat < @played.beat() { continue }
+        <RouteLine
+          route={route}
+          actor={actor}
+          beat={@played.beat()}
+          committed={@played.tracks[actor].size}
+        />
+      }
+    </svg>
+    <Figures expected={shown.expected} played={@played} cast={run.cast} beat={shown.beat}/>
+    <p class="plaque" class.previewing={shown.beat > @played.beat()}>
+      if shown.beat > @played.beat() { "Preview of beat {shown.beat}" } else { "Beat {shown.beat}" }
+    </p>
+  </Stage>
+  <Timeline played={@played} shown={shown}/>
+}
+
+view Timeline(played: Performance, shown: viewing) {
+  <div class="timeline" role="group" aria-label="Look at a beat">
+    for beat in 0..=played.scene.last_beat() {
+      verdict = played.scene.cue_on(beat).map(cue => played.verdict(cue))
+      <button
+        class="plain beat"
+        class.played={played.is_played(beat)}
+        class.has-cue={verdict is not none}
+        class.hit={verdict is some(:hit)}
+        class.missed={verdict is some(:missed)}
+        aria-label="Look at beat {beat}"
+        aria-pressed={beat == shown.beat}
+        disabled={beat > shown.last_shown}
+        on.click={if beat == played.beat() { shown.follow() } else { shown.look_at(beat) }}
+      >
+        "{beat}"
+      </button>
+    }
+  </div>
+}
+
+pub view ScoreCard(run: RunView, shown: viewing) {
+  live scene = run.performance.scene
+
+  <section class="card stack">
+    <div class="row">
+      <h2>"Cues"</h2>
+      <strong class="end score">"{run.performance.score()} of {@scene.cues.size} hit"</strong>
+    </div>
+    <CueSheet scene={@scene} shown={shown.cue} on.pick={shown.look_at(value.beat)}>
+      view status(cue) {
+        <CueStatus run={run} expected={shown.expected} cue={cue}/>
+      }
+    </CueSheet>
+  </section>
+}
+
+view CueStatus(run: RunView, expected: Performance, cue: Cue) {
+  match run.performance.verdict(cue) {
+    :hit => <span class="badge success"><Icon name={icons.check}/>"Hit"</span>
+    :missed => <span class="badge danger"><Icon name={icons.x}/>"Missed"</span>
+    :to_come if run.is_over => <span class="badge">"Not played"</span>
+    :to_come => {
+      planned = forecast.filled_marks(expected, cue).size
+      <span class="badge" class.primary={planned == cue.marks.size}>
+        "{planned}/{cue.marks.size} planned"
+      </span>
+    }
+  }
+}

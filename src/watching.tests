@@ -1,0 +1,98 @@
+// What the stage shows as a run goes on, from the director's seat.
+import test_tabs { css }
+import server/scenarios { becomes_true, wait }
+import ./company { troupe }
+import ./main { play }
+import ./pencil { drawing }
+import ./reading { figures, score_card, squares_with }
+import ./runs { on_stage, perform, tracks_of }
+
+with scenarios
+
+test "the curtain rises for everyone when the director raises it" with test_tabs {
+  play(() => {
+    show = troupe()
+    (desk, wings) = (show.dee.open_tab("/shows/{show.id}"), show.ann.open_tab("/shows/{show.id}"))
+    expect wings.is_visible("Waiting for Dee to raise it.")
+      and not wings.is_visible("Raise the curtain")
+    desk.click("Raise the curtain")
+    expect becomes_true(2s, () => wings.is_visible("Beat 0"))
+    expect figures(wings, "actor") == "Ann on A1, Bo on E1" and figures(wings, "shadow") == ""
+    expect desk.is_visible("Waiting for Ann, Bo") and not wings.is_visible("Stop the run")
+  })
+}
+
+test "shadows trail by two beats, and the stage shows where they fall next" with test_tabs {
+  play(() => {
+    show = on_stage()
+    perform(show, "B1 E2  C1 D2  D1 D3  E1")
+    tab = show.dee.open_tab("/shows/{show.id}")
+    expect figures(tab, "actor") == "Ann on D1, Bo on D3"
+    expect figures(tab, "shadow") == "Ann's shadow on B1, Bo's shadow on E2"
+    expect figures(tab, "next_shadow") == "Ann's next shadow on C1, Bo's next shadow on D2"
+    expect tab.texts(css(".call .badge")) == ["Claimed E1", "Thinking"]
+    expect tab.is_visible("Waiting for Bo") and squares_with(tab, "mark") == "C1 B2 E2"
+
+    tab.click("Look at beat 2")
+    expect figures(tab, "shadow") == "Ann's shadow on A1, Bo's shadow on E1"
+    expect squares_with(tab, "filled") == "A1 C1 D2"
+  })
+}
+
+test "each cue lights up as it's played, and the hits are counted" with test_tabs {
+  play(() => {
+    show = on_stage()
+    tab = show.dee.open_tab("/shows/{show.id}")
+    perform(show, "B1 E2  C1 D2")
+    expect becomes_true(2s, () => squares_with(tab, "filled") == "A1 C1 D2")
+    expect score_card(tab) == ["1 of 2 hit", "Hit", "1/3 planned"]
+    wait(3s)
+    expect squares_with(tab, "mark") == "C1 B2 E2" and squares_with(tab, "filled") == ""
+
+    perform(show, "B1 E2  A1 E2")
+    expect becomes_true(2s, () => tab.is_visible("The company hit 1 of 2 cues."))
+    expect score_card(tab) == ["1 of 2 hit", "Hit", "Missed"] and tab.is_visible("Warm applause")
+    expect tab.texts(css(".beat.hit")) == ["2"] and tab.texts(css(".beat.missed")) == ["4"]
+    wait(1s)
+    tab.click("Run it again")
+    expect score_card(tab) == ["0 of 2 hit", "1/3 planned", "0/3 planned"]
+  })
+}
+
+test "pencilled routes are previewed, count for nothing yet, and warn of a collision"
+    with test_tabs {
+  play(() => {
+    show = on_stage()
+    show.ann.send(drawing(show, "A1 B1 C1 D1"))
+    show.bo.send(drawing(show, "E1 E2 D2 D1"))
+    tab = show.dee.open_tab("/shows/{show.id}")
+    expect score_card(tab) == ["0 of 2 hit", "3/3 planned", "1/3 planned"]
+    expect tab.is_visible("Ann and Bo would collide at D1 on beat 3.")
+    expect tab.attribute(css(".costume-1 polyline"), "points") == "458,58 458,158 358,158 358,58"
+    tab.click("Look at beat 2")
+    expect tab.is_visible("Preview of beat 2")
+      and figures(tab, "pencilled") == "Ann on C1, Bo on D2"
+    tab.click("Look at beat 4")
+    expect figures(tab, "shadow") == "Ann's shadow on C1, Bo's shadow on D2"
+  })
+}
+
+test "a director who is slow to confirm doesn't call the following beat" with test_tabs {
+  play(() => {
+    show = on_stage()
+    tab = show.dee.open_tab("/shows/{show.id}")
+    tab.click("Call beat 1")
+    perform(show, "B1 E2")
+    wait(2s)
+    tab.click("Call it")
+    expect tab.is_visible("Beat 1 has already been played.")
+    tab.click("Call beat 2")
+    tab.click("Call it")
+    expect tracks_of(show) == ["A1, B1, B1", "E1, E2, E2"]
+
+    tab.click("Stop the run")
+    tab.click("Stop it")
+    expect tab.is_visible("The run was stopped")
+    expect score_card(tab) == ["0 of 2 hit", "Missed", "Not played"]
+  })
+}
