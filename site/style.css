@@ -28,6 +28,7 @@ h2 { font-family: var(--font-heading); font-size: 1.15rem; font-weight: 500 }
 .prompt > :first-child { flex: 1 1 14rem; overflow-wrap: anywhere }
 .prompt > * { margin: 0 }
 .prompt small { display: block; color: var(--muted-foreground) }
+.footnotes { justify-content: center }
 
 /* Each actor's color. */
 .costume-0 { --costume: #c92a4b }

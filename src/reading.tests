@@ -22,3 +22,8 @@ pub fn figures(tab: BrowserTab, kind: Str) -> Text {
 
 // Gives the score, and then how each cue stands.
 pub fn score_card(tab: BrowserTab) -> List<Text> { tab.texts(css(".score, .cue .badge")) }
+
+// Clicks each of these squares in turn.
+pub fn pick(tab: BrowserTab, names: Str) {
+  for name in names.words() { tab.click(css("[data-square={name}]")) }
+}

@@ -1,34 +1,70 @@
 // A show's latest run, from the first beat to the curtain call.
+import icons { Icon }
+import widgets/menus
+import widgets/shortcuts
 import ../../share/forecast
 import ../../share/performance { end_of, Performance }
+import ../../src/pencil
 import ../../src/runs { RunView }
 import ../../src/shows { Playbill }
+import ./acting { ActorPrompt, pencilling }
 import ./directing { DirectorButtons, StartButton }
 import ./figures { Costume, Legend }
 import ./run_stage { RunStage, ScoreCard, viewing }
 
-pub view LiveRun(show: Playbill, run: RunView) {
-  live shown = viewing(run)
+pub view LiveRun(show: Playbill, saved: RunView) {
+  live run = acting.with_route(saved, Server.pencil.draw.pending_for(show.id)?.route)
+  live shown = viewing(@run)
+  live hand = pencilling(show.id, @run, on.draw: @shown.go_to(value), on.commit: @shown.follow())
+  var listener = shortcuts.Listener()
 
-  <div class="house">
+  <div
+    class="house"
+    on.keydown={
+      if @hand.part is none { return }
+      if @listener.press(event, acting.keys) is some(key) and not event.repeat { @hand.press(key) }
+    }
+  >
     <div class="stack">
-      <RunStage run={run} shown={@shown}/>
+      <RunStage
+        run={@run}
+        shown={@shown}
+        offered={@hand.offered}
+        is_pickable={@hand.part is not none}
+        on.pick={@hand.add(value)}
+      />
       <div class="card prompt" tabindex="-1">
-        if run.is_over {
-          <CurtainCall played={run.performance}/>
+        if @run.is_over {
+          <CurtainCall played={@run.performance}/>
           if show.is_director { <StartButton show={show} label="Run it again"/> }
+        } else if @hand.part is some(me) {
+          <ActorPrompt run={@run} me={me} hand={@hand}/>
         } else {
-          <Waiting run={run}/>
-          if show.is_director { <DirectorButtons id={show.id} run={run}/> }
+          <Waiting run={@run}/>
+          if show.is_director {
+            <DirectorButtons id={show.id} run={@run}/>
+          } else {
+            <span class="badge">"You're in the next run"</span>
+          }
         }
       </div>
-      <Legend/>
+      <div class="row footnotes">
+        <Legend/>
+        if @hand.part is not none { <KeyHelp/> }
+      </div>
     </div>
     <aside class="stack">
-      <ScoreCard run={run} shown={@shown}/>
-      if not run.is_over { <CallBoard run={run} expected={@shown.expected}/> }
+      <ScoreCard run={@run} shown={@shown}/>
+      if not @run.is_over { <CallBoard run={@run} expected={@shown.expected}/> }
     </aside>
   </div>
+}
+
+view KeyHelp() {
+  <menus.Popover popup_label="Keys" class="ghost small wide-only">
+    view label() { <Icon name={icons.keyboard}/> "Keys" }
+    <shortcuts.Sheet commands={acting.keys}/>
+  </menus.Popover>
 }
 
 view Waiting(run: RunView) {

@@ -25,6 +25,10 @@ pub helper viewing(run: RunView) {
   pub fn look_at(wanted: Int) { @chosen = wanted }
   pub fn follow() { @chosen = none }
 
+  pub fn go_to(wanted: Int) {
+    if wanted == @latest { follow() } else { look_at(wanted) }
+  }
+
   task linger_on_a_cue {
     restart on @latest
 
@@ -97,7 +101,7 @@ view Timeline(played: Performance, shown: viewing) {
         aria-label="Look at beat {beat}"
         aria-pressed={beat == shown.beat}
         disabled={beat > shown.last_shown}
-        on.click={if beat == played.beat() { shown.follow() } else { shown.look_at(beat) }}
+        on.click={shown.go_to(beat)}
       >
         "{beat}"
       </button>

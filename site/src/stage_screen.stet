@@ -10,7 +10,7 @@ view StageScreen(id: Text) at "/shows/{id}" in ShowLayout {
   live latest = await Server.runs.latest(id)
 
   if @latest is some(run) {
-    <LiveRun key={run.number} show={@show} run={run}/>
+    <LiveRun key={run.number} show={@show} saved={run}/>
   } else {
     <GreenRoom show={@show}/>
   }

@@ -1,0 +1,127 @@
+// Taking steps through the page.
+import test_tabs { BrowserTab, css }
+import server/scenarios { becomes_true, wait }
+import ./company { cast_in, Troupe }
+import ./main { play }
+import ./reading { figures, pick, score_card, squares_with }
+import ./runs { on_stage, perform, stepping, tracks_of }
+
+with scenarios
+
+fn anns_tab(show: Troupe) -> BrowserTab { show.ann.open_tab("/shows/{show.id}") }
+fn bos_tab(show: Troupe) -> BrowserTab { show.bo.open_tab("/shows/{show.id}") }
+
+test "two actors pencil their routes, commit them beat by beat, and hit every cue" with test_tabs {
+  play(() => {
+    show = on_stage()
+    (ann, bo) = (anns_tab(show), bos_tab(show))
+    expect squares_with(ann, "offered") == "B1 A2" and ann.is_disabled("Commit")
+    pick(ann, "B1 C1 B1 B2")
+    expect ann.has_text(css(".prompt"), "Your shadow will fall on B1 on beat 3.")
+    pick(bo, "E2 D2 E2")
+    bo.click("Stand still")
+    expect figures(bo, "shadow") == "Ann's shadow on C1, Bo's shadow on D2"
+    expect score_card(bo) == ["0 of 2 hit", "3/3 planned", "3/3 planned"]
+
+    for (anns, bos) in [("B1", "E2"), ("C1", "D2"), ("B1", "E2"), ("B2", "E2")] {
+      wait(2s)
+      ann.click("Commit {anns}")
+      expect ann.is_visible("You've claimed {anns}") and ann.is_disabled(css(".prompt .primary"))
+      bo.click("Commit {bos}")
+    }
+
+    expect becomes_true(2s, () => ann.is_visible("A standing ovation!"))
+    expect score_card(ann) == ["2 of 2 hit", "Hit", "Hit"]
+  })
+}
+
+test "the keys pencil, rub out and commit, but can't rub out a committed step" with test_tabs {
+  play(() => {
+    show = on_stage()
+    tab = anns_tab(show)
+    for key in ["right", "backspace", "down", "s", "right"] { tab.press(key) }
+    expect figures(tab, "pencilled") == "Ann on B2, Bo on E1"
+      and tab.is_visible("Preview of beat 3")
+    for key in ["c", "backspace", "backspace", "backspace"] { tab.press(key) }
+    expect tracks_of(show) == ["A1, A2", "E1"] and tab.is_disabled("Rub out")
+  })
+}
+
+test "a square that can't be reached is explained, and another first step starts over"
+    with test_tabs {
+  play(() => {
+    tab = anns_tab(on_stage())
+    pick(tab, "B1 C2 E3")
+    expect tab.has_text(css(".toasts"), "There's no room to stand on C2.")
+    expect tab.has_text(css(".toasts"), "E3 is too far.") and tab.is_enabled("Commit B1")
+    pick(tab, "A2")
+    expect tab.is_enabled("Commit A2")
+  })
+}
+
+test "an actor whose square is claimed under them is told, and can go elsewhere" with test_tabs {
+  play(() => {
+    show = on_stage()
+    perform(show, "B1 D1")
+    (ann, bo) = (anns_tab(show), bos_tab(show))
+    pick(ann, "C1")
+    pick(bo, "C1")
+    wait(2s)
+    bo.set_network(:late_request(1s))
+    bo.click("Commit C1")
+    ann.click("Commit C1")
+    bo.set_network(:ok)
+    wait(5s)
+    expect bo.has_text(css(".prompt"), "Ann has just claimed C1.") and bo.is_disabled("Commit C1")
+    pick(bo, "D2")
+    bo.click("Commit D2")
+    expect tracks_of(show) == ["A1, B1, C1", "E1, D1, D2"]
+    expect not bo.has_text(css("body"), "has just claimed")
+  })
+}
+
+test "one press commits one step, whatever the network does" with test_tabs {
+  play(() => {
+    show = on_stage()
+    show.bo.send(stepping(show, 1, "E2"))
+    tab = anns_tab(show)
+    pick(tab, "B1 C1")
+    tab.set_network(each(:lost_request(1), :lost_reply(1), :repeat(5s)))
+    tab.click("Commit B1")
+    wait(45s)
+    expect tracks_of(show) == ["A1, B1", "E1, E2"] and tab.is_enabled("Commit C1")
+  })
+}
+
+test "a double click doesn't commit the following beat too" with test_tabs {
+  play(() => {
+    show = on_stage()
+    show.bo.send(stepping(show, 1, "E2"))
+    tab = anns_tab(show)
+    pick(tab, "B1 C1")
+    tab.double_click("Commit B1")
+    wait(2s)
+    expect tracks_of(show) == ["A1, B1", "E1, E2"]
+  })
+}
+
+test "pencilling shows at once on a slow connection, and lasts through a reload" with test_tabs {
+  play(() => {
+    tab = anns_tab(on_stage())
+    tab.set_network(:late_request(1s))
+    pick(tab, "A2 A3 B3")
+    expect figures(tab, "pencilled") == "Ann on B3, Bo on E1"
+    tab.set_network(:ok)
+    wait(5s)
+    tab.reload()
+    expect tab.texts(css(".route text")) == ["1", "2", "3"]
+  })
+}
+
+test "a latecomer watches, and has nothing to press" with test_tabs {
+  play(() => {
+    show = on_stage()
+    tab = cast_in(show.dee, show.id, "Cy").open_tab("/shows/{show.id}")
+    expect tab.is_visible("You're in the next run") and tab.count(css(".prompt button")) == 0
+  })
+}
