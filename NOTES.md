@@ -24,7 +24,7 @@ The brief leaves these open. Each has the answer that the app gives today.
 - **Anyone who is signed in** can start a show, which they then direct, or join one with its invitation code. Without the code, they can't tell that a show exists.
 - **The company** is a show's director and its actors. Only they see its scene, its runs, its pencilled routes and its whispers. Nobody whispers in someone else's name.
 - **An actor** commits and pencils their own steps, and nobody else's. They can leave the company.
-- **The director** alone sets the scene, sees and renews the invitation code, dismisses actors, starts and stops runs, calls a beat, and deletes the show. They can't move an actor.
+- **The director** alone sets the scene, sees and renews the invitation code, dismisses actors, starts and stops runs, calls a beat, and closes the show, which deletes it with its runs. They can't move an actor.
 - **Staff and admins** look after accounts. That gives them no way into a show.
 
 ## Other rules

@@ -119,3 +119,14 @@ test "when one actor leaves, the next takes their entrance, and can be dismissed
     expect desk.is_visible("Nobody has joined yet.")
   })
 }
+
+test "when the director closes a show, an actor who is looking at it is told" with test_tabs {
+  play(() => {
+    Troupe { id, dee, ann, .. } = troupe()
+    (desk, tab) = (dee.open_tab("/shows/{id}/company"), ann.open_tab("/shows/{id}"))
+    desk.click("Close the show for good")
+    desk.click("Close it")
+    expect desk.is_visible("The stage is dark")
+    expect becomes_true(5s, () => tab.has_text(css("h1"), "That show has closed"))
+  })
+}

@@ -1,4 +1,5 @@
-// Starting a show, and reading the ones that someone is in.
+// Starting, revising and closing a show, and reading the ones that someone is in.
+import calls { Edit }
 import server/backend { Tx, User }
 import ../share/scene { ReadyScene, Scene }
 import ./access
@@ -51,4 +52,24 @@ export mutation create(
   db.shows.insert(id, Show { title, director_id: user.id, scene })
   company.issue_code(edit db, edit tx, id)
   id
+}
+
+// What a director can revise.
+pub data Script { title: Title, scene: Scene }
+
+// A run that's under way keeps the scene that it began with.
+export mutation revise(user: User, edit db: State, id: Text, change: Edit<Script>) -> Script {
+  show = access.director(db, user, id).show
+  revised = change.over(Script { title: show.title, scene: show.scene })
+  if revised.scene.problem() is some(problem) { fail calls.invalid(problem) }
+  db.shows.put(id, Show { ..show, title: revised.title, scene: revised.scene })
+  revised
+}
+
+export mutation close(user: User, edit db: State, id: Text) {
+  _ = access.director(db, user, id)
+  db.shows.remove(id)
+  db.invitations.remove(id)
+  _ = db.runs.remove_range(:under(id))
+  _ = db.routes.remove_range(:under(id))
 }

@@ -2,8 +2,10 @@ import test_tabs { css }
 import server/scenarios
 import ../share/scene { duet }
 import ./account { joined }
+import ./company { Troupe, troupe }
 import ./main { play }
 import ./reading { squares_with }
+import ./runs { on_stage, perform }
 
 with scenarios
 
@@ -37,5 +39,45 @@ test "a stranger can't list a show or open it" {
     (id, mal) = (joined("Dee").send(Server.shows.create("Dusk", duet())), joined("Mal"))
     expect mal.send(Server.shows.mine()).is_empty()
     expect mal.send(Server.shows.playbill(id)) fails e and e.kind is :not_found
+  })
+}
+
+pub fn revision(change: fn(edit Scene)) -> Edit<Script> {
+  var revised = duet()
+  change(edit revised)
+  Edit.of(Script { title: "Dusk", scene: duet() }, Script { title: "Dusk", scene: revised })
+}
+
+test "moving a mark during a run doesn't change that run's score" {
+  play(() => {
+    show = on_stage()
+    perform(show, "B1 E1  C1 E1")
+    _ = show.dee.send(Server.shows.revise(show.id, revision(it => it.cues[1].marks.truncate(2))))
+    expect show.ann.send(Server.runs.latest(show.id))?.performance.score() == 0
+  })
+}
+
+test "a revision is refused from an actor, from a screen that's behind, or if it can't be played" {
+  play(() => {
+    Troupe { id, dee, ann, .. } = troupe()
+    expect dee.send(Server.shows.revise(id, revision(it => it.cues[0].marks.clear()))) fails e
+      and e.message == "“Bow” needs at least one mark."
+    widening = Server.shows.revise(id, revision(it => { it.columns = 6 }))
+    expect ann.send(widening) fails e and e.kind is :forbidden
+    _ = dee.send(widening)
+    expect dee.send(Server.shows.revise(id, revision(it => { it.rows = 4 }))) fails e
+      and e.code == "changed_elsewhere"
+  })
+}
+
+test "only the director closes a show, and its runs and its code go with it" {
+  play(() => {
+    Troupe { id, dee, ann, .. } = on_stage()
+    code = dee.send(Server.company.code(id))
+    expect ann.send(Server.shows.close(id)) fails e and e.kind is :forbidden
+    dee.send(Server.shows.close(id))
+    expect ann.send(Server.runs.latest(id)) fails e
+      and e.message.starts_with("That show has closed")
+    expect ann.send(Server.company.join(code)) fails e and e.kind is :not_found
   })
 }

@@ -33,7 +33,12 @@ view CompanyScreen(id: Text) at "/shows/{id}/company" in ShowLayout {
       </ul>
     </section>
     <aside class="stack">
-      if @show.is_director { <InvitationCard id={id}/> } else { <LeaveButton id={id}/> }
+      if @show.is_director {
+        <InvitationCard id={id}/>
+        <CloseButton id={id}/>
+      } else {
+        <LeaveButton id={id}/>
+      }
     </aside>
   </div>
 }
@@ -69,4 +74,18 @@ view LeaveButton(id: Text) {
   }
 
   <button on.click={leave()}>"Leave the company"</button>
+}
+
+view CloseButton(id: Text) {
+  action close() {
+    skip if running
+
+    detail = "It will be deleted for the whole company, with all of its runs."
+    if await dialog.confirm("Close this show?", detail, accept: "Close it", is_destructive: true) {
+      await Server.shows.close(id)
+      router.replace("/")
+    }
+  }
+
+  <button on.click={close()}>"Close the show for good"</button>
 }

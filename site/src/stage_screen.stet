@@ -9,7 +9,8 @@ view StageScreen(id: Text) at "/shows/{id}" in ShowLayout {
   live show = await Server.shows.playbill(id)
   live latest = await Server.runs.latest(id)
 
-  if @latest is some(run) {
+  // A run that's over stays up until the director sets a different scene.
+  if @latest is some(run) and (not run.is_over or run.performance.scene == @show.scene) {
     <LiveRun key={run.number} show={@show} saved={run}/>
   } else {
     <GreenRoom show={@show}/>
