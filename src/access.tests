@@ -1,3 +1,4 @@
+import calls { Edit }
 import server/access_test { Customer }
 import server/scenarios { anonymous }
 import server/two_worlds
@@ -7,7 +8,7 @@ import ./account { joined, signed_in }
 import ./company { cast_in }
 import ./main { play }
 import ./people { invited }
-import ./shows
+import ./shows { Script }
 import ./runs
 import ./pencil
 
@@ -53,7 +54,9 @@ fn set_up_users(name: Str) -> Customer {
   ((clerk, _), (leaver, leaver_id)) =
     (invited("clerk-{name}", :staff), invited("left-{name}", :staff))
   trio = Scene { ..duet(), entrances: squares("A1 E1 A3") }
-  show_id = user.send(Server.shows.create("{name}'s show", trio))
+  show_id = user.send(Server.shows.create("{name}'s show", duet()))
+  script = Script { title: "{name}'s show", scene: duet() }
+  _ = user.send(Server.shows.revise(show_id, Edit.of(script, Script { ..script, scene: trio })))
   actor = cast_in(user, show_id, "actor-{name}")
   (dismissed, dismissed_id) = invited("dismissed-{name}")
   for person in [copy dismissed, copy leaver] {

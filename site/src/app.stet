@@ -9,8 +9,9 @@ import ./home_screen
 import ./invitation
 import ./people_screen
 import ./reset_screens
-import ./stage_screen
+import ./scene_screen
 import ./sign_in { SignInForm }
+import ./stage_screen
 
 // The page's settings, which an ordinary app leaves as they are.
 const config = site.Config {}

@@ -16,6 +16,9 @@ pub view ShowLayout(id: Text, children: view()) at "/shows/{id}" in MemberLayout
     </hgroup>
     <nav aria-label="This show">
       <ScreenLink screen="" href="/shows/{id}">"Stage"</ScreenLink>
+      if @show.is_director {
+        <ScreenLink screen="scene" href="/shows/{id}/scene">"Scene"</ScreenLink>
+      }
       <ScreenLink screen="company" href="/shows/{id}/company">"Company"</ScreenLink>
     </nav>
   </header>

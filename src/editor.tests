@@ -1,0 +1,69 @@
+// Setting a scene through the page.
+import test_tabs { css }
+import server/scenarios
+import ../share/scene { cue_of, duet, Scene }
+import ../share/square { squares }
+import ./company { cast_in, Troupe, troupe }
+import ./main { play }
+import ./reading { pick }
+import ./runs { on_stage }
+import ./shows
+
+with scenarios
+
+fn saved_scene(show: Troupe) -> Scene { show.ann.send(Server.shows.playbill(show.id)).scene }
+
+test "a director resizes the stage, dresses it and rewrites its cues" with test_tabs {
+  play(() => {
+    show = troupe()
+    tab = show.dee.open_tab("/shows/{show.id}/scene")
+    tab.type("Columns", "4")
+    tab.click("Remove this cue")
+    tab.click("Add a cue")
+    tab.type("Cue name", "Exit")
+    tab.type("On beat", "7")
+    pick(tab, "A3 B3 C3 B3")
+    tab.click("Entrances")
+    pick(tab, "D1")
+    tab.click("Scenery")
+    pick(tab, "B2 C2")
+    tab.click(css(".cue b", text: "Meet"))
+    expect tab.value("Cue name") == "Meet" and tab.value("On beat") == "2"
+    tab.click("Save the scene")
+    expect saved_scene(show) == Scene {
+      columns: 4,
+      rows: 3,
+      scenery: squares("B2"),
+      entrances: squares("A1 D1"),
+      cues: [cue_of("Meet", 2, "A1 C1 D2"), cue_of("Exit", 7, "A3 C3")],
+    }
+  })
+}
+
+test "the editor warns of a mark that's out of reach, and won't save a cue with none"
+    with test_tabs {
+  play(() => {
+    show = troupe()
+    tab = show.dee.open_tab("/shows/{show.id}/scene")
+    tab.click(css(".cue b", text: "Meet"))
+    pick(tab, "C3")
+    expect tab.is_visible("Nobody can reach C3 by beat 2.")
+    tab.click("Add a cue")
+    tab.click("Save the scene")
+    expect tab.is_visible("“A new cue” needs at least one mark.") and saved_scene(show) == duet()
+  })
+}
+
+test "an improvised scene fits the cast, and takes the last run's place on the stage"
+    with test_tabs {
+  play(() => {
+    show = on_stage()
+    show.dee.send(Server.runs.stop(show.id, 1))
+    _ = cast_in(show.dee, show.id, "Cy")
+    tab = show.dee.open_tab("/shows/{show.id}")
+    tab.click("Scene")
+    tab.click("Fiendish")
+    tab.click("Save the scene")
+    expect saved_scene(show).entrances.size == 3 and tab.is_visible("Every part is cast.")
+  })
+}
