@@ -15,6 +15,7 @@ h2 { font-family: var(--font-heading); font-size: 1.15rem; font-weight: 500 }
 
 /* A stage or a list, with a column of cards beside it. */
 .house { display: grid; grid-template-columns: minmax(0, 1fr) 22rem; gap: 1.5rem; align-items: start }
+.house, .house form { max-width: none }
 .house .card { padding: 1rem; --gap: 0.65rem }
 .one-line { display: grid; grid-template-columns: minmax(0, 1fr) auto; gap: 0.5rem }
 .pair { display: grid; grid-template-columns: 1fr 1fr; gap: 0.75rem }
