@@ -5,12 +5,13 @@ import server/two_worlds
 import ../share/scene { duet, Scene }
 import ../share/square { at, squares }
 import ./account { joined, signed_in }
-import ./company { cast_in }
+import ./company { cast_in, troupe }
 import ./main { play }
 import ./people { invited }
 import ./shows { Script }
 import ./runs
 import ./pencil
+import ./whispers
 
 // This fails if a user can see or change what's another's, or use what's only for staff. It finds
 // each export by itself.
@@ -24,8 +25,7 @@ test "each route keeps users apart" with scenarios {
 }
 
 // The test above lets a `:shared` route send anything. This one plays a scene twice, changing only
-// a secret, and fails if any route then sends an outsider something different. Copy it for each
-// thing that your app hides, such as a private title or a bid.
+// a secret, and fails if any route then sends an outsider something different.
 test "only staff can tell what a member's email address is" with scenarios {
   set_time_limit(5m)
   two_worlds.run(play, worlds => {
@@ -37,6 +37,19 @@ test "only staff can tell what a member's email address is" with scenarios {
       () => admin.post_call(Server.people.invite("Ann", "ann@example.com", :member)),
       () => admin.post_call(Server.people.invite("Ann", "amy@example.com", :member)),
     )
+  })
+}
+
+test "a stranger or an admin can't tell that a company is performing or whispering" with scenarios {
+  set_time_limit(5m)
+  two_worlds.run(play, worlds => {
+    (show, stranger, admin) = (troupe(), joined("Mal"), signed_in("admin"))
+    _ = stranger.send(Server.shows.create("Dawn", duet()))
+    _ = worlds.secretly(owner: show.ann, outsiders: [stranger, admin, anonymous()], () => {
+      show.dee.send(Server.runs.start(show.id))
+      show.ann.send(Server.runs.step(show.id, 1, 1, at("B1")))
+      show.ann.post_call(Server.whispers.send(show.id, "Go left"))
+    })
   })
 }
 
@@ -67,6 +80,7 @@ fn set_up_users(name: Str) -> Customer {
   user.send(Server.runs.call_beat(show_id, 1, 1))
   actor.send(Server.runs.step(show_id, 1, 2, at("B1")))
   actor.send(Server.pencil.draw(show_id, 1, squares("A1 A1 B1 C1")))
+  user.send(Server.whispers.send(show_id, "Places, says {name}"))
   Customer {
     people: [copy user, actor],
     staff: [copy admin, copy clerk],  // They may see every user's data.

@@ -10,6 +10,7 @@ import ./reset
 import ./runs
 import ./shows
 import ./state { database }
+import ./whispers
 
 // To keep one user from filling the server, add `calls_per_tenant` (`stet doc OVERLOAD`).
 pub fn config() -> http.Config {
@@ -27,6 +28,7 @@ pub fn add(edit router: backend.Router) {
   reset.add_routes(edit router)
   runs.add_routes(edit router)
   shows.add_routes(edit router)
+  whispers.add_routes(edit router)
   backend.add_sign_out(edit router, database)
   router.background(() => account_mail.send_codes(database))
   router.background(() => account_mail.send_links(database))

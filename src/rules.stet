@@ -91,3 +91,13 @@ fn routes_are_own(before: State, after: State, user_id: Str) -> Bool {
     actor_id == user_id or (new_route is none and not after.shows.has(show_id))
   })
 }
+
+// ## Whispers
+
+fn whispers_are_own(before: State, after: State, user_id: Str) -> Bool {
+  after.whispers.all_changes(before.whispers, (key, _, new_whisper) => {
+    (show_id, _, author_id) = key
+    show = after.shows.get(show_id) else return new_whisper is none
+    author_id == user_id and show.includes(user_id)
+  })
+}

@@ -72,4 +72,5 @@ export mutation close(user: User, edit db: State, id: Text) {
   db.invitations.remove(id)
   _ = db.runs.remove_range(:under(id))
   _ = db.routes.remove_range(:under(id))
+  _ = db.whispers.remove_range(:under(id))
 }

@@ -61,6 +61,11 @@ pub fn Run.is_over(self) -> Bool { @is_stopped or @performance.is_finished() }
 
 pub data Route { run_number: Int, squares: Track }
 
+pub type WhisperText = Text
+  where not it.is_blank() and it.char_count() <= 280, "Whisper up to 280 characters."
+
+pub data Whisper { text: WhisperText, sent: Moment }
+
 // A private row's owner is its show.
 pub type State {
   // By user id. Show these to others, and not email addresses.
@@ -71,6 +76,8 @@ pub type State {
     store.Table(),
   pub runs: store.Table<(Text, Int), Run> = store.Table(),       // by show and number
   pub routes: store.Table<(Text, Text), Route> = store.Table(),  // by show and actor
+  // By show, id and author. The author is in the key so that the rules needn't read the row.
+  pub whispers: store.Table<(Text, Text, Text), Private<Whisper>> = store.Table(),
 }
 
 pub State is store.Tables
@@ -100,7 +107,7 @@ pub State is saved_state.Stored {
   // nothing is saved.
   fn rules(before: State, after: State, edit tx: saved_state.Tx) {
     // A new table won't compile until it's listed here. Give it a rule, or write `name: _`.
-    State { names, shows: _, invitations: _, runs: _, routes: _ } = after
+    State { names, shows: _, invitations: _, runs: _, routes: _, whispers: _ } = after
 
     only_own_name = names.all_changes(before.names, (member_id, _, _) => member_id == tx.user_id)
     tx.guard_rule(
@@ -153,5 +160,11 @@ pub State is saved_state.Stored {
     kept_routes =
       tx.keeps_rule("nobody pencils someone else's route", routes_are_own(before, after, user_id))
     proved require kept_routes
+
+    kept_whispers = tx.keeps_rule(
+      "only the company whispers, each in their own name",
+      whispers_are_own(before, after, user_id),
+    )
+    proved require kept_whispers
   }
 }

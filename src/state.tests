@@ -100,3 +100,13 @@ test "nobody pencils someone else's route" {
   expect is_allowed(user_id, current => current.routes.put(("show", "ann"), route))
     == (user_id == "ann")
 }
+
+fn may_whisper(user_id: Str, author_id: Str) -> Bool {
+  whisper = Private("show", Whisper { text: "Psst", sent: Moment.epoch() })
+  is_allowed(user_id, current => current.whispers.put(("show", "1", author_id), whisper))
+}
+
+test "only the company whispers, each in their own name" {
+  expect may_whisper("ann", "ann") and may_whisper("dee", "dee")
+  expect not may_whisper("dee", "ann") and not may_whisper("mal", "mal")
+}

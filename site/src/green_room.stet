@@ -5,6 +5,7 @@ import ./directing { StartButton }
 import ./figures { Entrances }
 import ./invitation { InvitationCard }
 import ./stage { Stage }
+import ./whisper_card { WhisperCard }
 
 pub view GreenRoom(show: Playbill) {
   var beat = 0
@@ -29,6 +30,7 @@ pub view GreenRoom(show: Playbill) {
         <h2>"Cues"</h2>
         <CueSheet scene={show.scene} shown={@cue} on.pick={@beat = value.beat}/>
       </section>
+      <WhisperCard id={show.id}/>
     </aside>
   </div>
 }

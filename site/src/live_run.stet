@@ -11,6 +11,7 @@ import ./acting { ActorPrompt, pencilling }
 import ./directing { DirectorButtons, StartButton }
 import ./figures { Costume, Legend }
 import ./run_stage { RunStage, ScoreCard, viewing }
+import ./whisper_card { WhisperCard }
 
 pub view LiveRun(show: Playbill, saved: RunView) {
   live run = acting.with_route(saved, Server.pencil.draw.pending_for(show.id)?.route)
@@ -56,6 +57,7 @@ pub view LiveRun(show: Playbill, saved: RunView) {
     <aside class="stack">
       <ScoreCard run={@run} shown={@shown}/>
       if not @run.is_over { <CallBoard run={@run} expected={@shown.expected}/> }
+      <WhisperCard id={show.id}/>
     </aside>
   </div>
 }

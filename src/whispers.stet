@@ -1,0 +1,31 @@
+// A company's chat, for agreeing on who takes which mark.
+import server/backend { Tx, User }
+import server/private_rows { Private }
+import ./access
+import ./account
+import ./state { State }
+
+pub type WhisperText = state.WhisperText
+
+pub data Whisper { key id: Text, author: Text, text: Text, sent: Moment }
+
+const shown_count = 100
+
+// Gives the latest whispers, with the newest first.
+export query recent(user: User, db: State, id: Text) -> List<Whisper> {
+  member = access.member(db, user, id)
+  var found = List<Whisper>()
+  newest_first = db.whispers.all().under(id).reversed().limit(shown_count).to_list()
+  for ((_, whisper_id, author_id), stored) in newest_first {
+    said = access.open(member, stored) else panic("a whisper belongs to its show")
+    author = account.name_of(db, author_id)
+    found.push(Whisper { id: whisper_id, author, text: said.text, sent: said.sent })
+  }
+
+  found
+}
+
+export mutation send(user: User, edit db: State, edit tx: Tx, id: Text, text: WhisperText) {
+  _ = access.member(db, user, id)
+  db.whispers.insert((id, tx.new_id(), user.id), Private(id, state.Whisper { text, sent: tx.now }))
+}

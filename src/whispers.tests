@@ -1,0 +1,31 @@
+import test_tabs { css }
+import server/scenarios { becomes_true }
+import ./company { Troupe, troupe }
+import ./main { play }
+import ./runs { on_stage, tracks_of }
+
+with scenarios
+
+test "whispers reach the company in order, and typing one takes no step" with test_tabs {
+  play(() => {
+    show = on_stage()
+    (ann, bo) = (show.ann.open_tab("/shows/{show.id}"), show.bo.open_tab("/shows/{show.id}"))
+    show.dee.send(Server.whispers.send(show.id, "Places!"))
+    ann.press("right")
+    ann.press_in("Whisper", "c")
+    ann.type("Whisper", "I'll take C1")
+    ann.click("Send")
+    said: List<Text> = ["Ann", "I'll take C1", "Dee", "Places!"]
+    expect becomes_true(2s, () => bo.texts(css(".whispers b, .whispers p")) == said)
+    expect ann.value("Whisper") == "" and tracks_of(show) == ["A1", "E1"]
+  })
+}
+
+test "only the latest hundred whispers are shown" {
+  play(() => {
+    Troupe { id, ann, .. } = troupe()
+    for number in 1..=101 { ann.send(Server.whispers.send(id, "{number}")) }
+    shown = ann.send(Server.whispers.recent(id))
+    expect shown.size == 100 and shown[0].text == "101" and shown[99].text == "2"
+  })
+}
