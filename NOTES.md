@@ -36,4 +36,4 @@ The brief leaves these open. Each has the answer that the app gives today.
 - An invitation code works until it's renewed. Dismissing an actor renews it.
 - A pencilled route claims nothing, and is dropped if its actor goes another way. The preview takes everyone to stand still where their route ends.
 - The editor warns of a cue with too many marks, or with one that's out of reach, but still saves it. A cue with no warning may be impossible too.
-- A company sees its latest 100 whispers, including those from before a member joined.
+- A company sees its latest 100 whispers and 100 runs, including those from before a member joined.

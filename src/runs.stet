@@ -21,7 +21,7 @@ pub data RunView {
   is_over: Bool,
 }
 
-fn RunView.new(db: State, member: Member, number: Int) -> RunView {
+pub fn RunView.new(db: State, member: Member, number: Int) -> RunView {
   run = member.run(db, number)
   RunView {
     number,
@@ -47,7 +47,7 @@ fn current_routes(db: State, member: Member, number: Int, run: Run) -> List<Trac
   routes
 }
 
-fn cast_names(db: State, run: Run) -> List<Text> { run.cast.map(id => account.name_of(db, id)) }
+pub fn cast_names(db: State, run: Run) -> List<Text> { run.cast.map(id => account.name_of(db, id)) }
 
 pub fn latest_for(db: State, member: Member) -> RunView? {
   number = db.run_count(member.show_id)

@@ -5,6 +5,7 @@ import site
 import ./layout { Layout }
 import ./account_screen
 import ./company_screen
+import ./history_screens
 import ./home_screen
 import ./invitation
 import ./people_screen

@@ -1,0 +1,70 @@
+// The list of a show's runs, and the replay of one.
+import icons { Icon }
+import extra/data_table
+import widgets/relative_time { RelativeTime }
+import ../../src/history
+import ./figures { Legend }
+import ./run_stage { RunStage, ScoreCard, viewing }
+import ./show_layout { ShowLayout }
+
+view RunsScreen(id: Text) at "/shows/{id}/runs" in ShowLayout {
+  live summaries = await Server.history.list(id)
+  live columns = [
+    data_table.column("number", "Run"),
+    data_table.column("hit", "Cues hit"),
+    data_table.column("ending", "Ending"),
+    data_table.column("cast", "Cast"),
+    data_table.column("started", "Started"),
+  ]
+  live table = data_table.table(@summaries, run => "{run.number}", @columns)
+
+  if @summaries.is_empty() {
+    <p class="empty">"Each run will be listed here, to replay beat by beat."</p>
+  } else {
+    <data_table.Table table={@table} label="Runs">
+      view cell(run, field) {
+        match field {
+          "number" => <a class="row-link" href="/shows/{id}/runs/{run.number}">
+            "Run {run.number}"
+          </a>
+          "hit" => "{run.hit} of {run.cues}"
+          "ending" => <span class="badge" class.success={run.ending is :perfect}>
+            {run.ending.label}
+          </span>
+          "cast" => "{run.cast}"
+          else => <RelativeTime at={run.started} is_past={true}/>
+        }
+      }
+    </data_table.Table>
+    if @table.page_count > 1 { <data_table.Footer table={@table}/> }
+  }
+}
+
+view ReplayScreen(id: Text, number: Int) at "/shows/{id}/runs/{number}" in ShowLayout {
+  live run = await Server.history.replay(id, number)
+  live shown = viewing(@run)
+
+  action play_back() {
+    restart if running
+
+    for beat in 0..=@run.performance.beat() {
+      @shown.look_at(beat)
+      await sleep(1s)
+
+      // Choosing another beat ends the replay.
+      if @shown.beat != beat { return }
+    }
+  }
+
+  <div class="house">
+    <div class="stack">
+      <RunStage run={@run} shown={@shown}/>
+      <div class="card prompt">
+        <div><h2>"Run {number}"</h2><small>"With {@run.cast.join(", ")}"</small></div>
+        <button class="primary" on.click={play_back()}><Icon name={icons.play}/>"Replay"</button>
+      </div>
+      <Legend/>
+    </div>
+    <aside><ScoreCard run={@run} shown={@shown}/></aside>
+  </div>
+}

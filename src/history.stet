@@ -1,0 +1,58 @@
+// A show's earlier runs.
+import fields
+import server/backend { User }
+import ./access
+import ./access { Member }
+import ./runs { RunView }
+import ./state { State }
+
+pub table Ending | label: Str {
+  under_way      | "Under way"
+  stopped        | "Stopped"
+  finished       | "Finished"
+  perfect        | "Standing ovation"
+}
+
+pub data RunSummary {
+  number: Int,
+  started: Moment,
+  cast: Text,
+  hit: Int,
+  cues: Int,
+  ending: Ending,
+}
+
+pub RunSummary is fields.Fields
+
+const listed_count = 100
+
+// Lists the latest runs, with the newest first.
+export query list(user: User, db: State, id: Text) -> List<RunSummary> {
+  member = access.member(db, user, id)
+  latest = db.run_count(id)
+  List.filled_by(min(latest, listed_count), age => summary(db, member, latest - age))
+}
+
+fn summary(db: State, member: Member, number: Int) -> RunSummary {
+  run = member.run(db, number)
+  (hit, cues) = (run.performance.score(), run.performance.scene.cues.size)
+  RunSummary {
+    number,
+    started: run.started,
+    cast: runs.cast_names(db, run).join(", "),
+    hit,
+    cues,
+    ending: ending_of(run.is_over(), run.is_stopped, hit == cues),
+  }
+}
+
+table ending_of(is_over: Bool, is_stopped: Bool, hit_all: Bool) -> Ending {
+  false | _     | _     => :under_way
+  true  | true  | _     => :stopped
+  true  | false | false => :finished
+  true  | false | true  => :perfect
+}
+
+export query replay(user: User, db: State, id: Text, number: Int) -> RunView {
+  RunView(db, access.member(db, user, id), number)
+}

@@ -1,0 +1,32 @@
+import test_tabs { css }
+import server/scenarios { wait }
+import ./main { play }
+import ./reading { figures, score_card }
+import ./runs { on_stage, perform }
+
+with scenarios
+
+test "each run is listed with its score, and can be replayed" with test_tabs {
+  play(() => {
+    show = on_stage()
+    for steps in ["B1 E2  C1 D2  B1 E2  A1 E2", "B1 E2  C1 D2  B1 E2  B2 E2"] {
+      perform(show, steps)
+      show.dee.send(Server.runs.start(show.id))
+    }
+
+    show.dee.send(Server.runs.stop(show.id, 3))
+    show.dee.send(Server.runs.start(show.id))
+    tab = show.bo.open_tab("/shows/{show.id}/runs")
+    expect tab.texts(css("tbody a")) == ["Run 4", "Run 3", "Run 2", "Run 1"]
+    expect tab.texts(css("tbody td:nth-child(2)")) == ["0 of 2", "0 of 2", "2 of 2", "1 of 2"]
+    expect tab.texts(css("tbody .badge"))
+      == ["Under way", "Stopped", "Standing ovation", "Finished"]
+
+    tab.click("Run 1")
+    expect score_card(tab) == ["1 of 2 hit", "Hit", "Missed"]
+    tab.click("Replay")
+    expect figures(tab, "actor") == "Ann on A1, Bo on E1"
+    wait(2500ms)
+    expect figures(tab, "actor") == "Ann on C1, Bo on D2"
+  })
+}
