@@ -9,6 +9,7 @@ import ./history_screens
 import ./home_screen
 import ./invitation
 import ./people_screen
+import ./rehearsal
 import ./reset_screens
 import ./scene_screen
 import ./sign_in { SignInForm }

@@ -19,6 +19,7 @@ pub view ShowLayout(id: Text, children: view()) at "/shows/{id}" in MemberLayout
       if @show.is_director {
         <ScreenLink screen="scene" href="/shows/{id}/scene">"Scene"</ScreenLink>
       }
+      <ScreenLink screen="rehearse" href="/shows/{id}/rehearse">"Rehearse"</ScreenLink>
       <ScreenLink screen="runs" href="/shows/{id}/runs">"Runs"</ScreenLink>
       <ScreenLink screen="company" href="/shows/{id}/company">"Company"</ScreenLink>
     </nav>

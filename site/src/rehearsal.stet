@@ -1,0 +1,104 @@
+// Trying a scene alone, by moving every actor in turn. Nothing here reaches the server, so steps
+// can be taken back.
+import icons { Icon }
+import widgets/toasts
+import ../../share/performance { end_of, Performance }
+import ../../share/scene { Scene }
+import ../../share/square { Square }
+import ../../src/runs { RunView }
+import ../../src/shows
+import ./figures { Costume, Legend }
+import ./live_run { CurtainCall }
+import ./run_stage { RunStage, ScoreCard, viewing }
+import ./show_layout { ShowLayout }
+
+view RehearsalScreen(id: Text) at "/shows/{id}/rehearse" in ShowLayout {
+  live show = await Server.shows.playbill(id)
+
+  <Rehearsal key={@show.scene} scene={@show.scene} names={@show.cast.map(actor => actor.name)}>
+    <p class="muted">
+      "Work the scene out by yourself. Nobody else sees this, and it isn't saved."
+    </p>
+  </Rehearsal>
+}
+
+const understudies: List<Text> = ["Viola", "Puck", "Rosalind", "Oberon", "Miranda", "Touchstone"]
+
+// Understudies play the parts that `names` doesn't cover. `children` go under the cues.
+pub view Rehearsal(scene: Scene, names: List<Text>, children: view()) {
+  var moments: List<Performance> = []  // The performance after each step.
+  var preferred: Size = 0
+
+  live cast =
+    List.filled_by(scene.entrances.size, actor => copy (names.get(actor) else understudies[actor]))
+  live played = @moments.last() else Performance(scene, scene.entrances.size)
+  live run = RunView {
+    number: 0,
+    cast: @cast,
+    performance: @played,
+    routes: @played.tracks,
+    my_part: none,
+    is_over: @played.is_finished(),
+  }
+
+  live shown = viewing(@run)
+  live due = @played.actors_due()
+  live mover: Size = if @due.has(@preferred) { @preferred } else { @due[0] }
+  live here = end_of(@played.tracks[@mover])
+  live beat: Size = @played.tracks[@mover].size
+
+  fn walk(to: Square) {
+    var next = copy @played
+    next.step(@mover, @beat, to) catch refusal { return toasts.show(refusal.message(to, @cast)) }
+    @moments.push(next)
+    @preferred = 0
+    @shown.follow()
+  }
+
+  <div class="house">
+    <div class="stack">
+      <RunStage
+        run={@run}
+        shown={@shown}
+        offered={@here.neighbors().filter(to => @played.refusal(@mover, @beat, to) is none)}
+        is_pickable={not @run.is_over}
+        on.pick={walk(value)}
+      />
+      <div class="card prompt" tabindex="-1">
+        if @run.is_over {
+          <CurtainCall played={@played}/>
+        } else {
+          <div role="status">
+            <h2>"{@cast[@mover]}'s step for beat {@beat}"</h2>
+            <small>"Pick a blue square."</small>
+          </div>
+        }
+        <div class="row">
+          for actor in @due if actor != @mover and not @run.is_over {
+            <button
+              class="icon ghost"
+              aria-label="Move {@cast[actor]} first"
+              title="Move {@cast[actor]} first"
+              on.click={@preferred = actor}
+            >
+              <Costume actor={actor} name={@cast[actor]}/>
+            </button>
+          }
+          if not @run.is_over { <button on.click={walk(@here)}>"Stand still"</button> }
+          <button disabled={@moments.is_empty()} on.click={_ = @moments.pop()}>
+            <Icon name={icons.undo_2}/>
+            "Undo"
+          </button>
+          <button class="ghost" disabled={@moments.is_empty()} on.click={@moments.clear()}>
+            "Start over"
+          </button>
+        </div>
+      </div>
+      <Legend/>
+    </div>
+    <aside class="stack">
+      <ScoreCard run={@run} shown={@shown}/>
+      children()
+    </aside>
+  </div>
+}
