@@ -1,8 +1,8 @@
 import tasks
-import test_tabs { css }
+import test_tabs { css, open_tab }
 import server/scenarios { TestClient, becomes_true }
 import ../share/scene { duet }
-import ./account { joined, signed_in }
+import ./account { join_by_form, joined, signed_in }
 import ./main { play }
 import ./shows
 
@@ -73,7 +73,7 @@ test "only the director sees or renews the code, or dismisses anyone, and they c
 
 // ## Through the page
 
-test "a friend follows the director's link, and appears on the stage" with test_tabs {
+test "a friend follows the director's link, signs up, and appears on the stage" with test_tabs {
   play(() => {
     dee = joined("Dee")
     id = dee.send(Server.shows.create("Dusk", duet()))
@@ -82,7 +82,8 @@ test "a friend follows the director's link, and appears on the stage" with test_
     link: Text = "/join/{dee.send(Server.company.code(id))}"
     expect desk.copied() is some(copied) and copied.starts_with("http") and copied.ends_with(link)
 
-    tab = joined("Ann").open_tab(link)
+    tab = open_tab(link)
+    join_by_form(tab, "Ann")
     expect tab.is_visible("Dee invites you to act in")
     tab.click("Join the cast")
     expect tab.address() == "/shows/{id}" and not tab.is_visible("Invite your friends")

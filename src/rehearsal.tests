@@ -1,5 +1,5 @@
 // Trying a scene alone, through the page.
-import test_tabs { css }
+import test_tabs { css, open_tab }
 import server/scenarios { becomes_true }
 import ./company { troupe }
 import ./main { play }
@@ -31,5 +31,18 @@ test "a rehearsal starts over if the director changes the scene" with test_tabs 
     pick(tab, "B1 D1")
     _ = show.dee.send(Server.shows.revise(show.id, revision(it => it.entrances.truncate(1))))
     expect becomes_true(2s, () => figures(tab, "actor") == "Ann on A1")
+  })
+}
+
+test "a visitor can win the practice scene, and move on to a harder one" with test_tabs {
+  play(() => {
+    tab = open_tab("/")
+    tab.click("Try it alone first")
+    pick(tab, "B2 C2  C1 D1 E1")
+    tab.click("Stand still")
+    pick(tab, "E2 E3 D3 C3")
+    expect tab.is_visible("The company hit 3 of 3 cues.")
+    tab.click("Tricky")
+    expect score_card(tab)[0] == "0 of 4 hit"
   })
 }

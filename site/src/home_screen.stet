@@ -9,7 +9,7 @@ import ./layout { Field, MemberLayout }
 view Home() at "/" in MemberLayout {
   live playbills = await Server.shows.mine()
 
-  <h1>"Your shows"</h1>
+  <header><h1>"Your shows"</h1><a class="button" href="/practice">"Learn to play"</a></header>
   <div class="house">
     if @playbills.is_empty() {
       <div class="empty">
