@@ -45,6 +45,9 @@ test "a stranger or an admin can't tell that a company is performing or whisperi
   two_worlds.run(play, worlds => {
     (show, stranger, admin) = (troupe(), joined("Mal"), signed_in("admin"))
     _ = stranger.send(Server.shows.create("Dawn", duet()))
+
+    // Outsiders try every word in the scene, and whoever has the current code may rightly join.
+    show.dee.send(Server.company.renew_code(show.id))
     _ = worlds.secretly(owner: show.ann, outsiders: [stranger, admin, anonymous()], () => {
       show.dee.send(Server.runs.start(show.id))
       show.ann.send(Server.runs.step(show.id, 1, 1, at("B1")))

@@ -6,6 +6,7 @@ import ./access
 import ./access { Member }
 import ./account
 import ./company
+import ./runs
 import ./state { Show, State }
 
 pub type Title = state.Title
@@ -33,8 +34,27 @@ fn Playbill.new(db: State, member: Member) -> Playbill {
   }
 }
 
-export query mine(user: User, db: State) -> List<Playbill> {
-  access.memberships(db, user).map(member => Playbill(db, member))
+// How a show stands, for the list of someone's shows.
+pub type Standing = not_run | my_step | under_way | ended(hit: Int, cues: Int)
+
+pub data Poster { show: Playbill, standing: Standing }
+
+export query mine(user: User, db: State) -> List<Poster> {
+  access.memberships(db, user)
+    .map(member => Poster { show: Playbill(db, member), standing: standing(db, member) })
+}
+
+fn standing(db: State, member: Member) -> Standing {
+  run = runs.latest_for(db, member) else return :not_run
+  if run.is_over {
+    return :ended(run.performance.score(), run.performance.scene.cues.size)
+  }
+
+  if run.my_part is some(me) and not run.performance.has_stepped(me) {
+    :my_step
+  } else {
+    :under_way
+  }
 }
 
 export query playbill(user: User, db: State, id: Text) -> Playbill {

@@ -19,7 +19,8 @@ test "a director starts a show, which has a scene of the size that they asked fo
     tab.click("Start the show")
     expect tab.count(css(".square")) == 30 and tab.count(css(".actor")) == 3
     tab.click("The Late Shadow")
-    expect tab.texts(css(".poster p")) == ["You direct · 4 cues"]
+    expect tab.texts(css(".poster p")) == ["You direct · 4 cues · 0 actors"]
+      and tab.is_visible("Not run yet")
   })
 }
 
@@ -79,5 +80,19 @@ test "only the director closes a show, and its runs and its code go with it" {
     expect ann.send(Server.runs.latest(id)) fails e
       and e.message.starts_with("That show has closed")
     expect ann.send(Server.company.join(code)) fails e and e.kind is :not_found
+  })
+}
+
+fn badges(member: scenarios.TestClient) -> List<Text> {
+  member.open_tab("/").texts(css(".poster .badge"))
+}
+
+test "the list of shows says whose step it is, and then how the run went" with test_tabs {
+  play(() => {
+    show = on_stage()
+    perform(show, "B1 E2  C1 D2  B1")
+    expect badges(show.bo) == ["Your step"] and badges(show.ann) == ["The curtain is up"]
+    show.dee.send(Server.runs.stop(show.id, 1))
+    expect badges(show.dee) == ["Last run: 1 of 2 hit"]
   })
 }

@@ -2,23 +2,25 @@
 import router
 import ../../share/improvise { ActorCount, Level }
 import ../../share/scene { max_actors, Scene }
-import ../../src/shows { Playbill, Title }
+import ../../src/shows { Playbill, Standing, Title }
 import ./invitation { CodeForm }
 import ./layout { Field, MemberLayout }
 
 view Home() at "/" in MemberLayout {
-  live playbills = await Server.shows.mine()
+  live posters = await Server.shows.mine()
 
   <header><h1>"Your shows"</h1><a class="button" href="/practice">"Learn to play"</a></header>
   <div class="house">
-    if @playbills.is_empty() {
+    if @posters.is_empty() {
       <div class="empty">
         <h2>"The stage is dark"</h2>
         <p>"Direct a show and invite your friends to act in it, or join theirs with a code."</p>
       </div>
     } else {
       <ul class="posters">
-        for show in @playbills { <Poster show={show}/> }
+        for poster in @posters key poster.show.id {
+          <Poster show={poster.show} standing={poster.standing}/>
+        }
       </ul>
     }
     <aside class="stack">
@@ -28,14 +30,21 @@ view Home() at "/" in MemberLayout {
   </div>
 }
 
-view Poster(show: Playbill) {
+view Poster(show: Playbill, standing: Standing) {
   <li class="card poster">
     <FloorPlan scene={show.scene}/>
     <h2><a href="/shows/{show.id}">{show.title}</a></h2>
     <p class="muted">
       if show.is_director { "You direct" } else { "Directed by {show.director}" }
       " · {show.scene.cues.size.with_noun("cue", "cues")}"
+      " · {show.cast.size.with_noun("actor", "actors")}"
     </p>
+    match standing {
+      :not_run => <span class="badge">"Not run yet"</span>
+      :my_step => <span class="badge primary">"Your step"</span>
+      :under_way => <span class="badge success">"The curtain is up"</span>
+      :ended(hit, cues) => <span class="badge">"Last run: {hit} of {cues} hit"</span>
+    }
   </li>
 }
 
