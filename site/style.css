@@ -18,6 +18,7 @@ h2 { font-family: var(--font-heading); font-size: 1.15rem; font-weight: 500 }
 .house, .house form { max-width: none }
 .house .card { padding: 1rem; --gap: 0.65rem }
 .one-line { display: grid; grid-template-columns: minmax(0, 1fr) auto; gap: 0.5rem }
+.one-line input { width: 100% }
 .pair { display: grid; grid-template-columns: 1fr 1fr; gap: 0.75rem }
 
 @media (max-width: 56rem) {

@@ -125,3 +125,15 @@ test "a latecomer watches, and has nothing to press" with test_tabs {
     expect tab.is_visible("You're in the next run") and tab.count(css(".prompt button")) == 0
   })
 }
+
+test "the actor whose step plays a cue sees it light up too" with test_tabs {
+  play(() => {
+    show = on_stage()
+    perform(show, "B1 E2  C1")
+    tab = bos_tab(show)
+    pick(tab, "D2")
+    tab.click("Commit D2")
+    wait(1s)
+    expect tab.is_visible("Beat 2") and squares_with(tab, "filled") == "A1 C1 D2"
+  })
+}

@@ -30,6 +30,7 @@ test "the stage shows the scenery, and the marks of the cue that's chosen" with 
     tab = dee.open_tab("/shows/{dee.send(Server.shows.create("Dusk", duet()))}")
     expect tab.texts(css(".cue b")) == ["Meet", "Bow"]
     expect squares_with(tab, "scenery") == "C2" and squares_with(tab, "mark") == "A1 C1 D2"
+    expect tab.texts(css(".square:has(.chalk) .name")) == ["C1", "B2", "E2"]
     tab.click(css(".cue b", text: "Bow"))
     expect squares_with(tab, "mark") == "C1 B2 E2"
   })

@@ -50,7 +50,7 @@ pub helper pencilling(id: Text, run: RunView, on.draw: Int, on.commit) {
   }
 
   fn draw(squares: List<Square>) {
-    Server.pencil.draw(id, run.number, squares)
+    Server.pencil.draw(id, run.number, copy squares)
     on.draw(squares.size - 1)
   }
 

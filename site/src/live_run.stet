@@ -37,7 +37,10 @@ pub view LiveRun(show: Playbill, saved: RunView) {
       <div class="card prompt" tabindex="-1">
         if @run.is_over {
           <CurtainCall played={@run.performance}/>
-          if show.is_director { <StartButton show={show} label="Run it again"/> }
+          if show.is_director {
+            <a class="button" href="/shows/{show.id}/scene">"Set a new scene"</a>
+            <StartButton show={show} label="Run it again"/>
+          }
         } else if @hand.part is some(me) {
           <ActorPrompt run={@run} me={me} hand={@hand}/>
         } else {
@@ -104,6 +107,7 @@ view CallBoard(run: RunView, expected: Performance) {
       <div class="row call">
         <Costume actor={actor} name={name}/>
         <span>{name}</span>
+        if run.my_part == actor { <small class="muted">"you"</small> }
         if run.performance.has_stepped(actor) {
           <span class="end badge success">
             "Claimed {end_of(run.performance.tracks[actor]).name()}"

@@ -1,4 +1,4 @@
-.routes { position: absolute; z-index: 1; inset: 0; width: 100%; height: 100%; pointer-events: none }
+.routes { position: absolute; z-index: 3; inset: 0; width: 100%; height: 100%; pointer-events: none }
 
 /* This hangs on the valance, above the boards. */
 .plaque {
@@ -38,3 +38,16 @@
 .beat[aria-pressed=true] { box-shadow: 0 0 0 1.5px var(--background), 0 0 0 3.5px var(--foreground) }
 
 .score { color: var(--primary-text); font: 500 1.15rem var(--font-heading) }
+
+.roses { position: absolute; z-index: 5; inset: 0; overflow: hidden; pointer-events: none }
+.roses span { position: absolute; color: #7a1424; animation: thrown 1.2s ease-in backwards }
+.roses span:nth-child(odd) { rotate: -70deg }
+.roses :global(svg) { width: 5cqw; height: 5cqw; fill: #e23b5a; stroke-width: 1.5 }
+
+@keyframes thrown {
+  from { translate: 0 -100cqw; rotate: 300deg; opacity: 0 }
+}
+
+@media (prefers-reduced-motion: reduce) {
+  .roses span { animation: none }
+}

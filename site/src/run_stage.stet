@@ -84,8 +84,24 @@ pub view RunStage(
     <p class="plaque" class.previewing={shown.beat > @played.beat()}>
       if shown.beat > @played.beat() { "Preview of beat {shown.beat}" } else { "Beat {shown.beat}" }
     </p>
+    if @played.score() == @played.scene.cues.size and shown.beat == @played.beat() { <Roses/> }
   </Stage>
   <Timeline played={@played} shown={shown}/>
+}
+
+// The audience throws these when every cue has been hit.
+view Roses() {
+  <div class="roses" aria-hidden="true">
+    for rose in 0..18 {
+      <span
+        style.left="{rose * 37 % 95}%"
+        style.bottom="{rose * 7 % 12}%"
+        style.animation-delay="{rose * 90}ms"
+      >
+        <Icon name={icons.rose}/>
+      </span>
+    }
+  </div>
 }
 
 view Timeline(played: Performance, shown: viewing) {

@@ -123,6 +123,7 @@ view SceneEditor(show: Playbill) {
           shown={@scene.cues[@chosen]}
           on.pick={@picked = @scene.cues.find(value) else 0}
         />
+        // allow(old-index): these fields write as they're typed in, and never after a wait.
         <CueFields
           cue={edit @draft.scene.cues[@chosen]}
           is_only_cue={@scene.cues.size == 1}

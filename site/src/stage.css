@@ -55,7 +55,7 @@
 }
 
 .square:disabled { cursor: default }
-.square:enabled:hover { background-color: #fff3 }
+.square:enabled:hover:not(.mark) { background-color: #fff3 }
 .square:focus-visible { outline: 3px solid #1b1209; outline-offset: -3px }
 .name { position: absolute; inset: 3% auto auto 6%; opacity: 0.75 }
 
@@ -75,14 +75,27 @@
 
 .filled .due { background: #157a3c }
 
+.chalk {
+  position: absolute;
+  z-index: 4;
+  inset: auto 3% 3% auto;
+  padding: 0 0.35em;
+  border: 1px dashed #7a1424;
+  border-radius: 0.4em;
+  background: #f6e3bdd0;
+  color: #7a1424;
+}
+
 .offered::after {
   content: "";
   position: absolute;
-  inset: 7%;
-  border: 2px solid #1e4f8f;
-  border-radius: 18%;
-  background: #5aa7ff38;
+  inset: 1px;
+  border: 2px solid #1558b0;
+  border-radius: 6%;
+  box-shadow: inset 0 0 calc(var(--side) * 0.3) #2f8cffc0;
 }
+
+.scenery .name { opacity: 0 }
 
 .prop {
   position: absolute;

@@ -14,6 +14,9 @@ pub view Stage(
   on.pick: Square,
   children: view(),
 ) {
+  // A shadow has to be set two beats early, so the cue after this one is chalked in too.
+  live later_cue = if cue is some(shown) { scene.next_cue(shown.beat + 1) } else { none }
+
   <div class="proscenium" style.--columns={scene.columns} style.--rows={scene.rows}>
     <div class="boards" role="group" aria-label="The stage">
       for place in scene.squares() key place.name() {
@@ -32,6 +35,9 @@ pub view Stage(
           <span class="name">{place.name()}</span>
           if scene.scenery.has(place) { <Prop place={place}/> }
           if is_mark and cue is some(shown) { <span class="due">"beat {shown.beat}"</span> }
+          if @later_cue is some(later) and later.marks.has(place) {
+            <span class="chalk">"then {later.beat}"</span>
+          }
         </button>
       }
       children()

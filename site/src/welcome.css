@@ -1,4 +1,4 @@
-.welcome hgroup { margin-block: 1rem 0.5rem; text-align: center }
+.welcome hgroup { margin-block: 1rem 2.5rem; text-align: center }
 .welcome hgroup p { margin-inline: auto; font-size: 1.1rem }
 
 .welcome h1 {
