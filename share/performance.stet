@@ -35,6 +35,8 @@ pub fn Performance.is_played(self, beat: Int) -> Bool {
 pub fn Performance.is_finished(self) -> Bool { @is_played(@scene.last_beat()) }
 
 pub fn Performance.has_stepped(self, actor: Size) -> Bool {
+  claim result == (any other in @tracks { other.size < @tracks[actor].size })
+
   not @is_played(@tracks[actor].size - 1)
 }
 

@@ -29,6 +29,11 @@ pub fn Scene.contains(self, square: Square) -> Bool {
 }
 
 pub fn Scene.is_open(self, square: Square) -> Bool {
+  claim result
+    == (square.column < @columns
+      and square.row < @rows
+      and every piece in @scenery { piece != square })
+
   @contains(square) and not @scenery.has(square)
 }
 
@@ -43,7 +48,12 @@ pub fn Scene.squares(self) -> List<Square> {
 }
 
 // A run ends on the beat of its last cue.
-pub fn Scene.last_beat(self) -> CueBeat { @cues.max_by(cue => cue.beat)?.beat else 1 }
+pub fn Scene.last_beat(self) -> CueBeat {
+  claim every cue in @cues { cue.beat <= result }
+  claim @cues.is_empty() or any cue in @cues { cue.beat == result }
+
+  @cues.max_by(cue => cue.beat)?.beat else 1
+}
 
 pub fn Scene.running_order(self) -> List<Cue> { @cues.sorted_by(cue => cue.beat) }
 

@@ -57,7 +57,11 @@ pub data Run {
   is_stopped: Bool = false,
 } where cast.size == performance.tracks.size and performance.is_fair()
 
-pub fn Run.is_over(self) -> Bool { @is_stopped or @performance.is_finished() }
+pub fn Run.is_over(self) -> Bool {
+  claim result == (@is_stopped or @performance.is_played(@performance.scene.last_beat()))
+
+  @is_stopped or @performance.is_finished()
+}
 
 pub data Route { run_number: Int, squares: Track }
 
