@@ -42,7 +42,9 @@ test "the keys pencil, rub out and commit, but can't rub out a committed step" w
     for key in ["right", "backspace", "down", "s", "right"] { tab.press(key) }
     expect figures(tab, "pencilled") == "Ann on B2, Bo on E1"
       and tab.is_visible("Preview of beat 3")
-    for key in ["c", "backspace", "backspace", "backspace"] { tab.press(key) }
+    tab.press("c")
+    expect tab.texts(css(".route .claimed text")) == ["1"]
+    for key in ["backspace", "backspace", "backspace"] { tab.press(key) }
     expect tracks_of(show) == ["A1, A2", "E1"] and tab.is_disabled("Rub out")
   })
 }

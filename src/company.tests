@@ -88,6 +88,7 @@ test "a friend follows the director's link, signs up, and appears on the stage" 
     tab.click("Join the cast")
     expect tab.address() == "/shows/{id}" and not tab.is_visible("Invite your friends")
     expect becomes_true(2s, () => desk.texts(css(".actor text")) == ["A", "2"])
+    expect desk.is_visible("With 1 of 2 parts cast, some cues may be out of reach.")
   })
 }
 

@@ -29,6 +29,9 @@ test "the stage shows the scenery, and the marks of the cue that's chosen" with 
     dee = joined("Dee")
     tab = dee.open_tab("/shows/{dee.send(Server.shows.create("Dusk", duet()))}")
     expect tab.texts(css(".cue b")) == ["Meet", "Bow"]
+    expect tab.texts(css(".cue-beat")) == ["beat 2", "beat 4"]
+    expect tab.texts(css(".cue-words small")) == ["A1, C1, D2", "C1, B2, E2"]
+    expect tab.texts(css("[data-square=C1] .due, [data-square=C1] .chalk")) == ["beat 2", "then 4"]
     expect squares_with(tab, "scenery") == "C2" and squares_with(tab, "mark") == "A1 C1 D2"
     expect tab.texts(css(".square:has(.chalk) .name")) == ["C1", "B2", "E2"]
     tab.click(css(".cue b", text: "Bow"))
