@@ -8,6 +8,7 @@
 }
 
 .poster { position: relative; display: grid; gap: 0.4rem; align-content: start; justify-items: start }
+.poster :is(h2, p, .badge) { margin: 0 }
 .poster:hover { border-color: var(--primary) }
 .poster a { color: inherit; text-decoration: none; overflow-wrap: anywhere }
 .poster a::after { content: ""; position: absolute; inset: 0 }

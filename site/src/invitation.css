@@ -17,3 +17,5 @@
   text-align: center;
   overflow-wrap: anywhere;
 }
+
+.invited > * { margin: 0 auto }

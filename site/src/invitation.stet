@@ -60,7 +60,7 @@ view JoinScreen(code: Text) at "/join/{code}" in MemberLayout {
     <h1>{@invited.title}</h1>
     if not @invited.cast.is_empty() { <p class="muted">"With {@invited.cast.join(", ")}"</p> }
     if @invited.joined_show_id is some(id) {
-      <a class="button primary" href="/shows/{id}">"You're in this company. Go to the stage"</a>
+      <a class="button primary" href="/shows/{id}">"Go to your show"</a>
     } else {
       <button
         class="primary"
