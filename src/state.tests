@@ -1,112 +1,161 @@
-// These tests break each rule in `State.rules` on purpose. The mutations never do, so nothing else
-// would notice if a rule were weakened or removed.
+// These tests break each part of each rule in `State.rules` on purpose. The mutations never do, so
+// nothing else would notice if a rule were weakened or removed. Each says which rule has to refuse
+// the change, so that one rule can't cover for another.
 import ../share/performance { duet_with }
 import ../share/scene { duet }
 
 fn show_by(director_id: Str) -> Show { Show { title: "Dusk", director_id, scene: duet() } }
 
-// Returns whether the rules let `user_id` make this edit, starting from a State in which Dee
-// directs Ann and Bo. Their first run was stopped, and in the second Ann has taken a step.
-fn is_allowed(user_id: Str, role: Int = 0, make_edit: fn(edit State)) -> Bool {
-  var before = State {}
-  before.shows.insert("show", Show { ..show_by("dee"), cast: ["ann", "bo"] })
-  before.runs.insert(("show", 1), Run { ..run_of(["A1", "E1"]), is_stopped: true })
-  before.runs.insert(("show", 2), run_of(["A1 B1", "E1"]))
-  var after = copy before, tx = saved_state.fake_tx(user_id, Moment.epoch(), role)
-  make_edit(edit after)
-  saved_state.run_rules(before, after, edit tx)
-  tx.broken_rule is none  // It's an Error, whose text() is the rule's message, or else its name.
-}
-
-test "only staff can set someone else's name" {
-  expect is_allowed("ann", current => current.names.put("ann", "Ann"))
-  expect not is_allowed("bo", current => current.names.put("ann", "Ann"))
-  expect is_allowed("bo", Role.staff.rank(), current => current.names.put("ann", "Ann"))
-}
-
-test "whoever starts a show directs it" {
-  anns_show = show_by("ann")
-  expect is_allowed("ann", current => current.shows.put("new", anns_show))
-  expect not is_allowed("bo", current => current.shows.put("new", anns_show))
-  expect not is_allowed("ann", current => current.shows.put("show", anns_show))
-}
-
-fn may_edit_show(user_id: Str, change: fn(edit Show)) -> Bool {
-  is_allowed(user_id, current => { _ = current.shows.update("show", change) })
-}
-
-test "only the director changes a show, though actors come and go" {
-  expect may_edit_show("dee", show => { show.title = "Dawn" })
-  expect not may_edit_show(each("ann", "mal"), show => { show.title = "Dawn" })
-  expect may_edit_show(each("dee", "ann"), show => { show.cast = ["bo"] })
-  expect not may_edit_show(each("bo", "mal"), show => { show.cast = ["bo"] })
-  expect is_allowed("dee", current => current.shows.remove("show"))
-  expect not is_allowed("ann", current => current.shows.remove("show"))
-}
-
-test "nobody is put in a cast by someone else" {
-  expect may_edit_show("cy", show => show.cast.push("cy"))
-  expect not may_edit_show(each("dee", "ann"), show => show.cast.push("cy"))
-}
-
-test "only the director issues an invitation code" {
-  invitation = Private("show", Invitation { code: "OPEN-SESAME" })
-  expect is_allowed("dee", current => current.invitations.put("show", invitation))
-  expect not is_allowed(each("ann", "mal"), current => current.invitations.put("show", invitation))
-}
-
 fn run_of(tracks: [Str]) -> Run {
   Run { cast: ["ann", "bo"], performance: duet_with(tracks), started: Moment.epoch() }
 }
 
-fn may_save_run(user_id: Str, number: Int, run: Run) -> Bool {
-  is_allowed(user_id, current => current.runs.put(("show", number), run))
+fn stopped(run: Run) -> Run { Run { ..run, is_stopped: true } }
+
+fn route_of(track: Str) -> Route {
+  Route { run_number: 2, squares: duet_with([track]).tracks[0] }
+}
+
+fn code_of(code: Str) -> Private<Invitation> { Private("show", Invitation { code }) }
+
+fn psst() -> Private<Whisper> {
+  Private("show", Whisper { text: "Psst", sent: Moment.epoch() })
+}
+
+// Dee directs Ann and Bo. Their first run was stopped, and in the second Ann has taken a step. Bo
+// has pencilled a route, and has whispered.
+fn mid_run() -> State {
+  var current = State {}
+  current.shows.insert("show", Show { ..show_by("dee"), cast: ["ann", "bo"] })
+  current.invitations.insert("show", code_of("OPEN-SESAME"))
+  current.runs.insert(("show", 1), stopped(run_of(["A1", "E1"])))
+  current.runs.insert(("show", 2), run_of(["A1 B1", "E1"]))
+  current.routes.insert(("show", "bo"), route_of("E1 E2"))
+  current.whispers.insert(("show", "1", "bo"), psst())
+  current
+}
+
+// Names the first rule that keeps `user_id` from making this edit, or returns none if they may.
+fn refusal(user_id: Str, role: Int = 0, make_edit: fn(edit State)) -> Text? {
+  before = mid_run()
+  var after = copy before, tx = saved_state.fake_tx(user_id, Moment.epoch(), role)
+  make_edit(edit after)
+  saved_state.run_rules(before, after, edit tx)
+  tx.broken_rule.map(broken => "{broken}")
+}
+
+test "only staff can set someone else's name" {
+  rule = "only staff can set someone else's name"
+  expect refusal("ann", current => current.names.put("ann", "Ann")) is none
+  expect refusal("bo", current => current.names.put("ann", "Ann")) == rule
+  expect refusal("bo", Role.staff.rank(), current => current.names.put("ann", "Ann")) is none
+}
+
+// ## Shows
+
+fn editing_show(user_id: Str, change: fn(edit Show)) -> Text? {
+  refusal(user_id, current => { _ = current.shows.update("show", change) })
+}
+
+test "whoever starts a show directs it" {
+  (rule, anns_show) = ("whoever starts a show directs it", show_by("ann"))
+  expect refusal("ann", current => current.shows.put("new", anns_show)) is none
+  expect refusal("bo", current => current.shows.put("new", anns_show)) == rule
+  expect refusal(each("ann", "dee"), current => current.shows.put("show", anns_show)) == rule
+}
+
+test "only the director changes a show, though actors come and go" {
+  rule = "only the director changes a show, though actors come and go"
+  other = each("bo", "mal")
+  expect editing_show("dee", show => { show.title = "Dawn" }) is none
+  expect editing_show(other, show => { show.title = "Dawn" }) == rule
+  expect editing_show("dee", show => { show.scene.columns = 6 }) is none
+  expect editing_show(other, show => { show.scene.columns = 6 }) == rule
+  expect editing_show(other, show => show.scene.cues[1].marks.truncate(2)) == rule
+  expect editing_show(each("dee", "ann"), show => { show.cast = ["bo"] }) is none
+  expect editing_show(other, show => { show.cast = ["bo"] }) == rule
+  expect editing_show("mal", show => show.cast.reverse()) == rule
+  expect refusal("dee", current => current.shows.remove("show")) is none
+  expect refusal(other, current => current.shows.remove("show")) == rule
+}
+
+test "nobody is put in a cast by someone else" {
+  expect editing_show("cy", show => show.cast.push("cy")) is none
+  expect editing_show("dee", show => show.cast.push("cy"))
+    == "nobody is put in a cast by someone else"
+  expect editing_show("ann", show => show.cast.push("cy"))
+    == "only the director changes a show, though actors come and go"
+}
+
+test "only the director issues an invitation code" {
+  (rule, other) = ("only the director issues an invitation code", each("ann", "mal"))
+  expect refusal("dee", current => current.invitations.put("show", code_of("NEW"))) is none
+  expect refusal(other, current => current.invitations.put("show", code_of("NEW"))) == rule
+  expect refusal(other, current => current.invitations.remove("show")) == rule
+}
+
+// ## Runs
+
+fn saving_run(user_id: Str, number: Int, run: Run) -> Text? {
+  refusal(user_id, current => current.runs.put(("show", number), run))
 }
 
 test "a committed step is final" {
-  anyone = each("ann", "dee")
-  expect not may_save_run(anyone, 2, run_of([each("A1", "A1 A2"), "E1"]))
-  expect not may_save_run(anyone, 2, Run { ..run_of(["A1 B1", "E1"]), cast: ["bo", "ann"] })
-  expect not is_allowed(anyone, current => current.runs.remove(("show", 2)))
+  (rule, anyone) = ("a committed step is final", each("ann", "dee"))
+  expect saving_run(anyone, 2, run_of([each("A1", "A1 A2"), "E1"])) == rule
+  expect saving_run(anyone, 2, Run { ..run_of(["A1 B1", "E1"]), cast: ["bo", "ann"] }) == rule
+  expect refusal(anyone, current => current.runs.remove(("show", 2))) == rule
 
   var easier = run_of(["A1 B1", "E1"])
   easier.performance.scene.cues.truncate(1)
-  expect not may_save_run(anyone, 2, easier)
+  expect saving_run(anyone, 2, easier) == rule
 }
 
 test "a run that's over stays as it ended" {
-  expect not may_save_run("dee", 1, run_of(["A1", "E1"]))
-  expect not may_save_run("ann", 1, Run { ..run_of(["A1 B1", "E1"]), is_stopped: true })
+  rule = "a run that's over stays as it ended"
+  expect saving_run("dee", 1, run_of(["A1", "E1"])) == rule
+  expect saving_run("ann", 1, stopped(run_of(["A1 B1", "E1"]))) == rule
 }
 
 test "only an actor moves themselves" {
-  expect may_save_run("bo", 2, run_of(["A1 B1", "E1 E2"]))
-  expect not may_save_run(each("ann", "dee", "mal"), 2, run_of(["A1 B1", "E1 E2"]))
-  expect may_save_run("dee", 2, run_of(["A1 B1", "E1 E1"]))
-  expect not may_save_run("ann", 2, run_of(["A1 B1", "E1 E1"]))
-  expect not may_save_run("dee", 3, run_of(["A1 B1", "E1"]))
+  rule = "only an actor moves themselves"
+  expect saving_run("bo", 2, run_of(["A1 B1", "E1 E2"])) is none
+  expect saving_run(each("ann", "dee", "mal"), 2, run_of(["A1 B1", "E1 E2"])) == rule
+  expect saving_run("dee", 2, run_of(["A1 B1", "E1 E1"])) is none
+  expect saving_run("dee", 2, run_of(["A1 B1", "E1 E1 E1"])) == rule
+  expect saving_run("ann", 2, run_of(["A1 B1", "E1 E1"])) == rule
+  expect saving_run("dee", 3, run_of(["A1 B1", "E1"])) == rule
 }
 
+const curtain_rule = "only the director starts a run, or stops it without leaving"
+
 test "only the director starts a run, or stops it without leaving" {
-  user_id = each("dee", "ann", "mal")
-  stopped = Run { ..run_of(["A1 B1", "E1"]), is_stopped: true }
-  expect may_save_run(user_id, 2, stopped) == (user_id == "dee")
-  expect may_save_run(user_id, 3, run_of(["A1", "E1"])) == (user_id == "dee")
+  other = each("ann", "mal")
+  expect saving_run("dee", 2, stopped(run_of(["A1 B1", "E1"]))) is none
+  expect saving_run(other, 2, stopped(run_of(["A1 B1", "E1"]))) == curtain_rule
+  expect saving_run("dee", 3, run_of(["A1", "E1"])) is none
+  expect saving_run(other, 3, run_of(["A1", "E1"])) == curtain_rule
 }
 
 test "nobody pencils someone else's route" {
-  user_id = each("ann", "bo", "dee")
-  route = Route { run_number: 2, squares: duet_with(["A1 B1 C1"]).tracks[0] }
-  expect is_allowed(user_id, current => current.routes.put(("show", "ann"), route))
-    == (user_id == "ann")
+  (rule, other) = ("nobody pencils someone else's route", each("ann", "dee"))
+  expect refusal("bo", current => current.routes.put(("show", "bo"), route_of("E1 D1"))) is none
+  expect refusal(other, current => current.routes.put(("show", "bo"), route_of("E1 D1"))) == rule
+  expect refusal(other, current => current.routes.remove(("show", "bo"))) == rule
+  expect refusal("ann", current => current.routes.put(("show", "ann"), route_of("A1 B1"))) is none
+  expect refusal("bo", current => current.routes.put(("show", "ann"), route_of("A1 B1"))) == rule
 }
 
-fn may_whisper(user_id: Str, author_id: Str) -> Bool {
-  whisper = Private("show", Whisper { text: "Psst", sent: Moment.epoch() })
-  is_allowed(user_id, current => current.whispers.put(("show", "1", author_id), whisper))
+// ## Whispers
+
+fn whispering(user_id: Str, author_id: Str, show_id: Str = "show") -> Text? {
+  refusal(user_id, current => current.whispers.put((show_id, "2", author_id), psst()))
 }
 
 test "only the company whispers, each in their own name" {
-  expect may_whisper("ann", "ann") and may_whisper("dee", "dee")
-  expect not may_whisper("dee", "ann") and not may_whisper("mal", "mal")
+  rule = "only the company whispers, each in their own name"
+  expect whispering("ann", "ann") is none and whispering("dee", "dee") is none
+  expect whispering("dee", "ann") == rule and whispering("mal", "mal") == rule
+  expect whispering("ann", "ann", show_id: "no show") == rule
+  expect refusal("dee", current => current.whispers.remove(("show", "1", "bo"))) == rule
 }
