@@ -15,6 +15,9 @@ pub data Performance { scene: Scene, tracks: List<Track> }
 
 pub fn Performance.new(scene: Scene, actor_count: Size) -> Performance {
   require actor_count <= scene.entrances.size
+  claim result.scene == scene and result.tracks.size == actor_count
+  claim every actor, track in result.tracks { track == [scene.entrances[actor]] }
+  claim if scene.problem() is none { result.is_fair() }
 
   Performance { scene, tracks: scene.entrances[..actor_count].map(start_track) }
 }
@@ -24,7 +27,11 @@ fn start_track(entrance: Square) -> Track { [entrance] }
 // ## Beats
 
 // The latest beat that has been played.
-pub fn Performance.beat(self) -> Int { (@tracks.map(track => track.size).min() else 1) - 1 }
+pub fn Performance.beat(self) -> Int {
+  claim @tracks.is_empty() or (@is_played(result) and not @is_played(result + 1))
+
+  (@tracks.map(track => track.size).min() else 1) - 1
+}
 
 pub fn Performance.is_played(self, beat: Int) -> Bool {
   claim result == (every track in @tracks { beat < track.size })
@@ -98,7 +105,11 @@ pub type Refusal =
   | claimed(actor: Size)
   | occupied(actor: Size)
 
-pub fn end_of(track: Track) -> Square { track[track.size - 1] }
+pub fn end_of(track: Track) -> Square {
+  claim track.last() == result
+
+  track[track.size - 1]
+}
 
 // Says why an actor can't step to this square on this beat, or returns none if they can.
 pub fn Performance.refusal(self, actor: Size, beat: Size, to: Square) -> Refusal? {

@@ -66,6 +66,8 @@ pub fn Scene.next_cue(self, beat: Int) -> Cue? {
 
 // Says what keeps the scene from being played, if anything does.
 pub fn Scene.problem(self) -> Text? {
+  claim (result is none) == @is_playable()
+
   if not 1 <= @entrances.size <= max_actors {
     return "A scene needs from 1 to {max_actors} entrances."
   }
@@ -80,8 +82,34 @@ pub fn Scene.problem(self) -> Text? {
   @cues.filter_map(cue => @problem_with(cue)).first()
 }
 
+// The limits are written out as NOTES.md gives them, so that a slip in a constant is noticed.
+spec fn Scene.is_playable(self) -> Bool {
+  1 <= @entrances.size <= 6
+    and @are_open_and_apart(@entrances)
+    and not has_repeats(@scenery)
+    and (every piece in @scenery { piece.column < @columns and piece.row < @rows })
+    and 1 <= @cues.size <= 8
+    and (every index, cue in @cues {
+      every earlier in 0..index { @cues[earlier].beat != cue.beat }
+    })
+    and every cue in @cues {
+      not cue.name.is_blank()
+        and cue.name.char_count() <= 40
+        and not cue.marks.is_empty()
+        and @are_open_and_apart(cue.marks)
+    }
+}
+
+spec fn Scene.are_open_and_apart(self, places: [Square]) -> Bool {
+  every index, place in places {
+    @is_open(place) and every earlier in 0..index { places[earlier] != place }
+  }
+}
+
 // Says what keeps this many actors from starting a run, if anything does.
-pub fn Scene.casting_problem(self, actor_count: Int) -> Text? {
+pub fn Scene.casting_problem(self, actor_count: Size) -> Text? {
+  claim (result is none) == (1 <= actor_count <= @entrances.size)
+
   if actor_count == 0 {
     return "At least one friend has to join before the curtain can rise."
   }

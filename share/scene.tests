@@ -55,3 +55,10 @@ test "a cue needs a name, a mark and a beat of its own" {
   expect problem_after(it => it.cues[0].marks.clear()) == "“Bow” needs at least one mark."
   expect problem_after(it => { it.cues[0].beat = 2 }) == "Give each cue a beat of its own."
 }
+
+test "a stage has 3 to 8 columns and 3 to 6 rows, and a cue is on a beat from 1 to 24" {
+  number = each(0..=25)
+  expect (Columns.of(number) is not none) == (3 <= number <= 8)
+  expect (Rows.of(number) is not none) == (3 <= number <= 6)
+  expect (CueBeat.of(number) is not none) == (1 <= number <= 24)
+}

@@ -57,6 +57,30 @@ pub data Run {
   is_stopped: Bool = false,
 } where cast.size == performance.tracks.size and performance.is_fair()
 
+// What the `where` above is for. This isn't proved if that, or `is_fair`, is ever weakened.
+pub proof fn no_saved_run_breaks_the_rules(run: Run) {
+  spec tracks = run.performance.tracks
+  claim run.cast.size == tracks.size
+  claim every track in tracks {
+    every place in track { run.performance.scene.is_open(place) }
+  }
+
+  claim every track in tracks {
+    every beat in 1..track.size { track[beat].is_a_step_from(track[beat - 1]) }
+  }
+
+  // Nobody gets two steps ahead, and two actors are never on one square on the same beat.
+  claim every one in tracks {
+    every other in tracks { one.size <= other.size + 1 }
+  }
+
+  claim every actor, track in tracks {
+    every other in 0..actor {
+      every beat, place in track { tracks[other].get(beat) != place }
+    }
+  }
+}
+
 pub fn Run.is_over(self) -> Bool {
   claim result == (@is_stopped or @performance.is_played(@performance.scene.last_beat()))
 
