@@ -1,11 +1,14 @@
 import test_tabs { css }
 import server/scenarios
 import ../share/scene { duet }
+import ../share/square { squares }
 import ./account { joined }
 import ./company { Troupe, troupe }
 import ./main { play }
 import ./reading { squares_with }
 import ./runs { on_stage, perform }
+import ./pencil
+import ./whispers
 
 with scenarios
 
@@ -84,6 +87,29 @@ test "only the director closes a show, and its runs and its code go with it" {
     expect ann.send(Server.runs.latest(id)) fails e
       and e.message.starts_with("That show has closed")
     expect ann.send(Server.company.join(code)) fails e and e.kind is :not_found
+  })
+}
+
+// Lists the table of each row on the disk that's saved under this show.
+fn tables_with(show_id: Str) -> List<Text> {
+  scenarios.stored_rows().filter(row => row.key.contains(show_id)).map(row => row.table).sorted()
+}
+
+test "closing a show deletes all of its rows, and none of another show's" {
+  play(() => {
+    Troupe { id, dee, ann, .. } = troupe()
+    other_id = dee.send(Server.shows.create("Dawn", duet()))
+    _ = ann.send(Server.company.join(dee.send(Server.company.code(other_id))))
+    for show_id in [copy id, copy other_id] {
+      dee.send(Server.runs.start(show_id))
+      ann.send(Server.pencil.draw(show_id, 1, squares("A1 B1")))
+      ann.send(Server.whispers.send(show_id, "Psst"))
+    }
+
+    all_tables: List<Text> = ["invitations", "routes", "runs", "shows", "whispers"]
+    expect tables_with(id) == all_tables
+    dee.send(Server.shows.close(id))
+    expect tables_with(id).is_empty() and tables_with(other_id) == all_tables
   })
 }
 

@@ -1,5 +1,6 @@
-// What the server saves, and, in rules.stet, how it may change. Rows are held in memory, and each
-// change is synced to a log on disk before the reply is sent.
+// What the server saves. rules.stet says how it may change, and invariants.stet how its rows agree.
+// Rows are held in memory, and each change is synced to a log on disk before the reply is sent.
+part invariants
 part rules
 
 import server/members
@@ -194,5 +195,14 @@ pub State is saved_state.Stored {
       whispers_are_own(before, after, user_id),
     )
     proved require kept_whispers
+  }
+
+  fn invariants(before: State, after: State, edit checks: saved_state.Checks) {
+    kept_owners = checks.keeps_rule("each row belongs to a show", rows_have_a_show(before, after))
+    proved require kept_owners
+
+    kept_closing =
+      checks.keeps_rule("a closed show leaves nothing", closed_shows_leave_nothing(before, after))
+    proved require kept_closing
   }
 }

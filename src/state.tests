@@ -57,6 +57,18 @@ fn editing_show(user_id: Str, change: fn(edit Show)) -> Text? {
   refusal(user_id, current => { _ = current.shows.update("show", change) })
 }
 
+type Leftover = nothing | invitation | runs | routes | whispers
+
+fn closing(user_id: Str, leaving: Leftover = :nothing) -> Text? {
+  refusal(user_id, current => {
+    current.shows.remove("show")
+    if leaving != :invitation { current.invitations.clear() }
+    if leaving != :runs { current.runs.clear() }
+    if leaving != :routes { current.routes.clear() }
+    if leaving != :whispers { current.whispers.clear() }
+  })
+}
+
 test "whoever starts a show directs it" {
   (rule, anns_show) = ("whoever starts a show directs it", show_by("ann"))
   expect refusal("ann", current => current.shows.put("new", anns_show)) is none
@@ -75,8 +87,7 @@ test "only the director changes a show, though actors come and go" {
   expect editing_show(each("dee", "ann"), show => { show.cast = ["bo"] }) is none
   expect editing_show(other, show => { show.cast = ["bo"] }) == rule
   expect editing_show("mal", show => show.cast.reverse()) == rule
-  expect refusal("dee", current => current.shows.remove("show")) is none
-  expect refusal(other, current => current.shows.remove("show")) == rule
+  expect closing("dee") is none and closing(other) == rule
 }
 
 test "nobody is put in a cast by someone else" {
@@ -158,4 +169,22 @@ test "only the company whispers, each in their own name" {
   expect whispering("dee", "ann") == rule and whispering("mal", "mal") == rule
   expect whispering("ann", "ann", show_id: "no show") == rule
   expect refusal("dee", current => current.whispers.remove(("show", "1", "bo"))) == rule
+}
+
+// ## Invariants
+
+test "each row belongs to a show" {
+  rule = "each row belongs to a show"
+  expect refusal("bo", current => current.routes.put(("gone", "bo"), route_of("E1"))) == rule
+
+  // A private row that had another owner could be read by that show's company.
+  whisper = Private("other", Whisper { text: "Psst", sent: Moment.epoch() })
+  expect refusal("bo", current => current.whispers.put(("show", "2", "bo"), whisper)) == rule
+  invitation = Private("other", Invitation { code: "NEW" })
+  expect refusal("dee", current => current.invitations.put("show", invitation)) == rule
+}
+
+test "a closed show leaves nothing" {
+  expect closing("dee", leaving: each(:invitation, :runs, :routes, :whispers))
+    == "a closed show leaves nothing"
 }
