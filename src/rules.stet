@@ -42,6 +42,22 @@ fn director_invites(before: State, after: State, user_id: Str) -> Bool {
 
 // ## Runs
 
+fn runs_open_as_set(before: State, after: State) -> Bool {
+  after.runs.all_changes(before.runs, (key, old_run, new_run) => {
+    (none, some(run)) = (old_run, new_run) else return true
+    after.shows.get(key.0) is some(show) and is_opening_of(show, run)
+  })
+}
+
+fn is_opening_of(show: Show, run: Run) -> Bool {
+  if run.cast != show.cast or run.performance.scene != show.scene { return false }
+  for actor, track in run.performance.tracks {
+    if track.size != 1 or show.scene.entrances.get(actor) != track[0] { return false }
+  }
+
+  not run.cast.is_empty()
+}
+
 // A run can only go when its whole show does.
 fn steps_are_final(before: State, after: State) -> Bool {
   after.runs.all_changes(before.runs, (key, old_run, new_run) => {

@@ -186,6 +186,12 @@ pub State is saved_state.Stored {
     )
     proved require kept_curtain
 
+    kept_opening = tx.keeps_rule(
+      "a run opens with its show's scene and cast, each on their entrance",
+      runs_open_as_set(before, after),
+    )
+    proved require kept_opening
+
     kept_routes =
       tx.keeps_rule("nobody pencils someone else's route", routes_are_own(before, after, user_id))
     proved require kept_routes

@@ -111,6 +111,14 @@ fn saving_run(user_id: Str, number: Int, run: Run) -> Text? {
   refusal(user_id, current => current.runs.put(("show", number), run))
 }
 
+// Dee stops the second run, and starts this one.
+fn starting(run: Run, number: Int = 3) -> Text? {
+  refusal("dee", current => {
+    current.runs.put(("show", 2), stopped(run_of(["A1 B1", "E1"])))
+    current.runs.put(("show", number), run)
+  })
+}
+
 test "a committed step is final" {
   (rule, anyone) = ("a committed step is final", each("ann", "dee"))
   expect saving_run(anyone, 2, run_of([each("A1", "A1 A2"), "E1"])) == rule
@@ -144,8 +152,20 @@ test "only the director starts a run, or stops it without leaving" {
   other = each("ann", "mal")
   expect saving_run("dee", 2, stopped(run_of(["A1 B1", "E1"]))) is none
   expect saving_run(other, 2, stopped(run_of(["A1 B1", "E1"]))) == curtain_rule
-  expect saving_run("dee", 3, run_of(["A1", "E1"])) is none
+  expect starting(run_of(["A1", "E1"])) is none
   expect saving_run(other, 3, run_of(["A1", "E1"])) == curtain_rule
+}
+
+test "a run opens with its show's scene and cast, each on their entrance" {
+  rule = "a run opens with its show's scene and cast, each on their entrance"
+  opening = run_of(["A1", "E1"])
+  expect starting(run_of(each(["E1", "A1"], ["A1", "E2"]))) == rule
+  expect starting(Run { ..opening, cast: ["bo", "ann"] }) == rule
+  expect starting(Run { ..opening, cast: ["ann"], performance: duet_with(["A1"]) }) == rule
+
+  var easier = copy opening
+  easier.performance.scene.cues.truncate(1)
+  expect starting(easier) == rule
 }
 
 test "nobody pencils someone else's route" {
