@@ -1,5 +1,5 @@
-// How the saved rows have to agree with each other. `State.invariants` applies each of these after
-// every change, and to all of the rows when a new build starts.
+// How the saved rows have to agree with each other. Each change is proved to keep these, and
+// `State.invariants` tests them on all of the rows when a new build starts.
 part of state
 
 // A reference takes two rules, since it can be broken by saving a row or by closing its show.
@@ -26,4 +26,43 @@ fn closed_shows_leave_nothing(before: State, after: State) -> Bool {
       and routes.count_under(show_id) == 0
       and whispers.count_under(show_id) == 0
   })
+}
+
+// ## Runs that are going
+
+// A show's runs are numbered from 1. Only the latest can still be going, and then only while all of
+// its actors are in the cast.
+spec fn State.is_valid(self) -> Bool {
+  every key: (Text, Int) {
+    if @runs.row(key) is some(run) { @is_in_order(key.0, key.1, run) }
+  }
+}
+
+spec fn State.is_in_order(self, show_id: Text, number: Int, run: Run) -> Bool {
+  latest = @runs.count_in(:under(show_id))
+  1 <= number <= latest
+    and if not run.is_over() {
+      number == latest
+        and @shows.row(show_id) is some(show)
+        and every actor_id in run.cast { show.cast.has(actor_id) }
+    }
+}
+
+pub proof fn a_new_state_is_valid() { claim State {}.is_valid() }
+
+// This reads every run, so it's only for a start. Each change is proved to keep the state valid.
+fn State.has_valid_runs(self) -> Bool {
+  claim result == @is_valid()
+
+  for key in @runs.all().keys() {
+    (show_id, number) = key
+    run = @runs.get(key) else continue
+    latest = @run_count(show_id)
+    if not 1 <= number <= latest { return false }
+    if run.is_over() { continue }
+    show = @shows.get(show_id) else return false
+    if number != latest or not run.cast.all(actor_id => show.cast.has(actor_id)) { return false }
+  }
+
+  true
 }

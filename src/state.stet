@@ -84,6 +84,8 @@ pub proof fn no_saved_run_breaks_the_rules(run: Run) {
 
 pub fn Run.is_over(self) -> Bool {
   claim result == (@is_stopped or @performance.is_played(@performance.scene.last_beat()))
+  claim never panics
+  claim terminates
 
   @is_stopped or @performance.is_finished()
 }
@@ -201,6 +203,11 @@ pub State is saved_state.Stored {
       whispers_are_own(before, after, user_id),
     )
     proved require kept_whispers
+
+    // The mutations keep the runs in order by themselves, without the guard in `invariants`.
+    if not tx.skips_proof {
+      proved require if before.is_valid() { after.is_valid() }
+    }
   }
 
   fn invariants(before: State, after: State, edit checks: saved_state.Checks) {
@@ -210,5 +217,11 @@ pub State is saved_state.Stored {
     kept_closing =
       checks.keeps_rule("a closed show leaves nothing", closed_shows_leave_nothing(before, after))
     proved require kept_closing
+
+    checks.guard_rule(
+      "a show has one run going at a time, which stops if one of its actors goes",
+      before.runs.size() > 0 or after.has_valid_runs(),
+    )
+    proved require if before.is_valid() and checks.have_passed() { after.is_valid() }
   }
 }

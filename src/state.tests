@@ -208,3 +208,31 @@ test "a closed show leaves nothing" {
   expect closing("dee", leaving: each(:invitation, :runs, :routes, :whispers))
     == "a closed show leaves nothing"
 }
+
+// Whether a server would start on these rows, after this edit.
+fn is_valid_after(make_edit: fn(edit State)) -> Bool {
+  var edited = mid_run()
+  make_edit(edit edited)
+  edited.has_valid_runs()
+}
+
+test "a show's runs are numbered from 1, and only the latest can be going" {
+  opening = run_of(["A1", "E1"])
+  expect is_valid_after(_ => {})
+  expect not is_valid_after(current => current.runs.put(("show", each(1, 3)), opening))
+  expect not is_valid_after(current => current.runs.put(("show", 3), stopped(opening)))
+
+  (number, next) = (each(0, 3, 4), each(copy opening, stopped(opening)))
+  expect is_valid_after(current => {
+    current.runs.put(("show", 2), stopped(opening))
+    current.runs.put(("show", number), next)
+  }) == (number == 3)
+}
+
+test "a run can't be going without one of its actors" {
+  is_stopped = each(true, false)
+  expect is_valid_after(current => {
+    _ = current.shows.update("show", show => { show.cast = [each("ann", "bo"), "cy"] })
+    _ = current.runs.update(("show", 2), run => { run.is_stopped = is_stopped })
+  }) == is_stopped
+}
