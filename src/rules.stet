@@ -34,6 +34,15 @@ fn cast_by_choice(before: State, after: State, user_id: Str) -> Bool {
   })
 }
 
+// A cast's order decides who gets which entrance.
+fn cast_stays_in_order(before: State, after: State, user_id: Str) -> Bool {
+  after.shows.all_changes(before.shows, (_, old_show, new_show) => {
+    (some(was), some(now)) = (old_show, new_show) else return true
+    stayed = was.cast.filter(id => now.cast.has(id))
+    now.cast == stayed or (not was.cast.has(user_id) and now.cast == stayed + [Text(user_id)])
+  })
+}
+
 fn director_invites(before: State, after: State, user_id: Str) -> Bool {
   after.invitations.all_changes(before.invitations, (show_id, _, _) => {
     before.is_directed_by(show_id, user_id) or after.is_directed_by(show_id, user_id)
@@ -104,7 +113,8 @@ fn director_works_curtain(before: State, after: State, user_id: Str) -> Bool {
 fn routes_are_own(before: State, after: State, user_id: Str) -> Bool {
   after.routes.all_changes(before.routes, (key, _, new_route) => {
     (show_id, actor_id) = key
-    actor_id == user_id or (new_route is none and not after.shows.has(show_id))
+    show = after.shows.get(show_id) else return new_route is none
+    actor_id == user_id and (new_route is none or show.cast.has(user_id))
   })
 }
 

@@ -163,6 +163,12 @@ pub State is saved_state.Stored {
     )
     proved require kept_cast
 
+    kept_order = tx.keeps_rule(
+      "a cast has each actor once, in the order that they joined",
+      cast_stays_in_order(before, after, user_id),
+    )
+    proved require kept_order
+
     kept_codes = tx.keeps_rule(
       "only the director issues an invitation code",
       director_invites(before, after, user_id),
@@ -194,8 +200,10 @@ pub State is saved_state.Stored {
     )
     proved require kept_opening
 
-    kept_routes =
-      tx.keeps_rule("nobody pencils someone else's route", routes_are_own(before, after, user_id))
+    kept_routes = tx.keeps_rule(
+      "only the cast pencils, each their own route",
+      routes_are_own(before, after, user_id),
+    )
     proved require kept_routes
 
     kept_whispers = tx.keeps_rule(

@@ -98,6 +98,13 @@ test "nobody is put in a cast by someone else" {
     == "only the director changes a show, though actors come and go"
 }
 
+test "a cast has each actor once, in the order that they joined" {
+  rule = "a cast has each actor once, in the order that they joined"
+  expect editing_show("bo", show => show.cast.push("bo")) == rule
+  expect editing_show(each("bo", "dee"), show => show.cast.reverse()) == rule
+  expect editing_show("cy", show => show.cast.insert(0, "cy")) == rule
+}
+
 test "only the director issues an invitation code" {
   (rule, other) = ("only the director issues an invitation code", each("ann", "mal"))
   expect refusal("dee", current => current.invitations.put("show", code_of("NEW"))) is none
@@ -168,13 +175,18 @@ test "a run opens with its show's scene and cast, each on their entrance" {
   expect starting(easier) == rule
 }
 
-test "nobody pencils someone else's route" {
-  (rule, other) = ("nobody pencils someone else's route", each("ann", "dee"))
+test "only the cast pencils, each their own route" {
+  (rule, other) = ("only the cast pencils, each their own route", each("ann", "dee"))
   expect refusal("bo", current => current.routes.put(("show", "bo"), route_of("E1 D1"))) is none
   expect refusal(other, current => current.routes.put(("show", "bo"), route_of("E1 D1"))) == rule
   expect refusal(other, current => current.routes.remove(("show", "bo"))) == rule
   expect refusal("ann", current => current.routes.put(("show", "ann"), route_of("A1 B1"))) is none
   expect refusal("bo", current => current.routes.put(("show", "ann"), route_of("A1 B1"))) == rule
+  expect refusal("bo", current => current.routes.put(("gone", "bo"), route_of("E1"))) == rule
+
+  not_cast = each("dee", "mal")
+  expect refusal(not_cast, current => current.routes.put(("show", not_cast), route_of("A1")))
+    == rule
 }
 
 // ## Whispers
@@ -195,7 +207,6 @@ test "only the company whispers, each in their own name" {
 
 test "each row belongs to a show" {
   rule = "each row belongs to a show"
-  expect refusal("bo", current => current.routes.put(("gone", "bo"), route_of("E1"))) == rule
 
   // A private row that had another owner could be read by that show's company.
   whisper = Private("other", Whisper { text: "Psst", sent: Moment.epoch() })
