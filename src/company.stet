@@ -48,7 +48,14 @@ export mutation join(user: User, edit db: State, code: Text) -> Text {
   show_id
 }
 
+spec fn is_in_cast(db: State, show_id: Text, actor_id: Text) -> Bool {
+  db.shows.row(show_id) is some(show) and show.cast.has(actor_id)
+}
+
 export mutation leave(user: User, edit db: State, id: Text) {
+  claim succeeds == is_in_cast(old db, id, user.id)
+  claim not is_in_cast(db, id, user.id)
+
   leaver = access.member(db, user, id)
   if leaver.is_director() {
     fail calls.forbidden("A director can close their show, but can't leave it.")
@@ -59,6 +66,12 @@ export mutation leave(user: User, edit db: State, id: Text) {
 
 // The code changes too, or the actor could walk straight back in.
 export mutation dismiss(user: User, edit db: State, edit tx: Tx, id: Text, actor_id: Text) {
+  claim succeeds
+    == ((old db.shows.row(id))?.director_id == user.id and is_in_cast(old db, id, actor_id))
+  claim if succeeds {
+    not is_in_cast(db, id, actor_id) and issue_code(show_id: id) called
+  }
+
   director = access.director(db, user, id)
   if not director.show.cast.has(actor_id) { fail calls.not_found("That actor isn't in the cast.") }
   remove_actor(edit db, director, actor_id)

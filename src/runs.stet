@@ -58,7 +58,27 @@ export query latest(user: User, db: State, id: Text) -> RunView? {
   latest_for(db, access.member(db, user, id))
 }
 
+// The store's rules say what no mutation may do, and one that refused everybody would keep them. So
+// each of these claims when it's accepted, and what it then saves.
+pub spec fn going_run(db: State, show_id: Text, number: Int) -> Run? {
+  if db.runs.row((show_id, number)) is some(run) and not run.is_over() { run } else { none }
+}
+
+// The user's part in a run, if it's going and they're still in the show's cast.
+pub spec fn part_of(db: State, user: User, show_id: Text, number: Int) -> Size? {
+  (show, run) = (try db.shows.row(show_id), try going_run(db, show_id, number))
+  if show.cast.has(user.id) { run.cast.find(user.id) } else { none }
+}
+
 export mutation start(user: User, edit db: State, edit tx: Tx, id: Text) {
+  spec count = old db.run_count(id)
+  claim succeeds
+    == ((old db.shows.row(id)) is some(saved)
+      and saved.director_id == user.id
+      and 1 <= saved.cast.size <= saved.scene.entrances.size
+      and going_run(old db, id, count) is none)
+  claim if succeeds { going_run(db, id, count + 1) is not none }
+
   show = access.director(db, user, id).show
   previous = db.run_count(id)
   if db.runs.get((id, previous)) is some(run) and not run.is_over() {
@@ -80,6 +100,17 @@ pub fn run_in_play(db: State, member: Member, number: Int) -> Run {
 }
 
 export mutation step(user: User, edit db: State, id: Text, number: Int, beat: Size, to: Square) {
+  claim if going_run(old db, id, number) is some(was)
+      and part_of(old db, user, id, number) is some(me) {
+    succeeds == (was.performance.refusal(me, beat, to) is none)
+      and if succeeds {
+        db.runs.row((id, number)) is some(now)
+          and now.performance.tracks[me] == was.performance.tracks[me] + [to]
+      }
+  } else {
+    fails
+  }
+
   member = access.member(db, user, id)
   run = run_in_play(db, member, number)
   part = member.own_part(run)
@@ -92,6 +123,14 @@ export mutation step(user: User, edit db: State, id: Text, number: Int, beat: Si
 }
 
 export mutation call_beat(user: User, edit db: State, id: Text, number: Int, beat: Size) {
+  claim succeeds
+    == ((old db.shows.row(id))?.director_id == user.id
+      and going_run(old db, id, number) is some(was)
+      and beat == was.performance.beat() + 1)
+  claim if succeeds {
+    db.runs.row((id, number)) is some(now) and now.performance.beat() == beat
+  }
+
   run = run_in_play(db, access.director(db, user, id), number)
   var played = copy run.performance
   if played.is_played(beat) { fail calls.invalid("Beat {beat} has already been played.") }
@@ -101,6 +140,11 @@ export mutation call_beat(user: User, edit db: State, id: Text, number: Int, bea
 }
 
 export mutation stop(user: User, edit db: State, id: Text, number: Int) {
+  claim succeeds
+    == ((old db.shows.row(id))?.director_id == user.id
+      and going_run(old db, id, number) is not none)
+  claim if succeeds { going_run(db, id, number) is none }
+
   run = run_in_play(db, access.director(db, user, id), number)
   db.runs.put((id, number), Run { ..run, is_stopped: true })
 }
