@@ -35,6 +35,19 @@ pub fn RunView.new(db: State, member: Member, number: Int) -> RunView {
 
 // An actor who has pencilled nothing that still applies gets their track.
 fn current_routes(db: State, member: Member, number: Int, run: Run) -> List<Track> {
+  claim result.size == run.cast.size
+  claim every actor, track in run.performance.tracks {
+    result[actor]
+      == if not run.is_over()
+          and db.routes.row((member.show_id, run.cast[actor])) is some(saved)
+          and saved.run_number == number
+          and forecast.fits(saved.squares, run.performance, actor) {
+            saved.squares
+          } else {
+            track
+          }
+  }
+
   var routes = copy run.performance.tracks
   if run.is_over() { return routes }
   for actor, actor_id in run.cast {
