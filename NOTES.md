@@ -3,7 +3,7 @@
 ## Open questions about the spec
 The brief leaves these open. Each has the answer that the app gives today.
 - **What is a step?** One square up, down, left or right, or standing still. If nobody could stand still, an actor could be left with no step to take.
-- **May I step onto a square whose actor hasn't moved yet?** No. It's theirs until they commit a step off it, since three friends could otherwise take every square that they can reach. So actors can follow each other, but can't swap places.
+- **May I step onto a square whose actor hasn't moved yet?** No. It's theirs until they commit a step off it, since three friends could otherwise take every square that they can reach. So actors can follow each other, but can't swap places or all move round a ring.
 - **Where is a shadow on beat 1?** In the wings. Actors take their places on beat 0, and their shadows appear there on beat 2.
 - **Does the director act?** Not in their own show, since "the other friends are actors". Anyone can direct a show of their own.
 - **What if an actor goes quiet?** Beats have no clock. The director can call the beat, and whoever hasn't stepped then stands still, for good.
@@ -34,6 +34,6 @@ The brief leaves these open. Each has the answer that the app gives today.
 - Someone who joins during a run watches it, and acts in the next.
 - A run stops if one of its actors leaves or is dismissed. The cues that were hit still count.
 - An invitation code works until it's renewed. Dismissing an actor renews it.
-- A pencilled route claims nothing, and is dropped if its actor goes another way. The preview takes everyone to stand still where their route ends.
+- A pencilled route claims nothing, and is dropped if its actor goes another way. The preview takes everyone to stand still where their route ends, and warns of the first beat on which actors would meet, swap or go round a ring.
 - The editor warns of a cue with too many marks, or with one that's out of reach, but still saves it. A cue with no warning may be impossible too.
 - A company sees its latest 100 whispers and 100 runs, including those from before a member joined.

@@ -1,5 +1,7 @@
 // Previews the rest of a run. An actor's route is their track, followed by the steps that they've
 // only pencilled in. It claims no square, and can be rubbed out.
+part clashes
+
 import ./performance { begins_with, can_be_walked, end_of, Performance, shadow_on, Track }
 import ./scene { Cue }
 import ./square { Square }
@@ -72,22 +74,4 @@ pub proof fn cues_go_as_previewed(
   }
 
   claim (later.verdict(cue) is :hit) == (filled.size == cue.marks.size)
-}
-
-pub data Clash { beat: Int, actors: (Size, Size), place: Square }
-
-// Finds the first beat on which two actors would need the same square, or would swap places.
-pub fn first_clash(expected: Performance) -> Clash? {
-  for beat in 1..=expected.scene.last_beat() {
-    for later, one in expected.tracks {
-      for earlier, other in expected.tracks[..later] {
-        is_swap = one[beat] == other[beat - 1] and other[beat] == one[beat - 1]
-        if one[beat] == other[beat] or is_swap {
-          return Clash { beat, actors: (earlier, later), place: other[beat] }
-        }
-      }
-    }
-  }
-
-  none
 }

@@ -49,6 +49,10 @@ pub fn Performance.has_stepped(self, actor: Size) -> Bool {
 
 // The actors whom the coming beat is waiting for.
 pub fn Performance.actors_due(self) -> List<Size> {
+  claim every actor: Size {
+    result.has(actor) == (actor < @tracks.size and not @has_stepped(actor))
+  }
+
   var due = List<Size>()
   for actor in 0..@tracks.size {
     if not @has_stepped(actor) { due.push(actor) }
