@@ -28,6 +28,11 @@ const listed_count = 100
 
 // Lists the latest runs, with the newest first.
 export query list(user: User, db: State, id: Text) -> List<RunSummary> {
+  claim if succeeds {
+    result.size == min(db.run_count(id), 100)
+      and every age, listed in result { listed.number == db.run_count(id) - age }
+  }
+
   member = access.member(db, user, id)
   latest = db.run_count(id)
   List.filled_by(min(latest, listed_count), age => summary(db, member, latest - age))

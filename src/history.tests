@@ -1,5 +1,6 @@
 import test_tabs { css }
 import server/scenarios { wait }
+import ./company { cast_in, Troupe, troupe }
 import ./main { play }
 import ./reading { figures, score_card }
 import ./runs { on_stage, perform }
@@ -28,5 +29,22 @@ test "each run is listed with its score, and can be replayed" with test_tabs {
     expect figures(tab, "actor") == "Ann on A1, Bo on E1"
     wait(2500ms)
     expect figures(tab, "actor") == "Ann on C1, Bo on D2"
+  })
+}
+
+test "the latest hundred runs are listed, even for someone who joined after them" {
+  play(() => {
+    Troupe { id, dee, .. } = troupe()
+    expect dee.send(Server.history.list(id)).is_empty()
+    for number in 1..=101 {
+      dee.send(Server.runs.start(id))
+      dee.send(Server.runs.stop(id, number))
+    }
+
+    latecomer = cast_in(dee, id, "Cy")
+    listed = latecomer.send(Server.history.list(id))
+    expect listed.map(run => run.number) == List.filled_by(100, age => 101 - age)
+    expect listed.all(run => run.cast == "Ann, Bo")
+    expect latecomer.send(Server.history.replay(id, 2)).number == 2
   })
 }

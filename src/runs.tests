@@ -8,6 +8,7 @@ import ./account { joined }
 import ./company { cast_in, Troupe, troupe }
 import ./main { play }
 import ./shows
+import ./history
 
 with scenarios
 
@@ -151,6 +152,19 @@ test "a run stops if one of its actors leaves, but not if a latecomer does" {
     expect not latest_run(show).is_over
     show.bo.send(Server.company.leave(show.id))
     expect latest_run(show).is_over
+  })
+}
+
+test "dismissing an actor stops the latest run, whose hits still count, and leaves the others" {
+  play(() => {
+    show = on_stage()
+    perform(show, "B1 E2  C1 D2  B1 E2  B2 E2")
+    show.dee.send(Server.runs.start(show.id))
+    perform(show, "B1 E2  C1 D2")
+    bo_id = show.dee.send(Server.shows.playbill(show.id)).cast[1].id
+    show.dee.send(Server.company.dismiss(show.id, bo_id))
+    listed = show.ann.send(Server.history.list(show.id))
+    expect listed.map(run => "{run.ending.name} {run.hit}") == ["stopped 1", "perfect 2"]
   })
 }
 
