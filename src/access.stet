@@ -5,7 +5,7 @@ import calls
 import server/backend { User }
 import server/private_rows { Private }
 import ./invitation_code
-import ./state { Route, Run, Show, State }
+import ./state { Route, Run, Show, State, Whisper }
 
 // Someone who is in a show's company. Only this module can make one.
 pub check Member { pub readonly show_id: Text, pub readonly show: Show, user_id: Text }
@@ -14,6 +14,7 @@ pub check Member { pub readonly show_id: Text, pub readonly show: Show, user_id:
 pub fn member(db: State, user: User, show_id: Str) -> Member {
   claim succeeds == (db.shows.row(show_id) is some(saved) and saved.includes(user.id))
   claim if succeeds { result.show_id == show_id and result.user_id == user.id }
+  claim if succeeds { db.shows.row(show_id) == result.show }
 
   if db.shows.get(show_id) is some(show) and show.includes(user.id) {
     return Member { show_id, show, user_id: user.id }
@@ -54,8 +55,9 @@ pub fn Member.own_part(self, run: Run) -> Size {
     else fail calls.forbidden("This run began before you joined. You're in the next one.")
 }
 
-// This is the only way to look inside a private row. It returns none for another show's.
-pub fn open<T>(reader: Member, stored: Private<T>) -> read T? {
+// This is the only way to look inside a whisper. It returns none for another show's. It doesn't
+// take any other private row, since an actor could then open the invitation too.
+pub fn open(reader: Member, stored: Private<Whisper>) -> read Whisper? {
   from stored
 
   claim if result is not none { stored.owner == reader.show_id }
@@ -63,13 +65,15 @@ pub fn open<T>(reader: Member, stored: Private<T>) -> read T? {
   stored.read(private_rows.read_as(reader.show_id))
 }
 
-// Returns none for an actor.
+// This is the only way to read a saved code. It returns none for an actor.
 pub fn Member.invitation_code(self, db: State) -> Text? {
-  claim if result is not none { @show.director_id == @user_id }
+  claim if result is not none {
+    @show.director_id == @user_id and db.invitations.row(@show_id)?.owner == @show_id
+  }
 
   if not @is_director() { return none }
   stored = try db.invitations.get(@show_id)
-  open(self, stored)?.code
+  stored.read(private_rows.read_as(@show_id))?.code
 }
 
 // Whoever has a show's code may see its title and company, and join it. Returns its id too.

@@ -14,11 +14,13 @@ import server/private_rows
 import server/saved_state
 import ./access
 import ./people
+import ./privacy
 import ./routes
 import ./state { database }
 
-// Only a show's company can look inside its private rows. This doesn't cover a copy of one.
-claim never uses private_rows.read_as except [access.open]
+// Only a show's company can read its whispers, and only its director its code. This doesn't cover a
+// copy of one.
+claim never uses private_rows.read_as except [access.open, access.Member.invitation_code]
 
 fn main() {
   system.private_file_modes()  // so that this machine's other users can't read what it saves

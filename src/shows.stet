@@ -40,6 +40,12 @@ pub type Standing = not_run | my_step | under_way | ended(hit: Int, cues: Int)
 pub data Poster { show: Playbill, standing: Standing }
 
 export query mine(user: User, db: State) -> List<Poster> {
+  claim if succeeds {
+    every poster in result {
+      db.shows.row(poster.show.id) is some(show) and show.includes(user.id)
+    }
+  }
+
   access.memberships(db, user)
     .map(member => Poster { show: Playbill(db, member), standing: standing(db, member) })
 }
