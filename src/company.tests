@@ -59,6 +59,32 @@ test "an actor who is dismissed loses the show, and can't come back with the old
   })
 }
 
+test "an actor who leaves can come back with the code until it's renewed, and then with the new one" {
+  play(() => {
+    Troupe { id, dee, ann, .. } = troupe()
+    first_code = dee.send(Server.company.code(id))
+    ann.send(Server.company.leave(id))
+    expect ann.send(Server.company.join(first_code)) == id and cast_of(ann, id) == ["Bo", "Ann"]
+
+    ann.send(Server.company.leave(id))
+    dee.send(Server.company.renew_code(id))
+    new_code = dee.send(Server.company.code(id))
+    for guess in [
+      copy first_code,
+      "",
+      copy id,
+      invitation_code.from_secret(id),
+      Text(new_code[..13]),
+    ] {
+      expect ann.send(Server.company.invitation(guess)) fails e and e.kind is :not_found
+      expect ann.send(Server.company.join(guess)) fails e and e.kind is :not_found
+    }
+
+    expect first_code != invitation_code.from_secret(id)
+    expect ann.send(Server.company.join(new_code)) == id
+  })
+}
+
 test "only the director sees or renews the code, or dismisses anyone, and they can't leave" {
   play(() => {
     Troupe { id, dee, ann, .. } = troupe()

@@ -1,5 +1,12 @@
-import server/scenarios
+import server/scenarios { TestClient, anonymous }
+import server/two_worlds
+import ../share/scene { duet }
+import ../share/square { at, squares }
+import ./account { joined, signed_in }
+import ./company { cast_in, Troupe }
 import ./main { play }
+import ./runs { on_stage }
+import ./shows { revision }
 
 with scenarios
 
@@ -21,5 +28,86 @@ test "the proof about outsiders leaves out no export" {
       name = path.strip_prefix("/_calls/") else continue
       expect listed.has(name) or listed.has(name.cut('/').0)
     }
+  })
+}
+
+// ## Two worlds
+// Each of these plays a scene with a secret and without it, and compares what the others are sent.
+
+// Lee has left and Max has been dismissed, after acting in the first run. The code has been renewed
+// since either could have seen it, and Ann and Bo are on stage in the second run.
+fn recast() -> (Troupe, List<TestClient>) {
+  dee = joined("Dee")
+  id = dee.send(Server.shows.create("Dusk", duet()))
+  (lee, max) = (cast_in(dee, id, "Lee"), cast_in(dee, id, "Max"))
+  dee.send(Server.runs.start(id))
+  lee.send(Server.pencil.draw(id, 1, squares("A1 A2")))
+  max.send(Server.whispers.send(id, "Goodbye"))
+  lee.send(Server.company.leave(id))
+  dee.send(Server.company.dismiss(id, dee.send(Server.shows.playbill(id)).cast[0].id))
+
+  (ann, bo) = (cast_in(dee, id, "Ann"), cast_in(dee, id, "Bo"))
+  dee.send(Server.company.renew_code(id))
+  dee.send(Server.runs.start(id))
+  (Troupe { id, dee, ann, bo }, [lee, max])
+}
+
+// two_worlds varies one argument at a time, so these are the calls whose arguments have to agree.
+fn pry(person: TestClient, id: Str, number: Int) {
+  _ = person.post_call(Server.history.replay(id, number))
+  _ = person.post_call(Server.shows.revise(id, revision(it => { it.rows = 4 })))
+  _ = person.post_call(Server.pencil.draw(id, number, squares("A1 B1")))
+  _ = person.post_call(Server.runs.step(id, number, 1, at("B1")))
+  _ = person.post_call(Server.runs.call_beat(id, number, 1))
+}
+
+test "someone who has left or been dismissed can't tell what the company does next" {
+  set_time_limit(5m)
+  two_worlds.run(play, worlds => {
+    (show, former_actors) = recast()
+    _ = worlds.secretly(owner: show.bo, outsiders: former_actors, () => {
+      _ = show.dee.send(Server.shows.revise(show.id, revision(it => { it.columns = 6 })))
+      show.ann.send(Server.runs.step(show.id, 2, 1, at("B1")))
+      show.bo.send(Server.pencil.draw(show.id, 2, squares("E1 E2 D2")))
+      show.ann.post_call(Server.whispers.send(show.id, "Go left"))
+    })
+
+    for outsider in former_actors { pry(outsider, show.id, 2) }
+  })
+}
+
+test "a stranger, an admin or a visitor can't tell a show's scene or its routes" {
+  set_time_limit(5m)
+  two_worlds.run(play, worlds => {
+    (show, outsiders) = (on_stage(), [joined("Mal"), signed_in("admin"), anonymous()])
+    show.dee.send(Server.company.renew_code(show.id))
+    _ = worlds.secretly(owner: show.bo, outsiders: outsiders, () => {
+      _ = show.dee.send(Server.shows.revise(show.id, revision(it => it.cues.truncate(1))))
+      show.ann.post_call(Server.pencil.draw(show.id, 1, squares("A1 B1 C1")))
+    })
+
+    for outsider in outsiders { pry(outsider, show.id, 1) }
+  })
+}
+
+// They can tell that the code they had has stopped working, so the secret is a further renewal.
+test "no actor, past or present, can learn a renewed code" {
+  set_time_limit(5m)
+  two_worlds.run(play, worlds => {
+    (show, former_actors) = recast()
+    actors = former_actors + [copy show.ann]
+
+    // Outsiders are handed every word that the secret's owner reads, and Dee would read the code.
+    // So the owner is a friend in another of her shows, whom she only tells that she has renewed
+    // it.
+    other_id = show.dee.send(Server.shows.create("Dawn", duet()))
+    friend = cast_in(show.dee, other_id, "Flo")
+    show.dee.send(Server.company.renew_code(other_id))
+    _ = worlds.secretly(owner: friend, outsiders: actors, () => {
+      show.dee.send(Server.company.renew_code(show.id))
+      show.dee.post_call(Server.whispers.send(other_id, "Renewed"))
+    })
+
+    for actor in actors { pry(actor, show.id, 2) }
   })
 }
