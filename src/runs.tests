@@ -12,6 +12,10 @@ import ./history
 
 with scenarios
 
+// The statuses of a mutation's reply.
+const accepted = 200
+const invalid = 400
+
 // The troupe, with the curtain up on its first run.
 pub fn on_stage() -> Troupe {
   show = troupe()
@@ -79,6 +83,39 @@ test "of two actors who race for a square, one gets it and the other is told who
       expect replies[1].contains("Ann has just claimed C1")
       expect tracks_of(show) == ["A1, B1, C1", "E1, D1"]
     }
+  })
+}
+
+test "a step that races the director's call is either kept, or refused for standing still" {
+  play(() => {
+    show = on_stage()
+    racing = [
+      show.ann.new_call(stepping(show, 1, "B1")),
+      show.bo.new_call(stepping(show, 1, "E2")),
+      show.dee.new_call(Server.runs.call_beat(show.id, 1, 1)),
+    ]
+    statuses = simulate(only: [], () => tasks.map_index(3, i => racing[i].send().status()))
+    expect statuses.all(status => status == accepted or status == invalid)
+    [ann_stepped, bo_stepped, was_called] = statuses.map(status => status == accepted) else never
+    expect was_called == not (ann_stepped and bo_stepped)
+    expect tracks_of(show) == [
+      if ann_stepped { "A1, B1" } else { "A1, A1" },
+      if bo_stepped { "E1, E2" } else { "E1, E1" },
+    ]
+  })
+}
+
+test "when an actor leaves as the curtain rises, no run goes on waiting for them" {
+  play(() => {
+    show = troupe()
+    racing = [
+      show.dee.new_call(Server.runs.start(show.id)),
+      show.ann.new_call(Server.company.leave(show.id)),
+    ]
+    statuses = simulate(only: [], () => tasks.map_index(2, i => racing[i].send().status()))
+    expect statuses == [accepted, accepted]
+    run = latest_run(show)
+    expect run.cast.join(", ") == if run.is_over { "Ann, Bo" } else { "Bo" }
   })
 }
 
