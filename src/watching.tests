@@ -1,11 +1,15 @@
 // What the stage shows as a run goes on, from the director's seat.
 import test_tabs { css }
 import server/scenarios { becomes_true, wait }
-import ./company { troupe }
+import ../share/scene { cue_of, duet, Scene }
+import ../share/square { at, squares }
+import ./account { joined }
+import ./company { cast_in, troupe }
 import ./main { play }
 import ./pencil { drawing }
 import ./reading { figures, score_card, squares_with }
 import ./runs { on_stage, perform, tracks_of }
+import ./shows
 
 with scenarios
 
@@ -74,6 +78,39 @@ test "pencilled routes are previewed, count for nothing yet, and warn of a colli
       and figures(tab, "pencilled") == "Ann on C1, Bo on D2"
     tab.click("Look at beat 4")
     expect figures(tab, "shadow") == "Ann's shadow on C1, Bo's shadow on D2"
+  })
+}
+
+test "four actors each have their shadow previewed, and are warned of a ring" with test_tabs {
+  play(() => {
+    dee = joined("Dee")
+    quartet = Scene {
+      ..duet(),
+      entrances: squares("A1 C1 B3 A3"),
+      cues: [cue_of("Reel", 4, "B1 A3")],
+    }
+
+    id = dee.send(Server.shows.create("Dusk", quartet))
+    cast = ["Ann", "Bo", "Cy", "Ed"].map(name => cast_in(dee, id, name))
+    dee.send(Server.runs.start(id))
+    for actor, route in ["A1 A1 B1", "C1 B1 B2", "B3 B2 A2", "A3 A2 A1"] {
+      cast[actor].send(Server.pencil.draw(id, 1, squares(route)))
+    }
+
+    cast[2].send(Server.runs.step(id, 1, 1, at("B2")))
+    tab = dee.open_tab("/shows/{id}")
+    expect tab.texts(css(".alert")) == ["Ann and Bo would collide at B1 on beat 2."]
+    expect score_card(tab) == ["0 of 1 hit", "1/2 planned"]
+    tab.click("Look at beat 1")
+    expect figures(tab, "actor") == "Cy on B2"
+    expect figures(tab, "pencilled") == "Ann on A1, Bo on B1, Ed on A2"
+    tab.click("Look at beat 4")
+    expect figures(tab, "shadow")
+      == "Ann's shadow on B1, Bo's shadow on B2, Cy's shadow on A2, Ed's shadow on A1"
+
+    cast[3].send(Server.pencil.draw(id, 1, squares("A3 A2 A3")))
+    expect becomes_true(2s, () => tab.count(css(".alert")) == 0)
+    expect score_card(tab) == ["0 of 1 hit", "2/2 planned"]
   })
 }
 

@@ -1,3 +1,4 @@
+import ../../share/improvise { ActorCount, Level }
 import ../../share/scene { cue_of, duet }
 import ../../share/square { at, squares }
 
@@ -22,4 +23,9 @@ test "a cue is flagged if it has too many marks, or the way round the scenery is
   expect warning(walled, cue_of("Far", 6, "C1")) is none
   expect warning(walled, cue_of("Pair", 1, "A1 A2"))?.contains("can only fill 1") == true
   expect warning(walled, cue_of("Pair", 2, "A1 A2")) is none
+}
+
+test "a cue that can be hit is never flagged" (actors: ActorCount, level: Level, seed: Int) {
+  solvable = improvise.new_scene(actors, level, seed)
+  expect solvable.cues.all(cue => warning(solvable, cue) is none)
 }
