@@ -38,6 +38,18 @@ export query invitation(user: User, db: State, code: Text) -> Invitation {
 
 // Returns the show's id.
 export mutation join(user: User, edit db: State, code: Text) -> Text {
+  // The show whose current code this is, if any.
+  spec invited = (old db.invitations).rows_with(it => it.code_hash, invitation_code.hash(code))
+  claim every id: Text {
+    if invited.has(id) and (old db.shows.row(id)) is some(was) {
+      succeeds == (was.includes(user.id) or was.cast.size < 6)
+    }
+  }
+
+  claim if succeeds {
+    invited.has(result) and db.shows.row(result)?.includes(user.id) == true
+  }
+
   (show_id, show) = access.invited_to(db, code)
   if show.includes(user.id) { return show_id }
   if show.cast.size >= max_actors {
