@@ -37,7 +37,10 @@ fn mid_run() -> State {
 
 // Names the first rule that keeps `user_id` from making this edit, or returns none if they may.
 fn refusal(user_id: Str, role: Int = 0, make_edit: fn(edit State)) -> Text? {
-  before = mid_run()
+  refusal_from(mid_run(), user_id, role, make_edit)
+}
+
+fn refusal_from(before: State, user_id: Str, role: Int = 0, make_edit: fn(edit State)) -> Text? {
   var after = copy before, tx = saved_state.fake_tx(user_id, Moment.epoch(), role)
   make_edit(edit after)
   saved_state.run_rules(before, after, edit tx)
@@ -141,6 +144,12 @@ test "a run that's over stays as it ended" {
   rule = "a run that's over stays as it ended"
   expect saving_run("dee", 1, run_of(["A1", "E1"])) == rule
   expect saving_run("ann", 1, stopped(run_of(["A1 B1", "E1"]))) == rule
+
+  finished = run_of(["A1 A1 A1 A1 A1", "E1 E1 E1 E1 E1"])
+  var before = mid_run()
+  before.runs.put(("show", 2), finished)
+  expect refusal_from(before, "dee", current => current.runs.put(("show", 2), stopped(finished)))
+    == rule
 }
 
 test "only an actor moves themselves" {
@@ -213,6 +222,22 @@ test "each row belongs to a show" {
   expect refusal("bo", current => current.whispers.put(("show", "2", "bo"), whisper)) == rule
   invitation = Private("other", Invitation { code: "NEW" })
   expect refusal("dee", current => current.invitations.put("show", invitation)) == rule
+}
+
+// In a change, other rules refuse these first. A start only has the invariants.
+test "a server doesn't start on a row that has no show" {
+  empty = State {}
+  var stored = copy empty
+  orphan = each(Leftover.nothing, :invitation, :runs, :routes, :whispers)
+  match orphan {
+    :nothing => {}
+    :invitation => stored.invitations.put("show", code_of("NEW"))
+    :runs => stored.runs.put(("show", 1), stopped(run_of(["A1", "E1"])))
+    :routes => stored.routes.put(("show", "bo"), route_of("E1"))
+    :whispers => stored.whispers.put(("show", "1", "bo"), psst())
+  }
+
+  expect rows_have_a_show(empty, stored) == (orphan == :nothing)
 }
 
 test "a closed show leaves nothing" {
