@@ -9,23 +9,51 @@ A director sets out a stage and its cues, or has the app improvise a scene that 
     stet prove          # proves the claims
 
 ## What's proved
-Of the game, in share/performance.stet and share/fair_play.stet:
+Of the game, in share/performance.stet, fair_play.stet and scene.stet:
 - A step is accepted exactly when it's the actor's next, its beat is due, and it goes at most one square onto open floor that no other actor has claimed or still stands on. A refused step changes nothing.
-- No step and no called beat puts two actors on one square. The store also checks that whenever it saves a run.
+- No opening, no step and no called beat puts two actors on one square, and no saved run has a collision or a leap.
 - An actor who is due to step can always stand still.
 - A shadow is where its actor was two beats earlier. A cue is hit exactly when its beat has been played with an actor or a shadow on every mark, and the score counts those cues.
+- A saved scene has 1 to 6 entrances and 1 to 8 cues, each cue on a beat of its own, with its entrances and marks on open floor.
 
-Of every mutation, in src/rules.stet:
-- A committed step is final, and a run's scene and cast are fixed. A run that's over doesn't change. Runs go only when their whole show is closed.
+Of the preview, in share/forecast.stet and clashes.stet:
+- If everyone keeps to their route and then stands still, each shadow falls where it was forecast, and a cue is hit exactly when all of its marks were forecast to be filled.
+- The warning names the first beat on which two actors need one square, or some are all waiting for each other. With no warning, someone's next pencilled step is always accepted, until the run ends.
+
+Of every mutation, including any that's added later, in src/rules.stet and invariants.stet:
+- A run opens with its show's scene and cast, with each actor on their own entrance. Actors keep the order that they joined in, and nobody joins twice.
+- A show has one run going at a time, and none goes on without one of its actors.
+- A committed step is final, and a run's scene and cast are fixed. A run that's over doesn't change. Runs go only when their whole show is closed, which leaves none of its runs, routes, whispers or code.
 - Only an actor moves themselves or pencils their route. A director can only have them stand still.
 - Only the director edits or closes a show, issues its code, dismisses an actor or starts a run. A run is stopped only by them, or by one of its actors leaving.
 - Nobody is put in a cast by someone else, and only the company whispers, each in their own name.
 
+Of today's exports, in their own files and src/privacy.stet:
+- The server accepts an actor's step exactly when the game does, and saves that square for that actor. It also accepts just the valid requests to start or stop a run, call a beat, pencil, leave or dismiss.
+- Joining takes a code whose hash is on file for that show, and is then refused only if the cast is full.
+- A pencilled route takes no step, and is shown for as long as it fits its run.
+- The list of runs has the latest 100, with the newest first.
+- Anyone who isn't in a company now, including a former actor or an admin, gets one fixed refusal from each export that takes a show's id, whether or not the show exists. Their list of shows leaves it out.
+- A saved whisper is only opened for its show's company, and a saved invitation code for its director. That doesn't cover a copy of either, or the code's hash.
+
+### Where the proofs stop
+- They're about calls that return, and don't rule out a panic. They trust Stet's store, and its word for who is signed in.
+- They end at the values that the server and share/ work out. None covers what the page draws or sends.
+- The proof about outsiders covers the exports that privacy.stet lists, and a test fails if a new one isn't accounted for. Nothing checks how long a reply takes.
+- A rule that allowed too much would be proved too, so src/state.tests breaks each one on purpose.
+
+## What's checked at run time
+- That only staff set someone else's name. This isn't proved.
+- That each run that's saved is fair, and each scene can be played.
+- When a new build starts, that the rows already on the disk each belong to a show, and that only a show's latest run is going, with all of its actors. It won't start otherwise.
+
 ## What's only tested
-- That the server hands the game the right actor, beat and square, and that joining takes the current code.
-- That outsiders learn nothing of a show. The check of who is in a company is proved, and whispers and codes are private rows, but that every query makes the check is tested.
-- That improvised scenes can be solved, the forecast from pencilled routes, and the editor's warnings.
-- Races, lost replies, screens that are behind, crashes and restarts.
+- That a renewed code differs from the old one, which stops working, and that no actor, past or present, can learn it.
+- That the other exports, such as looking up a code, tell a stranger, an admin, a visitor or a former actor nothing of a show's scene, runs, routes or whispers.
+- That valid requests to create, revise or close a show, renew its code or whisper are accepted, and that the latest 100 whispers are shown.
+- The scores and endings in the list of runs, and the limits on a stage's size and a cue's beat.
+- That improvised scenes can be solved, and the editor's warnings. That routes with a warning really can't be played is tested for casts of 1 to 6.
+- Accounts, races, lost replies, screens that are behind, crashes and restarts.
 - Everything that the page shows.
 
 ## Finding your way
