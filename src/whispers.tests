@@ -1,5 +1,5 @@
 import test_tabs { css }
-import server/scenarios { becomes_true }
+import server/scenarios { becomes_true, wait }
 import ./company { Troupe, troupe }
 import ./main { play }
 import ./runs { on_stage, tracks_of }
@@ -18,6 +18,20 @@ test "whispers reach the company in order, and typing one takes no step" with te
     said: List<Text> = ["Ann", "I'll take C1", "Dee", "Places!"]
     expect becomes_true(2s, () => bo.texts(css(".whispers b, .whispers p")) == said)
     expect ann.value("Whisper") == "" and tracks_of(show) == ["A1", "E1"]
+  })
+}
+
+test "an actor who is still typing when the curtain rises takes no step" with test_tabs {
+  play(() => {
+    show = troupe()
+    tab = show.ann.open_tab("/shows/{show.id}")
+    tab.type("Whisper", "Mind th")
+    show.dee.send(Server.runs.start(show.id))
+    wait(1s)
+    tab.press("e")
+    wait(3s)
+    for key in ["s", "c", "e", "n", "e", "r", "y"] { tab.press(key) }
+    expect tracks_of(show) == ["A1", "E1"]
   })
 }
 
