@@ -1,8 +1,9 @@
-import test_tabs { css }
+import test_tabs { BrowserTab, css }
 import server/scenarios { becomes_true, wait }
-import ./company { Troupe, troupe }
+import ./company { cast_in, Troupe, troupe }
 import ./main { play }
-import ./runs { on_stage, tracks_of }
+import ./runs { on_stage, perform, tracks_of }
+import ./shows { revision }
 
 with scenarios
 
@@ -31,6 +32,50 @@ test "an actor who is still typing when the curtain rises takes no step" with te
     tab.press("e")
     wait(3s)
     for key in ["s", "c", "e", "n", "e", "r", "y"] { tab.press(key) }
+    expect tracks_of(show) == ["A1", "E1"]
+  })
+}
+
+fn is_still_typing(tab: BrowserTab) -> Bool {
+  wait(3s)
+  tab.value("Whisper") == "Mind the" and tab.is_focused("Whisper")
+}
+
+test "nothing that happens to a show interrupts someone who is typing a whisper" with test_tabs {
+  play(() => {
+    show = troupe()
+    Troupe { id, dee, ann, bo } = show
+    tab = (if each(true, false) { ann } else { dee }).open_tab("/shows/{id}")
+    tab.type("Whisper", "Mind the")
+
+    dee.send(Server.runs.start(id))
+    expect is_still_typing(tab)
+    perform(show, "B1 E2  C1 D2  B1 E2  B2 E2")
+    expect is_still_typing(tab)
+    dee.send(Server.runs.start(id))
+    expect is_still_typing(tab)
+    _ = cast_in(dee, id, "Cy")
+    dee.send(Server.runs.call_beat(id, 2, 1))
+    bo.send(Server.whispers.send(id, "Goodbye"))
+    expect is_still_typing(tab)
+    bo.send(Server.company.leave(id))
+    expect is_still_typing(tab)
+    _ = dee.send(Server.shows.revise(id, revision(it => { it.columns = 6 })))
+    expect is_still_typing(tab)
+  })
+}
+
+test "no key that's pressed among the whispers moves an actor" with test_tabs {
+  play(() => {
+    show = on_stage()
+    tab = show.ann.open_tab("/shows/{show.id}")
+    for target in [css(".whispers"), "Whisper", "Send"] {
+      for key in ["down", "right", "up", "left", "backspace", "s", "c"] {
+        tab.press_in(target, key)
+        expect tab.count(css(".route text")) == 0
+      }
+    }
+
     expect tracks_of(show) == ["A1", "E1"]
   })
 }
