@@ -5,13 +5,12 @@ import ./directing { StartButton }
 import ./figures { Entrances }
 import ./invitation { InvitationCard }
 import ./stage { Stage }
-import ./whisper_card { WhisperCard }
 
 pub view GreenRoom(show: Playbill) {
   var beat = 0
   live cue = show.scene.next_cue(@beat)
 
-  <div class="house">
+  <div class="on-stage">
     <div class="stack">
       <Stage scene={show.scene} cue={@cue}>
         <Entrances entrances={show.scene.entrances} cast={show.cast.map(actor => actor.name)}/>
@@ -30,7 +29,6 @@ pub view GreenRoom(show: Playbill) {
         <h2>"Cues"</h2>
         <CueSheet scene={show.scene} shown={@cue} on.pick={@beat = value.beat}/>
       </section>
-      <WhisperCard id={show.id}/>
     </aside>
   </div>
 }

@@ -11,7 +11,6 @@ import ./acting { ActorPrompt, pencilling }
 import ./directing { DirectorButtons, StartButton }
 import ./figures { Costume, Legend }
 import ./run_stage { RunStage, ScoreCard, viewing }
-import ./whisper_card { WhisperCard }
 
 pub view LiveRun(show: Playbill, saved: RunView) {
   live run = acting.with_route(saved, Server.pencil.draw.pending_for(show.id)?.route)
@@ -20,7 +19,7 @@ pub view LiveRun(show: Playbill, saved: RunView) {
   var listener = shortcuts.Listener()
 
   <div
-    class="house"
+    class="on-stage"
     on.keydown={
       if @hand.part is none { return }
       if @listener.press(event, acting.keys) is some(key) and not event.repeat { @hand.press(key) }
@@ -60,7 +59,6 @@ pub view LiveRun(show: Playbill, saved: RunView) {
     <aside class="stack">
       <ScoreCard run={@run} shown={@shown}/>
       if not @run.is_over { <CallBoard run={@run} expected={@shown.expected}/> }
-      <WhisperCard id={show.id}/>
     </aside>
   </div>
 }

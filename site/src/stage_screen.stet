@@ -4,8 +4,17 @@ import ../../src/shows
 import ./green_room { GreenRoom }
 import ./live_run { LiveRun }
 import ./show_layout { ShowLayout }
+import ./whisper_card { WhisperCard }
 
-view StageScreen(id: Text) at "/shows/{id}" in ShowLayout {
+// The whispers outlast each run, so that typing isn't interrupted, or taken for an actor's keys.
+view StageLayout(id: Text, children: view()) at "/shows/{id}" in ShowLayout {
+  <div class="house">
+    children()
+    <WhisperCard id={id}/>
+  </div>
+}
+
+view StageScreen(id: Text) at "/shows/{id}" in StageLayout {
   live show = await Server.shows.playbill(id)
   live latest = await Server.runs.latest(id)
 
