@@ -107,6 +107,19 @@ test "a double click doesn't commit the following beat too" with test_tabs {
   })
 }
 
+test "a bounce of the commit key doesn't commit the following beat too" with test_tabs {
+  play(() => {
+    show = on_stage()
+    show.bo.send(stepping(show, 1, "E2"))
+    tab = anns_tab(show)
+    pick(tab, "B1 C1")
+    tab.press("c")
+    tab.press("c")
+    wait(2s)
+    expect tracks_of(show) == ["A1, B1", "E1, E2"]
+  })
+}
+
 test "pencilling shows at once on a slow connection, and lasts through a reload" with test_tabs {
   play(() => {
     tab = anns_tab(on_stage())
