@@ -120,6 +120,37 @@ test "a bounce of the commit key doesn't commit the following beat too" with tes
   })
 }
 
+type Gesture = click | tap | enter | space | shortcut
+
+fn commit_by(tab: BrowserTab, gesture: Gesture) {
+  button = css(".prompt .primary")
+  match gesture {
+    :click => tab.click(button)
+    :tap => tab.tap(button)
+    :enter => tab.press_in(button, "enter")
+    :space => tab.press_in(button, "space")
+    :shortcut => tab.press("c")
+  }
+}
+
+test "however an actor commits, two presses take two steps only if they pause between"
+    with test_tabs {
+  set_time_limit(2m)
+  play(() => {
+    show = on_stage()
+    show.bo.send(stepping(show, 1, "E2"))
+    tab = anns_tab(show)
+    pick(tab, "B1 C1")
+    (first, second) = (each(Gesture.all), each(Gesture.all))
+    commit_by(tab, first)
+    commit_by(tab, second)
+    wait(1s)
+    expect tracks_of(show) == ["A1, B1", "E1, E2"]
+    commit_by(tab, second)
+    expect tracks_of(show) == ["A1, B1, C1", "E1, E2"]
+  })
+}
+
 test "pencilling shows at once on a slow connection, and lasts through a reload" with test_tabs {
   play(() => {
     tab = anns_tab(on_stage())
