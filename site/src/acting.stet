@@ -85,6 +85,9 @@ pub helper pencilling(id: Text, run: RunView, on.draw: Int, on.commit) {
 
     await Server.runs.step(id, run.number, beat, to)
     await on.commit()
+
+    // This step may have played the beat, and a second press would then take the next one too.
+    await sleep(500ms)
   }
 }
 
