@@ -9,7 +9,7 @@ import ./main { play }
 import ./pencil { drawing }
 import ./reading { figures, score_card, squares_with }
 import ./runs { on_stage, perform, tracks_of }
-import ./shows
+import ./shows { revision }
 
 with scenarios
 
@@ -60,6 +60,17 @@ test "each cue lights up as it's played, and the hits are counted" with test_tab
     wait(1s)
     tab.click("Run it again")
     expect score_card(tab) == ["0 of 2 hit", "1/3 planned", "0/3 planned"]
+  })
+}
+
+test "a run gets its curtain call, though the director has already set the next scene"
+    with test_tabs {
+  play(() => {
+    show = on_stage()
+    tab = show.ann.open_tab("/shows/{show.id}")
+    _ = show.dee.send(Server.shows.revise(show.id, revision(it => { it.columns = 6 })))
+    perform(show, "B1 E2  C1 D2  B1 E2  B2 E2")
+    expect becomes_true(2s, () => tab.is_visible("The company hit 2 of 2 cues."))
   })
 }
 
