@@ -74,6 +74,37 @@ test "a run gets its curtain call, though the director has already set the next 
   })
 }
 
+type Finale = last_step | called_beat | stop | departure
+
+test "whoever is watching sees how a run ended, and can then turn to the next scene"
+    with test_tabs {
+  play(() => {
+    show = on_stage()
+    tabs = [show.dee.open_tab("/shows/{show.id}"), show.ann.open_tab("/shows/{show.id}")]
+    perform(show, "B1 E2  C1 D2  B1 E2")
+    is_revised = each(true, false)
+    if is_revised {
+      _ = show.dee.send(Server.shows.revise(show.id, revision(it => { it.columns = 6 })))
+    }
+
+    match each(Finale.all) {
+      :last_step => perform(show, "A1 E2")
+      :called_beat => show.dee.send(Server.runs.call_beat(show.id, 1, 4))
+      :stop => show.dee.send(Server.runs.stop(show.id, 1))
+      :departure => show.bo.send(Server.company.leave(show.id))
+    }
+
+    wait(10s)
+    for tab in tabs {
+      expect tab.is_visible("The company hit 1 of 2 cues.") and tab.count(css(".square")) == 15
+      if not is_revised { continue }
+      expect not tab.is_visible("Run it again")
+      tab.click("See the next scene")
+      expect tab.is_visible("The curtain is down") and tab.count(css(".square")) == 18
+    }
+  })
+}
+
 test "pencilled routes are previewed, count for nothing yet, and warn of a collision"
     with test_tabs {
   play(() => {
