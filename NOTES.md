@@ -33,7 +33,9 @@ The brief leaves these open. Each has the answer that the app gives today.
 - A run needs an entrance for each actor, and may leave spare ones empty. It ends on its last cue's beat, and a show has one going at a time.
 - Someone who joins during a run watches it, and acts in the next.
 - A run stops if one of its actors leaves or is dismissed. The cues that were hit still count.
+- A run that's over stays on the stage until the director sets a different scene. Anyone who was watching it keeps it until they press "See the next scene", leave the screen, or another run starts.
 - An invitation code works until it's renewed. Dismissing an actor renews it.
+- For half a second after committing a step, the page ignores another commit.
 - A pencilled route claims nothing, and is dropped if its actor goes another way. The preview takes everyone to stand still where their route ends, and warns of the first beat on which actors would meet, swap or go round a ring.
 - The editor warns of a cue with too many marks, or with one that's out of reach, but still saves it. A cue with no warning may be impossible too.
 - A company sees its latest 100 whispers and 100 runs, including those from before a member joined.

@@ -12,7 +12,7 @@ import ./directing { DirectorButtons, StartButton }
 import ./figures { Costume, Legend }
 import ./run_stage { RunStage, ScoreCard, viewing }
 
-pub view LiveRun(show: Playbill, saved: RunView) {
+pub view LiveRun(show: Playbill, saved: RunView, on.move_on) {
   live run = acting.with_route(saved, Server.pencil.draw.pending_for(show.id)?.route)
   live shown = viewing(@run)
   live hand = pencilling(show.id, @run, on.draw: @shown.go_to(value), on.commit: @shown.follow())
@@ -36,7 +36,9 @@ pub view LiveRun(show: Playbill, saved: RunView) {
       <div class="card prompt" tabindex="-1">
         if @run.is_over {
           <CurtainCall played={@run.performance}/>
-          if show.is_director {
+          if @run.performance.scene != show.scene {
+            <button class="primary" on.click={on.move_on()}>"See the next scene"</button>
+          } else if show.is_director {
             <a class="button" href="/shows/{show.id}/scene">"Set a new scene"</a>
             <StartButton show={show} label="Run it again"/>
           }
