@@ -1,11 +1,11 @@
 // Setting a scene through the page.
 import test_tabs { css }
-import server/scenarios
+import server/scenarios { wait }
 import ../share/scene { cue_of, duet, Scene }
 import ../share/square { squares }
 import ./company { cast_in, Troupe, troupe }
 import ./main { play }
-import ./reading { pick }
+import ./reading { pick, squares_with }
 import ./runs { on_stage }
 import ./shows
 
@@ -37,6 +37,56 @@ test "a director resizes the stage, dresses it and rewrites its cues" with test_
       entrances: squares("A1 D1"),
       cues: [cue_of("Meet", 2, "A1 C1 D2"), cue_of("Exit", 7, "A3 C3")],
     }
+  })
+}
+
+type Detour = reload | link | back | closed_tab
+
+test "a scene that's half set is still there after a detour, and can be saved" with test_tabs {
+  play(() => {
+    show = troupe()
+    var tab = show.dee.open_tab("/shows/{show.id}/scene")
+    tab.type("Columns", "6")
+    tab.click("Add a cue")
+    tab.type("Cue name", "Exit")
+    pick(tab, "F3")
+    tab.click("Scenery")
+    pick(tab, "A3")
+    wait(2s)
+    match each(Detour.all) {
+      :reload => tab.reload()
+      :link => for screen in ["Company", "Scene"] { tab.click(screen) }
+      :back => {
+        tab.click("Rehearse")
+        tab.back()
+      }
+      :closed_tab => {
+        tab.close()
+        tab = show.dee.open_tab("/shows/{show.id}/scene")
+      }
+    }
+
+    wait(2s)
+    tab.click("Save the scene")
+    expect saved_scene(show) == Scene {
+      ..duet(),
+      columns: 6,
+      scenery: squares("C2 A3"),
+      cues: duet().cues + [cue_of("Exit", 7, "F3")],
+    }
+  })
+}
+
+test "Cancel drops a scene that's half set" with test_tabs {
+  play(() => {
+    show = troupe()
+    tab = show.dee.open_tab("/shows/{show.id}/scene")
+    tab.click("Scenery")
+    pick(tab, "A3")
+    wait(2s)
+    tab.click("Cancel")
+    tab.click("Scene")
+    expect squares_with(tab, "scenery") == "C2" and saved_scene(show) == duet()
   })
 }
 
