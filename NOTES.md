@@ -37,5 +37,6 @@ The brief leaves these open. Each has the answer that the app gives today.
 - An invitation code works until it's renewed. Dismissing an actor renews it.
 - For half a second after committing a step, the page ignores another commit.
 - A pencilled route claims nothing, and is dropped if its actor goes another way. The preview takes everyone to stand still where their route ends, and warns of the first beat on which actors would meet, swap or go round a ring.
+- A scene that's half set stays on the director's device until they save or cancel it, even through a sign-out. Shrinking the stage, or placing scenery, drops whatever was on those squares, and only Cancel brings that back.
 - The editor warns of a cue with too many marks, or with one that's out of reach, but still saves it. A cue with no warning may be impossible too.
 - A company sees its latest 100 whispers and 100 runs, including those from before a member joined.

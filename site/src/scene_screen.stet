@@ -1,4 +1,5 @@
 // Where the director sets out the stage and its cues.
+import drafts
 import editing { Draft }
 import icons { Icon }
 import router
@@ -130,9 +131,10 @@ view SceneEditor(show: Playbill) {
           on.remove={change(it => { _ = it.cues.remove(@chosen) })}
         />
       </section>
+      <drafts.Autosave name="scene"/>
       <div class="row">
         <button class="primary">"Save the scene"</button>
-        <button type="button" class="ghost" on.click={router.push("/shows/{show.id}")}>
+        <button type="button" class="ghost" on.click={form.reset(); router.push("/shows/{show.id}")}>
           "Cancel"
         </button>
       </div>
