@@ -131,6 +131,15 @@ test "a code can be typed, and one that has been replaced is explained" with tes
   })
 }
 
+test "a blank code is asked for again" with test_tabs {
+  play(() => {
+    tab = joined("Cy").open_tab("/")
+    tab.type("Invitation code", " ")
+    tab.click("Find it")
+    expect tab.is_visible("Enter the code that you were sent.")
+  })
+}
+
 test "when one actor leaves, the next takes their entrance, and can be dismissed" with test_tabs {
   play(() => {
     Troupe { id, dee, ann, .. } = troupe()
