@@ -1,6 +1,6 @@
 import tasks
 import test_tabs { css, open_tab }
-import server/scenarios { TestClient, becomes_true }
+import server/scenarios { TestClient, becomes_true, wait }
 import ../share/scene { duet }
 import ./account { join_by_form, joined, signed_in }
 import ./main { play }
@@ -137,6 +137,22 @@ test "a blank code is asked for again" with test_tabs {
     tab.type("Invitation code", " ")
     tab.click("Find it")
     expect tab.is_visible("Enter the code that you were sent.")
+  })
+}
+
+test "whatever is typed for a code, its refusal is explained" with test_tabs {
+  play(() => {
+    tab = joined("Cy").open_tab("/")
+    pieces: List<Text> = [".", " ", "/", "\\", "%", "?", "#", "\u{a0}", "é", "K7"]
+    first = each(pieces)
+    for second in pieces {
+      tab.visit("/")
+      wait(1s)
+      tab.type("Invitation code", first + second)
+      tab.click("Find it")
+      expect tab.is_visible("Enter the code that you were sent.")
+        or tab.has_text(css("h1"), "That code doesn't open any show.")
+    }
   })
 }
 
