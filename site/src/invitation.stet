@@ -33,19 +33,25 @@ pub view InvitationCard(id: Text) {
   </section>
 }
 
+// This becomes part of an address, which can't be blank or just dots.
+type TypedCode = Text
+  where it.bytes.any(byte => byte is '0'..='9' | 'A'..='Z' | 'a'..='z'), "Enter the code that you were sent."
+
 pub view CodeForm() {
-  fn open_invitation(code: Text) { router.push("/join/{code.trim()}") }
+  fn open_invitation(code: TypedCode) { router.push("/join/{code.trim()}") }
 
   <form class="card" on.submit={open_invitation(form)}>
     <h2>"Join a friend's show"</h2>
     <div class="one-line">
-      <input
-        name="code"
-        aria-label="Invitation code"
-        placeholder="Invitation code"
-        required
-        autocomplete="off"
-      />
+      <div>
+        <input
+          name="code"
+          aria-label="Invitation code"
+          placeholder="Invitation code"
+          required
+          autocomplete="off"
+        />
+      </div>
       <button>"Find it"</button>
     </div>
   </form>
