@@ -127,3 +127,25 @@ fn whispers_are_own(before: State, after: State, user_id: Str) -> Bool {
     author_id == user_id and show.includes(user_id)
   })
 }
+
+// ## Quotas
+
+// The limits are written out as NOTES.md gives them, so that a slip in a constant is noticed. Only
+// a new row is tested, so someone who is already over a limit keeps what they have.
+fn quotas_are_kept(before: State, after: State) -> Bool {
+  // A new table won't compile until it's listed here. An account has one name, a show has one code,
+  // and an actor has one route in each show.
+  State { names: _, shows, invitations: _, runs, routes: _, whispers } = after
+  shows.all_new_values(
+    before.shows,
+    show => show.director_id,
+    director_id => shows.count_by(it => it.director, director_id) <= 20,
+  )
+    and runs.all_changes(before.runs, (key, old_run, _) => {
+      old_run is not none or runs.count_under(key.0) <= 200
+    })
+    and whispers.all_changes(before.whispers, (key, old_whisper, _) => {
+      old_whisper is not none
+        or whispers.count_under(key.0) <= max(100, before.whispers.count_under(key.0))
+    })
+}

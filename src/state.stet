@@ -29,10 +29,11 @@ pub fn Show.includes(self, user_id: Str) -> Bool {
   user_id == @director_id or @cast.has(user_id)
 }
 
-pub data ShowIndexes { member: store.Index<Text> }
+pub data ShowIndexes { member: store.Index<Text>, director: store.Index<Text> }
 
 pub ShowIndexes is store.Indexes<Text, Show> {
   fn add_keys(edit self, _id: Text, show: Show) {
+    @director.add(show.director_id)
     @member.add(show.director_id)
     for actor_id in show.cast { @member.add(actor_id) }
   }
@@ -211,6 +212,9 @@ pub State is saved_state.Stored {
       whispers_are_own(before, after, user_id),
     )
     proved require kept_whispers
+
+    kept_quotas = tx.keeps_rule("no table grows past its quota", quotas_are_kept(before, after))
+    proved require kept_quotas
 
     // The mutations keep the runs in order by themselves, without the guard in `invariants`.
     if not tx.skips_proof {

@@ -212,6 +212,46 @@ test "only the company whispers, each in their own name" {
   expect refusal("dee", current => current.whispers.remove(("show", "1", "bo"))) == rule
 }
 
+// ## Quotas
+
+const quota_rule = "no table grows past its quota"
+
+test "a director gets no new show after their twentieth, but can still edit the ones they have" {
+  count = each(19, 20, 21)
+  var before = mid_run()
+  for number in 1..=count { before.shows.put("{number}", show_by("ann")) }
+  expect refusal_from(before, "ann", current => current.shows.put("new", show_by("ann")))
+    == if count < 20 { none } else { quota_rule }
+  renamed = Show { ..show_by("ann"), title: "Dawn" }
+  expect refusal_from(before, "ann", current => current.shows.put("1", renamed)) is none
+}
+
+test "a show gets no new run after its two hundredth" {
+  (count, opening) = (each(199, 200), run_of(["A1", "E1"]))
+  var before = mid_run()
+  for number in 1..=count { before.runs.put(("show", number), stopped(opening)) }
+  expect refusal_from(before, "dee", current => current.runs.put(("show", count + 1), opening))
+    == if count < 200 { none } else { quota_rule }
+}
+
+// Bo has whispered this many times, and the ids run from "000".
+fn after_whispers(count: Int) -> State {
+  var current = mid_run()
+  current.whispers.clear()
+  for number in 0..count {
+    current.whispers.put(("show", number.zero_pad(3), "bo"), psst())
+  }
+
+  current
+}
+
+test "a show's whispers don't grow past a hundred" {
+  count = each(99, 100, 101)
+  expect refusal_from(after_whispers(count), "ann", current => {
+    current.whispers.put(("show", "999", "ann"), psst())
+  }) == if count < 100 { none } else { quota_rule }
+}
+
 // ## Invariants
 
 test "each row belongs to a show" {
