@@ -7,6 +7,7 @@ The brief leaves these open. Each has the answer that the app gives today.
 - **Where is a shadow on beat 1?** In the wings. Actors take their places on beat 0, and their shadows appear there on beat 2.
 - **Does the director act?** Not in their own show, since "the other friends are actors". Anyone can direct a show of their own.
 - **What if an actor goes quiet?** Beats have no clock. The director can call the beat, and whoever hasn't stepped then stands still, for good.
+- **How much may one account store?** Anyone directs up to 20 shows, and a show has up to 200 runs, which comes to about 40 MB at worst. Someone who is already over a limit keeps what they have. Accounts are free, so someone with many addresses could still fill the server, and staff can't close their shows. The alternative is to have staff invite everyone (share/joining.stet).
 
 ## Rules that must always hold
 ### The stage
@@ -39,4 +40,4 @@ The brief leaves these open. Each has the answer that the app gives today.
 - A pencilled route claims nothing, and is dropped if its actor goes another way. The preview takes everyone to stand still where their route ends, and warns of the first beat on which actors would meet, swap or go round a ring.
 - A scene that's half set stays on the director's device until they save or cancel it, even through a sign-out. Shrinking the stage, or placing scenery, drops whatever was on those squares, and only Cancel brings that back.
 - The editor warns of a cue with too many marks, or with one that's out of reach, but still saves it. A cue with no warning may be impossible too.
-- A company sees its latest 100 whispers and 100 runs, including those from before a member joined.
+- A company sees its latest 100 whispers and 100 runs, including those from before a member joined. Once it has 100 whispers, each new one deletes the oldest.

@@ -124,8 +124,14 @@ fn whispers_are_own(before: State, after: State, user_id: Str) -> Bool {
   after.whispers.all_changes(before.whispers, (key, _, new_whisper) => {
     (show_id, _, author_id) = key
     show = after.shows.get(show_id) else return new_whisper is none
-    author_id == user_id and show.includes(user_id)
+    show.includes(user_id)
+      and (author_id == user_id or (new_whisper is none and is_pushed_out(key, before, after)))
   })
+}
+
+// Whether this was its show's oldest whisper, and a hundred others are left.
+fn is_pushed_out(key: (Text, Text, Text), before: State, after: State) -> Bool {
+  before.whispers.keys_in(:under(key.0)).first() == key and after.whispers.count_under(key.0) >= 100
 }
 
 // ## Quotas

@@ -83,12 +83,15 @@ pub spec fn part_of(db: State, user: User, show_id: Text, number: Int) -> Size? 
   if show.cast.has(user.id) { run.cast.find(user.id) } else { none }
 }
 
+const max_runs = 200
+
 export mutation start(user: User, edit db: State, edit tx: Tx, id: Text) {
   spec count = old db.run_count(id)
   claim succeeds
     == ((old db.shows.row(id)) is some(saved)
       and saved.director_id == user.id
       and 1 <= saved.cast.size <= saved.scene.entrances.size
+      and count < 200
       and going_run(old db, id, count) is none)
   claim if succeeds { going_run(db, id, count + 1) is not none }
 
@@ -96,6 +99,10 @@ export mutation start(user: User, edit db: State, edit tx: Tx, id: Text) {
   previous = db.run_count(id)
   if db.runs.get((id, previous)) is some(run) and not run.is_over() {
     fail calls.invalid("The curtain is already up.")
+  }
+
+  if previous >= max_runs {
+    fail calls.invalid("This show has had its {max_runs} runs. Start a new show to play on.")
   }
 
   if show.scene.casting_problem(show.cast.size) is some(problem) { fail calls.invalid(problem) }

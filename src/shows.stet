@@ -67,6 +67,8 @@ export query playbill(user: User, db: State, id: Text) -> Playbill {
   Playbill(db, access.member(db, user, id))
 }
 
+const max_directed = 20
+
 export mutation create(
   user: User,
   edit db: State,
@@ -74,6 +76,13 @@ export mutation create(
   title: Title,
   scene: ReadyScene,
 ) -> Text {
+  claim succeeds == ((old db.shows).count_by(it => it.director, user.id) < 20)
+  claim if succeeds { db.shows.row(result) == Show { title, director_id: user.id, scene } }
+
+  if db.shows.count_by(it => it.director, user.id) >= max_directed {
+    fail calls.invalid("You already direct {max_directed} shows. Close one to make room.")
+  }
+
   id = tx.new_id()
   db.shows.insert(id, Show { title, director_id: user.id, scene })
   company.issue_code(edit db, edit tx, id)

@@ -252,6 +252,19 @@ test "a show's whispers don't grow past a hundred" {
   }) == if count < 100 { none } else { quota_rule }
 }
 
+test "someone else's whisper goes only once a hundred newer ones have pushed it out of view" {
+  (count, dropped, user_id) = (each(99, 100, 101), each("000", "002"), each("ann", "mal"))
+  expect refusal_from(after_whispers(count), user_id, current => {
+    current.whispers.remove(("show", dropped, "bo"))
+    if user_id == "ann" { current.whispers.put(("show", "999", "ann"), psst()) }
+  })
+    == if count >= 100 and dropped == "000" and user_id == "ann" {
+      none
+    } else {
+      "only the company whispers, each in their own name"
+    }
+}
+
 // ## Invariants
 
 test "each row belongs to a show" {

@@ -26,6 +26,12 @@ export query recent(user: User, db: State, id: Text) -> List<Whisper> {
 }
 
 export mutation send(user: User, edit db: State, edit tx: Tx, id: Text, text: WhisperText) {
+  claim succeeds == ((old db.shows.row(id))?.includes(user.id) == true)
+
   _ = access.member(db, user, id)
+
+  // The whisper that this one pushes out of view could never be read again.
+  oldest_first = db.whispers.keys_in(:under(id))
+  if oldest_first.size >= shown_count { db.whispers.remove(oldest_first[0]) }
   db.whispers.insert((id, tx.new_id(), user.id), Private(id, state.Whisper { text, sent: tx.now }))
 }
