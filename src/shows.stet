@@ -77,7 +77,9 @@ export mutation create(
   scene: ReadyScene,
 ) -> Text {
   claim succeeds == ((old db.shows).count_by(it => it.director, user.id) < 20)
-  claim if succeeds { db.shows.row(result) == Show { title, director_id: user.id, scene } }
+  claim if succeeds {
+    db.shows.row(result) == Show { title, director_id: user.id, scene }
+  }
 
   if db.shows.count_by(it => it.director, user.id) >= max_directed {
     fail calls.invalid("You already direct {max_directed} shows. Close one to make room.")

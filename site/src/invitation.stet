@@ -35,7 +35,8 @@ pub view InvitationCard(id: Text) {
 
 // This becomes part of an address, which can't be blank or just dots.
 type TypedCode = Text
-  where it.bytes.any(byte => byte is '0'..='9' | 'A'..='Z' | 'a'..='z'), "Enter the code that you were sent."
+  where it.bytes.any(byte => byte is '0'..='9' | 'A'..='Z' | 'a'..='z'),
+    "Enter the code that you were sent."
 
 pub view CodeForm() {
   fn open_invitation(code: TypedCode) { router.push("/join/{code.trim()}") }

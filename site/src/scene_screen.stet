@@ -134,7 +134,14 @@ view SceneEditor(show: Playbill) {
       <drafts.Autosave name="scene"/>
       <div class="row">
         <button class="primary">"Save the scene"</button>
-        <button type="button" class="ghost" on.click={form.reset(); router.push("/shows/{show.id}")}>
+        <button
+          type="button"
+          class="ghost"
+          on.click={
+            form.reset()
+            router.push("/shows/{show.id}")
+          }
+        >
           "Cancel"
         </button>
       </div>

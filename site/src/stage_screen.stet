@@ -28,7 +28,9 @@ view StageScreen(id: Text) at "/shows/{id}" in StageLayout {
   // A run that's over stays up until the director sets a different scene. They may have done so
   // already, so whoever watched it moves on in their own time.
   if @latest is some(run)
-      and (not run.is_over or run.performance.scene == @show.scene or @watched_number == run.number) {
+      and (not run.is_over
+        or run.performance.scene == @show.scene
+        or @watched_number == run.number) {
     <LiveRun key={run.number} show={@show} saved={run} on.move_on={@watched_number = none}/>
   } else {
     <GreenRoom show={@show}/>
