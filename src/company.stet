@@ -84,10 +84,21 @@ export mutation dismiss(user: User, edit db: State, edit tx: Tx, id: Text, actor
     not is_in_cast(db, id, actor_id) and issue_code(show_id: id) called
   }
 
+  claim if succeeds { only_loses(actor_id, old db, db, id) }
+
   director = access.director(db, user, id)
   if not director.show.cast.has(actor_id) { fail calls.not_found("That actor isn't in the cast.") }
   remove_actor(edit db, director, actor_id)
   issue_code(edit db, edit tx, id)
+}
+
+// The store's rules would let a dismissal take the rest of the cast, or the whole show, with it.
+spec fn only_loses(actor_id: Text, before: State, after: State, show_id: Text) -> Bool {
+  before.shows.row(show_id) is some(was)
+    and after.shows.row(show_id) is some(now)
+    and now.title == was.title
+    and now.scene == was.scene
+    and every other in was.cast { other == actor_id or now.cast.has(other) }
 }
 
 // A run can't go on without one of its actors, so it stops.

@@ -28,6 +28,11 @@ const listed_count = 100
 
 // Lists the latest runs, with the newest first.
 export query list(user: User, db: State, id: Text) -> List<RunSummary> {
+  spec has_every_run = every number in 1..=db.run_count(id) {
+    db.runs.row((id, number)) is not none
+  }
+
+  claim if has_every_run { succeeds == (db.shows.row(id)?.includes(user.id) == true) }
   claim if succeeds {
     result.size == min(db.run_count(id), 100)
       and every age, listed in result { listed.number == db.run_count(id) - age }

@@ -22,6 +22,16 @@ pub data RunView {
 }
 
 pub fn RunView.new(db: State, member: Member, number: Int) -> RunView {
+  claim if db.runs.row((member.show_id, number)) is some(saved) {
+    succeeds
+      and result.number == number
+      and result.performance == saved.performance
+      and result.routes == current_routes(db, member, number, saved)
+      and result.is_over == saved.is_over()
+  } else {
+    fails
+  }
+
   run = member.run(db, number)
   RunView {
     number,
