@@ -4,6 +4,7 @@ import server/scenarios { TestClient, becomes_true, wait }
 import ../share/scene { duet }
 import ./account { join_by_form, joined, signed_in }
 import ./main { play }
+import ./runs { on_stage, tracks_of }
 import ./shows
 
 with scenarios
@@ -181,5 +182,26 @@ test "when the director closes a show, an actor who is looking at it is told" wi
     desk.click("Close it")
     expect desk.is_visible("The stage is dark")
     expect becomes_true(5s, () => tab.has_text(css("h1"), "That show has closed"))
+  })
+}
+
+test "the page asks before what can't be undone, and takes no for an answer" with test_tabs {
+  play(() => {
+    show = on_stage()
+    for (person, screen, button) in [
+      (copy show.dee, "Stage", "Call beat 1"),
+      (copy show.dee, "Stage", "Stop the run"),
+      (copy show.dee, "Company", "Dismiss Bo"),
+      (copy show.dee, "Company", "Close the show for good"),
+      (copy show.ann, "Company", "Leave the company"),
+    ] {
+      tab = person.open_tab("/shows/{show.id}")
+      tab.click(screen)
+      tab.click(button)
+      tab.click("Cancel")
+      wait(1s)
+      expect cast_of(show.dee, show.id) == ["Ann", "Bo"] and tracks_of(show) == ["A1", "E1"]
+      expect show.dee.send(Server.runs.latest(show.id))?.is_over == false
+    }
   })
 }
