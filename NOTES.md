@@ -8,6 +8,8 @@ The brief leaves these open. Each has the answer that the app gives today.
 - **Does the director act?** Not in their own show, since "the other friends are actors". Anyone can direct a show of their own.
 - **What if an actor goes quiet?** Beats have no clock. The director can call the beat, and whoever hasn't stepped then stands still, for good.
 - **How much may one account store?** Anyone directs up to 20 shows, and a show has up to 200 runs, which comes to about 40 MB at worst. Someone who is already over a limit keeps what they have. Accounts are free, so someone with many addresses could still fill the server, and staff can't close their shows. The alternative is to have staff invite everyone (share/joining.stet).
+- **May two people have one name?** Yes. So someone who has the code can sign up under the director's name, and their whispers look just like the director's. The alternative is to number a repeated name within a company, or refuse it.
+- **Should leaving renew the code?** It doesn't, so the invitations already sent still work. But until it's renewed, someone who left can see the cast, or rejoin and read the whispers. If they leave while the director is being asked to confirm their dismissal, the question goes away and the code stays. The alternative is to renew it whenever anyone goes.
 
 ## Rules that must always hold
 ### The stage
@@ -23,7 +25,7 @@ The brief leaves these open. Each has the answer that the app gives today.
 ### Who may see and do what
 - **A visitor** can create an account, sign in, and try the practice scene.
 - **Anyone who is signed in** can start a show, which they then direct, or join one with its invitation code. Without the code, they can't tell that a show exists.
-- **The company** is a show's director and its actors. Only they see its scene, its runs, its pencilled routes and its whispers. Nobody whispers in someone else's name.
+- **The company** is a show's director and its actors. Only they see its scene, its runs, its pencilled routes and its whispers. Each whisper bears the name of the account that sent it.
 - **An actor** commits and pencils their own steps, and nobody else's. They can leave the company.
 - **The director** alone sets the scene, sees and renews the invitation code, dismisses actors, starts and stops runs, calls a beat, and closes the show, which deletes it with its runs. They can't move an actor.
 - **Staff and admins** look after accounts. That gives them no way into a show.
@@ -37,7 +39,7 @@ The brief leaves these open. Each has the answer that the app gives today.
 - A run that's over stays on the stage until the director sets a different scene. Anyone who was watching it keeps it until they press "See the next scene", leave the screen, or another run starts.
 - An invitation code works until it's renewed. Dismissing an actor renews it.
 - For half a second after committing a step, the page ignores another commit.
-- A pencilled route claims nothing, and is dropped if its actor goes another way. The preview takes everyone to stand still where their route ends, and warns of the first beat on which actors would meet, swap or go round a ring.
+- A pencilled route claims nothing, and is dropped if its actor goes another way, or picks a square that only follows from where they really stand. The preview takes everyone to stand still where their route ends, and warns of the first beat on which actors would meet, swap or go round a ring.
 - A scene that's half set stays on the director's device until they save or cancel it, even through a sign-out. Shrinking the stage, or placing scenery, drops whatever was on those squares, and only Cancel brings that back.
 - The editor warns of a cue with too many marks, or with one that's out of reach, but still saves it. A cue with no warning may be impossible too.
 - A company sees its latest 100 whispers and 100 runs, including those from before a member joined. Once it has 100 whispers, each new one deletes the oldest.

@@ -26,13 +26,14 @@ Of every mutation, including any that's added later, in src/rules.stet and invar
 - A committed step is final, and a run's scene and cast are fixed. A run that's over doesn't change. Runs go only when their whole show is closed, which leaves none of its runs, routes, whispers or code.
 - Only an actor moves themselves or pencils their route. A director can only have them stand still.
 - Only the director edits or closes a show, issues its code, dismisses an actor or starts a run. A run is stopped only by them, or by one of its actors leaving.
-- Nobody is put in a cast by someone else, and only the company whispers, each in their own name.
+- Nobody is put in a cast by someone else, and only the company whispers, each from their own account. Two accounts may have the same name.
+- Nobody starts a show while they direct 20, no show gets a run after its 200th, and its whispers don't grow past 100. Someone else's whisper goes only with its show, or as its oldest with 100 left.
 
 Of today's exports, in their own files and src/privacy.stet:
-- The server accepts an actor's step exactly when the game does, and saves that square for that actor. It also accepts just the valid requests to start or stop a run, call a beat, pencil, leave or dismiss.
+- The server accepts an actor's step exactly when the game does, and saves that square for that actor. It also accepts just the valid requests to create a show, start or stop a run, call a beat, pencil, whisper, leave or dismiss. A dismissal keeps the rest of the cast.
 - Joining takes a code whose hash is on file for that show, and is then refused only if the cast is full.
-- A pencilled route takes no step, and is shown for as long as it fits its run.
-- The list of runs has the latest 100, with the newest first.
+- A pencilled route takes no step. The server's view of a run has its saved steps, and each route for as long as it fits. Which run's view a query sends is only tested.
+- The list of runs has the latest 100, with the newest first. A member gets it if no run is missing.
 - Anyone who isn't in a company now, including a former actor or an admin, gets one fixed refusal from each export that takes a show's id, whether or not the show exists. Their list of shows leaves it out.
 - A saved whisper is only opened for its show's company, and a saved invitation code for its director. That doesn't cover a copy of either, or the code's hash.
 
@@ -50,16 +51,16 @@ Of today's exports, in their own files and src/privacy.stet:
 ## What's only tested
 - That a renewed code differs from the old one, which stops working, and that no actor, past or present, can learn it.
 - That the other exports, such as looking up a code, tell a stranger, an admin, a visitor or a former actor nothing of a show's scene, runs, routes or whispers.
-- That valid requests to create, revise or close a show, renew its code or whisper are accepted, and that the latest 100 whispers are shown.
+- That valid requests to revise or close a show or renew its code are accepted, that a member's list has all of their shows, and that the latest 100 whispers are shown.
 - The scores and endings in the list of runs, and the limits on a stage's size and a cue's beat.
 - That improvised scenes can be solved, and the editor's warnings. That routes with a warning really can't be played is tested for casts of 1 to 6.
 - Accounts, races, lost replies, screens that are behind, crashes and restarts.
-- Everything that the page shows.
+- Everything that the page shows, and that it asks before a director's or a leaver's final actions, takes one step for a double press, and keeps a half-typed whisper or a half-set scene.
 
 ## Finding your way
 - share/ has the game, which both sides use. src/ is the server: start at state.stet, rules.stet and access.stet. site/src/ is the page: start at live_run.stet.
 - Anyone can create an account, with a code that's mailed to them. Staff can invite and disable members. Admins give roles, and can demote or disable each other.
-- The page uses Stet's look, icons, avatar, dialog, toasts, menus, shortcuts, relative_time and data_table. It leaves out widgets/tabs, since a show's screens are links with addresses of their own, and widgets/tooltips, since the stage has to explain itself on a phone too. The stage is a game board and not a table of records, so it isn't a data_table.
+- The page uses Stet's look, icons, avatar, dialog, toasts, menus, shortcuts, relative_time, drafts and data_table. It leaves out widgets/tabs, since a show's screens are links with addresses of their own, and widgets/tooltips, since the stage has to explain itself on a phone too. The stage is a game board and not a table of records, so it isn't a data_table.
 - Run `stet accept` after changing a saved type.
 
 ## Putting it online
