@@ -7,7 +7,7 @@ The brief leaves these open. Each has the answer that the app gives today.
 - **Where is a shadow on beat 1?** In the wings. Actors take their places on beat 0, and their shadows appear there on beat 2.
 - **Does the director act?** Not in their own show, since "the other friends are actors". Anyone can direct a show of their own.
 - **What if an actor goes quiet?** Beats have no clock. The director can call the beat, and whoever hasn't stepped then stands still, for good.
-- **How much may one account store?** Anyone directs up to 20 shows, and a show has up to 200 runs, which comes to about 40 MB at worst. Someone who is already over a limit keeps what they have. Accounts are free, so someone with many addresses could still fill the server, and staff can't close their shows. The alternative is to have staff invite everyone (share/joining.stet).
+- **How much may one account store?** Anyone directs up to 20 shows, and a show has up to 200 runs, whose rows come to about 40 MB with the largest scenes. Someone who is already over a limit keeps what they have. Accounts are free, so someone with many addresses could still fill the server, and staff can't close their shows. The alternative is to have staff invite everyone (share/joining.stet).
 - **May two people have one name?** Yes. So someone who has the code can sign up under the director's name, and their whispers look just like the director's. The alternative is to number a repeated name within a company, or refuse it.
 - **Should leaving renew the code?** It doesn't, so the invitations already sent still work. But until it's renewed, someone who left can see the cast, or rejoin and read the whispers. If they leave while the director is being asked to confirm their dismissal, the question goes away and the code stays. The alternative is to renew it whenever anyone goes.
 
