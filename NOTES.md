@@ -1,24 +1,17 @@
 # Notes
 
 ## Open questions about the spec
-The brief leaves these open. Each has the answer that the app gives today.
-- **What is a step?** One square up, down, left or right, or standing still. If nobody could stand still, an actor could be left with no step to take.
-- **May I step onto a square whose actor hasn't moved yet?** No. It's theirs until they commit a step off it, since three friends could otherwise take every square that they can reach. So actors can follow each other, but can't swap places or all move round a ring.
-- **Where is a shadow on beat 1?** In the wings. Actors take their places on beat 0, and their shadows appear there on beat 2.
-- **Does the director act?** Not in their own show, since "the other friends are actors". Anyone can direct a show of their own.
-- **What if an actor goes quiet?** Beats have no clock. The director can call the beat, and whoever hasn't stepped then stands still, for good.
-- **How much may one account store?** Anyone directs up to 20 shows, and a show has up to 200 runs, whose rows come to about 40 MB with the largest scenes. Someone who is already over a limit keeps what they have. Accounts are free, so someone with many addresses could still fill the server, and staff can't close their shows. The alternative is to have staff invite everyone (share/joining.stet).
-- **May two people have one name?** Yes. So someone who has the code can sign up under the director's name, and their whispers look just like the director's. The alternative is to number a repeated name within a company, or refuse it.
-- **Should leaving renew the code?** It doesn't, so the invitations already sent still work. But until it's renewed, someone who left can see the cast, or rejoin and read the whispers. If they leave while the director is being asked to confirm their dismissal, the question goes away and the code stays. The alternative is to renew it whenever anyone goes.
+None.
 
 ## Rules that must always hold
 ### The stage
 - A step that I've committed is never changed or taken back, by me or by the director.
 - I take one step on each beat, and the beat is played once everyone has taken theirs.
-- A step goes one square at most, and never off the stage or into scenery.
+- A step is one square up, down, left or right, or standing still. It never goes off the stage or into scenery.
 - A step onto a square that another actor has just claimed is refused, so two actors never stand on one square.
+- A square is its actor's until they commit a step off it. So actors can follow each other, but can't swap places or all move round a ring.
 - I'm never left without a step that I can take.
-- My shadow stands where I stood two beats earlier. It's in nobody's way.
+- My shadow stands where I stood two beats earlier. It's in nobody's way. I take my place on beat 0, and it's in the wings until beat 2.
 - A cue counts only if every one of its marks holds an actor or a shadow on that exact beat.
 - A run's scene and cast don't change once the curtain is up, and a run that's over stays as it ended.
 
@@ -27,17 +20,20 @@ The brief leaves these open. Each has the answer that the app gives today.
 - **Anyone who is signed in** can start a show, which they then direct, or join one with its invitation code. Without the code, they can't tell that a show exists.
 - **The company** is a show's director and its actors. Only they see its scene, its runs, its pencilled routes and its whispers. Each whisper bears the name of the account that sent it.
 - **An actor** commits and pencils their own steps, and nobody else's. They can leave the company.
-- **The director** alone sets the scene, sees and renews the invitation code, dismisses actors, starts and stops runs, calls a beat, and closes the show, which deletes it with its runs. They can't move an actor.
+- **The director** alone sets the scene, sees and renews the invitation code, dismisses actors, starts and stops runs, calls a beat, and closes the show, which deletes it with its runs. They can't move an actor, and don't act in their own show.
 - **Staff and admins** look after accounts. That gives them no way into a show.
 
 ## Other rules
 - A stage has 3 to 8 columns and 3 to 6 rows. A scene has 1 to 6 entrances and 1 to 8 cues, each on a beat of its own from 1 to 24.
+- Anyone directs up to 20 shows, and a show has up to 200 runs and 100 whispers. Someone who is already over a limit keeps what they have.
+- Two accounts may share a name.
 - A cast has up to 6 actors, who take the entrances in the order that they joined.
 - A run needs an entrance for each actor, and may leave spare ones empty. It ends on its last cue's beat, and a show has one going at a time.
+- Beats have no clock. The director can call the beat, and whoever hasn't stepped then stands still, for good.
 - Someone who joins during a run watches it, and acts in the next.
 - A run stops if one of its actors leaves or is dismissed. The cues that were hit still count.
 - A run that's over stays on the stage until the director sets a different scene. Anyone who was watching it keeps it until they press "See the next scene", leave the screen, or another run starts.
-- An invitation code works until it's renewed. Dismissing an actor renews it.
+- An invitation code works until it's renewed. Dismissing an actor renews it. Leaving doesn't, so until then someone who left can see the cast, or rejoin.
 - For half a second after committing a step, the page ignores another commit.
 - A pencilled route claims nothing, and is dropped if its actor goes another way, or picks a square that only follows from where they really stand. The preview takes everyone to stand still where their route ends, and warns of the first beat on which actors would meet, swap or go round a ring.
 - A scene that's half set stays on the director's device until they save or cancel it, even through a sign-out. Shrinking the stage, or placing scenery, drops whatever was on those squares, and only Cancel brings that back.
