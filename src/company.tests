@@ -10,7 +10,10 @@ import ./shows
 with scenarios
 
 pub fn cast_in(director: TestClient, show_id: Str, name: Str) -> TestClient {
-  actor = joined(name)
+  admit(director, show_id, joined(name))
+}
+
+pub fn admit(director: TestClient, show_id: Str, take actor: TestClient) -> TestClient {
   _ = actor.send(Server.company.join(director.send(Server.company.code(show_id))))
   actor
 }
@@ -25,7 +28,7 @@ pub fn troupe() -> Troupe {
   Troupe { id, dee, ann, bo }
 }
 
-fn cast_of(member: TestClient, id: Str) -> List<Text> {
+pub fn cast_of(member: TestClient, id: Str) -> List<Text> {
   member.send(Server.shows.playbill(id)).cast.map(actor => actor.name)
 }
 
