@@ -13,6 +13,7 @@ import server/http
 import server/private_rows
 import server/saved_state
 import ./access
+import ./account
 import ./people
 import ./privacy
 import ./routes
@@ -21,6 +22,9 @@ import ./state { database }
 // Only a show's company can read its whispers, and only its director its code. This doesn't cover a
 // copy of one.
 claim never uses private_rows.read_as except [access.open, access.Member.invitation_code]
+
+// An account's own name may be another's too, so it's not for use within a show.
+claim never uses account.name_of except [account.my_name, people.list]
 
 fn main() {
   system.private_file_modes()  // so that this machine's other users can't read what it saves
