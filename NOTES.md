@@ -18,7 +18,8 @@ None.
 ### Who may see and do what
 - **A visitor** can create an account, sign in, and try the practice scene.
 - **Anyone who is signed in** can start a show, which they then direct, or join one with its invitation code. Without the code, they can't tell that a show exists.
-- **The company** is a show's director and its actors. Only they see its scene, its runs, its pencilled routes and its whispers. Each whisper bears the name of the account that sent it.
+- **The company** is a show's director and its actors. Only they see its scene, its runs, its pencilled routes and its whispers. Each whisper bears its sender's name.
+- **No two people in a show appear under one name.**
 - **An actor** commits and pencils their own steps, and nobody else's. They can leave the company.
 - **The director** alone sets the scene, sees and renews the invitation code, dismisses actors, starts and stops runs, calls a beat, and closes the show, which deletes it with its runs. They can't move an actor, and don't act in their own show.
 - **Staff and admins** look after accounts. That gives them no way into a show.
@@ -26,7 +27,8 @@ None.
 ## Other rules
 - A stage has 3 to 8 columns and 3 to 6 rows. A scene has 1 to 6 entrances and 1 to 8 cues, each on a beat of its own from 1 to 24.
 - Anyone directs up to 20 shows, and a show has up to 200 runs and 100 whispers. Someone who is already over a limit keeps what they have.
-- Two accounts may share a name.
+- Two accounts may share a name. Within a show, names that are equal apart from extra spaces are numbered: "Dee", "Dee (2)". The director keeps the plain name, and each actor takes the first that's free, in the order that they last joined. So someone really named "Dee (2)" may be "Dee (2) (2)".
+- A former actor keeps their place in that order while one of their whispers is shown, or one of their runs can be replayed. A number may change when someone leaves, rejoins or stops counting. In a show saved without that order, former actors come after the cast.
 - A cast has up to 6 actors, who take the entrances in the order that they joined.
 - A run needs an entrance for each actor, and may leave spare ones empty. It ends on its last cue's beat, and a show has one going at a time.
 - Beats have no clock. The director can call the beat, and whoever hasn't stepped then stands still, for good.

@@ -26,7 +26,7 @@ Of every mutation, including any that's added later, in src/rules.stet and invar
 - A committed step is final, and a run's scene and cast are fixed. A run that's over doesn't change. Runs go only when their whole show is closed, which leaves none of its runs, routes, whispers or code.
 - Only an actor moves themselves or pencils their route. A director can only have them stand still.
 - Only the director edits or closes a show, issues its code, dismisses an actor or starts a run. A run is stopped only by them, or by one of its actors leaving.
-- Nobody is put in a cast by someone else, and only the company whispers, each from their own account. Two accounts may have the same name.
+- Nobody is put in a cast by someone else, and only the company whispers, each from their own account.
 - Nobody starts a show while they direct 20, no show gets a run after its 200th, and its whispers don't grow past 100. Someone else's whisper goes only with its show, or as its oldest with 100 left.
 
 Of today's exports, in their own files and src/privacy.stet:
@@ -35,6 +35,7 @@ Of today's exports, in their own files and src/privacy.stet:
 - A pencilled route takes no step. The server's view of a run has its saved steps, and each route for as long as it fits. Which run's view a query sends is only tested.
 - The list of runs has the latest 100, with the newest first. A member gets it if no run is missing.
 - Anyone who isn't in a company now, including a former actor or an admin, gets one fixed refusal from each export that takes a show's id, whether or not the show exists. Their list of shows leaves it out.
+- No two people on a show's roster have one name, and its director's isn't numbered. Only the roster, someone's own top bar and the staff's list call `account.name_of`.
 - A saved whisper is only opened for its show's company, and a saved invitation code for its director. That doesn't cover a copy of either, or the code's hash.
 
 ### Where the proofs stop
@@ -52,6 +53,7 @@ Of today's exports, in their own files and src/privacy.stet:
 - That a renewed code differs from the old one, which stops working, and that no actor, past or present, can learn it.
 - That the other exports, such as looking up a code, tell a stranger, an admin, a visitor or a former actor nothing of a show's scene, runs, routes or whispers.
 - That valid requests to revise or close a show or renew its code are accepted, that a member's list has all of their shows, and that the latest 100 whispers are shown.
+- That a roster has everyone whom its show names, that it numbers namesakes in order and ignores extra spaces, and that each query gives the right person's name. **Lookalike letters aren't caught,** and nor are invisible characters other than spaces.
 - The scores and endings in the list of runs, and the limits on a stage's size and a cue's beat.
 - That improvised scenes can be solved, and the editor's warnings. That routes with a warning really can't be played is tested for casts of 1 to 6.
 - Accounts, races, lost replies, screens that are behind, crashes and restarts.

@@ -5,8 +5,8 @@ import server/private_rows { Private }
 import ../share/scene { max_actors }
 import ./access
 import ./access { Member }
-import ./account
 import ./invitation_code
+import ./roster { Roster }
 import ./state { State }
 
 // `joined_show_id` is there for someone who is in the company already.
@@ -28,10 +28,11 @@ export mutation renew_code(user: User, edit db: State, edit tx: Tx, id: Text) {
 
 export query invitation(user: User, db: State, code: Text) -> Invitation {
   (show_id, show) = access.invited_to(db, code)
+  names = Roster(db, show_id, show)
   Invitation {
     title: show.title,
-    director: account.name_of(db, show.director_id),
-    cast: show.cast.map(id => account.name_of(db, id)),
+    director: names.name_of(show.director_id),
+    cast: names.names_of(show.cast),
     joined_show_id: if show.includes(user.id) { show_id } else { none },
   }
 }
@@ -56,7 +57,8 @@ export mutation join(user: User, edit db: State, code: Text) -> Text {
     fail calls.invalid("That show's cast is full. It has room for {max_actors} actors.")
   }
 
-  db.shows.put(show_id, state.Show { ..show, cast: show.cast + [user.id] })
+  arrivals = roster.named_actors(db, show_id, show).filter(id => id != user.id) + [user.id]
+  db.shows.put(show_id, state.Show { ..show, cast: show.cast + [user.id], arrivals })
   show_id
 }
 

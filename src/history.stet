@@ -3,6 +3,7 @@ import fields
 import server/backend { User }
 import ./access
 import ./access { Member }
+import ./roster { Roster }
 import ./runs { RunView }
 import ./state { State }
 
@@ -39,17 +40,17 @@ export query list(user: User, db: State, id: Text) -> List<RunSummary> {
   }
 
   member = access.member(db, user, id)
-  latest = db.run_count(id)
-  List.filled_by(min(latest, listed_count), age => summary(db, member, latest - age))
+  (latest, names) = (db.run_count(id), Roster(db, id, member.show))
+  List.filled_by(min(latest, listed_count), age => summary(db, member, names, latest - age))
 }
 
-fn summary(db: State, member: Member, number: Int) -> RunSummary {
+fn summary(db: State, member: Member, names: Roster, number: Int) -> RunSummary {
   run = member.run(db, number)
   (hit, cues) = (run.performance.score(), run.performance.scene.cues.size)
   RunSummary {
     number,
     started: run.started,
-    cast: runs.cast_names(db, run).join(", "),
+    cast: names.names_of(run.cast).join(", "),
     hit,
     cues,
     ending: ending_of(run.is_over(), run.is_stopped, hit == cues),

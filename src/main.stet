@@ -16,6 +16,7 @@ import ./access
 import ./account
 import ./people
 import ./privacy
+import ./roster
 import ./routes
 import ./state { database }
 
@@ -23,8 +24,8 @@ import ./state { database }
 // copy of one.
 claim never uses private_rows.read_as except [access.open, access.Member.invitation_code]
 
-// An account's own name may be another's too, so it's not for use within a show.
-claim never uses account.name_of except [account.my_name, people.list]
+// An account's own name may be another's too, so within a show each name comes from its roster.
+claim never uses account.name_of except [account.my_name, people.list, roster.Roster.new]
 
 fn main() {
   system.private_file_modes()  // so that this machine's other users can't read what it saves

@@ -3,11 +3,12 @@ import test_tabs { css }
 import unicode
 import server/scenarios { TestClient }
 import ../share/scene { duet, Scene }
-import ../share/square { squares }
-import ./account { joined_as }
-import ./company { admit, Troupe, troupe }
+import ../share/square { at, squares }
+import ./account { joined, joined_as }
+import ./company { admit, cast_of, Troupe, troupe }
 import ./history
 import ./main { play }
+import ./reading { figures }
 import ./runs
 import ./shows
 import ./whispers
@@ -32,6 +33,47 @@ test "the director's namesake is numbered, even once she has left" with test_tab
     expect own_tab.texts(css("[aria-label='Your account'] .wide-only")) == ["Dee"]
     namesake.send(Server.company.leave(id))
     expect ann.open_tab("/shows/{id}").texts(css(".whispers b, .whispers p")) == said
+  })
+}
+
+test "two Sams are told apart, and from someone who is really named Sam (2)" with test_tabs {
+  play(() => {
+    dee = joined("Dee")
+    id = dee.send(Server.shows.create("Dusk", Scene { ..duet(), entrances: squares("A1 B1") }))
+    sams = ["sam1", "sam2"].map(login => admit(dee, id, joined_as(login, "Sam")))
+    dee.send(Server.runs.start(id))
+    tab = dee.open_tab("/shows/{id}")
+    expect tab.is_visible("Waiting for Sam, Sam (2)")
+    expect sams[0].send(Server.runs.step(id, 1, 1, at("B1"))) fails e
+      and e.message.starts_with("Sam (2) is still on B1")
+
+    _ = admit(dee, id, joined_as("sam3", "Sam (2)"))
+    _ = admit(dee, id, joined_as("sam4", "Sam\u{200b}"))
+    _ = admit(dee, id, joined_as("sam5", "sam"))
+    tab.click("Company")
+    expect tab.texts(css(".cast b")) == ["Sam", "Sam (2)", "Sam (2) (2)", "Sam (3)", "sam"]
+  })
+}
+
+test "a former actor's name is free again once their last whisper is pushed out" {
+  play(() => {
+    Troupe { id, dee, ann, .. } = troupe()
+    ann.send(Server.whispers.send(id, "Goodbye"))
+    ann.send(Server.company.leave(id))
+    _ = admit(dee, id, joined_as("ann2", "Ann"))
+    for _ in 0..99 { dee.send(Server.whispers.send(id, "Places!")) }
+    expect cast_of(dee, id) == ["Bo", "Ann (2)"]
+    dee.send(Server.whispers.send(id, "Places!"))
+    expect cast_of(dee, id) == ["Bo", "Ann"]
+  })
+}
+
+test "no understudy has an actor's name" with test_tabs {
+  play(() => {
+    dee = joined("Dee")
+    id = dee.send(Server.shows.create("Dusk", duet()))
+    tab = admit(dee, id, joined("Puck")).open_tab("/shows/{id}/rehearse")
+    expect figures(tab, "actor") == "Puck on A1, Rosalind on E1"
   })
 }
 

@@ -7,7 +7,7 @@ import ../share/performance { Performance, Track }
 import ../share/square { Square }
 import ./access
 import ./access { Member }
-import ./account
+import ./roster { Roster }
 import ./state { Run, State }
 
 // A run, as one member of the company sees it. `cast` has the name of each track's actor, and
@@ -35,7 +35,7 @@ pub fn RunView.new(db: State, member: Member, number: Int) -> RunView {
   run = member.run(db, number)
   RunView {
     number,
-    cast: cast_names(db, run),
+    cast: cast_names(db, member, run),
     performance: run.performance,
     routes: current_routes(db, member, number, run),
     my_part: member.part_in(run),
@@ -70,7 +70,9 @@ fn current_routes(db: State, member: Member, number: Int, run: Run) -> List<Trac
   routes
 }
 
-pub fn cast_names(db: State, run: Run) -> List<Text> { run.cast.map(id => account.name_of(db, id)) }
+fn cast_names(db: State, member: Member, run: Run) -> List<Text> {
+  Roster(db, member.show_id, member.show).names_of(run.cast)
+}
 
 pub fn latest_for(db: State, member: Member) -> RunView? {
   number = db.run_count(member.show_id)
@@ -146,7 +148,7 @@ export mutation step(user: User, edit db: State, id: Text, number: Int, beat: Si
   part = member.own_part(run)
   var played = copy run.performance
   played.step(part, beat, to) catch refusal {
-    fail calls.invalid(refusal.message(to, cast_names(db, run)))
+    fail calls.invalid(refusal.message(to, cast_names(db, member, run)))
   }
 
   db.runs.put((id, number), Run { ..run, performance: played })

@@ -4,8 +4,8 @@ import server/backend { Tx, User }
 import ../share/scene { ReadyScene, Scene }
 import ./access
 import ./access { Member }
-import ./account
 import ./company
+import ./roster { Roster }
 import ./runs
 import ./state { Show, State }
 
@@ -24,11 +24,12 @@ pub data Playbill {
 }
 
 fn Playbill.new(db: State, member: Member) -> Playbill {
+  names = Roster(db, member.show_id, member.show)
   Playbill {
     id: member.show_id,
     title: member.show.title,
-    director: account.name_of(db, member.show.director_id),
-    cast: member.show.cast.map(id => Actor { id, name: account.name_of(db, id) }),
+    director: names.name_of(member.show.director_id),
+    cast: member.show.cast.map(id => Actor { id, name: names.name_of(id) }),
     scene: member.show.scene,
     is_director: member.is_director(),
   }

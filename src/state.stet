@@ -19,9 +19,15 @@ pub type UserName = Text
 pub type Title = Text
   where not it.is_blank() and it.char_count() <= 60, "Enter a title of up to 60 characters."
 
-// `cast` has the actors' ids, in the order that they joined.
-pub data Show { title: Title, director_id: Text, scene: ReadyScene, cast: List<Text> = [] }
-  where cast.size <= max_actors and not cast.has(director_id)
+// `cast` has the actors' ids, in the order that they joined. `arrivals` keeps that order for former
+// actors too, to number namesakes by. An older show has none until someone next joins it.
+pub data Show {
+  title: Title,
+  director_id: Text,
+  scene: ReadyScene,
+  cast: List<Text> = [],
+  arrivals: List<Text> = [],
+} where cast.size <= max_actors and not cast.has(director_id)
 
 pub fn Show.includes(self, user_id: Str) -> Bool {
   claim result == (user_id == @director_id or any actor_id in @cast { actor_id == user_id })

@@ -2,23 +2,24 @@
 import server/backend { Tx, User }
 import server/private_rows { Private }
 import ./access
-import ./account
+import ./roster { Roster }
 import ./state { State }
 
 pub type WhisperText = state.WhisperText
 
 pub data Whisper { key id: Text, author: Text, text: Text, sent: Moment }
 
-const shown_count = 100
+pub const shown_count = 100
 
 // Gives the latest whispers, with the newest first.
 export query recent(user: User, db: State, id: Text) -> List<Whisper> {
   member = access.member(db, user, id)
+  names = Roster(db, id, member.show)
   var found = List<Whisper>()
   newest_first = db.whispers.all().under(id).reversed().limit(shown_count).to_list()
   for ((_, whisper_id, author_id), stored) in newest_first {
     said = access.open(member, stored) else panic("a whisper belongs to its show")
-    author = account.name_of(db, author_id)
+    author = names.name_of(author_id)
     found.push(Whisper { id: whisper_id, author, text: said.text, sent: said.sent })
   }
 

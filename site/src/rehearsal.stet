@@ -24,13 +24,18 @@ view RehearsalScreen(id: Text) at "/shows/{id}/rehearse" in ShowLayout {
 
 const understudies: List<Text> = ["Viola", "Puck", "Rosalind", "Oberon", "Miranda", "Touchstone"]
 
+// An understudy who has an actor's name gives way to another.
+fn with_understudies(names: List<Text>, part_count: Size) -> List<Text> {
+  in_turn = understudies[names.size..] + understudies[..names.size]
+  (names + in_turn.filter(name => not names.has(name)))[..part_count]
+}
+
 // Understudies play the parts that `names` doesn't cover. `children` go under the cues.
 pub view Rehearsal(scene: Scene, names: List<Text>, children: view()) {
   var moments: List<Performance> = []  // The performance after each step.
   var preferred: Size = 0
 
-  live cast =
-    List.filled_by(scene.entrances.size, actor => copy (names.get(actor) else understudies[actor]))
+  live cast = with_understudies(names, scene.entrances.size)
   live played = @moments.last() else Performance(scene, scene.entrances.size)
   live run = RunView {
     number: 0,
