@@ -18,7 +18,7 @@ None.
 ### Who may see and do what
 - **A visitor** can create an account, sign in, and try the practice scene.
 - **Anyone who is signed in** can start a show, which they then direct, or join one with its invitation code. Without the code, they can't tell that a show exists.
-- **The company** is a show's director and its actors. Only they see its scene, its runs, its pencilled routes and its whispers. Each whisper bears its sender's name.
+- **The company** is a show's director and its actors. Only they see its scene, its runs, its pencilled routes and its whispers. Each whisper bears its sender's name, and only the director's have the director's mark.
 - **No two people in a show appear under one name.**
 - **An actor** commits and pencils their own steps, and nobody else's. They can leave the company.
 - **The director** alone sets the scene, sees and renews the invitation code, dismisses actors, starts and stops runs, calls a beat, and closes the show, which deletes it with its runs. They can't move an actor, and don't act in their own show.

@@ -53,7 +53,7 @@ Of today's exports, in their own files and src/privacy.stet:
 - That a renewed code differs from the old one, which stops working, and that no actor, past or present, can learn it.
 - That the other exports, such as looking up a code, tell a stranger, an admin, a visitor or a former actor nothing of a show's scene, runs, routes or whispers.
 - That valid requests to revise or close a show or renew its code are accepted, that a member's list has all of their shows, and that the latest 100 whispers are shown.
-- That a roster has everyone whom its show names, that it numbers namesakes in order and ignores extra spaces, and that each query gives the right person's name. **Lookalike letters aren't caught,** and nor are invisible characters other than spaces.
+- That a roster has everyone whom its show names, that it numbers namesakes in order and ignores extra spaces, and that each query gives the right person's name. **Lookalike letters aren't caught,** and nor are invisible characters other than spaces. So the director's whispers also have a mark, which goes by their account.
 - The scores and endings in the list of runs, and the limits on a stage's size and a cue's beat.
 - That improvised scenes can be solved, and the editor's warnings. That routes with a warning really can't be played is tested for casts of 1 to 6.
 - Accounts, races, lost replies, screens that are behind, crashes and restarts.

@@ -1,5 +1,5 @@
 // People who share a name, in one show.
-import test_tabs { css }
+import test_tabs { BrowserTab, css }
 import unicode
 import server/scenarios { TestClient }
 import ../share/scene { duet, Scene }
@@ -15,6 +15,10 @@ import ./whispers
 
 with scenarios
 
+fn marked_whispers(tab: BrowserTab) -> List<Text> {
+  tab.texts(css(".whispers > :has([role=img][aria-label=Director]) p"))
+}
+
 test "the director's namesake is numbered, even once she has left" with test_tabs {
   play(() => {
     Troupe { id, dee, ann, .. } = troupe()
@@ -25,6 +29,7 @@ test "the director's namesake is numbered, even once she has left" with test_tab
     for person in [copy dee, copy ann, copy namesake] {
       tab = person.open_tab("/shows/{id}")
       expect tab.texts(css(".whispers b, .whispers p")) == said
+      expect marked_whispers(tab) == ["Go right"]
       tab.click("Company")
       expect tab.texts(css(".cast b")) == ["Ann", "Bo", "Dee (2)"]
     }
@@ -33,6 +38,16 @@ test "the director's namesake is numbered, even once she has left" with test_tab
     expect own_tab.texts(css("[aria-label='Your account'] .wide-only")) == ["Dee"]
     namesake.send(Server.company.leave(id))
     expect ann.open_tab("/shows/{id}").texts(css(".whispers b, .whispers p")) == said
+  })
+}
+
+test "a name that looks like the director's doesn't get their mark" with test_tabs {
+  play(() => {
+    Troupe { id, dee, ann, .. } = troupe()
+    impostor = admit(dee, id, joined_as("mal", each("Director Dee", "D\u{435}e")))
+    impostor.send(Server.whispers.send(id, "Go left"))
+    dee.send(Server.whispers.send(id, "Go right"))
+    expect marked_whispers(ann.open_tab("/shows/{id}")) == ["Go right"]
   })
 }
 

@@ -7,7 +7,7 @@ import ./state { State }
 
 pub type WhisperText = state.WhisperText
 
-pub data Whisper { key id: Text, author: Text, text: Text, sent: Moment }
+pub data Whisper { key id: Text, author: Text, is_directors: Bool, text: Text, sent: Moment }
 
 pub const shown_count = 100
 
@@ -20,7 +20,8 @@ export query recent(user: User, db: State, id: Text) -> List<Whisper> {
   for ((_, whisper_id, author_id), stored) in newest_first {
     said = access.open(member, stored) else panic("a whisper belongs to its show")
     author = names.name_of(author_id)
-    found.push(Whisper { id: whisper_id, author, text: said.text, sent: said.sent })
+    is_directors = author_id == member.show.director_id
+    found.push(Whisper { id: whisper_id, author, is_directors, text: said.text, sent: said.sent })
   }
 
   found

@@ -10,3 +10,4 @@
 
 b { margin-inline-end: 0.5rem; color: var(--primary-text) }
 p { margin: 0 }
+.badge { margin-inline-end: 0.4rem; vertical-align: middle }

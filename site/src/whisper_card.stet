@@ -16,6 +16,7 @@ pub view WhisperCard(id: Text) {
         for whisper in said {
           <div>
             <small class="muted">
+              if whisper.is_directors { <DirectorsMark/> }
               <b>{whisper.author}</b>
               <RelativeTime at={whisper.sent} is_past={true}/>
             </small>
@@ -44,4 +45,12 @@ pub view WhisperCard(id: Text) {
       </div>
     </form>
   </section>
+}
+
+// A name is only ever plain text, so it can't pass for this picture, even to a screen reader.
+view DirectorsMark() {
+  <span class="badge primary" role="img" aria-label="Director">
+    <Icon name={icons.megaphone}/>
+    "Director"
+  </span>
 }
