@@ -177,6 +177,19 @@ test "when one actor leaves, the next takes their entrance, and can be dismissed
   })
 }
 
+test "an actor can't dodge their dismissal by leaving while the director is asked" with test_tabs {
+  play(() => {
+    Troupe { id, dee, bo, .. } = troupe()
+    (old_code, desk) = (dee.send(Server.company.code(id)), dee.open_tab("/shows/{id}/company"))
+    desk.click("Dismiss Bo")
+    bo.send(Server.company.leave(id))
+    wait(2s)
+    expect desk.is_visible("Dismiss Bo?")
+    desk.click(css("dialog .danger"))
+    expect bo.send(Server.company.join(old_code)) fails e and e.kind is :not_found
+  })
+}
+
 test "when the director closes a show, an actor who is looking at it is told" with test_tabs {
   play(() => {
     Troupe { id, dee, ann, .. } = troupe()
