@@ -80,8 +80,7 @@ export mutation leave(user: User, edit db: State, id: Text) {
 
 // The code changes too, or the actor could walk straight back in.
 export mutation dismiss(user: User, edit db: State, edit tx: Tx, id: Text, actor_id: Text) {
-  claim succeeds
-    == ((old db.shows.row(id))?.director_id == user.id and is_in_cast(old db, id, actor_id))
+  claim succeeds == ((old db.shows.row(id))?.director_id == user.id)
   claim if succeeds {
     not is_in_cast(db, id, actor_id) and issue_code(show_id: id) called
   }

@@ -63,6 +63,21 @@ test "an actor who is dismissed loses the show, and can't come back with the old
   })
 }
 
+test "an actor who races their dismissal, by leaving and rejoining, ends up out" {
+  play(() => {
+    Troupe { id, dee, bo, .. } = troupe()
+    joining = Server.company.join(dee.send(Server.company.code(id)))
+    racing = [
+      dee.new_call(Server.company.dismiss(id, dee.send(Server.shows.playbill(id)).cast[1].id)),
+      bo.new_call(Server.company.leave(id)),
+      bo.new_call(joining),
+    ]
+    _ = simulate(only: [], () => tasks.map_index(3, i => racing[i].send().status()))
+    expect cast_of(dee, id) == ["Ann"]
+    expect bo.send(joining) fails e and e.kind is :not_found
+  })
+}
+
 test "an actor who leaves can come back with the code until it's renewed, and then with the new one" {
   play(() => {
     Troupe { id, dee, ann, .. } = troupe()
@@ -187,6 +202,53 @@ test "an actor can't dodge their dismissal by leaving while the director is aske
     expect desk.is_visible("Dismiss Bo?")
     desk.click(css("dialog .danger"))
     expect bo.send(Server.company.join(old_code)) fails e and e.kind is :not_found
+  })
+}
+
+test "the director's answer holds, whoever comes and goes while they're asked" with test_tabs {
+  play(() => {
+    Troupe { id, dee, ann, bo } = on_stage()
+    joining = Server.company.join(dee.send(Server.company.code(id)))
+    desk = dee.open_tab("/shows/{id}/company")
+    desk.click("Dismiss Bo")
+    for _ in 0..each(0..=3) {
+      (name, actor) = if each(true, false) { ("Ann", ann) } else { ("Bo", bo) }
+      if cast_of(dee, id).has(name) {
+        actor.send(Server.company.leave(id))
+      } else {
+        _ = actor.send(joining)
+      }
+
+      wait(2s)
+    }
+
+    cast = cast_of(dee, id)
+    if each(true, false) {
+      desk.click(css("dialog .danger"))
+      expect cast_of(dee, id) == cast.filter(name => name != "Bo")
+      expect bo.send(joining) fails e and e.kind is :not_found
+    } else {
+      desk.click("Cancel")
+      expect cast_of(dee, id) == cast and bo.send(joining) == id
+    }
+
+    expect desk.texts(css("dialog, [role=alert], .toasts")).all(text => text.is_empty())
+  })
+}
+
+test "a director can dismiss one actor while another's dismissal is on its way" with test_tabs {
+  play(() => {
+    Troupe { id, dee, .. } = troupe()
+    desk = dee.open_tab("/shows/{id}/company")
+    desk.set_network(:late_request(5s))
+    for name in ["Ann", "Bo"] {
+      desk.click("Dismiss {name}")
+      desk.click(css("dialog .danger"))
+      wait(1s)
+    }
+
+    wait(20s)
+    expect desk.is_visible("Nobody has joined yet.")
   })
 }
 
