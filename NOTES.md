@@ -22,6 +22,7 @@ None.
 - **No two people in a show appear under one name.**
 - **An actor** commits and pencils their own steps, and nobody else's. They can leave the company.
 - **The director** alone sets the scene, sees and renews the invitation code, dismisses actors, starts and stops runs, calls a beat, and closes the show, which deletes it with its runs. They can't move an actor, and don't act in their own show.
+- **After a confirmed dismissal,** that person is out, and no earlier code or link lets anyone in. That's so even if they left, or left and rejoined, while the director was being asked.
 - **Staff and admins** look after accounts. That gives them no way into a show.
 
 ## Other rules

@@ -30,7 +30,8 @@ Of every mutation, including any that's added later, in src/rules.stet and invar
 - Nobody starts a show while they direct 20, no show gets a run after its 200th, and its whispers don't grow past 100. Someone else's whisper goes only with its show, or as its oldest with 100 left.
 
 Of today's exports, in their own files and src/privacy.stet:
-- The server accepts an actor's step exactly when the game does, and saves that square for that actor. It also accepts just the valid requests to create a show, start or stop a run, call a beat, pencil, whisper, leave or dismiss. A dismissal keeps the rest of the cast.
+- The server accepts an actor's step exactly when the game does, and saves that square for that actor. It also accepts just the valid requests to create a show, start or stop a run, call a beat, pencil, whisper or leave.
+- A dismissal is accepted exactly when the director asks, even if that actor has already left. It leaves them out, keeps the rest of the cast, and issues a code.
 - Joining takes a code whose hash is on file for that show, and is then refused only if the cast is full.
 - A pencilled route takes no step. The server's view of a run has its saved steps, and each route for as long as it fits. Which run's view a query sends is only tested.
 - The list of runs has the latest 100, with the newest first. A member gets it if no run is missing.

@@ -78,7 +78,7 @@ export mutation leave(user: User, edit db: State, id: Text) {
   remove_actor(edit db, leaver, user.id)
 }
 
-// The code changes too, or the actor could walk straight back in.
+// The code changes too, even if the actor has just left, or they could walk straight back in.
 export mutation dismiss(user: User, edit db: State, edit tx: Tx, id: Text, actor_id: Text) {
   claim succeeds == ((old db.shows.row(id))?.director_id == user.id)
   claim if succeeds {
@@ -87,9 +87,7 @@ export mutation dismiss(user: User, edit db: State, edit tx: Tx, id: Text, actor
 
   claim if succeeds { only_loses(actor_id, old db, db, id) }
 
-  director = access.director(db, user, id)
-  if not director.show.cast.has(actor_id) { fail calls.not_found("That actor isn't in the cast.") }
-  remove_actor(edit db, director, actor_id)
+  remove_actor(edit db, access.director(db, user, id), actor_id)
   issue_code(edit db, edit tx, id)
 }
 

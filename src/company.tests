@@ -236,7 +236,8 @@ test "the director's answer holds, whoever comes and goes while they're asked" w
   })
 }
 
-test "a director can dismiss one actor while another's dismissal is on its way" with test_tabs {
+test "each dismissal goes through on a slow connection, though the director moves on"
+    with test_tabs {
   play(() => {
     Troupe { id, dee, .. } = troupe()
     desk = dee.open_tab("/shows/{id}/company")
@@ -247,8 +248,9 @@ test "a director can dismiss one actor while another's dismissal is on its way" 
       wait(1s)
     }
 
+    desk.click("Stage")
     wait(20s)
-    expect desk.is_visible("Nobody has joined yet.")
+    expect cast_of(dee, id).is_empty()
   })
 }
 

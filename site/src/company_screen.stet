@@ -9,6 +9,13 @@ import ./show_layout { ShowLayout }
 
 view CompanyScreen(id: Text) at "/shows/{id}/company" in ShowLayout {
   live show = await Server.shows.playbill(id)
+  var asked_about: Actor? = none
+
+  action dismiss(actor_id: Text) {
+    overlap if running
+
+    await Server.company.dismiss(id, actor_id)
+  }
 
   <div class="house">
     <section class="stack">
@@ -27,7 +34,11 @@ view CompanyScreen(id: Text) at "/shows/{id}/company" in ShowLayout {
                 }
               </small>
             </div>
-            if @show.is_director { <DismissButton id={id} actor={actor}/> }
+            if @show.is_director {
+              <button class="ghost" aria-label="Dismiss {actor.name}" on.click={@asked_about = actor}>
+                "Dismiss"
+              </button>
+            }
           </li>
         }
       </ul>
@@ -41,25 +52,29 @@ view CompanyScreen(id: Text) at "/shows/{id}/company" in ShowLayout {
       }
     </aside>
   </div>
+  if @asked_about is some(actor) {
+    <DismissalQuestion
+      name={actor.name}
+      on.answer={
+        if value { dismiss(actor.id) }
+        @asked_about = none
+      }
+    />
+  }
 }
 
-view DismissButton(id: Text, actor: Actor) {
-  action dismiss() {
-    skip if running
-
-    detail =
+// This stays up if the actor leaves, where `dialog.confirm` would go along with their row.
+view DismissalQuestion(name: Str, on.answer: Bool) {
+  <dialog.AlertDialog aria-label="Dismiss {name}?" on.close={on.answer(false)}>
+    <h2>"Dismiss {name}?"</h2>
+    <p class="muted">
       "The invitation code will change, so that they can't rejoin. A run that they're in will stop."
-    if await dialog.confirm(
-      "Dismiss {actor.name}?",
-      detail,
-      accept: "Dismiss",
-      is_destructive: true,
-    ) {
-      await Server.company.dismiss(id, actor.id)
-    }
-  }
-
-  <button class="ghost" aria-label="Dismiss {actor.name}" on.click={dismiss()}>"Dismiss"</button>
+    </p>
+    <footer>
+      <button on.click={on.answer(false)}>"Cancel"</button>
+      <button class="danger" on.click={on.answer(true)}>"Dismiss"</button>
+    </footer>
+  </dialog.AlertDialog>
 }
 
 view LeaveButton(id: Text) {
