@@ -141,7 +141,8 @@ test "four actors each have their shadow previewed, and are warned of a ring" wi
 
     cast[2].send(Server.runs.step(id, 1, 1, at("B2")))
     tab = dee.open_tab("/shows/{id}")
-    expect tab.texts(css(".alert")) == ["Ann and Bo would collide at B1 on beat 2."]
+    expect tab.texts(css(".alert"))
+      == ["Ann, Bo, Cy and Ed would be waiting for each other on beat 2."]
     expect score_card(tab) == ["0 of 1 hit", "1/2 planned"]
     tab.click("Look at beat 1")
     expect figures(tab, "actor") == "Cy on B2"
@@ -153,6 +154,36 @@ test "four actors each have their shadow previewed, and are warned of a ring" wi
     cast[3].send(Server.pencil.draw(id, 1, squares("A3 A2 A3")))
     expect becomes_true(2s, () => tab.count(css(".alert")) == 0)
     expect score_card(tab) == ["0 of 1 hit", "2/2 planned"]
+  })
+}
+
+test "a ring or a swap names all who would be stuck, and isn't called a collision" with test_tabs {
+  play(() => {
+    dee = joined("Dee")
+    bare = Scene {
+      columns: 3,
+      rows: 3,
+      scenery: [],
+      entrances: squares("A1 B1 B2 A2"),
+      cues: [cue_of("Reel", 2, "C3")],
+    }
+
+    id = dee.send(Server.shows.create("Dusk", bare))
+    cast = ["Ann", "Bo", "Cy", "Ed"].map(name => cast_in(dee, id, name))
+    dee.send(Server.runs.start(id))
+    tab = dee.open_tab("/shows/{id}")
+    for (actor, route, warning) in [
+      (0, "A1 B1", "Ann and Bo would collide at B1 on beat 1."),
+      (1, "B1 A1", "Ann and Bo would be waiting for each other on beat 1."),
+      (2, "B2 A2", "Cy and Ed would collide at A2 on beat 1."),
+      (3, "A2 B2", "Ann, Bo, Cy and Ed would be waiting for each other on beat 1."),
+      (1, "B1 B2", "Bo and Ed would collide at B2 on beat 1."),
+      (3, "A2 A1", "Ann, Bo, Cy and Ed would be waiting for each other on beat 1."),
+    ] {
+      cast[actor].send(Server.pencil.draw(id, 1, squares(route)))
+      wait(2s)
+      expect tab.texts(css(".alert")) == [Text(warning)]
+    }
   })
 }
 
