@@ -12,7 +12,7 @@ pub fn first_clash(expected: Performance) -> Clash? {
   spec last_beat = expected.scene.last_beat()
   require expected.is_finished()
   claim if result is some(clash) {
-    1 <= clash.beat <= last_beat and not is_clear(tracks, clash.beat)
+    1 <= clash.beat <= last_beat and not is_clear(tracks, clash.beat) and clash.is_true_of(tracks)
   }
 
   claim every beat in 1..(result?.beat else (last_beat + 1)) { is_clear(tracks, beat) }
@@ -51,6 +51,14 @@ pub proof fn routes_with_no_warning_can_be_played(expected: Performance, so_far:
   }
 }
 
+// What the warning tells the company would really happen.
+spec fn Clash.is_true_of(self, tracks: [Track]) -> Bool {
+  require @beat >= 1 and every track in tracks { @beat < track.size }
+
+  (one, other) = @actors
+  one < other < tracks.size and tracks[one][@beat] == @place and tracks[other][@beat] == @place
+}
+
 // Nobody needs the same square as another, and no group is deadlocked.
 spec fn is_clear(tracks: [Track], beat: Int) -> Bool {
   require beat >= 1 and every track in tracks { beat < track.size }
@@ -74,12 +82,7 @@ spec fn is_deadlocked(group: [Size], tracks: [Track], beat: Int) -> Bool {
 fn clash_on(tracks: [Track], beat: Int) -> Clash? {
   proved require beat >= 1 and every track in tracks { beat < track.size }
   claim (result is none) == is_clear(tracks, beat)
-  claim if result is some(Clash { beat: on, actors: (one, other), place }) {
-    on == beat
-      and one != other
-      and tracks[one][beat] == place
-      and (tracks[other][beat] == place or tracks[other][beat - 1] == place)
-  }
+  claim if result is some(clash) { clash.beat == beat and clash.is_true_of(tracks) }
 
   for later, one in tracks {
     for earlier, other in tracks[..later] {
