@@ -18,7 +18,7 @@ Of the game, in share/performance.stet, fair_play.stet and scene.stet:
 
 Of the preview, in share/forecast.stet and clashes.stet:
 - If everyone keeps to their route and then stands still, each shadow falls where it was forecast, and a cue is hit exactly when all of its marks were forecast to be filled.
-- The warning names the first beat on which two actors need one square, or some are all waiting for each other. With no warning, someone's next pencilled step is always accepted, until the run ends.
+- The warning names the first beat on which two actors need one square, or some are all waiting for each other. If two need one square on that beat, it has two such actors and their square. Otherwise it has just those who'd be stuck, in cast order. With no warning, someone's next pencilled step is always accepted, until the run ends.
 
 Of every mutation, including any that's added later, in src/rules.stet and invariants.stet:
 - A run opens with its show's scene and cast, with each actor on their own entrance. Actors keep the order that they joined in, and nobody joins twice.

@@ -2,8 +2,20 @@
 // reaches the scene's last beat.
 part of forecast
 
-// The first of the actors needs `place` on that beat, and the second keeps them from it.
-pub data Clash { beat: Int, actors: (Size, Size), place: Square }
+pub type ClashKind = collision(one: Size, other: Size, place: Square) | deadlock(stuck: List<Size>)
+pub data Clash { beat: Int, kind: ClashKind }
+
+// `cast` has each actor's name.
+pub fn Clash.message(self, cast: [Text]) -> Text {
+  match @kind {
+    :collision(one, other, place) =>
+      "{cast[one]} and {cast[other]} would collide at {place.name()} on beat {@beat}."
+    :deadlock(stuck) => {
+      (names, last) = (stuck.map(actor => cast[actor]), stuck.size - 1)
+      "{names[..last].join(", ")} and {names[last]} would be waiting for each other on beat {@beat}."
+    }
+  }
+}
 
 // Finds the first beat on which two actors would need the same square, or on which some would all
 // be waiting for each other, as when two swap places or four go round in a ring.
@@ -55,17 +67,37 @@ pub proof fn routes_with_no_warning_can_be_played(expected: Performance, so_far:
 spec fn Clash.is_true_of(self, tracks: [Track]) -> Bool {
   require @beat >= 1 and every track in tracks { @beat < track.size }
 
-  (one, other) = @actors
-  one < other < tracks.size and tracks[one][@beat] == @place and tracks[other][@beat] == @place
+  match @kind {
+    :collision(one, other, place) =>
+      one < other < tracks.size and tracks[one][@beat] == place and tracks[other][@beat] == place
+    :deadlock(stuck) => are_apart(tracks, @beat)
+      and stuck.size >= 2
+      and is_deadlocked(stuck, tracks, @beat)
+      and has_every_deadlock(stuck, tracks, @beat)
+      and is_in_cast_order(stuck)
+  }
+}
+
+spec fn is_in_cast_order(actors: [Size]) -> Bool {
+  every later, actor in actors {
+    every earlier in 0..later { actors[earlier] < actor }
+  }
 }
 
 // Nobody needs the same square as another, and no group is deadlocked.
 spec fn is_clear(tracks: [Track], beat: Int) -> Bool {
   require beat >= 1 and every track in tracks { beat < track.size }
 
-  (every later, track in tracks {
+  are_apart(tracks, beat)
+    and every group: List<Size> { group.is_empty() or not is_deadlocked(group, tracks, beat) }
+}
+
+spec fn are_apart(tracks: [Track], beat: Int) -> Bool {
+  require beat >= 1 and every track in tracks { beat < track.size }
+
+  every later, track in tracks {
     every earlier in 0..later { tracks[earlier][beat] != track[beat] }
-  }) and every group: List<Size> { group.is_empty() or not is_deadlocked(group, tracks, beat) }
+  }
 }
 
 // Each of the group needs a square that another of them has to step off first.
@@ -87,15 +119,13 @@ fn clash_on(tracks: [Track], beat: Int) -> Clash? {
   for later, one in tracks {
     for earlier, other in tracks[..later] {
       if one[beat] == other[beat] {
-        return Clash { beat, actors: (earlier, later), place: other[beat] }
+        return Clash { beat, kind: :collision(earlier, later, other[beat]) }
       }
     }
   }
 
   stuck = deadlocked_actors(tracks, beat)
-  actor = try stuck.first()
-  in_the_way = stuck.first_where(other => waits_for(actor, other, tracks, beat)) else never
-  Clash { beat, actors: (actor, in_the_way), place: tracks[actor][beat] }
+  if stuck.is_empty() { none } else { Clash { beat, kind: :deadlock(stuck) } }
 }
 
 // Lets everyone step who has nobody to wait for, until those who are left never can.
@@ -103,11 +133,12 @@ fn deadlocked_actors(tracks: [Track], beat: Int) -> List<Size> {
   proved require beat >= 1 and every track in tracks { beat < track.size }
   claim is_deadlocked(result, tracks, beat)
   claim has_every_deadlock(result, tracks, beat)
+  claim is_in_cast_order(result)
 
   var waiting: List<Size> = List.filled_by(tracks.size, actor => actor)
   prove every actor in 0..tracks.size { waiting[actor] == actor and waiting.has(actor) }
   loop {
-    invariant has_every_deadlock(waiting, tracks, beat)
+    invariant has_every_deadlock(waiting, tracks, beat) and is_in_cast_order(waiting)
     invariant every actor in waiting { actor < tracks.size }
 
     left = waiting.filter(actor => waiting.any(other => waits_for(actor, other, tracks, beat)))

@@ -15,7 +15,7 @@ test "an actor is expected to stay where their route ends, and their shadow to c
 
 test "routes clash if they meet or swap, but not if one follows the other" {
   expect first_clash(expecting(["A1 B1 C1", "E1 D1 C1"]))
-    == Clash { beat: 2, actors: (0, 1), place: at("C1") }
+    == Clash { beat: 2, kind: :collision(0, 1, at("C1")) }
   expect first_clash(expecting(["A1 B1 C1 D1", "E1 D1 D1 C1"]))?.beat == 3
   expect first_clash(expecting(["A1 B1 C1 D1", "E1 D1 D1 D2"])) is none
 }
@@ -78,12 +78,11 @@ fn expect_a_true_warning(plans: [List<Move>]) {
 
 test "a ring of actors clashes, since each waits for the next, but a line doesn't" {
   ring = duet_with(["A1 A1 B1", "B1 B1 B2", "B2 B2 A2", "A2 A2 A1", "C1 D1"]).tracks
-  expect first_clash(following(ring, crowd(5)))
-    == Clash { beat: 2, actors: (0, 1), place: at("B1") }
+  expect first_clash(following(ring, crowd(5))) == Clash { beat: 2, kind: :deadlock([0, 1, 2, 3]) }
 
   ring_of_six = duet_with(["A1 A2", "B1 A1", "B2 C2", "A2 B2", "C1 B1", "C2 C1"]).tracks
   expect first_clash(following(ring_of_six, crowd(6)))
-    == Clash { beat: 1, actors: (0, 3), place: at("A2") }
+    == Clash { beat: 1, kind: :deadlock([0, 1, 2, 3, 4, 5]) }
 
   line = duet_with(["A1 B1", "B1 B2", "B2 A2", "A2 A3"]).tracks
   expect first_clash(following(line, crowd(4))) is none

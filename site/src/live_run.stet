@@ -118,10 +118,7 @@ view CallBoard(run: RunView, expected: Performance) {
       </div>
     }
     if forecast.first_clash(expected) is some(clash) {
-      (one, other) = clash.actors
-      <p class="alert warning">
-        "{run.cast[one]} and {run.cast[other]} would collide at {clash.place.name()} on beat {clash.beat}."
-      </p>
+      <p class="alert warning">{clash.message(run.cast)}</p>
     }
   </section>
 }
