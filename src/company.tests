@@ -150,6 +150,25 @@ test "a code can be typed, and one that has been replaced is explained" with tes
   })
 }
 
+test "the copied link can be pasted for the code, until that's replaced" with test_tabs {
+  play(() => {
+    Troupe { id, dee, .. } = troupe()
+    (desk, tab) = (dee.open_tab("/shows/{id}"), joined("Cy").open_tab("/"))
+    desk.click("Copy the link")
+    is_replaced = each(false, true)
+    if is_replaced { desk.click("New code") }
+    tab.paste("Invitation code", "{desk.copied() else never} ")
+    tab.click("Find it")
+    if is_replaced {
+      expect tab.has_text(css("h1"), "That code doesn't open any show.")
+    } else {
+      expect tab.is_visible("Dee invites you to act in")
+      tab.click("Join the cast")
+      expect cast_of(dee, id) == ["Ann", "Bo", "Cy"]
+    }
+  })
+}
+
 test "a blank code is asked for again" with test_tabs {
   play(() => {
     tab = joined("Cy").open_tab("/")
