@@ -1,5 +1,5 @@
 import tasks
-import test_tabs { css, open_tab }
+import test_tabs { BrowserTab, css, open_tab }
 import server/scenarios { TestClient, becomes_true, wait }
 import ../share/scene { duet }
 import ./account { join_by_form, joined, signed_in }
@@ -165,6 +165,34 @@ test "the copied link can be pasted for the code, until that's replaced" with te
       expect tab.is_visible("Dee invites you to act in")
       tab.click("Join the cast")
       expect cast_of(dee, id) == ["Ann", "Bo", "Cy"]
+    }
+  })
+}
+
+// Gives the address that this leads to, and all that the page then says.
+fn finding(tab: BrowserTab, pasted: Str) -> (Text, List<Text>) {
+  tab.visit("/")
+  wait(1s)
+  tab.type("Invitation code", "")
+  tab.paste("Invitation code", pasted)
+  tab.click("Find it")
+  (tab.address(), tab.texts(css("main")))
+}
+
+// A tab that leaves the site fails its test.
+test "any link works just as its code does" with test_tabs {
+  play(() => {
+    Troupe { id, dee, .. } = troupe()
+    tab = joined("Cy").open_tab("/")
+    good = dee.send(Server.company.code(id))
+    code: Text = each(good, good.replace("-", " "), "K7QM-2X9D-HT4B", "", "..", "//evil.example")
+    for link in [
+      "https://app.example/join/CODE",
+      "\u{a0} app.example:8080/join/CODE/ \u{a0}",
+      "//evil.example/join/CODE?from=/join/mail",
+      "http://join/join/CODE#top",
+    ] {
+      expect finding(tab, link.replace("CODE", code.percent_encode())) == finding(tab, code)
     }
   })
 }
