@@ -37,6 +37,7 @@ None.
 - A run stops if one of its actors leaves or is dismissed. The cues that were hit still count.
 - A run that's over stays on the stage until the director sets a different scene. Anyone who was watching it keeps it until they press "See the next scene", leave the screen, or another run starts.
 - An invitation code works until it's renewed. Dismissing an actor renews it. Leaving doesn't, so until then someone who left can see the cast, or rejoin.
+- A link that's pasted for an invitation code works as its code does. Only the code is used, so it never leads to another site.
 - For half a second after committing a step, the page ignores another commit.
 - A pencilled route claims nothing, and is dropped if its actor goes another way, or picks a square that only follows from where they really stand. The preview takes everyone to stand still where their route ends, and warns of the first beat on which actors would meet, swap or go round a ring. On that beat, two who need one square come first. Otherwise it names everyone who'd be stuck, in cast order, even if they're in separate swaps.
 - A scene that's half set stays on the director's device until they save or cancel it, even through a sign-out. Shrinking the stage, or placing scenery, drops whatever was on those squares, and only Cancel brings that back.

@@ -2,6 +2,7 @@
 import browser
 import icons { Icon }
 import router
+import unicode
 import widgets/toasts
 import ../../src/company
 import ./layout { MemberLayout }
@@ -33,13 +34,23 @@ pub view InvitationCard(id: Text) {
   </section>
 }
 
-// This becomes part of an address, which can't be blank or just dots.
+// A whole link may be given for its code. The rest of it is ignored, including its site.
+fn code_in(typed: Str) -> Text {
+  segments = typed.cut('#').0.cut('?').0.split('/').list()
+  if segments.find_last_where(it => it == "join") is some(at) and segments.get(at + 1) is some(code) {
+    return unicode.trim(code.percent_decode() else code)
+  }
+
+  unicode.trim(typed)
+}
+
+// The code becomes part of an address, which can't be blank or just dots.
 type TypedCode = Text
-  where it.bytes.any(byte => byte is '0'..='9' | 'A'..='Z' | 'a'..='z'),
+  where code_in(it).bytes.any(byte => byte is '0'..='9' | 'A'..='Z' | 'a'..='z'),
     "Enter the code that you were sent."
 
 pub view CodeForm() {
-  fn open_invitation(code: TypedCode) { router.push("/join/{code.trim()}") }
+  fn open_invitation(code: TypedCode) { router.push("/join/{code_in(code)}") }
 
   <form class="card" on.submit={open_invitation(form)}>
     <h2>"Join a friend's show"</h2>
