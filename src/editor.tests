@@ -1,7 +1,7 @@
 // Setting a scene through the page.
 import test_tabs { css }
 import server/scenarios { wait }
-import ../share/scene { cue_of, duet, Scene }
+import ../share/scene { Columns, cue_of, duet, Scene }
 import ../share/square { squares }
 import ./company { cast_in, Troupe, troupe }
 import ./main { play }
@@ -36,6 +36,40 @@ test "a director resizes the stage, dresses it and rewrites its cues" with test_
       scenery: squares("B2"),
       entrances: squares("A1 D1"),
       cues: [cue_of("Meet", 2, "A1 C1 D2"), cue_of("Exit", 7, "A3 C3")],
+    }
+  })
+}
+
+test "growing the stage brings back what shrinking hid, even after a reload" with test_tabs {
+  play(() => {
+    show = troupe()
+    tab = show.dee.open_tab("/shows/{show.id}/scene")
+    tab.type("Columns", "3")
+    wait(2s)
+    if each(false, true) { tab.reload() }
+    wait(2s)
+    expect tab.value("Columns") == "3" and squares_with(tab, "mark") == "C1 B2"
+    tab.type("Columns", "5")
+    tab.click("Save the scene")
+    expect tab.address() == "/shows/{show.id}" and saved_scene(show) == duet()
+  })
+}
+
+test "saving keeps just what's on the stage, and nothing comes back afterward" with test_tabs {
+  play(() => {
+    show = troupe()
+    tab = show.dee.open_tab("/shows/{show.id}")
+    for columns in [Columns(3), Columns(5)] {
+      tab.click("Scene")
+      tab.type("Columns", "{columns}")
+      wait(2s)
+      tab.click("Save the scene")
+      expect saved_scene(show) == Scene {
+        ..duet(),
+        columns,
+        entrances: squares("A1"),
+        cues: [cue_of("Bow", 4, "C1 B2"), cue_of("Meet", 2, "A1 C1")],
+      }
     }
   })
 }
