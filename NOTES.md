@@ -14,6 +14,7 @@ None.
 - My shadow stands where I stood two beats earlier. It's in nobody's way. I take my place on beat 0, and it's in the wings until beat 2.
 - A cue counts only if every one of its marks holds an actor or a shadow on that exact beat.
 - A run's scene and cast don't change once the curtain is up, and a run that's over stays as it ended.
+- Shrinking the stage and growing it straight back leaves the scene as it was.
 
 ### Who may see and do what
 - **A visitor** can create an account, sign in, and try the practice scene.
@@ -40,6 +41,7 @@ None.
 - A link that's pasted for an invitation code works as its code does. Only the code is used, so it never leads to another site.
 - For half a second after committing a step, the page ignores another commit.
 - A pencilled route claims nothing, and is dropped if its actor goes another way, or picks a square that only follows from where they really stand. The preview takes everyone to stand still where their route ends, and warns of the first beat on which actors would meet, swap or go round a ring. On that beat, two who need one square come first. Otherwise it names everyone who'd be stuck, in cast order, even if they're in separate swaps.
-- A scene that's half set stays on the director's device until they save or cancel it, even through a sign-out. Shrinking the stage, or placing scenery, drops whatever was on those squares, and only Cancel brings that back.
+- A scene that's half set stays on the director's device until they save or cancel it, even through a sign-out. Placing scenery drops whatever was on its square, and only Cancel brings that back.
+- Shrinking the stage hides marks, scenery and entrances, and growing it brings them back, until the scene is saved, cancelled or improvised afresh. Entrances keep their order, and one that would be the seventh on the stage is dropped. Saving keeps just what's on the stage.
 - The editor warns of a cue with too many marks, or with one that's out of reach, but still saves it. A cue with no warning may be impossible too.
 - A company sees its latest 100 whispers and 100 runs, including those from before a member joined. Once it has 100 whispers, each new one deletes the oldest.

@@ -37,6 +37,16 @@ pub fn Scene.is_open(self, square: Square) -> Bool {
   @contains(square) and not @scenery.has(square)
 }
 
+// Leaves out whatever is off the stage, which the editor keeps in case the stage grows again.
+pub fn Scene.cropped(self) -> Scene {
+  Scene {
+    ..self,
+    scenery: @scenery.filter(it => @contains(it)),
+    entrances: @entrances.filter(it => @contains(it)),
+    cues: @cues.map(cue => Cue { ..cue, marks: cue.marks.filter(it => @contains(it)) }),
+  }
+}
+
 // Lists the stage's squares in reading order.
 pub fn Scene.squares(self) -> List<Square> {
   var all = List<Square>()

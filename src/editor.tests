@@ -74,6 +74,35 @@ test "saving keeps just what's on the stage, and nothing comes back afterward" w
   })
 }
 
+test "a save that's refused keeps what's hidden" with test_tabs {
+  play(() => {
+    show = troupe()
+    tab = show.dee.open_tab("/shows/{show.id}/scene")
+    pick(tab, "C1 B2")
+    tab.type("Columns", "3")
+    tab.click("Save the scene")
+    expect tab.is_visible("“Bow” needs at least one mark.")
+    tab.type("Columns", "5")
+    expect squares_with(tab, "mark") == "E2" and tab.count(css(".actor")) == 2
+  })
+}
+
+test "what's hidden goes at a save or at Cancel, though nothing else has changed" with test_tabs {
+  play(() => {
+    show = troupe()
+    tab = show.dee.open_tab("/shows/{show.id}/scene")
+    tab.type("Rows", "4")
+    pick(tab, "A4")
+    tab.type("Rows", "3")
+    wait(2s)
+    tab.click(each("Save the scene", "Cancel"))
+    tab.click("Scene")
+    wait(2s)
+    tab.type("Rows", "4")
+    expect squares_with(tab, "mark") == "C1 B2 E2" and saved_scene(show) == duet()
+  })
+}
+
 type Detour = reload | link | back | closed_tab
 
 test "a scene that's half set is still there after a detour, and can be saved" with test_tabs {

@@ -98,7 +98,8 @@ pub data Script { title: Title, scene: Scene }
 // A run that's under way keeps the scene that it began with.
 export mutation revise(user: User, edit db: State, id: Text, change: Edit<Script>) -> Script {
   show = access.director(db, user, id).show
-  revised = change.over(Script { title: show.title, scene: show.scene })
+  var revised = change.over(Script { title: show.title, scene: show.scene })
+  revised.scene = revised.scene.cropped()
   if revised.scene.problem() is some(problem) { fail calls.invalid(problem) }
   db.shows.put(id, Show { ..show, title: revised.title, scene: revised.scene })
   revised

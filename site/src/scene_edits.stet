@@ -1,5 +1,6 @@
-// What the editor's tools do to a scene, and what it warns of.
-import ../../share/scene { Cue, CueBeat, max_actors, max_beat, Scene }
+// What the editor's tools do to a scene, and what it warns of. A scene that's being edited still
+// has what shrinking its stage has hidden.
+import ../../share/scene { Columns, Cue, CueBeat, max_actors, max_beat, Rows, Scene }
 import ../../share/square { names_of, Square }
 
 pub table Tool | label: Str  | hint: Str {
@@ -17,11 +18,15 @@ pub fn apply(edit scene: Scene, tool: Tool, cue: Size, place: Square) {
       scene.scenery.retain(it => it != place)
     }
     :entrances => {
-      if scene.entrances.size >= max_actors and not scene.entrances.has(place) { return }
+      if entrances_on_stage(scene) >= max_actors and not scene.entrances.has(place) { return }
       toggle(edit scene.entrances, place)
       scene.scenery.retain(it => it != place)
     }
-    :scenery => toggle(edit scene.scenery, place)
+    :scenery => {
+      toggle(edit scene.scenery, place)
+      scene.entrances.retain(it => it != place)
+      for edit other in scene.cues { other.marks.retain(it => it != place) }
+    }
   }
 }
 
@@ -29,14 +34,31 @@ fn toggle(edit squares: List<Square>, place: Square) {
   if squares.has(place) { squares.retain(it => it != place) } else { squares.push(place) }
 }
 
-// Drops whatever an edit has left off the stage or under scenery.
-pub fn tidied(scene: Scene) -> Scene {
-  Scene {
-    ..scene,
-    scenery: scene.scenery.filter(it => scene.contains(it)),
-    entrances: scene.entrances.filter(it => scene.is_open(it)),
-    cues: scene.cues.map(cue => Cue { ..cue, marks: cue.marks.filter(it => scene.is_open(it)) }),
+fn entrances_on_stage(scene: Scene) -> Int { scene.entrances.count(it => scene.contains(it)) }
+
+// Hidden entrances come back in their order, and any that find the stage full are dropped.
+pub fn resized(scene: Scene, columns: Columns, rows: Rows) -> Scene {
+  spec untouched = Scene { ..scene, columns, rows }
+  claim if entrances_on_stage(untouched) <= 6 { result == untouched }
+
+  var sized = Scene { ..scene, columns, rows }
+  var returning = scene.entrances.filter(it => sized.contains(it) and not scene.contains(it))
+  while entrances_on_stage(sized) > max_actors and returning.pop() is some(last) {
+    invariant if entrances_on_stage(untouched) <= 6 { sized == untouched }
+
+    sized.entrances.retain(it => it != last)
   }
+
+  sized
+}
+
+pub proof fn shrinking_and_growing_back_changes_nothing(
+  scene: Scene,
+  columns: Columns,
+  rows: Rows,
+) {
+  require scene.cropped().entrances.size <= 6 and columns <= scene.columns and rows <= scene.rows
+  claim resized(resized(scene, columns, rows), scene.columns, scene.rows) == scene
 }
 
 // The new cue comes three beats after the last, or else on the latest beat that's free.

@@ -6,7 +6,6 @@ test "scenery replaces a mark or an entrance, and they replace it" {
   var edited = duet()
   apply(edit edited, :scenery, 0, at("A1"))
   apply(edit edited, each(:marks, :entrances), 0, at("C2"))
-  edited = tidied(edited)
   expect edited.scenery == squares("A1") and edited.cues[1].marks == squares("C1 D2")
   expect edited.problem() is none
 }

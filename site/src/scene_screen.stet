@@ -4,7 +4,7 @@ import editing { Draft }
 import icons { Icon }
 import router
 import ../../share/improvise { Level }
-import ../../share/scene { Cue, max_beat, max_cues, min_side, Scene }
+import ../../share/scene { Columns, Cue, max_beat, max_cues, min_side, Rows, Scene }
 import ../../share/square { max_columns, max_rows }
 import ../../src/shows { Playbill, Script }
 import ./cue_sheet { CueSheet }
@@ -30,16 +30,19 @@ view SceneEditor(show: Playbill) {
   var picked: Size = 0
 
   // Every field of a scene is a select or free text, so its draft always has a value.
-  live scene = @draft.scene.value() else show.scene
+  live uncropped = @draft.scene.value() else show.scene
+  live scene = @uncropped.cropped()
   live chosen: Size = min(@picked, @scene.cues.size - 1)
 
   fn change(make_edit: fn(edit Scene)) {
-    var edited = copy @scene
+    var edited = copy @uncropped
     make_edit(edit edited)
-    @draft.scene.set(scene_edits.tidied(edited))
+    @draft.scene.set(edited)
   }
 
-  fn tidy() { @draft.scene.set(scene_edits.tidied(@scene)) }
+  fn resize(columns: Columns, rows: Rows) {
+    @draft.scene.set(scene_edits.resized(@uncropped, columns, rows))
+  }
 
   fn add_cue() {
     change(it => scene_edits.add_cue(edit it))
@@ -94,15 +97,17 @@ view SceneEditor(show: Playbill) {
             label="Columns"
             least={min_side}
             most={max_columns}
-            value={edit @draft.scene.columns}
-            on.change={tidy()}
+            value={@scene.columns}
+            form-part={edit @draft.scene.columns}
+            on.change={resize(value, @scene.rows)}
           />
           <NumberSelect
             label="Rows"
             least={min_side}
             most={max_rows}
-            value={edit @draft.scene.rows}
-            on.change={tidy()}
+            value={@scene.rows}
+            form-part={edit @draft.scene.rows}
+            on.change={resize(@scene.columns, value)}
           />
         </div>
       </section>
