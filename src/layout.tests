@@ -1,9 +1,9 @@
 // Where things are drawn. These need a real browser.
 import test_tabs { BrowserTab, css }
-import server/scenarios
+import server/scenarios { wait }
 import ../share/scene { duet, Scene }
 import ../share/square { squares }
-import ./account { joined_as, signed_in }
+import ./account { joined_as, signed_in, UserName }
 import ./company { admit }
 import ./main { play }
 import ./reading { pick }
@@ -40,5 +40,46 @@ test "an actor whose name is a hundred Ws fits the list of steps" with test_tabs
     _ = admit(dee, id, joined_as("ann", "W".repeat(100)))
     dee.send(Server.runs.start(id))
     expect spills(dee.open_tab("/shows/{id}")) == []
+  })
+}
+
+test "the widest names fit every screen that shows one" with test_tabs {
+  set_time_limit(5m)
+  play(() => {
+    name: UserName = each("W".repeat(100), "WWWW ".repeat(20))
+    [dee, ann, bo] = ["dee", "ann", "bo"].map(login => joined_as(login, name)) else never
+    id = dee.send(Server.shows.create("Dusk", Scene { ..duet(), entrances: squares("A1 B1") }))
+    for person in [copy dee, copy ann, bo] {
+      admit(dee, id, person).send(Server.whispers.send(id, "Psst"))
+    }
+
+    tab = ann.open_tab("/shows/{id}")
+    var found = Map<Text, List<Text>>()
+    found["green room"] = spills(tab)
+
+    dee.send(Server.runs.start(id))
+    wait(2s)
+    pick(tab, "B1")
+    found["warning"] = spills(tab)
+    for screen in ["scene", "runs", "runs/1", "company", "rehearse"] {
+      tab.visit("/shows/{id}/{screen}")
+      found[screen] = spills(tab)
+    }
+
+    pick(tab, "B1")
+    found["toast"] = spills(tab)
+    for address in [Text("/"), "/join/{dee.send(Server.company.code(id))}"] {
+      tab.visit(address)
+      found[address] = spills(tab)
+    }
+
+    desk = dee.open_tab("/shows/{id}")
+    found["waiting"] = spills(desk)
+    desk.click("Company")
+    desk.click("Dismiss {name.trim()} (2)")
+    found["question"] = spills(desk)
+    found["people"] = spills(signed_in("admin").open_tab("/people"))
+    found.retain((_, boxes) => not boxes.is_empty())
+    expect found == Map()
   })
 }
