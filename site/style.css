@@ -13,6 +13,9 @@
 h1 { font-size: 1.8rem; font-weight: 500 }
 h2 { font-family: var(--font-heading); font-size: 1.15rem; font-weight: 500 }
 
+/* A name can be a hundred letters with no space. */
+p, h2, .list > li > div, .toasts, .names { overflow-wrap: anywhere }
+
 /* A stage or a list, with a column of cards beside it. */
 .house { display: grid; grid-template-columns: minmax(0, 1fr) 22rem; gap: 1.5rem; align-items: start }
 .house, .house form { max-width: none }

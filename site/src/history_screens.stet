@@ -31,7 +31,7 @@ view RunsScreen(id: Text) at "/shows/{id}/runs" in ShowLayout {
           "ending" => <span class="badge" class.success={run.ending is :perfect}>
             {run.ending.label}
           </span>
-          "cast" => "{run.cast}"
+          "cast" => <div class="names">{run.cast}</div>
           else => <RelativeTime at={run.started} is_past={true}/>
         }
       }

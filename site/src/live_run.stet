@@ -106,7 +106,7 @@ view CallBoard(run: RunView, expected: Performance) {
     for actor, name in run.cast key actor {
       <div class="row call">
         <Costume actor={actor} name={name}/>
-        <span>{name}</span>
+        <span class="names">{name}</span>
         if run.my_part == actor { <small class="muted">"you"</small> }
         if run.performance.has_stepped(actor) {
           <span class="end badge success">

@@ -1,0 +1,1 @@
+.names { min-width: 4rem; white-space: normal }

@@ -1,0 +1,2 @@
+.call { flex-wrap: nowrap }
+.call .badge { flex: none }
