@@ -20,7 +20,8 @@ Of the preview, in share/forecast.stet and clashes.stet:
 - If everyone keeps to their route and then stands still, each shadow falls where it was forecast, and a cue is hit exactly when all of its marks were forecast to be filled.
 - The warning names the first beat on which two actors need one square, or some are all waiting for each other. If two need one square on that beat, it has two such actors and their square. Otherwise it has just those who'd be stuck, in cast order. With no warning, someone's next pencilled step is always accepted, until the run ends.
 
-Of the editor, in site/src/scene_edits.stet:
+Of the page's logic, in site/src/labels.stet and scene_edits.stet:
+- Each actor in a cast gets a different label. That it's short is only tested.
 - With up to six entrances on the stage, shrinking it and growing it straight back gives the same scene. That the page keeps it, through other edits and reloads, is only tested.
 
 Of every mutation, including any that's added later, in src/rules.stet and invariants.stet:
@@ -44,7 +45,7 @@ Of today's exports, in their own files and src/privacy.stet:
 
 ### Where the proofs stop
 - They're about calls that return, and don't rule out a panic. They trust Stet's store, and its word for who is signed in.
-- They end at the values that the server, share/ and the editor work out. None covers what the page draws or sends.
+- They end at the values that the server, share/ and those two files of the page work out. None covers what the page draws or sends.
 - The proof about outsiders covers the exports that privacy.stet lists, and a test fails if a new one isn't accounted for. Nothing checks how long a reply takes.
 - A rule that allowed too much would be proved too, so src/state.tests breaks each one on purpose.
 

@@ -1,7 +1,7 @@
 // People who share a name, in one show.
 import test_tabs { BrowserTab, css }
 import unicode
-import server/scenarios { TestClient }
+import server/scenarios { TestClient, wait }
 import ../share/scene { duet, Scene }
 import ../share/square { at, squares }
 import ./account { joined, joined_as }
@@ -59,7 +59,13 @@ test "two Sams are told apart, and from someone who is really named Sam (2)" wit
     dee.send(Server.runs.start(id))
     tab = dee.open_tab("/shows/{id}")
     expect tab.is_visible("Waiting for Sam, Sam (2)")
-    expect sams[0].send(Server.runs.step(id, 1, 1, at("B1"))) fails e
+    for beat in 1..=2 { dee.send(Server.runs.call_beat(id, 1, beat)) }
+    wait(3s)
+    for drawn in [".actor text", ".shadow text", ".next_shadow text", ".call .costume"] {
+      expect tab.texts(css(drawn)) == ["S", "S2"]
+    }
+
+    expect sams[0].send(Server.runs.step(id, 1, 3, at("B1"))) fails e
       and e.message.starts_with("Sam (2) is still on B1")
 
     _ = admit(dee, id, joined_as("sam3", "Sam (2)"))
@@ -67,6 +73,9 @@ test "two Sams are told apart, and from someone who is really named Sam (2)" wit
     _ = admit(dee, id, joined_as("sam5", "sam"))
     tab.click("Company")
     expect tab.texts(css(".cast b")) == ["Sam", "Sam (2)", "Sam (2) (2)", "Sam (3)", "sam"]
+    expect tab.texts(css(".costume")) == ["S", "S2", "S3", "S4", "S5"]
+    tab.visit("/shows/{id}/runs/1")
+    expect tab.texts(css(".costume")) == ["S", "S2"]
   })
 }
 

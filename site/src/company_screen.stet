@@ -24,7 +24,7 @@ view CompanyScreen(id: Text) at "/shows/{id}/company" in ShowLayout {
       <ul class="list cast" tabindex="-1">
         for index, actor in @show.cast {
           <li>
-            <Costume actor={index} name={actor.name}/>
+            <Costume actor={index} cast={@show.cast.map(it => it.name)}/>
             <div>
               <b>{actor.name}</b>
               <small>

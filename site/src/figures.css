@@ -48,14 +48,14 @@
   display: inline-grid;
   flex: none;
   place-items: center;
-  width: 1.6rem;
-  height: 1.6rem;
+  width: 1.9rem;
+  height: 1.9rem;
   border: 1.5px solid #fff;
   border-radius: 50%;
   background: var(--costume);
   color: #fff;
-  font-size: 0.8rem;
-  font-weight: 700;
+  font: 700 0.8rem var(--font-sans);
+  white-space: nowrap;
 }
 
 @media (prefers-reduced-motion: reduce) {

@@ -1,34 +1,39 @@
 // Draws the actors, their shadows and their routes, inside a Stage.
 import ../../share/performance { Performance, shadow_on, Track }
 import ../../share/square { Square }
+import ./labels { labels_for }
 
 // Shows where each actor will start. An entrance that has no actor yet shows its number.
 pub view Entrances(entrances: [Square], cast: [Text]) {
+  live labels = labels_for(cast)
+
   for actor, place in entrances key actor {
-    name: Text = cast.get(actor) else "{actor + 1}"
-    <Figure kind={:actor} actor={actor} name={name} place={place} label="Entrance {actor + 1}"/>
+    label: Text = @labels.get(actor) else "{actor + 1}"
+    <Figure kind={:actor} actor={actor} label={label} place={place} spoken="Entrance {actor + 1}"/>
   }
 }
 
 // Shows everyone as they stand, or are expected to, on one beat, and where each shadow falls next.
 pub view Figures(expected: Performance, played: Performance, cast: [Text], beat: Int) {
+  live labels = labels_for(cast)
+
   for actor, track in expected.tracks key actor {
-    name = cast[actor]
+    (name, label) = (cast[actor], @labels[actor])
     if beat < expected.scene.last_beat() and shadow_on(track, beat + 1) is some(place) {
       <Figure
         kind={:next_shadow}
         actor={actor}
-        name={name}
+        label={label}
         place={place}
-        label="{name}'s next shadow"
+        spoken="{name}'s next shadow"
       />
     }
     if shadow_on(track, beat) is some(place) {
-      <Figure kind={:shadow} actor={actor} name={name} place={place} label="{name}'s shadow"/>
+      <Figure kind={:shadow} actor={actor} label={label} place={place} spoken="{name}'s shadow"/>
     }
     if track.get(beat) is some(place) {
       kind: Kind = if beat < played.tracks[actor].size { :actor } else { :pencilled }
-      <Figure kind={kind} actor={actor} name={name} place={place} label={name}/>
+      <Figure kind={kind} actor={actor} label={label} place={place} spoken={name}/>
     }
   }
 }
@@ -57,9 +62,9 @@ pub view RouteLine(route: Track, actor: Int, beat: Int, committed: Int) {
 // Each actor's line is a little off a square's center, so that two don't hide each other.
 fn center(index: Int, actor: Int) -> Int { index * 100 + [44, 58, 30, 51, 37, 65][actor] }
 
-// An actor's color and initial, to go beside their name.
-pub view Costume(actor: Int, name: Str) {
-  <span class="costume costume-{actor}" aria-hidden="true">{initial(name)}</span>
+// An actor's color and label, to go beside their name.
+pub view Costume(actor: Int, cast: [Text]) {
+  <span class="costume costume-{actor}" aria-hidden="true">{labels_for(cast)[actor]}</span>
 }
 
 pub view Legend() {
@@ -80,25 +85,20 @@ table Kind    | label: Str {
   next_shadow | "Next beat's shadow"
 }
 
-view Figure(kind: Kind, actor: Int, name: Str, place: Square, label: Str) {
+view Figure(kind: Kind, actor: Int, label: Str, place: Square, spoken: Str) {
   <div
     class="figure {kind.name} costume-{actor}"
     style.--column={place.column}
     style.--row={place.row}
   >
-    <span class="sr-only">"{label} on {place.name()}"</span>
+    <span class="sr-only">"{spoken} on {place.name()}"</span>
     <svg viewBox="0 0 100 100" aria-hidden="true">
       <Silhouette/>
-      <text x="50" y="76">{initial(name)}</text>
+      <text x="50" y="80">{label}</text>
     </svg>
   </div>
 }
 
 view Silhouette() {
-  <path d="M43 43a13 13 0 1 1 14 0c10 4 14 22 15 38c0 8-44 8-44 0c1-16 5-34 15-38z"/>
-}
-
-fn initial(name: Str) -> Text {
-  for letter in name.trim().chars { return "{letter}".upper_ascii() }
-  "?"
+  <path d="M43 43a13 13 0 1 1 14 0c18 4 23 22 24 38c0 10-62 10-62 0c1-16 6-34 24-38z"/>
 }

@@ -3,7 +3,7 @@ import icons { Icon }
 import extra/data_table
 import widgets/relative_time { RelativeTime }
 import ../../src/history
-import ./figures { Legend }
+import ./figures { Costume, Legend }
 import ./run_stage { RunStage, ScoreCard, viewing }
 import ./show_layout { ShowLayout }
 
@@ -60,7 +60,16 @@ view ReplayScreen(id: Text, number: Int) at "/shows/{id}/runs/{number}" in ShowL
     <div class="stack">
       <RunStage run={@run} shown={@shown}/>
       <div class="card prompt">
-        <div><h2>"Run {number}"</h2><small>"With {@run.cast.join(", ")}"</small></div>
+        <div>
+          <h2>"Run {number}"</h2>
+          <small>
+            for actor, name in @run.cast key actor {
+              if actor == 0 { "With " } else { ", " }
+              <Costume actor={actor} cast={@run.cast}/>
+              " {name}"
+            }
+          </small>
+        </div>
         <button class="primary" on.click={play_back()}><Icon name={icons.play}/>"Replay"</button>
       </div>
       <Legend/>

@@ -105,7 +105,7 @@ view CallBoard(run: RunView, expected: Performance) {
     <h2>"Steps for beat {run.performance.beat() + 1}"</h2>
     for actor, name in run.cast key actor {
       <div class="row call">
-        <Costume actor={actor} name={name}/>
+        <Costume actor={actor} cast={run.cast}/>
         <span class="names">{name}</span>
         if run.my_part == actor { <small class="muted">"you"</small> }
         if run.performance.has_stepped(actor) {

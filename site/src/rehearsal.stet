@@ -74,7 +74,7 @@ pub view Rehearsal(scene: Scene, names: List<Text>, children: view()) {
           <CurtainCall played={@played}/>
         } else {
           <div role="status">
-            <h2>"{@cast[@mover]}'s step for beat {@beat}"</h2>
+            <h2><Costume actor={@mover} cast={@cast}/>" "<span>"{@cast[@mover]}'s step for beat {@beat}"</span></h2>
             <small>"Pick a blue square."</small>
           </div>
         }
@@ -86,7 +86,7 @@ pub view Rehearsal(scene: Scene, names: List<Text>, children: view()) {
               title="Move {@cast[actor]} first"
               on.click={@preferred = actor}
             >
-              <Costume actor={actor} name={@cast[actor]}/>
+              <Costume actor={actor} cast={@cast}/>
             </button>
           }
           if not @run.is_over { <button on.click={walk(@here)}>"Stand still"</button> }
