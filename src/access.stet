@@ -25,6 +25,8 @@ pub fn member(db: State, user: User, show_id: Str) -> Member {
 
 pub fn Member.is_director(self) -> Bool { @show.director_id == @user_id }
 
+pub fn Member.place_in_cast(self) -> Size? { @show.cast.find(@user_id) }
+
 // Has one for each show that the user is in, with the newest first.
 pub fn memberships(db: State, user: User) -> List<Member> {
   db.shows.all_with_key(it => it.member, user.id).reversed().keys().map(id => member(db, user, id))

@@ -1,10 +1,10 @@
-// Where things are drawn. These need a real browser.
+// Whether the page can be read. The tests that measure it run in a real browser.
 import test_tabs { BrowserTab, css }
-import server/scenarios { wait }
-import ../share/scene { duet, Scene }
+import server/scenarios { TestClient, wait }
+import ../share/scene { cue_of, duet, Scene }
 import ../share/square { squares }
-import ./account { joined_as, signed_in, UserName }
-import ./company { admit }
+import ./account { joined, joined_as, signed_in, UserName }
+import ./company { admit, cast_in }
 import ./main { play }
 import ./reading { pick }
 import ./runs
@@ -81,5 +81,44 @@ test "the widest names fit every screen that shows one" with test_tabs {
     found["people"] = spills(signed_in("admin").open_tab("/people"))
     found.retain((_, boxes) => not boxes.is_empty())
     expect found == Map()
+  })
+}
+
+// ## A full stage
+
+// Returns the show's id, its director, and Amy, who is the second of six actors and enters on B1.
+fn epic() -> (Text, TestClient, TestClient) {
+  grand = Scene {
+    columns: 8,
+    rows: 6,
+    scenery: [],
+    entrances: squares("A1 B1 C1 A6 H1 H6"),
+    cues: List.filled_by(
+      8,
+      i => cue_of("The lamps are lit and the ghost walks, {i}", 3 * i + 3, "A1 B1 B2 C2 G2 G5 B5"),
+    ),
+  }
+
+  dee = joined("Dee")
+  id = dee.send(Server.shows.create("Dusk", grand))
+  cast = ["Ann", "Amy", "Al", "Sam", "Sue", "Bo"].map(name => cast_in(dee, id, name))
+  (id, dee, cast[1])
+}
+
+fn starred(tab: BrowserTab) -> List<Text> {
+  tab.texts(css(".figure:has([aria-label=You] polygon) .sr-only"))
+}
+
+test "six figures have six labels, and just my own has a star" with test_tabs {
+  play(() => {
+    (id, dee, amy) = epic()
+    tab = amy.open_tab("/shows/{id}")
+    expect starred(tab) == ["Entrance 2 on B1"]
+    dee.send(Server.runs.start(id))
+    for screen in ["", "/rehearse", "/runs/1"] {
+      tab.visit("/shows/{id}{screen}")
+      expect tab.texts(css(".actor text")) == ["A", "Am", "Al", "S", "Su", "B"]
+      expect starred(tab) == ["Amy on B1"] and starred(dee.open_tab("/shows/{id}{screen}")) == []
+    }
   })
 }

@@ -21,6 +21,7 @@ pub data Playbill {
   cast: List<Actor>,
   scene: Scene,
   is_director: Bool,
+  my_part: Size?,  // The member's index in `cast`.
 }
 
 fn Playbill.new(db: State, member: Member) -> Playbill {
@@ -32,6 +33,7 @@ fn Playbill.new(db: State, member: Member) -> Playbill {
     cast: member.show.cast.map(id => Actor { id, name: names.name_of(id) }),
     scene: member.show.scene,
     is_director: member.is_director(),
+    my_part: member.place_in_cast(),
   }
 }
 

@@ -10,12 +10,13 @@
 
 .figure text { font: 700 24px var(--font-sans); text-anchor: middle; fill: #fff }
 
-.figure svg { display: block; width: 100%; height: 100% }
+.figure svg { position: absolute; width: 100%; height: 100% }
 
 .actor, .pencilled { z-index: 3 }
 .actor path { fill: var(--costume); stroke: #fff; stroke-width: 3 }
 .pencilled path { fill: #fff; stroke: var(--costume); stroke-width: 4 }
 .pencilled text, .next_shadow text { fill: var(--costume) }
+polygon { fill: #ffd84a; stroke: #3d230c; stroke-width: 3; stroke-linejoin: round }
 
 /* Shadows lean away from the footlights, so that one still shows behind an actor on its square. */
 .shadow { z-index: 2 }

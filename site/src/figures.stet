@@ -4,17 +4,17 @@ import ../../share/square { Square }
 import ./labels { labels_for }
 
 // Shows where each actor will start. An entrance that has no actor yet shows its number.
-pub view Entrances(entrances: [Square], cast: [Text]) {
+pub view Entrances(entrances: [Square], cast: [Text], me: Size? = none) {
   live labels = labels_for(cast)
 
   for actor, place in entrances key actor {
     label: Text = @labels.get(actor) else "{actor + 1}"
-    <Figure kind={:actor} actor={actor} label={label} place={place} spoken="Entrance {actor + 1}"/>
+    <Figure kind={:actor} actor={actor} label={label} place={place} spoken="Entrance {actor + 1}" is_me={me == actor}/>
   }
 }
 
 // Shows everyone as they stand, or are expected to, on one beat, and where each shadow falls next.
-pub view Figures(expected: Performance, played: Performance, cast: [Text], beat: Int) {
+pub view Figures(expected: Performance, played: Performance, cast: [Text], beat: Int, me: Size? = none) {
   live labels = labels_for(cast)
 
   for actor, track in expected.tracks key actor {
@@ -33,7 +33,7 @@ pub view Figures(expected: Performance, played: Performance, cast: [Text], beat:
     }
     if track.get(beat) is some(place) {
       kind: Kind = if beat < played.tracks[actor].size { :actor } else { :pencilled }
-      <Figure kind={kind} actor={actor} label={label} place={place} spoken={name}/>
+      <Figure kind={kind} actor={actor} label={label} place={place} spoken={name} is_me={me == actor}/>
     }
   }
 }
@@ -67,7 +67,7 @@ pub view Costume(actor: Int, cast: [Text]) {
   <span class="costume costume-{actor}" aria-hidden="true">{labels_for(cast)[actor]}</span>
 }
 
-pub view Legend() {
+pub view Legend(has_me: Bool) {
   <ul class="legend costume-0" aria-label="What the figures mean">
     for kind in Kind.all {
       <li>
@@ -75,6 +75,7 @@ pub view Legend() {
         {kind.label}
       </li>
     }
+    if has_me { <li><svg viewBox="20 4 60 60" aria-hidden="true"><Star/></svg>"You"</li> }
   </ul>
 }
 
@@ -85,7 +86,7 @@ table Kind    | label: Str {
   next_shadow | "Next beat's shadow"
 }
 
-view Figure(kind: Kind, actor: Int, label: Str, place: Square, spoken: Str) {
+view Figure(kind: Kind, actor: Int, label: Str, place: Square, spoken: Str, is_me: Bool = false) {
   <div
     class="figure {kind.name} costume-{actor}"
     style.--column={place.column}
@@ -96,9 +97,15 @@ view Figure(kind: Kind, actor: Int, label: Str, place: Square, spoken: Str) {
       <Silhouette/>
       <text x="50" y="80">{label}</text>
     </svg>
+    if is_me { <svg class="me" viewBox="0 0 100 100" role="img" aria-label="You"><Star/></svg> }
   </div>
 }
 
 view Silhouette() {
   <path d="M43 43a13 13 0 1 1 14 0c18 4 23 22 24 38c0 10-62 10-62 0c1-16 6-34 24-38z"/>
+}
+
+// This takes the place of a figure's head.
+view Star() {
+  <polygon points="50,10 58,24 74,27 63,39 65,55 50,48 35,55 37,39 26,27 42,24"/>
 }

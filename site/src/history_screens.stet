@@ -72,7 +72,7 @@ view ReplayScreen(id: Text, number: Int) at "/shows/{id}/runs/{number}" in ShowL
         </div>
         <button class="primary" on.click={play_back()}><Icon name={icons.play}/>"Replay"</button>
       </div>
-      <Legend/>
+      <Legend has_me={@run.my_part is not none}/>
     </div>
     <aside><ScoreCard run={@run} shown={@shown}/></aside>
   </div>

@@ -54,7 +54,7 @@ pub view LiveRun(show: Playbill, saved: RunView, on.move_on) {
         }
       </div>
       <div class="row footnotes">
-        <Legend/>
+        <Legend has_me={@run.my_part is not none}/>
         if @hand.part is not none { <KeyHelp/> }
       </div>
     </div>

@@ -15,7 +15,7 @@ import ./show_layout { ShowLayout }
 view RehearsalScreen(id: Text) at "/shows/{id}/rehearse" in ShowLayout {
   live show = await Server.shows.playbill(id)
 
-  <Rehearsal key={@show.scene} scene={@show.scene} names={@show.cast.map(actor => actor.name)}>
+  <Rehearsal key={@show.scene} scene={@show.scene} names={@show.cast.map(actor => actor.name)} me={@show.my_part}>
     <p class="muted">
       "Work the scene out by yourself. Nobody else sees this, and it isn't saved."
     </p>
@@ -31,7 +31,7 @@ fn with_understudies(names: List<Text>, part_count: Size) -> List<Text> {
 }
 
 // Understudies play the parts that `names` doesn't cover. `children` go under the cues.
-pub view Rehearsal(scene: Scene, names: List<Text>, children: view()) {
+pub view Rehearsal(scene: Scene, names: List<Text>, me: Size? = none, children: view()) {
   var moments: List<Performance> = []  // The performance after each step.
   var preferred: Size = 0
 
@@ -42,7 +42,7 @@ pub view Rehearsal(scene: Scene, names: List<Text>, children: view()) {
     cast: @cast,
     performance: @played,
     routes: @played.tracks,
-    my_part: none,
+    my_part: if me is some(part) and part < @cast.size { part } else { none },
     is_over: @played.is_finished(),
   }
 
@@ -99,7 +99,7 @@ pub view Rehearsal(scene: Scene, names: List<Text>, children: view()) {
           </button>
         </div>
       </div>
-      <Legend/>
+      <Legend has_me={@run.my_part is not none}/>
     </div>
     <aside class="stack">
       <ScoreCard run={@run} shown={@shown}/>
