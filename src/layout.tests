@@ -6,6 +6,7 @@ import ../share/square { squares }
 import ./account { joined, joined_as, signed_in, UserName }
 import ./company { admit, cast_in }
 import ./main { play }
+import ./pencil
 import ./reading { pick }
 import ./runs
 import ./shows
@@ -120,5 +121,23 @@ test "six figures have six labels, and just my own has a star" with test_tabs {
       expect tab.texts(css(".actor text")) == ["A", "Am", "Al", "S", "Su", "B"]
       expect starred(tab) == ["Amy on B1"] and starred(dee.open_tab("/shows/{id}{screen}")) == []
     }
+  })
+}
+
+// Lists the parts of a run that would have to be scrolled to, in a window of 1280 by 800.
+fn out_of_sight(tab: BrowserTab) -> List<Text> {
+  parts: List<Text> = [".proscenium", ".prompt button", ".call", ".alert"]
+  parts.filter(
+    part => tab.bounding_boxes(css(part)).any(box => box.y < 0.0 or box.y + box.height > 800.0)
+  )
+}
+
+test "the stage, Commit, who has stepped and a warning all show, despite eight cues"
+    with test_tabs {
+  play(() => {
+    (id, dee, amy) = epic()
+    dee.send(Server.runs.start(id))
+    amy.send(Server.pencil.draw(id, 1, squares("B1 C1")))
+    expect out_of_sight(amy.open_tab("/shows/{id}")) == []
   })
 }
