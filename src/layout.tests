@@ -1,7 +1,8 @@
 // Whether the page can be read. The tests that measure it run in a real browser.
+import calls { Edit }
 import test_tabs { BrowserTab, css }
 import server/scenarios { TestClient, wait }
-import ../share/scene { cue_of, duet, Scene }
+import ../share/scene { Columns, cue_of, duet, Rows, Scene }
 import ../share/square { squares }
 import ./account { joined, joined_as, signed_in, UserName }
 import ./company { admit, cast_in }
@@ -9,7 +10,7 @@ import ./main { play }
 import ./pencil
 import ./reading { pick }
 import ./runs
-import ./shows
+import ./shows { Script }
 import ./whispers
 
 with scenarios
@@ -139,5 +140,31 @@ test "the stage, Commit, who has stepped and a warning all show, despite eight c
     dee.send(Server.runs.start(id))
     amy.send(Server.pencil.draw(id, 1, squares("B1 C1")))
     expect out_of_sight(amy.open_tab("/shows/{id}")) == []
+  })
+}
+
+// Starts a run on a stage of this size, with the same cues, in place of any that's going.
+fn restage(dee: TestClient, id: Str, columns: Columns, rows: Rows) {
+  was = Script { title: "Dusk", scene: dee.send(Server.shows.playbill(id)).scene }
+  resized = Scene { ..was.scene, columns, rows, entrances: squares("A1 B1 C1 A3 B3 C3") }
+  _ = dee.send(Server.shows.revise(id, Edit.of(was, Script { ..was, scene: resized })))
+  if dee.send(Server.runs.latest(id)) is some(run) { dee.send(Server.runs.stop(id, run.number)) }
+  dee.send(Server.runs.start(id))
+  wait(2s)
+}
+
+test "an actor and the director see all of those on a stage of any shape" with test_tabs {
+  set_time_limit(5m)
+  play(() => {
+    (id, dee, amy) = epic()
+    (desk, tab) = (dee.open_tab("/shows/{id}"), amy.open_tab("/shows/{id}"))
+    for columns in [3, 5, 8] {
+      for rows in 3..=6 {
+        restage(dee, id, columns, rows)
+        pick(tab, "C1")
+        wait(2s)
+        expect out_of_sight(tab) == [] and out_of_sight(desk) == []
+      }
+    }
   })
 }
