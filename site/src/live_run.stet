@@ -59,8 +59,8 @@ pub view LiveRun(show: Playbill, saved: RunView, on.move_on) {
       </div>
     </div>
     <aside class="stack">
-      <ScoreCard run={@run} shown={@shown}/>
       if not @run.is_over { <CallBoard run={@run} expected={@shown.expected}/> }
+      <ScoreCard run={@run} shown={@shown}/>
     </aside>
   </div>
 }

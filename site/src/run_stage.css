@@ -37,6 +37,12 @@
 .beat.has-cue.missed { border-color: #f0707f; background: #6e1221; color: #fff }
 .beat[aria-pressed=true] { box-shadow: 0 0 0 1.5px var(--background), 0 0 0 3.5px var(--foreground) }
 
+/* A second row of beats would push the controls out of the window. */
+@media (width > 72rem) {
+  .timeline { flex-wrap: nowrap }
+  .beat { flex: 0 1 2rem; min-width: 0; height: auto; aspect-ratio: 1 }
+}
+
 .score { color: var(--primary-text); font: 500 1.15rem var(--font-heading) }
 
 .roses { position: absolute; z-index: 5; inset: 0; overflow: hidden; pointer-events: none }

@@ -4,7 +4,7 @@
   position: relative;
   width: 100%;
   /* The whole stage stays in the window, along with the controls under it. */
-  max-width: max(22rem, (100dvh - 23rem) * var(--columns) / var(--rows) + 3rem);
+  max-width: calc(max(17rem, 100dvh - 25rem) * var(--columns) / var(--rows) + 3rem);
   margin-inline: auto;
   padding: 1.9rem var(--wing) 1.1rem;
   border-radius: 1rem 1rem 0.4rem 0.4rem;
