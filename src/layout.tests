@@ -168,3 +168,26 @@ test "an actor and the director see all of those on a stage of any shape" with t
     }
   })
 }
+
+// Says what makes the stage hard to read, if anything does.
+fn clutter(tab: BrowserTab) -> Text? {
+  words = tab.bounding_boxes(css(".square :is(.name, .due, .chalk)"))
+  drawn = tab.bounding_boxes(css(".figure :is(path, polygon, text)"))
+  for index, box in words {
+    if drawn.any(figure => figure.overlaps(box)) { return "a figure meets a tag or a name" }
+    if words[..index].any(other => other.overlaps(box)) { return "a tag meets another or a name" }
+  }
+
+  letters = tab.bounding_boxes(css(".figure text"))
+  if (words + letters).any(box => box.height < 11.0) { "some text is tiny" } else { none }
+}
+
+test "on a phone, no tag hides a figure or a square's name on the largest stage" with test_tabs {
+  play(() => {
+    (id, dee, amy) = epic()
+    dee.send(Server.runs.start(id))
+    tab = amy.open_tab("/shows/{id}")
+    tab.resize(390, 800)
+    expect clutter(tab) is none
+  })
+}
