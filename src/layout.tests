@@ -191,3 +191,19 @@ test "on a phone, no tag hides a figure or a square's name on the largest stage"
     expect clutter(tab) is none
   })
 }
+
+test "a stage of any width can be read, with shadows and the widest tags" with test_tabs {
+  set_time_limit(5m)
+  play(() => {
+    (id, dee, amy) = epic()
+    tab = amy.open_tab("/shows/{id}")
+    for columns in 3..=8 {
+      restage(dee, id, columns, min(columns, 6))
+      tab.click("Look at beat 20")
+      for width in [390, 900, 1280] {
+        tab.resize(width, 800)
+        expect clutter(tab) is none
+      }
+    }
+  })
+}
