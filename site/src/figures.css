@@ -4,13 +4,19 @@
   width: calc(100% / var(--columns));
   height: calc(100% / var(--rows));
   translate: calc(var(--column) * 100%) calc(var(--row) * 100%);
+  border: 1px solid transparent;
+  container: square / inline-size;
   transition: translate 0.45s ease-in-out;
   pointer-events: none;
 }
 
-.figure text { font: 700 24px var(--font-sans); text-anchor: middle; fill: #fff }
+.figure text { font: 700 33px var(--font-sans); text-anchor: middle; fill: #fff }
 
-.figure svg { position: absolute; width: 100%; height: 100% }
+.figure svg { position: absolute; top: var(--strip); width: 100%; height: calc(100% - 2 * var(--strip)) }
+
+@container square (width < 60px) {
+  .figure svg { height: calc(100% - var(--strip)) }
+}
 
 .actor, .pencilled { z-index: 3 }
 .actor path { fill: var(--costume); stroke: #fff; stroke-width: 3 }
@@ -20,11 +26,11 @@ polygon { fill: #ffd84a; stroke: #3d230c; stroke-width: 3; stroke-linejoin: roun
 
 /* Shadows lean away from the footlights, so that one still shows behind an actor on its square. */
 .shadow { z-index: 2 }
-.shadow path, .next_shadow path { transform: skewX(24deg) scale(1.08, 1); transform-origin: 50px 78px }
-.shadow path { fill: color-mix(in srgb, var(--costume) 32%, #000); opacity: 0.88 }
-.shadow text { fill: #fffb }
+.shadow path, .next_shadow path { transform: skewX(24deg) scale(1.08, 1); transform-origin: 50px 64px }
+.shadow path { fill: color-mix(in srgb, var(--costume) 32%, #000) }
+.next_shadow text { stroke: #f6e3bd; stroke-width: 8; stroke-linejoin: round; paint-order: stroke }
 .next_shadow path { fill: #0001; stroke: var(--costume); stroke-width: 3; stroke-dasharray: 6 4 }
-.shadow text, .next_shadow text { translate: -3px 2px }
+.shadow text, .next_shadow text { translate: -3px 0 }
 
 .route polyline { fill: none; stroke: var(--costume); stroke-width: 4; stroke-dasharray: 0 9; stroke-linecap: round }
 .route circle { fill: #fff; stroke: var(--costume); stroke-width: 2.5 }

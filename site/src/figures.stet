@@ -51,9 +51,10 @@ pub view RouteLine(route: Track, actor: Int, beat: Int, committed: Int) {
 
       // A square that's visited again has its numbers side by side.
       x = center(place.column, actor) + route[beat + 1..step].count(it => it == place) % 3 * 20
+      y = min(center(place.row, actor), place.row * 100 + 41)  // This is above a shadow's label.
       <g class.claimed={step < committed}>
-        <circle cx={x} cy={center(place.row, actor)} r="12"/>
-        <text x={x} y={center(place.row, actor) + 5}>"{step}"</text>
+        <circle cx={x} cy={y} r="12"/>
+        <text x={x} y={y + 5}>"{step}"</text>
       </g>
     }
   </g>
@@ -71,11 +72,11 @@ pub view Legend(has_me: Bool) {
   <ul class="legend costume-0" aria-label="What the figures mean">
     for kind in Kind.all {
       <li>
-        <svg class={kind.name} viewBox="0 0 100 100" aria-hidden="true"><Silhouette/></svg>
+        <svg class={kind.name} viewBox="0 0 100 84" aria-hidden="true"><Silhouette/></svg>
         {kind.label}
       </li>
     }
-    if has_me { <li><svg viewBox="20 4 60 60" aria-hidden="true"><Star/></svg>"You"</li> }
+    if has_me { <li><svg viewBox="25 -3 50 50" aria-hidden="true"><Star/></svg>"You"</li> }
   </ul>
 }
 
@@ -93,19 +94,19 @@ view Figure(kind: Kind, actor: Int, label: Str, place: Square, spoken: Str, is_m
     style.--row={place.row}
   >
     <span class="sr-only">"{spoken} on {place.name()}"</span>
-    <svg viewBox="0 0 100 100" aria-hidden="true">
+    <svg viewBox="0 0 100 84" aria-hidden="true">
       <Silhouette/>
-      <text x="50" y="80">{label}</text>
+      <text x="50" y="71">{label}</text>
     </svg>
-    if is_me { <svg class="me" viewBox="0 0 100 100" role="img" aria-label="You"><Star/></svg> }
+    if is_me { <svg class="me" viewBox="0 0 100 84" role="img" aria-label="You"><Star/></svg> }
   </div>
 }
 
 view Silhouette() {
-  <path d="M43 43a13 13 0 1 1 14 0c18 4 23 22 24 38c0 10-62 10-62 0c1-16 6-34 24-38z"/>
+  <path d="M43 31a13 13 0 1 1 14 0c23 3 29 22 30 42c0 10-74 10-74 0c1-20 7-39 30-42z"/>
 }
 
 // This takes the place of a figure's head.
 view Star() {
-  <polygon points="50,10 58,24 74,27 63,39 65,55 50,48 35,55 37,39 26,27 42,24"/>
+  <polygon points="50,3 57,14 70,17 61,27 62,40 50,35 38,40 39,27 30,17 43,14"/>
 }

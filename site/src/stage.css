@@ -37,9 +37,13 @@
     repeating-linear-gradient(#d9ac70 0 15px, #cd9e61 15px 16px, #d4a568 16px 31px, #c8985b 31px 32px);
 }
 
+/* A square's name and tags keep to a strip along its top and its bottom, which figures stay off.
+   These are used inside a square or a figure, where 100cqw is one square's width. */
+.boards { --tag-size: clamp(9px, 14cqw, 12px); --strip: calc(var(--tag-size) + 3px) }
+
 .square {
-  --side: calc(100cqw / var(--columns));
   position: relative;
+  container: square / inline-size;
   width: 100%;
   height: 100%;
   min-height: 0;
@@ -48,8 +52,6 @@
   border-radius: 0;
   background: none;
   color: #3d230c;
-  font-size: clamp(0.5rem, var(--side) * 0.14, 0.75rem);
-  line-height: 1.3;
   opacity: 1;
   transition: background-color 0.25s;
 }
@@ -57,16 +59,16 @@
 .square:disabled { cursor: default }
 .square:enabled:hover:not(.mark) { background-color: #fff3 }
 .square:focus-visible { outline: 3px solid #1b1209; outline-offset: -3px }
-.name { position: absolute; inset: 3% auto auto 6%; opacity: 0.75 }
+.name, .due, .chalk { position: absolute; z-index: 4; font-size: var(--tag-size); line-height: var(--strip); text-align: center }
+.name { inset: 0 auto auto 0; padding: 0 0.3em; border-radius: 0 0 0.3em }
+:is(.filled, .offered) .name { background: #fffbe8 }
 
 .square.mark { background-color: #fffbe8b0; box-shadow: inset 0 0 0 3px #fff, 0 0 1.2rem #fff6d0 }
 .square.filled { background-color: #9ff0b4d0; box-shadow: inset 0 0 0 3px #157a3c, 0 0 1.4rem #b6ffc9 }
 
 .due {
-  position: absolute;
-  z-index: 4;
   inset: 0 0 auto auto;
-  padding: 0.1em 0.45em;
+  padding: 0 0.3em;
   border-radius: 0 0 0 0.5em;
   background: #7a1424;
   color: #fff;
@@ -76,14 +78,27 @@
 .filled .due { background: #157a3c }
 
 .chalk {
-  position: absolute;
-  z-index: 4;
-  inset: auto 3% 3% auto;
+  inset: auto 0 0 auto;
   padding: 0 0.35em;
   border: 1px dashed #7a1424;
   border-radius: 0.4em;
-  background: #f6e3bdd0;
+  background: #f6e3bd;
   color: #7a1424;
+  line-height: calc(var(--strip) - 2px);
+}
+
+/* This is as wide as a square, so that it can tell when they're small. */
+.key { position: absolute; inset: 100% auto auto 0; width: calc(100% / var(--columns) - 2px); container: square / inline-size }
+.key div { display: none; gap: 0.4rem; width: max-content; padding: 2px 0.4rem 0 0; background: #24140c }
+.key span { position: static }
+
+/* A small square has one strip, where its tags are just numbers. The key has their words. */
+@container square (width < 60px) {
+  .name { padding: 0 }
+  .square :is(.due, .chalk) { inset: 0 0 auto auto; width: 12px; padding: 0; border-inline: 0; border-radius: 2px }
+  .square .due:not(:last-child) { right: 12px }
+  .word { font-size: 0; line-height: 0 }
+  .key div { display: flex }
 }
 
 .offered::after {
@@ -92,7 +107,7 @@
   inset: 1px;
   border: 2px solid #1558b0;
   border-radius: 6%;
-  box-shadow: inset 0 0 calc(var(--side) * 0.3) #2f8cffc0;
+  box-shadow: inset 0 0 30cqw #2f8cffc0;
 }
 
 .scenery .name { opacity: 0 }

@@ -34,12 +34,18 @@ pub view Stage(
         >
           <span class="name">{place.name()}</span>
           if scene.scenery.has(place) { <Prop place={place}/> }
-          if is_mark and cue is some(shown) { <span class="due">"beat {shown.beat}"</span> }
+          if is_mark and cue is some(shown) { <span class="due"><span class="word">"beat "</span>"{shown.beat}"</span> }
           if @later_cue is some(later) and later.marks.has(place) {
-            <span class="chalk">"then {later.beat}"</span>
+            <span class="chalk"><span class="word">"then "</span>"{later.beat}"</span>
           }
         </button>
       }
+      <div class="key" aria-hidden="true">
+        <div>
+          if cue is some(shown) { <span class="due">"beat {shown.beat}"</span> }
+          if @later_cue is some(later) { <span class="chalk">"then {later.beat}"</span> }
+        </div>
+      </div>
       children()
     </div>
   </div>
