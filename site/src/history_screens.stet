@@ -62,13 +62,12 @@ view ReplayScreen(id: Text, number: Int) at "/shows/{id}/runs/{number}" in ShowL
       <div class="card prompt">
         <div>
           <h2>"Run {number}"</h2>
-          <small>
+          <div class="row">
+            <small>"With"</small>
             for actor, name in @run.cast key actor {
-              if actor == 0 { "With " } else { ", " }
-              <Costume actor={actor} cast={@run.cast}/>
-              " {name}"
+              <small><Costume actor={actor} cast={@run.cast}/>" {name}"</small>
             }
-          </small>
+          </div>
         </div>
         <button class="primary" on.click={play_back()}><Icon name={icons.play}/>"Replay"</button>
       </div>
