@@ -35,7 +35,11 @@ view CompanyScreen(id: Text) at "/shows/{id}/company" in ShowLayout {
               </small>
             </div>
             if @show.is_director {
-              <button class="ghost" aria-label="Dismiss {actor.name}" on.click={@asked_about = actor}>
+              <button
+                class="ghost"
+                aria-label="Dismiss {actor.name}"
+                on.click={@asked_about = actor}
+              >
                 "Dismiss"
               </button>
             }

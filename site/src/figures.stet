@@ -9,12 +9,25 @@ pub view Entrances(entrances: [Square], cast: [Text], me: Size? = none) {
 
   for actor, place in entrances key actor {
     label: Text = @labels.get(actor) else "{actor + 1}"
-    <Figure kind={:actor} actor={actor} label={label} place={place} spoken="Entrance {actor + 1}" is_me={me == actor}/>
+    <Figure
+      kind={:actor}
+      actor={actor}
+      label={label}
+      place={place}
+      spoken="Entrance {actor + 1}"
+      is_me={me == actor}
+    />
   }
 }
 
 // Shows everyone as they stand, or are expected to, on one beat, and where each shadow falls next.
-pub view Figures(expected: Performance, played: Performance, cast: [Text], beat: Int, me: Size? = none) {
+pub view Figures(
+  expected: Performance,
+  played: Performance,
+  cast: [Text],
+  beat: Int,
+  me: Size? = none,
+) {
   live labels = labels_for(cast)
 
   for actor, track in expected.tracks key actor {
@@ -33,7 +46,14 @@ pub view Figures(expected: Performance, played: Performance, cast: [Text], beat:
     }
     if track.get(beat) is some(place) {
       kind: Kind = if beat < played.tracks[actor].size { :actor } else { :pencilled }
-      <Figure kind={kind} actor={actor} label={label} place={place} spoken={name} is_me={me == actor}/>
+      <Figure
+        kind={kind}
+        actor={actor}
+        label={label}
+        place={place}
+        spoken={name}
+        is_me={me == actor}
+      />
     }
   }
 }
@@ -76,7 +96,9 @@ pub view Legend(has_me: Bool) {
         {kind.label}
       </li>
     }
-    if has_me { <li><svg viewBox="25 -3 50 50" aria-hidden="true"><Star/></svg>"You"</li> }
+    if has_me {
+      <li><svg viewBox="25 -3 50 50" aria-hidden="true"><Star/></svg>"You"</li>
+    }
   </ul>
 }
 
@@ -98,7 +120,9 @@ view Figure(kind: Kind, actor: Int, label: Str, place: Square, spoken: Str, is_m
       <Silhouette/>
       <text x="50" y="71">{label}</text>
     </svg>
-    if is_me { <svg class="me" viewBox="0 0 100 84" role="img" aria-label="You"><Star/></svg> }
+    if is_me {
+      <svg class="me" viewBox="0 0 100 84" role="img" aria-label="You"><Star/></svg>
+    }
   </div>
 }
 

@@ -13,7 +13,11 @@ pub view GreenRoom(show: Playbill) {
   <div class="on-stage">
     <div class="stack">
       <Stage scene={show.scene} cue={@cue}>
-        <Entrances entrances={show.scene.entrances} cast={show.cast.map(actor => actor.name)} me={show.my_part}/>
+        <Entrances
+          entrances={show.scene.entrances}
+          cast={show.cast.map(actor => actor.name)}
+          me={show.my_part}
+        />
       </Stage>
       <div class="card prompt">
         <div role="status">

@@ -37,7 +37,8 @@ pub view InvitationCard(id: Text) {
 // A whole link may be given for its code. The rest of it is ignored, including its site.
 fn code_in(typed: Str) -> Text {
   segments = typed.cut('#').0.cut('?').0.split('/').list()
-  if segments.find_last_where(it => it == "join") is some(at) and segments.get(at + 1) is some(code) {
+  if segments.find_last_where(it => it == "join") is some(at)
+      and segments.get(at + 1) is some(code) {
     return unicode.trim(code.percent_decode() else code)
   }
 

@@ -15,7 +15,12 @@ import ./show_layout { ShowLayout }
 view RehearsalScreen(id: Text) at "/shows/{id}/rehearse" in ShowLayout {
   live show = await Server.shows.playbill(id)
 
-  <Rehearsal key={@show.scene} scene={@show.scene} names={@show.cast.map(actor => actor.name)} me={@show.my_part}>
+  <Rehearsal
+    key={@show.scene}
+    scene={@show.scene}
+    names={@show.cast.map(actor => actor.name)}
+    me={@show.my_part}
+  >
     <p class="muted">
       "Work the scene out by yourself. Nobody else sees this, and it isn't saved."
     </p>
@@ -74,7 +79,10 @@ pub view Rehearsal(scene: Scene, names: List<Text>, me: Size? = none, children: 
           <CurtainCall played={@played}/>
         } else {
           <div role="status">
-            <h2><Costume actor={@mover} cast={@cast}/>" "<span>"{@cast[@mover]}'s step for beat {@beat}"</span></h2>
+            <h2>
+              <Costume actor={@mover} cast={@cast}/>" "
+              <span>"{@cast[@mover]}'s step for beat {@beat}"</span>
+            </h2>
             <small>"Pick a blue square."</small>
           </div>
         }

@@ -80,7 +80,13 @@ pub view RunStage(
         />
       }
     </svg>
-    <Figures expected={shown.expected} played={@played} cast={run.cast} beat={shown.beat} me={run.my_part}/>
+    <Figures
+      expected={shown.expected}
+      played={@played}
+      cast={run.cast}
+      beat={shown.beat}
+      me={run.my_part}
+    />
     <p class="plaque" class.previewing={shown.beat > @played.beat()}>
       if shown.beat > @played.beat() { "Preview of beat {shown.beat}" } else { "Beat {shown.beat}" }
     </p>

@@ -34,7 +34,9 @@ pub view Stage(
         >
           <span class="name">{place.name()}</span>
           if scene.scenery.has(place) { <Prop place={place}/> }
-          if is_mark and cue is some(shown) { <span class="due"><span class="word">"beat "</span>"{shown.beat}"</span> }
+          if is_mark and cue is some(shown) {
+            <span class="due"><span class="word">"beat "</span>"{shown.beat}"</span>
+          }
           if @later_cue is some(later) and later.marks.has(place) {
             <span class="chalk"><span class="word">"then "</span>"{later.beat}"</span>
           }
