@@ -32,7 +32,7 @@ None.
 - Two accounts may share a name. Within a show, names that are equal apart from extra spaces are numbered: "Dee", "Dee (2)". The director keeps the plain name, and each actor takes the first that's free, in the order that they last joined. So someone really named "Dee (2)" may be "Dee (2) (2)".
 - A former actor keeps their place in that order while one of their whispers is shown, or one of their runs can be replayed. A number may change when someone leaves, rejoins or stops counting. In a show saved without that order, former actors come after the cast.
 - Each actor in a cast has a different label: their initial, or if that's taken, their first two letters or their initial and a number. So Ann, Amy and Anna are "A", "Am" and "A2". A name with no letter has "?" for its initial. My own figure has a star for its head.
-- During a run, the stage, Commit, who has stepped and any warning fit a window of 1280 by 800. The cues come after them, and only long names can push them out of it.
+- During a run, the stage, Commit, who has stepped and any warning fit a window of 1280 by 800. A very long name or title can still push them down.
 - Where squares are small, their "beat 3" and "then 6" tags show just the number, and a key under the stage has the words.
 - A long name wraps, apart from your own in the top bar, which is cut short.
 - A cast has up to 6 actors, who take the entrances in the order that they joined.
