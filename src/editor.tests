@@ -153,6 +153,23 @@ test "Cancel drops a scene that's half set" with test_tabs {
   })
 }
 
+test "dropping a draft puts the stage's size back" with test_tabs {
+  play(() => {
+    show = troupe()
+    tab = show.dee.open_tab("/shows/{show.id}/scene")
+    tab.type("Columns", "3")
+    wait(2s)
+    tab.reload()
+    for button in each("Discard", "Cancel Scene").words() {
+      wait(2s)
+      tab.click(button)
+    }
+
+    wait(2s)
+    expect tab.value("Columns") == "5" and tab.count(css(".square")) == 15
+  })
+}
+
 test "the editor warns of a mark that's out of reach, and won't save a cue with none"
     with test_tabs {
   play(() => {
