@@ -16,13 +16,19 @@ None.
 - A run's scene and cast don't change once the curtain is up, and a run that's over stays as it ended.
 - Shrinking the stage and growing it straight back leaves the scene as it was.
 
+### The prompt book
+- "Can be won" is never false: that many actors, following the book, can hit every cue of the scene as it's saved.
+- Nothing sent to an actor gives away a book, beyond its number of actors, the steps played, the prompts given and the solutions shown.
+- A prompt or a solution never moves an actor, pencils a route, or changes a run's score or ending. Neither can be taken back.
+- A run takes the show's book as the curtain rises, if that's for exactly as many actors as it has. Later changes don't reach it.
+
 ### Who may see and do what
 - **A visitor** can create an account, sign in, and try the practice scene.
 - **Anyone who is signed in** can start a show, which they then direct, or join one with its invitation code. Without the code, they can't tell that a show exists.
-- **The company** is a show's director and its actors. Only they see its scene, its runs, its pencilled routes and its whispers. Each whisper bears its sender's name, and only the director's have the director's mark.
+- **The company** is a show's director and its actors. Only they see its scene, its runs, its pencilled routes, its prompts, its solutions and its whispers. Each whisper bears its sender's name, and only the director's have the director's mark.
 - **No two people in a show appear under one name.**
 - **An actor** commits and pencils their own steps, and nobody else's. They can leave the company.
-- **The director** alone sets the scene, sees and renews the invitation code, dismisses actors, starts and stops runs, calls a beat, and closes the show, which deletes it with its runs. They can't move an actor, and don't act in their own show.
+- **The director** alone sets the scene, sees and renews the invitation code, dismisses actors, starts and stops runs, calls a beat, keeps and replays the prompt book, prompts, shows a solution, and closes the show, which deletes it with its runs. They can't move an actor, and don't act in their own show.
 - **After a confirmed dismissal,** that person is out, and no earlier code or link lets anyone in. That's so even if they left, or left and rejoined, while the director was being asked.
 - **Staff and admins** look after accounts. That gives them no way into a show.
 
@@ -49,3 +55,13 @@ None.
 - Shrinking the stage hides marks, scenery and entrances, and growing it brings them back, until the scene is saved, cancelled or improvised afresh. Entrances keep their order, and one that would be the seventh on the stage is dropped. Saving keeps just what's on the stage.
 - The editor warns of a cue with too many marks, or with one that's out of reach, but still saves it. A cue with no warning may be impossible too.
 - A company sees its latest 100 whispers and 100 runs, including those from before a member joined. Once it has 100 whispers, each new one deletes the oldest.
+- A show has at most one prompt book: steps for some number of actors, from the first entrances in order, that keep the stage's rules and hit every cue. Each actor stands still where their steps end, and steps past the last cue are dropped. The server refuses any other, judging by the scene as it's saved then.
+- The director can keep a rehearsal that hits every cue as the book, in place of any other. A rehearsal has an actor for each entrance, so its book does too.
+- A run that hits every cue becomes the book, if the show has none and its scene is still that run's. Even a renamed cue makes it a different scene.
+- An improvised scene brings its book when it's saved, even after a reload, and Cancel keeps the old one. Saving an edited scene keeps its book exactly when that still wins, and the editor warns before a save that would lose it. Once a scene is improvised, the old book no longer counts as its book.
+- The green room, a rehearsal and the list of shows say "Can be won with 2 actors" or "No prompt book yet". So does a curtain call, while its scene is still the show's. A scene without a book can be run.
+- While a run with a book is going, the director can prompt any cue whose beat hasn't been played, and isn't asked first. The company then reads who fills each mark in the book, which is the actor if a shadow is there too. Prompting a cue twice counts once. Prompts stay in the run's replay, and the list of runs counts them. In a run without a book, the director is told why they can't prompt.
+- A prompt's labels are on its cue's marks whenever the stage shows those, as the cue at hand or as the one after. A shadow's label is dark, and leans. Once a run has a prompt, very small squares grow taller to make room.
+- Until its cue is played, a prompt's line adds "too late" once that actor's committed steps leave them no way to do just what it says, even with the stage to themselves. Each line is judged by itself, and a stopped run's stay as they were.
+- Once a run with a book is over, even if it was stopped, the director can show its solution, and is asked first. From then on the whole company, including anyone who joins later, can replay it from the run's curtain call or its replay.
+- In the editor, "Save the scene" and the book's warning fit a window of 1280 by 800, even with eight cues.
