@@ -4,8 +4,9 @@
 import calls
 import server/backend { User }
 import server/private_rows { Private }
+import ../share/prompt_book { Book }
 import ./invitation_code
-import ./state { Route, Run, Show, State, Whisper }
+import ./state { Route, Run, SavedBook, Show, State, Whisper }
 
 // Someone who is in a show's company. Only this module can make one.
 pub check Member { pub readonly show_id: Text, pub readonly show: Show, user_id: Text }
@@ -76,6 +77,21 @@ pub fn Member.invitation_code(self, db: State) -> Text? {
   if not @is_director() { return none }
   stored = try db.invitations.get(@show_id)
   stored.read(private_rows.read_as(@show_id))?.code
+}
+
+// This is the only way to read the steps of any book. It returns none for an actor.
+pub fn open_book(reader: Member, stored: Private<SavedBook>) -> Book? {
+  claim (result is not none)
+    == (reader.show.director_id == reader.user_id and stored.owner == reader.show_id)
+
+  if not reader.is_director() { return none }
+  stored.read(private_rows.read_as(reader.show_id))?.book
+}
+
+// How many actors the show's book is for, which is all that an actor may know of it.
+pub fn Member.book_actors(self, db: State) -> Size? {
+  stored = try db.books.get(@show_id)
+  stored.read(private_rows.read_as(@show_id))?.book.tracks.size
 }
 
 // Whoever has a show's code may see its title and company, and join it. Returns its id too.

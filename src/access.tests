@@ -2,6 +2,7 @@ import calls { Edit }
 import server/access_test { Customer }
 import server/scenarios { anonymous }
 import server/two_worlds
+import ../share/prompt_book { duet_book }
 import ../share/scene { duet, Scene }
 import ../share/square { at, squares }
 import ./account { joined, signed_in }
@@ -9,6 +10,7 @@ import ./company { cast_in, troupe }
 import ./main { play }
 import ./people { invited }
 import ./shows { Script }
+import ./books
 import ./runs
 import ./pencil
 import ./whispers
@@ -73,6 +75,7 @@ fn set_up_users(name: Str) -> Customer {
   show_id = user.send(Server.shows.create("{name}'s show", duet()))
   script = Script { title: "{name}'s show", scene: duet() }
   _ = user.send(Server.shows.revise(show_id, Edit.of(script, Script { ..script, scene: trio })))
+  user.send(Server.books.keep(show_id, duet_book()))
   actor = cast_in(user, show_id, "actor-{name}")
   (dismissed, dismissed_id) = invited("dismissed-{name}")
   for person in [copy dismissed, copy leaver] {

@@ -14,18 +14,37 @@ fn rows_have_a_show(before: State, after: State) -> Bool {
     and after.invitations.all_changes(before.invitations, (show_id, _, invitation) => {
       invitation is none or (invitation?.owner == show_id and after.shows.has(show_id))
     })
+    and after.books.all_changes(before.books, (show_id, _, book) => {
+      book is none or (book?.owner == show_id and after.shows.has(show_id))
+    })
 }
 
 fn closed_shows_leave_nothing(before: State, after: State) -> Bool {
   // A new table won't compile until it's listed here.
-  State { names: _, shows, invitations, runs, routes, whispers } = after
+  State { names: _, shows, invitations, books, runs, routes, whispers } = after
   shows.all_changes(before.shows, (show_id, _, show) => {
     if show is not none { return true }
     not invitations.has(show_id)
+      and not books.has(show_id)
       and runs.count_under(show_id) == 0
       and routes.count_under(show_id) == 0
       and whispers.count_under(show_id) == 0
   })
+}
+
+// ## Prompt books
+
+// This is what "Can be won" promises. It can be broken by saving a book or by saving a scene.
+fn books_win(before: State, after: State) -> Bool {
+  after.books.all_changes(before.books, (show_id, _, _) => not after.has_losing_book(show_id))
+    and after.shows.all_changes(before.shows, (show_id, old_show, new_show) => {
+      old_show?.scene == new_show?.scene or not after.has_losing_book(show_id)
+    })
+}
+
+fn State.has_losing_book(self, show_id: Str) -> Bool {
+  (some(show), some(stored)) = (@shows.get(show_id), @books.get(show_id)) else return false
+  stored.read(private_rows.read_as(show_id)) is some(saved) and not saved.book.wins(show.scene)
 }
 
 // ## Runs that are going

@@ -20,9 +20,15 @@ import ./roster
 import ./routes
 import ./state { database }
 
-// Only a show's company can read its whispers, and only its director its code. This doesn't cover a
-// copy of one.
-claim never uses private_rows.read_as except [access.open, access.Member.invitation_code]
+// Only a show's company can read its whispers, and only its director its code or a book's steps.
+// This doesn't cover a copy of one.
+claim never uses private_rows.read_as except [
+  access.open,
+  access.Member.invitation_code,
+  access.open_book,
+  access.Member.book_actors,
+  state.State.has_losing_book,
+]
 
 // An account's own name may be another's too, so within a show each name comes from its roster.
 claim never uses account.name_of except [account.my_name, people.list, roster.Roster.new]

@@ -3,7 +3,9 @@
 import calls { CallError, Edit }
 import server/backend { Tx, User }
 import ../share/performance { Track }
+import ../share/prompt_book { Book }
 import ../share/square { Square }
+import ./books
 import ./company
 import ./history
 import ./pencil
@@ -31,6 +33,8 @@ pub type Call =
   | stop(number: Int)
   | draw(number: Int, route: Track)
   | whisper(WhisperText)
+  | current_book
+  | keep_book(Book)
 
 fn make_call(edit db: State, edit tx: Tx, user: User, id: Text, call: Call) {
   match call {
@@ -51,6 +55,8 @@ fn make_call(edit db: State, edit tx: Tx, user: User, id: Text, call: Call) {
     :stop(number) => runs.stop(user, edit db, id, number)
     :draw(number, route) => pencil.draw(user, edit db, id, number, route)
     :whisper(text) => whispers.send(user, edit db, edit tx, id, text)
+    :current_book => _ = books.current(user, db, id)
+    :keep_book(book) => books.keep(user, edit db, id, book)
   }
 }
 

@@ -49,6 +49,14 @@ fn director_invites(before: State, after: State, user_id: Str) -> Bool {
   })
 }
 
+// ## Prompt books
+
+fn director_changes_book(before: State, after: State, user_id: Str) -> Bool {
+  after.books.all_changes(before.books, (show_id, _, _) => {
+    before.is_directed_by(show_id, user_id) or after.is_directed_by(show_id, user_id)
+  })
+}
+
 // ## Runs
 
 fn runs_open_as_set(before: State, after: State) -> Bool {
@@ -139,9 +147,9 @@ fn is_pushed_out(key: (Text, Text, Text), before: State, after: State) -> Bool {
 // The limits are written out as NOTES.md gives them, so that a slip in a constant is noticed. Only
 // a new row is tested, so someone who is already over a limit keeps what they have.
 fn quotas_are_kept(before: State, after: State) -> Bool {
-  // A new table won't compile until it's listed here. An account has one name, a show has one code,
-  // and an actor has one route in each show.
-  State { names: _, shows, invitations: _, runs, routes: _, whispers } = after
+  // A new table won't compile until it's listed here. An account has one name, a show has one code
+  // and one book, and an actor has one route in each show.
+  State { names: _, shows, invitations: _, books: _, runs, routes: _, whispers } = after
   shows.all_new_values(
     before.shows,
     show => show.director_id,

@@ -4,6 +4,7 @@ import server/backend { Tx, User }
 import ../share/scene { ReadyScene, Scene }
 import ./access
 import ./access { Member }
+import ./books
 import ./company
 import ./roster { Roster }
 import ./runs
@@ -20,6 +21,7 @@ pub data Playbill {
   director: Text,
   cast: List<Actor>,
   scene: Scene,
+  book_actors: Size?,  // How many actors its prompt book is for, if it has one.
   is_director: Bool,
   my_part: Size?,  // The member's index in `cast`.
 }
@@ -32,6 +34,7 @@ fn Playbill.new(db: State, member: Member) -> Playbill {
     director: names.name_of(member.show.director_id),
     cast: member.show.cast.map(id => Actor { id, name: names.name_of(id) }),
     scene: member.show.scene,
+    book_actors: member.book_actors(db),
     is_director: member.is_director(),
     my_part: member.place_in_cast(),
   }
@@ -99,11 +102,13 @@ pub data Script { title: Title, scene: Scene }
 
 // A run that's under way keeps the scene that it began with.
 export mutation revise(user: User, edit db: State, id: Text, change: Edit<Script>) -> Script {
-  show = access.director(db, user, id).show
+  director = access.director(db, user, id)
+  show = director.show
   var revised = change.over(Script { title: show.title, scene: show.scene })
   revised.scene = revised.scene.cropped()
   if revised.scene.problem() is some(problem) { fail calls.invalid(problem) }
   db.shows.put(id, Show { ..show, title: revised.title, scene: revised.scene })
+  books.set(edit db, id, books.book_for(db, director)?.fitted_to(revised.scene))
   revised
 }
 
@@ -111,6 +116,7 @@ export mutation close(user: User, edit db: State, id: Text) {
   _ = access.director(db, user, id)
   db.shows.remove(id)
   db.invitations.remove(id)
+  db.books.remove(id)
   _ = db.runs.remove_range(:under(id))
   _ = db.routes.remove_range(:under(id))
   _ = db.whispers.remove_range(:under(id))

@@ -1,5 +1,6 @@
 import test_tabs { css }
 import server/scenarios
+import ../share/prompt_book { duet_book }
 import ../share/scene { duet }
 import ../share/square { squares }
 import ./account { joined }
@@ -7,6 +8,7 @@ import ./company { Troupe, troupe }
 import ./main { play }
 import ./reading { squares_with }
 import ./runs { on_stage, perform }
+import ./books
 import ./pencil
 import ./whispers
 
@@ -101,12 +103,13 @@ test "closing a show deletes all of its rows, and none of another show's" {
     other_id = dee.send(Server.shows.create("Dawn", duet()))
     _ = ann.send(Server.company.join(dee.send(Server.company.code(other_id))))
     for show_id in [copy id, copy other_id] {
+      dee.send(Server.books.keep(show_id, duet_book()))
       dee.send(Server.runs.start(show_id))
       ann.send(Server.pencil.draw(show_id, 1, squares("A1 B1")))
       ann.send(Server.whispers.send(show_id, "Psst"))
     }
 
-    all_tables: List<Text> = ["invitations", "routes", "runs", "shows", "whispers"]
+    all_tables: List<Text> = ["books", "invitations", "routes", "runs", "shows", "whispers"]
     expect tables_with(id) == all_tables
     dee.send(Server.shows.close(id))
     expect tables_with(id).is_empty() and tables_with(other_id) == all_tables

@@ -8,6 +8,7 @@ import server/private_rows { Private }
 import server/saved_state
 import server/store
 import ../share/performance { end_of, Performance, Track }
+import ../share/prompt_book { Book }
 import ../share/scene { max_actors, ReadyScene }
 import ./invitation_code
 import ./roles { Role }
@@ -55,6 +56,8 @@ pub InvitationIndexes is store.Indexes<Text, Private<Invitation>> {
     @code_hash.add_unique(code_hash)
   }
 }
+
+pub data SavedBook { book: Book }
 
 // One try at a show's scene. It has its own copy of the scene and the cast, so later changes to the
 // show leave it alone. `cast` has the id of each track's actor.
@@ -112,8 +115,9 @@ pub type State {
   // By show.
   pub invitations: store.Table<Text, Private<Invitation>, store.InMemory, InvitationIndexes> =
     store.Table(),
-  pub runs: store.Table<(Text, Int), Run> = store.Table(),       // by show and number
-  pub routes: store.Table<(Text, Text), Route> = store.Table(),  // by show and actor
+  pub books: store.Table<Text, Private<SavedBook>> = store.Table(),  // by show
+  pub runs: store.Table<(Text, Int), Run> = store.Table(),           // by show and number
+  pub routes: store.Table<(Text, Text), Route> = store.Table(),      // by show and actor
   // By show, id and author. The author is in the key so that the rules needn't read the row.
   pub whispers: store.Table<(Text, Text, Text), Private<Whisper>> = store.Table(),
 }
@@ -145,7 +149,7 @@ pub State is saved_state.Stored {
   // nothing is saved.
   fn rules(before: State, after: State, edit tx: saved_state.Tx) {
     // A new table won't compile until it's listed here. Give it a rule, or write `name: _`.
-    State { names, shows: _, invitations: _, runs: _, routes: _, whispers: _ } = after
+    State { names, shows: _, invitations: _, books: _, runs: _, routes: _, whispers: _ } = after
 
     only_own_name = names.all_changes(before.names, (member_id, _, _) => member_id == tx.user_id)
     tx.guard_rule(
@@ -181,6 +185,12 @@ pub State is saved_state.Stored {
       director_invites(before, after, user_id),
     )
     proved require kept_codes
+
+    kept_books = tx.keeps_rule(
+      "only the director changes a show's book",
+      director_changes_book(before, after, user_id),
+    )
+    proved require kept_books
 
     kept_final = tx.keeps_rule("a committed step is final", steps_are_final(before, after))
     proved require kept_final
@@ -235,6 +245,9 @@ pub State is saved_state.Stored {
     kept_closing =
       checks.keeps_rule("a closed show leaves nothing", closed_shows_leave_nothing(before, after))
     proved require kept_closing
+
+    kept_winning = checks.keeps_rule("a book wins its show's scene", books_win(before, after))
+    proved require kept_winning
 
     checks.guard_rule(
       "a show has one run going at a time, which stops if one of its actors goes",

@@ -2,6 +2,7 @@
 // nothing else would notice if a rule were weakened or removed. Each says which rule has to refuse
 // the change, so that one rule can't cover for another.
 import ../share/performance { duet_with }
+import ../share/prompt_book { book_of, duet_book }
 import ../share/scene { duet }
 
 fn show_by(director_id: Str) -> Show { Show { title: "Dusk", director_id, scene: duet() } }
@@ -18,16 +19,19 @@ fn route_of(track: Str) -> Route {
 
 fn code_of(code: Str) -> Private<Invitation> { Private("show", Invitation { code }) }
 
+fn stored_book(book: Book) -> Private<SavedBook> { Private("show", SavedBook { book }) }
+
 fn psst() -> Private<Whisper> {
   Private("show", Whisper { text: "Psst", sent: Moment.epoch() })
 }
 
 // Dee directs Ann and Bo. Their first run was stopped, and in the second Ann has taken a step. Bo
-// has pencilled a route, and has whispered.
+// has pencilled a route, and has whispered. The show has a book.
 fn mid_run() -> State {
   var current = State {}
   current.shows.insert("show", Show { ..show_by("dee"), cast: ["ann", "bo"] })
   current.invitations.insert("show", code_of("OPEN-SESAME"))
+  current.books.insert("show", stored_book(duet_book()))
   current.runs.insert(("show", 1), stopped(run_of(["A1", "E1"])))
   current.runs.insert(("show", 2), run_of(["A1 B1", "E1"]))
   current.routes.insert(("show", "bo"), route_of("E1 E2"))
@@ -60,12 +64,13 @@ fn editing_show(user_id: Str, change: fn(edit Show)) -> Text? {
   refusal(user_id, current => { _ = current.shows.update("show", change) })
 }
 
-type Leftover = nothing | invitation | runs | routes | whispers
+type Leftover = nothing | invitation | book | runs | routes | whispers
 
 fn closing(user_id: Str, leaving: Leftover = :nothing) -> Text? {
   refusal(user_id, current => {
     current.shows.remove("show")
     if leaving != :invitation { current.invitations.clear() }
+    if leaving != :book { current.books.clear() }
     if leaving != :runs { current.runs.clear() }
     if leaving != :routes { current.routes.clear() }
     if leaving != :whispers { current.whispers.clear() }
@@ -113,6 +118,29 @@ test "only the director issues an invitation code" {
   expect refusal("dee", current => current.invitations.put("show", code_of("NEW"))) is none
   expect refusal(other, current => current.invitations.put("show", code_of("NEW"))) == rule
   expect refusal(other, current => current.invitations.remove("show")) == rule
+}
+
+// ## Prompt books
+
+fn saving_book(user_id: Str, book: Book) -> Text? {
+  refusal(user_id, current => current.books.put("show", stored_book(book)))
+}
+
+fn other_book() -> Book { book_of(["A1 B1 C1 B1 B2", "E1 D1 D2 E2 E2"]) }
+
+const book_rule = "only the director changes a show's book"
+
+test "only the director changes a show's book" {
+  other = each("ann", "mal")
+  expect saving_book("dee", other_book()) is none and saving_book(other, other_book()) == book_rule
+  expect refusal("dee", current => current.books.remove("show")) is none
+  expect refusal(other, current => current.books.remove("show")) == book_rule
+}
+
+test "a book wins its show's scene" {
+  rule = "a book wins its show's scene"
+  expect saving_book("dee", book_of(["A1 B1 C1 B1 A1", "E1 E2 D2 E2 E2"])) == rule
+  expect editing_show("dee", show => { show.scene.cues[0].beat = 5 }) == rule
 }
 
 // ## Runs
@@ -275,16 +303,19 @@ test "each row belongs to a show" {
   expect refusal("bo", current => current.whispers.put(("show", "2", "bo"), whisper)) == rule
   invitation = Private("other", Invitation { code: "NEW" })
   expect refusal("dee", current => current.invitations.put("show", invitation)) == rule
+  book = Private("other", SavedBook { book: duet_book() })
+  expect refusal("dee", current => current.books.put("show", book)) == rule
 }
 
 // In a change, other rules refuse these first. A start only has the invariants.
 test "a server doesn't start on a row that has no show" {
   empty = State {}
   var stored = copy empty
-  orphan = each(Leftover.nothing, :invitation, :runs, :routes, :whispers)
+  orphan = each(Leftover.nothing, :invitation, :book, :runs, :routes, :whispers)
   match orphan {
     :nothing => {}
     :invitation => stored.invitations.put("show", code_of("NEW"))
+    :book => stored.books.put("show", stored_book(duet_book()))
     :runs => stored.runs.put(("show", 1), stopped(run_of(["A1", "E1"])))
     :routes => stored.routes.put(("show", "bo"), route_of("E1"))
     :whispers => stored.whispers.put(("show", "1", "bo"), psst())
@@ -294,7 +325,7 @@ test "a server doesn't start on a row that has no show" {
 }
 
 test "a closed show leaves nothing" {
-  expect closing("dee", leaving: each(:invitation, :runs, :routes, :whispers))
+  expect closing("dee", leaving: each(:invitation, :book, :runs, :routes, :whispers))
     == "a closed show leaves nothing"
 }
 

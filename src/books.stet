@@ -1,0 +1,43 @@
+// A show's prompt book.
+import calls
+import server/backend { User }
+import server/private_rows { Private }
+import ../share/prompt_book { Book }
+import ./access
+import ./access { Member }
+import ./state { SavedBook, State }
+
+// An actor gets none, whether or not there's a book.
+export query current(user: User, db: State, id: Text) -> Book? {
+  claim if succeeds and result is not none { db.shows.row(id)?.director_id == user.id }
+
+  book_for(db, access.member(db, user, id))
+}
+
+pub fn book_for(db: State, member: Member) -> Book? {
+  stored = try db.books.get(member.show_id)
+  access.open_book(member, stored)
+}
+
+export mutation keep(user: User, edit db: State, id: Text, book: Book) {
+  claim if (old db.shows.row(id)) is some(saved)
+      and saved.director_id == user.id
+      and book.fitted_to(saved.scene) is some(kept) {
+    succeeds and db.books.row(id) == Private(id, SavedBook { book: kept })
+  } else {
+    fails and identical(db, old db)
+  }
+
+  show = access.director(db, user, id).show
+  fitted = book.fitted_to(show.scene)
+    else fail calls.invalid("Those steps don't win the scene as it's saved now.")
+  db.books.put(id, Private(id, SavedBook { book: fitted }))
+}
+
+pub fn set(edit db: State, show_id: Str, take book: Book?) {
+  if book is some(kept) {
+    db.books.put(show_id, Private(show_id, SavedBook { book: kept }))
+  } else {
+    db.books.remove(show_id)
+  }
+}
