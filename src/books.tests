@@ -1,9 +1,12 @@
 import tasks
-import server/scenarios
+import test_tabs
+import server/scenarios { becomes_true }
 import ../share/prompt_book { book_of, duet_book }
 import ../share/square { at }
 import ./company { Troupe, troupe }
 import ./main { play }
+import ./reading { book_status, pick }
+import ./runs
 import ./shows { revision }
 
 with scenarios
@@ -51,5 +54,42 @@ test "a book that races a scene that it can't win is refused or lost" {
     statuses = simulate(only: [], () => tasks.map_index(2, i => racing[i].send().status()))
     expect statuses == [200, 200] or statuses == [400, 200]
     expect saved_book(show) is none and book_actors(show) is none
+  })
+}
+
+// ## Through the page
+
+test "only the director can keep a winning rehearsal, and the company hears at once"
+    with test_tabs {
+  play(() => {
+    show = troupe()
+    rehearsing = "/shows/{show.id}/rehearse"
+    tabs = [Text("/"), "/shows/{show.id}", copy rehearsing].map(it => show.ann.open_tab(it))
+    expect tabs.all(tab => book_status(tab) == "No prompt book yet")
+    pick(tabs[2], "B1 E2  C1 D2  B1 E2  B2 E2")
+    expect tabs[2].is_visible("A standing ovation!")
+    expect not tabs[2].is_visible("Keep as the prompt book")
+
+    desk = show.dee.open_tab(rehearsing)
+    pick(desk, "B1 E2  C1 D2  B1 E2  A1 E2")
+    expect desk.is_visible("Warm applause") and not desk.is_visible("Keep as the prompt book")
+    for _ in 0..2 { desk.click("Undo") }
+    pick(desk, "B2 E2")
+    desk.click("Keep as the prompt book")
+    expect becomes_true(2s, () => tabs.all(tab => book_status(tab) == "Can be won with 2 actors"))
+    expect saved_book(show) == duet_book()
+  })
+}
+
+test "a curtain call says whether the scene can be won, until there's a different one"
+    with test_tabs {
+  play(() => {
+    show = with_book()
+    show.dee.send(Server.runs.start(show.id))
+    tab = show.ann.open_tab("/shows/{show.id}")
+    show.dee.send(Server.runs.stop(show.id, 1))
+    expect becomes_true(2s, () => book_status(tab) == "Can be won with 2 actors")
+    _ = show.dee.send(Server.shows.revise(show.id, revision(it => { it.columns = 6 })))
+    expect becomes_true(2s, () => tab.is_visible("See the next scene")) and book_status(tab) == ""
   })
 }

@@ -23,6 +23,9 @@ pub fn figures(tab: BrowserTab, kind: Str) -> Text {
 // Gives the score, and then how each cue stands.
 pub fn score_card(tab: BrowserTab) -> List<Text> { tab.texts(css(".score, .cue .badge")) }
 
+// What the page says about the show's prompt book.
+pub fn book_status(tab: BrowserTab) -> Text { tab.texts(css(".book-status")).join(", ") }
+
 // Clicks each of these squares in turn.
 pub fn pick(tab: BrowserTab, names: Str) {
   for name in names.words() { tab.click(css("[data-square={name}]")) }

@@ -1,5 +1,6 @@
 // Before the curtain rises, the company can study the scene.
 import ../../src/shows { Playbill }
+import ./book_status { BookStatus }
 import ./cue_sheet { CueSheet }
 import ./directing { StartButton }
 import ./figures { Entrances }
@@ -23,6 +24,7 @@ pub view GreenRoom(show: Playbill) {
         <div role="status">
           <h2>"The curtain is down"</h2>
           <small>{readiness(show)}</small>
+          <BookStatus show={show}/>
         </div>
         if show.is_director { <StartButton show={show} label="Raise the curtain"/> }
       </div>

@@ -3,6 +3,7 @@ import router
 import ../../share/improvise { ActorCount, Level }
 import ../../share/scene { max_actors, Scene }
 import ../../src/shows { Playbill, Standing, Title }
+import ./book_status { BookStatus }
 import ./invitation { CodeForm }
 import ./layout { Field, MemberLayout }
 
@@ -39,6 +40,7 @@ view Poster(show: Playbill, standing: Standing) {
       " · {show.scene.cues.size.with_noun("cue", "cues")}"
       " · {show.cast.size.with_noun("actor", "actors")}"
     </p>
+    <BookStatus show={show}/>
     match standing {
       :not_run => <span class="badge">"Not run yet"</span>
       :my_step => <span class="badge primary">"Your step"</span>

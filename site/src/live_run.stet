@@ -8,6 +8,7 @@ import ../../src/pencil
 import ../../src/runs { RunView }
 import ../../src/shows { Playbill }
 import ./acting { ActorPrompt, pencilling }
+import ./book_status { BookStatus }
 import ./directing { DirectorButtons, StartButton }
 import ./figures { Costume, Legend }
 import ./run_stage { RunStage, ScoreCard, viewing }
@@ -35,7 +36,9 @@ pub view LiveRun(show: Playbill, saved: RunView, on.move_on) {
       />
       <div class="card prompt" tabindex="-1">
         if @run.is_over {
-          <CurtainCall played={@run.performance}/>
+          <CurtainCall played={@run.performance}>
+            if @run.performance.scene == show.scene { <BookStatus show={show}/> }
+          </CurtainCall>
           if @run.performance.scene != show.scene {
             <button class="primary" on.click={on.move_on()}>"See the next scene"</button>
           } else if show.is_director {
@@ -83,12 +86,13 @@ fn still_to_step(run: RunView) -> List<Text> {
   run.performance.actors_due().map(actor => run.cast[actor])
 }
 
-pub view CurtainCall(played: Performance) {
+pub view CurtainCall(played: Performance, children: view()) {
   <div role="status">
     <h2>{review(played.is_finished(), played.score(), played.scene.cues.size - played.score())}</h2>
     <small>
       "The company hit {played.score()} of {played.scene.cues.size.with_noun("cue", "cues")}."
     </small>
+    children()
   </div>
 }
 

@@ -1,12 +1,15 @@
-// Trying a scene alone, by moving every actor in turn. Nothing here reaches the server, so steps
+// Trying a scene alone, by moving every actor in turn. No step is sent to the server, so each
 // can be taken back.
 import icons { Icon }
 import widgets/toasts
 import ../../share/performance { end_of, Performance }
+import ../../share/prompt_book { Book }
 import ../../share/scene { Scene }
 import ../../share/square { Square }
+import ../../src/books
 import ../../src/runs { RunView }
 import ../../src/shows
+import ./book_status { BookStatus }
 import ./figures { Costume, Legend }
 import ./live_run { CurtainCall }
 import ./run_stage { RunStage, ScoreCard, viewing }
@@ -21,10 +24,27 @@ view RehearsalScreen(id: Text) at "/shows/{id}/rehearse" in ShowLayout {
     names={@show.cast.map(actor => actor.name)}
     me={@show.my_part}
   >
+    view ovation(book) {
+      if @show.is_director { <KeepButton id={id} book={book}/> }
+    }
+    <BookStatus show={@show}/>
     <p class="muted">
-      "Work the scene out by yourself. Nobody else sees this, and it isn't saved."
+      "Work the scene out by yourself. Nobody else sees this, and it isn't saved"
+      if @show.is_director { " unless you win, and keep it as the prompt book." } else { "." }
     </p>
   </Rehearsal>
+}
+
+view KeepButton(id: Text, book: Book) {
+  <button
+    class="primary"
+    on.click={
+      await Server.books.keep(id, book)
+      toasts.show("That's the prompt book now.")
+    }
+  >
+    "Keep as the prompt book"
+  </button>
 }
 
 const understudies: List<Text> = ["Viola", "Puck", "Rosalind", "Oberon", "Miranda", "Touchstone"]
@@ -35,8 +55,9 @@ fn with_understudies(names: List<Text>, part_count: Size) -> List<Text> {
   (names + in_turn.filter(name => not names.has(name)))[..part_count]
 }
 
-// Understudies play the parts that `names` doesn't cover. `children` go under the cues.
-pub view Rehearsal(scene: Scene, names: List<Text>, me: Size? = none, children: view()) {
+// Understudies play the parts that `names` doesn't cover. `children` go under the cues, and
+// `ovation` is drawn once every cue has been hit.
+pub view Rehearsal(scene: Scene, names: List<Text>, me: Size? = none, ovation: view(Book), children: view()) {
   var moments: List<Performance> = []  // The performance after each step.
   var preferred: Size = 0
 
@@ -97,6 +118,7 @@ pub view Rehearsal(scene: Scene, names: List<Text>, me: Size? = none, children: 
               <Costume actor={actor} cast={@cast}/>
             </button>
           }
+          if @played.score() == scene.cues.size { ovation(Book { tracks: @played.tracks }) }
           if not @run.is_over { <button on.click={walk(@here)}>"Stand still"</button> }
           <button disabled={@moments.is_empty()} on.click={_ = @moments.pop()}>
             <Icon name={icons.undo_2}/>
