@@ -1,6 +1,6 @@
 import tasks
-import test_tabs
-import server/scenarios { becomes_true }
+import test_tabs { BrowserTab, css }
+import server/scenarios { becomes_true, wait }
 import ../share/prompt_book { book_of, duet_book }
 import ../share/square { at }
 import ./company { Troupe, troupe }
@@ -91,5 +91,78 @@ test "a curtain call says whether the scene can be won, until there's a differen
     expect becomes_true(2s, () => book_status(tab) == "Can be won with 2 actors")
     _ = show.dee.send(Server.shows.revise(show.id, revision(it => { it.columns = 6 })))
     expect becomes_true(2s, () => tab.is_visible("See the next scene")) and book_status(tab) == ""
+  })
+}
+
+// ## Editing the scene
+
+const warning = "The prompt book won't fit this scene."
+
+// Saves the editor's scene, and gives what Ann then reads.
+fn status_after_saving(show: Troupe, desk: BrowserTab) -> Text {
+  desk.click("Save the scene")
+  expect desk.address() == "/shows/{show.id}"
+  book_status(show.ann.open_tab("/shows/{show.id}"))
+}
+
+fn place(desk: BrowserTab, tool: Str, square: Str) {
+  desk.click(tool)
+  pick(desk, square)
+}
+
+type Harmless = rename | scenery | entrance | later_cue | undone
+
+test "an edit that the book still wins keeps it, with no warning" with test_tabs {
+  play(() => {
+    show = with_book()
+    desk = show.dee.open_tab("/shows/{show.id}/scene")
+    match each(Harmless.all) {
+      :rename => desk.type("Cue name", "Curtsy")
+      :scenery => place(desk, "Scenery", "A3")
+      :entrance => place(desk, "Entrances", "A3")
+      :later_cue => {
+        desk.click("Add a cue")
+        pick(desk, "B2")
+      }
+      :undone => for beat in ["1", "4"] { desk.type("On beat", beat) }
+    }
+
+    expect not desk.is_visible(warning)
+    expect status_after_saving(show, desk) == "Can be won with 2 actors"
+    expect saved_book(show) == duet_book()
+  })
+}
+
+type Harmful = scenery | later_beat | smaller_stage
+
+test "an edit that the book can't win gets a warning, and saving it loses the book" with test_tabs {
+  play(() => {
+    show = with_book()
+    desk = show.dee.open_tab("/shows/{show.id}/scene")
+    match each(Harmful.all) {
+      :scenery => place(desk, "Scenery", "B1")
+      :later_beat => desk.type("On beat", "5")
+      :smaller_stage => desk.type("Columns", "4")
+    }
+
+    expect desk.is_visible(warning) and saved_book(show) == duet_book()
+    expect status_after_saving(show, desk) == "No prompt book yet"
+    desk.click("Scene")
+    expect not desk.is_visible(warning)
+  })
+}
+
+test "removing the last cue shortens the book for good" with test_tabs {
+  play(() => {
+    show = with_book()
+    desk = show.dee.open_tab("/shows/{show.id}/scene")
+    desk.click("Remove this cue")
+    expect status_after_saving(show, desk) == "Can be won with 2 actors"
+    expect saved_book(show) == book_of(["A1 B1 C1", "E1 E2 D2"])
+    desk.click("Scene")
+    desk.click("Add a cue")
+    desk.type("On beat", "4")
+    pick(desk, "C1 B2 E2")
+    expect desk.is_visible(warning)
   })
 }

@@ -4,8 +4,10 @@ import editing { Draft }
 import icons { Icon }
 import router
 import ../../share/improvise { Level }
+import ../../share/prompt_book { Book }
 import ../../share/scene { Columns, Cue, max_beat, max_cues, min_side, Rows, Scene }
 import ../../share/square { max_columns, max_rows }
+import ../../src/books
 import ../../src/shows { Playbill, Script }
 import ./cue_sheet { CueSheet }
 import ./figures { Entrances }
@@ -16,15 +18,16 @@ import ./stage { Stage }
 
 view SceneScreen(id: Text) at "/shows/{id}/scene" in ShowLayout {
   live show = await Server.shows.playbill(id)
+  live book = await Server.books.current(id)
 
   if @show.is_director {
-    <SceneEditor key={id} show={@show}/>
+    <SceneEditor key={id} show={@show} saved_book={@book}/>
   } else {
     <p class="empty">"Only {@show.director} can set the scene."</p>
   }
 }
 
-view SceneEditor(show: Playbill) {
+view SceneEditor(show: Playbill, saved_book: Book?) {
   var draft = Draft.of(Script { title: show.title, scene: show.scene })
   var tool = Tool.marks
   var picked: Size = 0
@@ -33,6 +36,7 @@ view SceneEditor(show: Playbill) {
   live uncropped = @draft.scene.value() else show.scene
   live scene = @uncropped.cropped()
   live chosen: Size = min(@picked, @scene.cues.size - 1)
+  live loses_book = saved_book is some(book) and book.fitted_to(@scene) is none
 
   fn change(make_edit: fn(edit Scene)) {
     var edited = copy @uncropped
@@ -137,6 +141,7 @@ view SceneEditor(show: Playbill) {
         />
       </section>
       <drafts.Autosave name="scene"/>
+      if @loses_book { <p class="alert warning">"The prompt book won't fit this scene."</p> }
       <div class="row">
         <button class="primary">"Save the scene"</button>
         <button
