@@ -38,8 +38,11 @@ pub fn new_scene(actors: ActorCount, level: Level, seed: Int) -> Scene {
   solved_scene(actors, level, seed).scene
 }
 
+// A scene's seed gives its book too, so there are too many for an actor to try them all.
+pub const seed_count = 1 << 62
+
 // Returns a performance of a new scene which hits all of its cues.
-fn solved_scene(actors: ActorCount, level: Level, seed: Int) -> Performance {
+pub fn solved_scene(actors: ActorCount, level: Level, seed: Int) -> Performance {
   var rng = random.new(seed)
   var walk = Performance(unmarked_scene(actors, level, edit rng), actors)
   for beat in 1..=walk.scene.last_beat() {

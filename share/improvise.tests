@@ -1,3 +1,5 @@
+import ./prompt_book { Book }
+
 test "an improvised scene is ready to play, and every cue can be hit" (
   actors: ActorCount,
   level: Level,
@@ -13,6 +15,7 @@ test "an improvised scene is ready to play, and every cue can be hit" (
   }
 
   expect replay.score() == made.cues.size
+  expect Book { tracks: solution.tracks }.wins(made)
 }
 
 test "an improvised scene can't be won without shadows" (

@@ -3,6 +3,7 @@ import calls
 import server/backend { User }
 import server/private_rows { Private }
 import ../share/prompt_book { Book }
+import ../share/scene { Scene }
 import ./access
 import ./access { Member }
 import ./state { SavedBook, State }
@@ -29,9 +30,12 @@ export mutation keep(user: User, edit db: State, id: Text, book: Book) {
   }
 
   show = access.director(db, user, id).show
-  fitted = book.fitted_to(show.scene)
+  set(edit db, id, fitted(book, show.scene))
+}
+
+pub fn fitted(book: Book, scene: Scene) -> Book {
+  book.fitted_to(scene)
     else fail calls.invalid("Those steps don't win the scene as it's saved now.")
-  db.books.put(id, Private(id, SavedBook { book: fitted }))
 }
 
 pub fn set(edit db: State, show_id: Str, take book: Book?) {

@@ -2,11 +2,13 @@ import tasks
 import test_tabs { BrowserTab, css }
 import server/scenarios { becomes_true, wait }
 import ../share/prompt_book { book_of, duet_book }
+import ../share/scene { duet }
 import ../share/square { at }
+import ./account { joined }
 import ./company { Troupe, troupe }
 import ./main { play }
 import ./reading { book_status, pick }
-import ./runs
+import ./runs { perform }
 import ./shows { revision }
 
 with scenarios
@@ -164,5 +166,82 @@ test "removing the last cue shortens the book for good" with test_tabs {
     desk.type("On beat", "4")
     pick(desk, "C1 B2 E2")
     expect desk.is_visible(warning)
+  })
+}
+
+// ## Improvising
+
+// Starts a run, in which Ann and Bo follow the show's book.
+fn follow_the_book(show: Troupe) {
+  tracks = saved_book(show)?.tracks else panic("the show has no book")
+  show.dee.send(Server.runs.start(show.id))
+  for beat in 1..tracks[0].size {
+    perform(show, tracks.map(track => track[beat].name()).join(" "))
+  }
+}
+
+test "an improvised scene brings its book, even after a reload and an edit" with test_tabs {
+  play(() => {
+    show = if each(true, false) { with_book() } else { troupe() }
+    desk = show.dee.open_tab("/shows/{show.id}/scene")
+    desk.click("Fiendish")
+    wait(2s)
+    desk.reload()
+    wait(2s)
+    desk.type("Cue name", "Curtsy")
+    expect not desk.is_visible(warning)
+    expect status_after_saving(show, desk) == "Can be won with 2 actors"
+    follow_the_book(show)
+    tab = show.bo.open_tab("/shows/{show.id}")
+    expect tab.is_visible("A standing ovation!") and tab.is_visible("The company hit 6 of 6 cues.")
+  })
+}
+
+test "Cancel keeps the old book, and the next save doesn't bring the improvised one"
+    with test_tabs {
+  play(() => {
+    show = with_book()
+    desk = show.dee.open_tab("/shows/{show.id}/scene")
+    desk.click("Fiendish")
+    wait(2s)
+    desk.click("Cancel")
+    expect saved_book(show) == duet_book()
+    desk.click("Scene")
+    wait(2s)
+    desk.type("Cue name", "Curtsy")
+    desk.click("Save the scene")
+    expect saved_book(show) == duet_book()
+  })
+}
+
+test "an improvised scene's book is lost to an edit that it can't win" with test_tabs {
+  play(() => {
+    show = troupe()
+    desk = show.dee.open_tab("/shows/{show.id}/scene")
+    desk.click("Gentle")
+    desk.type("On beat", "1")
+    wait(2s)
+    if each(false, true) { desk.reload() }
+    wait(2s)
+    expect desk.is_visible(warning) and status_after_saving(show, desk) == "No prompt book yet"
+  })
+}
+
+test "a new show's scene brings its book" with test_tabs {
+  play(() => {
+    desk = joined("Dee").open_tab("/")
+    desk.type("Title", "Dusk")
+    desk.type("Actors, besides you", "3")
+    desk.click("Start the show")
+    expect book_status(desk) == "Can be won with 3 actors"
+  })
+}
+
+test "a new show is refused if the book that it brings doesn't win" {
+  play(() => {
+    dee = joined("Dee")
+    expect dee.send(Server.shows.create("Dusk", duet(), book_of(["A1", "E1"]))) fails e
+      and e.kind is :invalid
+    expect dee.send(Server.shows.mine()).is_empty()
   })
 }

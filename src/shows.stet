@@ -1,6 +1,7 @@
 // Starting, revising and closing a show, and reading the ones that someone is in.
 import calls { Edit }
 import server/backend { Tx, User }
+import ../share/prompt_book { Book }
 import ../share/scene { ReadyScene, Scene }
 import ./access
 import ./access { Member }
@@ -81,8 +82,11 @@ export mutation create(
   edit tx: Tx,
   title: Title,
   scene: ReadyScene,
+  book: Book? = none,
 ) -> Text {
-  claim succeeds == ((old db.shows).count_by(it => it.director, user.id) < 20)
+  claim succeeds
+    == ((old db.shows).count_by(it => it.director, user.id) < 20
+      and (book is none or book?.fitted_to(scene) is not none))
   claim if succeeds {
     db.shows.row(result) == Show { title, director_id: user.id, scene }
   }
@@ -93,12 +97,14 @@ export mutation create(
 
   id = tx.new_id()
   db.shows.insert(id, Show { title, director_id: user.id, scene })
+  if book is some(steps) { books.set(edit db, id, books.fitted(steps, scene)) }
   company.issue_code(edit db, edit tx, id)
   id
 }
 
-// What a director can revise.
-pub data Script { title: Title, scene: Scene }
+// What a director can revise. `new_book` comes with a scene that has just been improvised, and
+// takes the saved one's place.
+pub data Script { title: Title, scene: Scene, new_book: Book? = none }
 
 // A run that's under way keeps the scene that it began with.
 export mutation revise(user: User, edit db: State, id: Text, change: Edit<Script>) -> Script {
@@ -108,7 +114,8 @@ export mutation revise(user: User, edit db: State, id: Text, change: Edit<Script
   revised.scene = revised.scene.cropped()
   if revised.scene.problem() is some(problem) { fail calls.invalid(problem) }
   db.shows.put(id, Show { ..show, title: revised.title, scene: revised.scene })
-  books.set(edit db, id, books.book_for(db, director)?.fitted_to(revised.scene))
+  book: Book? = revised.new_book.take() else books.book_for(db, director)
+  books.set(edit db, id, book?.fitted_to(revised.scene))
   revised
 }
 

@@ -1,6 +1,7 @@
 // The first screen lists a member's shows, and lets them start another.
 import router
 import ../../share/improvise { ActorCount, Level }
+import ../../share/prompt_book { Book }
 import ../../share/scene { max_actors, Scene }
 import ../../src/shows { Playbill, Standing, Title }
 import ./book_status { BookStatus }
@@ -72,7 +73,8 @@ view NewShowForm() {
   action create(title: Title, actors: ActorCount, level: Level) {
     skip if running
 
-    id = await Server.shows.create(title, improvise.new_scene(actors, level, Random.below(1 << 30)))
+    solved = improvise.solved_scene(actors, level, Random.below(improvise.seed_count))
+    id = await Server.shows.create(title, solved.scene, Book { tracks: solved.tracks })
     router.push("/shows/{id}")
   }
 

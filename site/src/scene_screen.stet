@@ -36,7 +36,8 @@ view SceneEditor(show: Playbill, saved_book: Book?) {
   live uncropped = @draft.scene.value() else show.scene
   live scene = @uncropped.cropped()
   live chosen: Size = min(@picked, @scene.cues.size - 1)
-  live loses_book = saved_book is some(book) and book.fitted_to(@scene) is none
+  live book: Book? = @draft.new_book.value() else saved_book
+  live loses_book = @book is some(book) and book.fitted_to(@scene) is none
 
   fn change(make_edit: fn(edit Scene)) {
     var edited = copy @uncropped
@@ -55,7 +56,9 @@ view SceneEditor(show: Playbill, saved_book: Book?) {
 
   fn improvise_scene(level: Level) {
     actors = if show.cast.is_empty() { show.scene.entrances.size } else { show.cast.size }
-    @draft.scene.set(improvise.new_scene(actors, level, Random.below(1 << 30)))
+    solved = improvise.solved_scene(actors, level, Random.below(improvise.seed_count))
+    @draft.scene.set(solved.scene)
+    @draft.new_book.set(Book { tracks: solved.tracks })
     @picked = 0
   }
 
