@@ -2,6 +2,7 @@
 import calls
 import server/backend { User }
 import server/private_rows { Private }
+import ../share/performance { Performance }
 import ../share/prompt_book { Book }
 import ../share/scene { Scene }
 import ./access
@@ -31,6 +32,15 @@ export mutation keep(user: User, edit db: State, id: Text, book: Book) {
 
   show = access.director(db, user, id).show
   set(edit db, id, fitted(book, show.scene))
+}
+
+// A run that hits every cue becomes the book, if the show has none and still has that scene.
+pub fn learn_from(edit db: State, member: Member, played: Performance) {
+  if not played.is_finished() or played.scene != member.show.scene { return }
+  book = Book { tracks: played.tracks }
+  if not db.books.has(member.show_id) and book.wins(played.scene) {
+    set(edit db, member.show_id, book)
+  }
 }
 
 pub fn fitted(book: Book, scene: Scene) -> Book {

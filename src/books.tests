@@ -1,15 +1,16 @@
+import calls { Edit }
 import tasks
 import test_tabs { BrowserTab, css }
 import server/scenarios { becomes_true, wait }
 import ../share/prompt_book { book_of, duet_book }
-import ../share/scene { duet }
+import ../share/scene { cue_of, duet, Scene }
 import ../share/square { at }
 import ./account { joined }
-import ./company { Troupe, troupe }
+import ./company { cast_in, Troupe, troupe }
 import ./main { play }
 import ./reading { book_status, pick }
-import ./runs { perform }
-import ./shows { revision }
+import ./runs { on_stage, perform }
+import ./shows { revision, Script }
 
 with scenarios
 
@@ -56,6 +57,50 @@ test "a book that races a scene that it can't win is refused or lost" {
     statuses = simulate(only: [], () => tasks.map_index(2, i => racing[i].send().status()))
     expect statuses == [200, 200] or statuses == [400, 200]
     expect saved_book(show) is none and book_actors(show) is none
+  })
+}
+
+// ## Winning runs
+
+test "a run that hits every cue becomes the book, unless the scene has changed" with test_tabs {
+  play(() => {
+    (dee, solo) = (joined("Dee"), Scene { ..duet(), cues: [cue_of("Meet", 2, "A1 C1")] })
+    id = dee.send(Server.shows.create("Dusk", solo))
+    ann = cast_in(dee, id, "Ann")
+    dee.send(Server.runs.start(id))
+    ann.send(Server.runs.step(id, 1, 1, at("B1")))
+    is_revised = each(false, true)
+    if is_revised {
+      var revised = Script { title: "Dusk", scene: solo }
+      revised.scene.scenery.push(at("A3"))
+      _ = dee.send(Server.shows.revise(id, Edit.of(Script { title: "Dusk", scene: solo }, revised)))
+    }
+
+    ann.send(Server.runs.step(id, 1, 2, at("C1")))
+    expect book_status(ann.open_tab("/shows/{id}"))
+      == if is_revised { "No prompt book yet" } else { "Can be won with 1 actor" }
+  })
+}
+
+test "a run that's won on a called beat becomes the book too" {
+  play(() => {
+    show = on_stage()
+    perform(show, "B1 E2  C1 D2  B1 E2  B2")
+    expect saved_book(show) is none
+    show.dee.send(Server.runs.call_beat(show.id, 1, 4))
+    expect saved_book(show) == duet_book()
+  })
+}
+
+test "a run that misses a cue doesn't become the book, and one that wins doesn't replace it" {
+  play(() => {
+    show = on_stage()
+    perform(show, "B1 E2  C1 D2  B1 E2  A1 E2")
+    expect saved_book(show) is none
+    show.dee.send(Server.runs.start(show.id))
+    show.dee.send(Server.books.keep(show.id, duet_book()))
+    perform(show, "B1 D1  C1 D2  B1 E2  B2 E2")
+    expect saved_book(show) == duet_book()
   })
 }
 

@@ -43,8 +43,8 @@ fn books_win(before: State, after: State) -> Bool {
 }
 
 fn State.has_losing_book(self, show_id: Str) -> Bool {
-  (some(show), some(stored)) = (@shows.get(show_id), @books.get(show_id)) else return false
-  stored.read(private_rows.read_as(show_id)) is some(saved) and not saved.book.wins(show.scene)
+  (some(show), some(book)) = (@shows.get(show_id), unsealed(@books.get(show_id))) else return false
+  not book.wins(show.scene)
 }
 
 // ## Runs that are going

@@ -27,7 +27,7 @@ claim never uses private_rows.read_as except [
   access.Member.invitation_code,
   access.open_book,
   access.Member.book_actors,
-  state.State.has_losing_book,
+  state.unsealed,
 ]
 
 // An account's own name may be another's too, so within a show each name comes from its roster.

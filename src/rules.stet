@@ -52,8 +52,20 @@ fn director_invites(before: State, after: State, user_id: Str) -> Bool {
 // ## Prompt books
 
 fn director_changes_book(before: State, after: State, user_id: Str) -> Bool {
-  after.books.all_changes(before.books, (show_id, _, _) => {
-    before.is_directed_by(show_id, user_id) or after.is_directed_by(show_id, user_id)
+  after.books.all_changes(before.books, (show_id, old_book, new_book) => {
+    before.is_directed_by(show_id, user_id)
+      or after.is_directed_by(show_id, user_id)
+      or (old_book is none
+        and unsealed(new_book) is some(book)
+        and was_just_played(book, show_id, before, after))
+  })
+}
+
+// Whether this change left one of the show's runs with just these steps, in the show's scene.
+fn was_just_played(book: Book, show_id: Str, before: State, after: State) -> Bool {
+  show = after.shows.get(show_id) else return false
+  not after.runs.all_changes(before.runs, (key, _, run) => {
+    key.0 != show_id or run?.performance != Performance { scene: show.scene, tracks: book.tracks }
   })
 }
 

@@ -7,6 +7,7 @@ import ../share/performance { Performance, Track }
 import ../share/square { Square }
 import ./access
 import ./access { Member }
+import ./books
 import ./roster { Roster }
 import ./state { Run, State }
 
@@ -151,6 +152,7 @@ export mutation step(user: User, edit db: State, id: Text, number: Int, beat: Si
     fail calls.invalid(refusal.message(to, cast_names(db, member, run)))
   }
 
+  books.learn_from(edit db, member, played)
   db.runs.put((id, number), Run { ..run, performance: played })
 }
 
@@ -163,11 +165,13 @@ export mutation call_beat(user: User, edit db: State, id: Text, number: Int, bea
     db.runs.row((id, number)) is some(now) and now.performance.beat() == beat
   }
 
-  run = run_in_play(db, access.director(db, user, id), number)
+  director = access.director(db, user, id)
+  run = run_in_play(db, director, number)
   var played = copy run.performance
   if played.is_played(beat) { fail calls.invalid("Beat {beat} has already been played.") }
   if not played.is_played(beat - 1) { fail calls.invalid("Beat {beat} isn't the next one.") }
   played.call_beat()
+  books.learn_from(edit db, director, played)
   db.runs.put((id, number), Run { ..run, performance: played })
 }
 

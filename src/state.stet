@@ -127,6 +127,12 @@ pub State is store.Tables
 // A show's runs are numbered from 1, so this is also the number of its latest.
 pub fn State.run_count(self, show_id: Str) -> Int { @runs.count_under(show_id) }
 
+// This is for the rules alone. An export gets a book from access.stet.
+fn unsealed(stored: Private<SavedBook>?) -> Book? {
+  sealed = try stored
+  sealed.read(private_rows.read_as(sealed.owner))?.book
+}
+
 pub const database = saved_state.Database<State>.new()
 
 // Users sign in with an email address that they've shown is theirs. Their session is in a cookie.
@@ -187,7 +193,7 @@ pub State is saved_state.Stored {
     proved require kept_codes
 
     kept_books = tx.keeps_rule(
-      "only the director changes a show's book",
+      "only the director changes a show's book, though a winning run gives it one",
       director_changes_book(before, after, user_id),
     )
     proved require kept_books

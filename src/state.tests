@@ -128,13 +128,35 @@ fn saving_book(user_id: Str, book: Book) -> Text? {
 
 fn other_book() -> Book { book_of(["A1 B1 C1 B1 B2", "E1 D1 D2 E2 E2"]) }
 
-const book_rule = "only the director changes a show's book"
+const book_rule = "only the director changes a show's book, though a winning run gives it one"
 
 test "only the director changes a show's book" {
   other = each("ann", "mal")
   expect saving_book("dee", other_book()) is none and saving_book(other, other_book()) == book_rule
   expect refusal("dee", current => current.books.remove("show")) is none
   expect refusal(other, current => current.books.remove("show")) == book_rule
+}
+
+type Snag = none_at_all | has_a_book | other_steps | other_scene | won_earlier
+
+test "an actor's winning step gives a show its first book, of that run's steps" {
+  snag = each(Snag.all)
+  var before = mid_run()
+  won = run_of(["A1 B1 C1 B1 B2", "E1 E2 D2 E2 E2"])
+  before.runs.put(("show", 2), run_of(["A1 B1 C1 B1", "E1 E2 D2 E2 E2"]))
+  before.books.clear()
+  match snag {
+    :has_a_book => before.books.put("show", stored_book(other_book()))
+    :other_scene => _ = before.shows.update("show", show => { show.scene.columns = 6 })
+    :won_earlier => before.runs.put(("show", 2), won)
+    else => {}
+  }
+
+  book = if snag is :other_steps { other_book() } else { duet_book() }
+  expect refusal_from(before, "ann", current => {
+    if snag != :won_earlier { current.runs.put(("show", 2), won) }
+    current.books.put("show", stored_book(book))
+  }) == if snag is :none_at_all { none } else { book_rule }
 }
 
 test "a book wins its show's scene" {
