@@ -8,7 +8,7 @@ import ../share/square { at }
 import ./account { joined }
 import ./company { cast_in, Troupe, troupe }
 import ./main { play }
-import ./reading { book_status, pick }
+import ./reading { book_status, figures, pick }
 import ./runs { on_stage, perform }
 import ./shows { revision, Script }
 
@@ -138,6 +138,28 @@ test "a curtain call says whether the scene can be won, until there's a differen
     expect becomes_true(2s, () => book_status(tab) == "Can be won with 2 actors")
     _ = show.dee.send(Server.shows.revise(show.id, revision(it => { it.columns = 6 })))
     expect becomes_true(2s, () => tab.is_visible("See the next scene")) and book_status(tab) == ""
+  })
+}
+
+test "the director can replay the book, even during a run, and an actor can't" with test_tabs {
+  play(() => {
+    show = on_stage()
+    desk = show.dee.open_tab("/shows/{show.id}")
+    desk.click("Book")
+    expect desk.is_visible("No prompt book yet")
+    show.dee.send(Server.books.keep(show.id, book_of(["A1 B1 C1 B1 B2", "E1 E2 D2 E2"])))
+    expect becomes_true(2s, () => desk.is_visible("Prompt book · Beat 4"))
+    desk.click("Replay")
+    wait(500ms)
+    for (ann, bo) in [("A1", "E1"), ("B1", "E2"), ("C1", "D2")] {
+      expect figures(desk, "actor") == "Ann on {ann}, Bo on {bo}"
+      wait(1s)
+    }
+
+    desk.click("Look at beat 4")
+    expect figures(desk, "actor") == "Ann on B2, Bo on E2"
+    tab = show.ann.open_tab("/shows/{show.id}/book")
+    expect tab.is_visible("Only Dee can read the prompt book.") and not tab.is_visible("Book")
   })
 }
 

@@ -4,6 +4,7 @@ import calls { CallError }
 import site
 import ./layout { Layout }
 import ./account_screen
+import ./book_screens
 import ./company_screen
 import ./history_screens
 import ./home_screen

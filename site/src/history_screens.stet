@@ -1,10 +1,8 @@
 // The list of a show's runs, and the replay of one.
-import icons { Icon }
 import extra/data_table
 import widgets/relative_time { RelativeTime }
 import ../../src/history
-import ./figures { Costume, Legend }
-import ./run_stage { RunStage, ScoreCard, viewing }
+import ./replay { Replay }
 import ./show_layout { ShowLayout }
 
 view RunsScreen(id: Text) at "/shows/{id}/runs" in ShowLayout {
@@ -42,37 +40,6 @@ view RunsScreen(id: Text) at "/shows/{id}/runs" in ShowLayout {
 
 view ReplayScreen(id: Text, number: Int) at "/shows/{id}/runs/{number}" in ShowLayout {
   live run = await Server.history.replay(id, number)
-  live shown = viewing(@run)
 
-  action play_back() {
-    restart if running
-
-    for beat in 0..=@run.performance.beat() {
-      @shown.look_at(beat)
-      await sleep(1s)
-
-      // Choosing another beat ends the replay.
-      if @shown.beat != beat { return }
-    }
-  }
-
-  <div class="house">
-    <div class="stack">
-      <RunStage run={@run} shown={@shown}/>
-      <div class="card prompt">
-        <div>
-          <h2>"Run {number}"</h2>
-          <div class="row">
-            <small>"With"</small>
-            for actor, name in @run.cast key actor {
-              <small><Costume actor={actor} cast={@run.cast}/>" {name}"</small>
-            }
-          </div>
-        </div>
-        <button class="primary" on.click={play_back()}><Icon name={icons.play}/>"Replay"</button>
-      </div>
-      <Legend has_me={@run.my_part is not none}/>
-    </div>
-    <aside><ScoreCard run={@run} shown={@shown}/></aside>
-  </div>
+  <Replay run={@run} title="Run {number}"/>
 }

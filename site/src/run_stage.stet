@@ -48,6 +48,7 @@ pub view RunStage(
   shown: viewing,
   offered: [Square] = [],
   is_pickable: Bool = false,
+  billing: Str? = none,
   on.pick: Square,
 ) {
   live played = run.performance
@@ -88,6 +89,7 @@ pub view RunStage(
       me={run.my_part}
     />
     <p class="plaque" class.previewing={shown.beat > @played.beat()}>
+      if billing is some(words) { "{words} · " }
       if shown.beat > @played.beat() { "Preview of beat {shown.beat}" } else { "Beat {shown.beat}" }
     </p>
     if @played.score() == @played.scene.cues.size and shown.beat == @played.beat() { <Roses/> }

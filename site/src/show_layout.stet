@@ -18,6 +18,7 @@ pub view ShowLayout(id: Text, children: view()) at "/shows/{id}" in MemberLayout
       <ScreenLink screen="" href="/shows/{id}">"Stage"</ScreenLink>
       if @show.is_director {
         <ScreenLink screen="scene" href="/shows/{id}/scene">"Scene"</ScreenLink>
+        <ScreenLink screen="book" href="/shows/{id}/book">"Book"</ScreenLink>
       }
       <ScreenLink screen="rehearse" href="/shows/{id}/rehearse">"Rehearse"</ScreenLink>
       <ScreenLink screen="runs" href="/shows/{id}/runs">"Runs"</ScreenLink>

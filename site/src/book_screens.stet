@@ -1,0 +1,33 @@
+// Where the director replays the prompt book.
+import ../../src/books
+import ../../src/runs { RunView }
+import ../../src/shows
+import ./rehearsal { with_understudies }
+import ./replay { Replay }
+import ./show_layout { ShowLayout }
+
+view BookScreen(id: Text) at "/shows/{id}/book" in ShowLayout {
+  live show = await Server.shows.playbill(id)
+  live book = await Server.books.current(id)
+
+  if not @show.is_director {
+    <p class="empty">"Only {@show.director} can read the prompt book."</p>
+  } else if @book is some(book) {
+    performed = book.performed(@show.scene)
+    run = RunView {
+      number: 0,
+      cast: with_understudies(@show.cast.map(actor => actor.name), book.tracks.size),
+      performance: performed,
+      routes: performed.tracks,
+      my_part: none,
+      is_over: true,
+    }
+
+    <Replay run={run} title="The prompt book" billing="Prompt book"/>
+  } else {
+    <div class="empty">
+      <h2>"No prompt book yet"</h2>
+      <p>"Hit every cue in a rehearsal and keep it, or improvise a scene, which brings its own."</p>
+    </div>
+  }
+}
