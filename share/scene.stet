@@ -57,6 +57,20 @@ pub fn Scene.squares(self) -> List<Square> {
   all
 }
 
+// The squares that someone alone on the stage could get to from one of these, in this many beats.
+pub fn Scene.in_reach(self, starts: [Square], beats: Int) -> List<Square> {
+  var reached: List<Square> = starts, explored: Size = 0
+  for _ in 0..beats {
+    beside = reached[explored..].flat_map(it => it.neighbors())
+    explored = reached.size
+    for place in beside {
+      if @is_open(place) and not reached.has(place) { reached.push(place) }
+    }
+  }
+
+  reached
+}
+
 // A run ends on the beat of its last cue.
 pub fn Scene.last_beat(self) -> CueBeat {
   claim every cue in @cues { cue.beat <= result }

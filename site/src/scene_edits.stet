@@ -75,19 +75,8 @@ pub fn warning(scene: Scene, cue: Cue) -> Text? {
     return "“{cue.name}” has {cue.marks.size} marks, and the cast can only fill {most} on that beat."
   }
 
-  in_reach = squares_in_reach(scene, cue.beat)
+  in_reach = scene.in_reach(scene.entrances, cue.beat)
   too_far = cue.marks.filter(mark => not in_reach.has(mark))
   if too_far.is_empty() { return none }
   "Nobody can reach {names_of(too_far)} by beat {cue.beat}."
-}
-
-fn squares_in_reach(scene: Scene, beats: Int) -> List<Square> {
-  var reached = copy scene.entrances
-  for _ in 0..beats {
-    for place in reached.flat_map(it => it.neighbors()) {
-      if scene.is_open(place) and not reached.has(place) { reached.push(place) }
-    }
-  }
-
-  reached
 }
