@@ -6,7 +6,7 @@ import server/backend { User }
 import server/private_rows { Private }
 import ../share/prompt_book { Book }
 import ./invitation_code
-import ./state { Route, Run, SavedBook, Show, State, Whisper }
+import ./state { Route, Run, RunBook, SavedBook, Show, State, Whisper }
 
 // Someone who is in a show's company. Only this module can make one.
 pub check Member { pub readonly show_id: Text, pub readonly show: Show, user_id: Text }
@@ -43,6 +43,10 @@ pub fn director(db: State, user: User, show_id: Str) -> Member {
 
 pub fn Member.run(self, db: State, number: Int) -> Run {
   db.runs.get((@show_id, number)) else fail calls.not_found("This show has no run {number}.")
+}
+
+pub fn Member.run_book(self, db: State, number: Int) -> RunBook? {
+  db.run_books.get((@show_id, number))
 }
 
 pub fn Member.route_of(self, db: State, actor_id: Str) -> Route? {

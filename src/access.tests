@@ -2,7 +2,7 @@ import calls { Edit }
 import server/access_test { Customer }
 import server/scenarios { anonymous }
 import server/two_worlds
-import ../share/prompt_book { duet_book }
+import ../share/prompt_book { Book, duet_book }
 import ../share/scene { duet, Scene }
 import ../share/square { at, squares }
 import ./account { joined, signed_in }
@@ -11,6 +11,7 @@ import ./main { play }
 import ./people { invited }
 import ./shows { Script }
 import ./books
+import ./prompts
 import ./runs
 import ./pencil
 import ./whispers
@@ -72,10 +73,12 @@ fn set_up_users(name: Str) -> Customer {
   ((clerk, _), (leaver, leaver_id)) =
     (invited("clerk-{name}", :staff), invited("left-{name}", :staff))
   trio = Scene { ..duet(), entrances: squares("A1 E1 A3") }
-  show_id = user.send(Server.shows.create("{name}'s show", duet()))
+  show_id = user.send(Server.shows.create("{name}'s show", duet(), duet_book()))
   script = Script { title: "{name}'s show", scene: duet() }
-  _ = user.send(Server.shows.revise(show_id, Edit.of(script, Script { ..script, scene: trio })))
-  user.send(Server.books.keep(show_id, duet_book()))
+  trio_book = Book { tracks: duet_book().tracks + [squares("A3")] }
+  revised = Script { ..script, scene: trio, new_book: trio_book }
+  _ = user.send(Server.shows.revise(show_id, Edit.of(script, revised)))
+  user.send(Server.books.keep(show_id, trio_book))
   actor = cast_in(user, show_id, "actor-{name}")
   (dismissed, dismissed_id) = invited("dismissed-{name}")
   for person in [copy dismissed, copy leaver] {
@@ -83,6 +86,7 @@ fn set_up_users(name: Str) -> Customer {
   }
 
   user.send(Server.runs.start(show_id))
+  user.send(Server.prompts.give(show_id, 1, 4))
   user.send(Server.runs.call_beat(show_id, 1, 1))
   actor.send(Server.runs.step(show_id, 1, 2, at("B1")))
   actor.send(Server.pencil.draw(show_id, 1, squares("A1 A1 B1 C1")))

@@ -20,6 +20,7 @@ pub data RunSummary {
   cast: Text,
   hit: Int,
   cues: Int,
+  prompts: Int,
   ending: Ending,
 }
 
@@ -53,6 +54,7 @@ fn summary(db: State, member: Member, names: Roster, number: Int) -> RunSummary 
     cast: names.names_of(run.cast).join(", "),
     hit,
     cues,
+    prompts: member.run_book(db, number)?.prompts.size else 0,
     ending: ending_of(run.is_over(), run.is_stopped, hit == cues),
   }
 }

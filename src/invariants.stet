@@ -17,16 +17,20 @@ fn rows_have_a_show(before: State, after: State) -> Bool {
     and after.books.all_changes(before.books, (show_id, _, book) => {
       book is none or (book?.owner == show_id and after.shows.has(show_id))
     })
+    and after.run_books.all_changes(before.run_books, (key, _, book) => {
+      book is none or (book?.sealed.owner == key.0 and after.shows.has(key.0))
+    })
 }
 
 fn closed_shows_leave_nothing(before: State, after: State) -> Bool {
   // A new table won't compile until it's listed here.
-  State { names: _, shows, invitations, books, runs, routes, whispers } = after
+  State { names: _, shows, invitations, books, runs, run_books, routes, whispers } = after
   shows.all_changes(before.shows, (show_id, _, show) => {
     if show is not none { return true }
     not invitations.has(show_id)
       and not books.has(show_id)
       and runs.count_under(show_id) == 0
+      and run_books.count_under(show_id) == 0
       and routes.count_under(show_id) == 0
       and whispers.count_under(show_id) == 0
   })

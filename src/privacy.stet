@@ -9,6 +9,7 @@ import ./books
 import ./company
 import ./history
 import ./pencil
+import ./prompts
 import ./runs
 import ./shows { Script }
 import ./state { State, WhisperText }
@@ -35,6 +36,7 @@ pub type Call =
   | whisper(WhisperText)
   | current_book
   | keep_book(Book)
+  | prompt(number: Int, beat: Int)
 
 fn make_call(edit db: State, edit tx: Tx, user: User, id: Text, call: Call) {
   match call {
@@ -57,6 +59,7 @@ fn make_call(edit db: State, edit tx: Tx, user: User, id: Text, call: Call) {
     :whisper(text) => whispers.send(user, edit db, edit tx, id, text)
     :current_book => _ = books.current(user, db, id)
     :keep_book(book) => books.keep(user, edit db, id, book)
+    :prompt(number, beat) => prompts.give(user, edit db, id, number, beat)
   }
 }
 

@@ -8,6 +8,7 @@ import ./company
 import ./history
 import ./pencil
 import ./people
+import ./prompts
 import ./reset
 import ./runs
 import ./shows
@@ -29,6 +30,7 @@ pub fn add(edit router: backend.Router) {
   history.add_routes(edit router)
   pencil.add_routes(edit router)
   people.add_routes(edit router)
+  prompts.add_routes(edit router)
   reset.add_routes(edit router)
   runs.add_routes(edit router)
   shows.add_routes(edit router)

@@ -138,6 +138,37 @@ fn routes_are_own(before: State, after: State, user_id: Str) -> Bool {
   })
 }
 
+// ## Prompts
+
+fn runs_keep_their_book(before: State, after: State) -> Bool {
+  after.runs.all_changes(before.runs, (key, old_run, new_run) => {
+    (none, some(run)) = (old_run, new_run) else return true
+    after.run_books.has(key) == (unsealed(after.books.get(key.0))?.tracks.size == run.cast.size)
+  })
+    and after.run_books.all_changes(before.run_books, (key, old_book, new_book) => {
+      now = new_book else return not after.shows.has(key.0)
+      if old_book is some(was) { return now.sealed == was.sealed }
+      not before.runs.has(key)
+        and after.runs.has(key)
+        and after.books.get(key.0) == now.sealed
+        and now.prompts.is_empty()
+    })
+}
+
+fn director_prompts(before: State, after: State, user_id: Str) -> Bool {
+  after.run_books.all_changes(before.run_books, (key, old_book, new_book) => {
+    (some(was), some(now)) = (old_book, new_book) else return true
+    if now.prompts == was.prompts { return true }
+    added = now.prompts.last() else return false
+    run = before.runs.get(key) else return false
+    before.is_directed_by(key.0, user_id)
+      and now.prompts == was.prompts + [added]
+      and was.prompts.all(earlier => earlier.beat != added.beat)
+      and not run.is_over()
+      and not run.performance.is_played(added.beat)
+  })
+}
+
 // ## Whispers
 
 fn whispers_are_own(before: State, after: State, user_id: Str) -> Bool {
@@ -160,8 +191,9 @@ fn is_pushed_out(key: (Text, Text, Text), before: State, after: State) -> Bool {
 // a new row is tested, so someone who is already over a limit keeps what they have.
 fn quotas_are_kept(before: State, after: State) -> Bool {
   // A new table won't compile until it's listed here. An account has one name, a show has one code
-  // and one book, and an actor has one route in each show.
-  State { names: _, shows, invitations: _, books: _, runs, routes: _, whispers } = after
+  // and one book, a run has one book, and an actor has one route in each show.
+  State { names: _, shows, invitations: _, books: _, runs, run_books: _, routes: _, whispers } =
+    after
   shows.all_new_values(
     before.shows,
     show => show.director_id,

@@ -4,12 +4,13 @@ import calls
 import server/backend { Tx, User }
 import ../share/forecast
 import ../share/performance { Performance, Track }
+import ../share/prompt { Prompt }
 import ../share/square { Square }
 import ./access
 import ./access { Member }
 import ./books
 import ./roster { Roster }
-import ./state { Run, State }
+import ./state { Run, RunBook, State }
 
 // A run, as one member of the company sees it. `cast` has the name of each track's actor, and
 // `my_part` is the index of the member's own.
@@ -20,6 +21,8 @@ pub data RunView {
   routes: List<Track>,
   my_part: Size?,
   is_over: Bool,
+  has_book: Bool = false,
+  prompts: List<Prompt> = [],
 }
 
 pub fn RunView.new(db: State, member: Member, number: Int) -> RunView {
@@ -33,7 +36,7 @@ pub fn RunView.new(db: State, member: Member, number: Int) -> RunView {
     fails
   }
 
-  run = member.run(db, number)
+  (run, book) = (member.run(db, number), member.run_book(db, number))
   RunView {
     number,
     cast: cast_names(db, member, run),
@@ -41,6 +44,8 @@ pub fn RunView.new(db: State, member: Member, number: Int) -> RunView {
     routes: current_routes(db, member, number, run),
     my_part: member.part_in(run),
     is_over: run.is_over(),
+    has_book: book is not none,
+    prompts: book?.prompts else [],
   }
 }
 
@@ -108,7 +113,8 @@ export mutation start(user: User, edit db: State, edit tx: Tx, id: Text) {
       and going_run(old db, id, count) is none)
   claim if succeeds { going_run(db, id, count + 1) is not none }
 
-  show = access.director(db, user, id).show
+  director = access.director(db, user, id)
+  show = director.show
   previous = db.run_count(id)
   if db.runs.get((id, previous)) is some(run) and not run.is_over() {
     fail calls.invalid("The curtain is already up.")
@@ -121,6 +127,9 @@ export mutation start(user: User, edit db: State, edit tx: Tx, id: Text) {
   if show.scene.casting_problem(show.cast.size) is some(problem) { fail calls.invalid(problem) }
   opening = Performance(show.scene, show.cast.size)
   db.runs.insert((id, previous + 1), Run { cast: show.cast, performance: opening, started: tx.now })
+  if director.book_actors(db) == show.cast.size and db.books.get(id) is some(sealed) {
+    db.run_books.insert((id, previous + 1), RunBook { sealed })
+  }
 }
 
 pub fn run_in_play(db: State, member: Member, number: Int) -> Run {

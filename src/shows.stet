@@ -125,6 +125,7 @@ export mutation close(user: User, edit db: State, id: Text) {
   db.invitations.remove(id)
   db.books.remove(id)
   _ = db.runs.remove_range(:under(id))
+  _ = db.run_books.remove_range(:under(id))
   _ = db.routes.remove_range(:under(id))
   _ = db.whispers.remove_range(:under(id))
 }

@@ -4,7 +4,7 @@ import ../share/prompt_book { duet_book }
 import ../share/scene { duet }
 import ../share/square { squares }
 import ./account { joined }
-import ./company { Troupe, troupe }
+import ./company { admit, Troupe, troupe }
 import ./main { play }
 import ./reading { squares_with }
 import ./runs { on_stage, perform }
@@ -99,9 +99,9 @@ fn tables_with(show_id: Str) -> List<Text> {
 
 test "closing a show deletes all of its rows, and none of another show's" {
   play(() => {
-    Troupe { id, dee, ann, .. } = troupe()
+    Troupe { id, dee, ann, bo } = troupe()
     other_id = dee.send(Server.shows.create("Dawn", duet()))
-    _ = ann.send(Server.company.join(dee.send(Server.company.code(other_id))))
+    for actor in [copy ann, bo] { _ = admit(dee, other_id, actor) }
     for show_id in [copy id, copy other_id] {
       dee.send(Server.books.keep(show_id, duet_book()))
       dee.send(Server.runs.start(show_id))
@@ -109,7 +109,9 @@ test "closing a show deletes all of its rows, and none of another show's" {
       ann.send(Server.whispers.send(show_id, "Psst"))
     }
 
-    all_tables: List<Text> = ["books", "invitations", "routes", "runs", "shows", "whispers"]
+    all_tables: List<Text> = [
+      "books", "invitations", "routes", "run_books", "runs", "shows", "whispers",
+    ]
     expect tables_with(id) == all_tables
     dee.send(Server.shows.close(id))
     expect tables_with(id).is_empty() and tables_with(other_id) == all_tables

@@ -8,6 +8,7 @@ import server/private_rows { Private }
 import server/saved_state
 import server/store
 import ../share/performance { end_of, Performance, Track }
+import ../share/prompt { Prompt }
 import ../share/prompt_book { Book }
 import ../share/scene { max_actors, ReadyScene }
 import ./invitation_code
@@ -100,6 +101,10 @@ pub fn Run.is_over(self) -> Bool {
   @is_stopped or @performance.is_finished()
 }
 
+// The book that a run took as its curtain rose, and what the director has let out of it. It's kept
+// apart from the run, so that helping the company can't touch their steps.
+pub data RunBook { sealed: Private<SavedBook>, prompts: List<Prompt> = [] }
+
 pub data Route { run_number: Int, squares: Track }
 
 pub type WhisperText = Text
@@ -117,6 +122,7 @@ pub type State {
     store.Table(),
   pub books: store.Table<Text, Private<SavedBook>> = store.Table(),  // by show
   pub runs: store.Table<(Text, Int), Run> = store.Table(),           // by show and number
+  pub run_books: store.Table<(Text, Int), RunBook> = store.Table(),  // by show and number
   pub routes: store.Table<(Text, Text), Route> = store.Table(),      // by show and actor
   // By show, id and author. The author is in the key so that the rules needn't read the row.
   pub whispers: store.Table<(Text, Text, Text), Private<Whisper>> = store.Table(),
@@ -155,7 +161,16 @@ pub State is saved_state.Stored {
   // nothing is saved.
   fn rules(before: State, after: State, edit tx: saved_state.Tx) {
     // A new table won't compile until it's listed here. Give it a rule, or write `name: _`.
-    State { names, shows: _, invitations: _, books: _, runs: _, routes: _, whispers: _ } = after
+    State {
+      names,
+      shows: _,
+      invitations: _,
+      books: _,
+      runs: _,
+      run_books: _,
+      routes: _,
+      whispers: _,
+    } = after
 
     only_own_name = names.all_changes(before.names, (member_id, _, _) => member_id == tx.user_id)
     tx.guard_rule(
@@ -222,6 +237,18 @@ pub State is saved_state.Stored {
       runs_open_as_set(before, after),
     )
     proved require kept_opening
+
+    kept_run_books = tx.keeps_rule(
+      "a run takes its show's book as the curtain rises, and keeps it",
+      runs_keep_their_book(before, after),
+    )
+    proved require kept_run_books
+
+    kept_prompts = tx.keeps_rule(
+      "only the director prompts, before a cue is played, and a prompt is final",
+      director_prompts(before, after, user_id),
+    )
+    proved require kept_prompts
 
     kept_routes = tx.keeps_rule(
       "only the cast pencils, each their own route",

@@ -3,7 +3,7 @@
 // the change, so that one rule can't cover for another.
 import ../share/performance { duet_with }
 import ../share/prompt_book { book_of, duet_book }
-import ../share/scene { duet }
+import ../share/scene { CueBeat, duet }
 
 fn show_by(director_id: Str) -> Show { Show { title: "Dusk", director_id, scene: duet() } }
 
@@ -21,12 +21,21 @@ fn code_of(code: Str) -> Private<Invitation> { Private("show", Invitation { code
 
 fn stored_book(book: Book) -> Private<SavedBook> { Private("show", SavedBook { book }) }
 
+// A run's book, with the cues on these beats prompted.
+fn taken_book(beats: [CueBeat]) -> RunBook {
+  RunBook {
+    sealed: stored_book(duet_book()),
+    prompts: beats.map(beat => Prompt { beat, fillers: [] }),
+  }
+}
+
 fn psst() -> Private<Whisper> {
   Private("show", Whisper { text: "Psst", sent: Moment.epoch() })
 }
 
 // Dee directs Ann and Bo. Their first run was stopped, and in the second Ann has taken a step. Bo
-// has pencilled a route, and has whispered. The show has a book.
+// has pencilled a route, and has whispered. The show has a book, which both runs took, and Dee
+// has prompted the last cue of the second.
 fn mid_run() -> State {
   var current = State {}
   current.shows.insert("show", Show { ..show_by("dee"), cast: ["ann", "bo"] })
@@ -34,6 +43,8 @@ fn mid_run() -> State {
   current.books.insert("show", stored_book(duet_book()))
   current.runs.insert(("show", 1), stopped(run_of(["A1", "E1"])))
   current.runs.insert(("show", 2), run_of(["A1 B1", "E1"]))
+  current.run_books.insert(("show", 1), taken_book([]))
+  current.run_books.insert(("show", 2), taken_book([4]))
   current.routes.insert(("show", "bo"), route_of("E1 E2"))
   current.whispers.insert(("show", "1", "bo"), psst())
   current
@@ -64,7 +75,7 @@ fn editing_show(user_id: Str, change: fn(edit Show)) -> Text? {
   refusal(user_id, current => { _ = current.shows.update("show", change) })
 }
 
-type Leftover = nothing | invitation | book | runs | routes | whispers
+type Leftover = nothing | invitation | book | runs | run_books | routes | whispers
 
 fn closing(user_id: Str, leaving: Leftover = :nothing) -> Text? {
   refusal(user_id, current => {
@@ -72,6 +83,7 @@ fn closing(user_id: Str, leaving: Leftover = :nothing) -> Text? {
     if leaving != :invitation { current.invitations.clear() }
     if leaving != :book { current.books.clear() }
     if leaving != :runs { current.runs.clear() }
+    if leaving != :run_books { current.run_books.clear() }
     if leaving != :routes { current.routes.clear() }
     if leaving != :whispers { current.whispers.clear() }
   })
@@ -172,10 +184,11 @@ fn saving_run(user_id: Str, number: Int, run: Run) -> Text? {
 }
 
 // Dee stops the second run, and starts this one.
-fn starting(run: Run, number: Int = 3) -> Text? {
+fn starting(run: Run, number: Int = 3, book: RunBook? = taken_book([])) -> Text? {
   refusal("dee", current => {
     current.runs.put(("show", 2), stopped(run_of(["A1 B1", "E1"])))
     current.runs.put(("show", number), run)
+    if book is some(taken) { current.run_books.put(("show", number), taken) }
   })
 }
 
@@ -248,6 +261,59 @@ test "only the cast pencils, each their own route" {
     == rule
 }
 
+// ## Prompts
+
+test "a run takes its show's book as the curtain rises, and keeps it" {
+  rule = "a run takes its show's book as the curtain rises, and keeps it"
+  (opening, other) = (run_of(["A1", "E1"]), RunBook { sealed: stored_book(other_book()) })
+  expect starting(opening, book: none) == rule and starting(opening, book: other) == rule
+  expect starting(opening, book: taken_book([4])) == rule
+  expect refusal("dee", current => current.run_books.put(("show", 1), other)) == rule
+  expect refusal("dee", current => current.run_books.remove(("show", 1))) == rule
+  expect refusal("dee", current => current.run_books.put(("show", 3), taken_book([]))) == rule
+
+  var before = mid_run()
+  before.run_books.clear()
+  expect refusal_from(before, "dee", current => current.run_books.put(("show", 2), taken_book([])))
+    == rule
+}
+
+test "a run doesn't take a book that's for another number of actors" {
+  var before = mid_run()
+  before.runs.put(("show", 2), stopped(run_of(["A1", "E1"])))
+  _ = before.shows.update("show", show => show.cast.truncate(1))
+  takes_it = each(false, true)
+  expect refusal_from(before, "dee", current => {
+    solo = Run { cast: ["ann"], performance: duet_with(["A1"]), started: Moment.epoch() }
+    current.runs.put(("show", 3), solo)
+    if takes_it { current.run_books.put(("show", 3), taken_book([])) }
+  })
+    == if takes_it {
+      "a run takes its show's book as the curtain rises, and keeps it"
+    } else {
+      none
+    }
+}
+
+fn prompting(user_id: Str, number: Int, beats: [CueBeat], before: State = mid_run()) -> Text? {
+  refusal_from(
+    before,
+    user_id,
+    current => current.run_books.put(("show", number), taken_book(beats)),
+  )
+}
+
+test "only the director prompts, before a cue is played, and a prompt is final" {
+  rule = "only the director prompts, before a cue is played, and a prompt is final"
+  expect prompting("dee", 2, [4, 2]) is none and prompting(each("ann", "mal"), 2, [4, 2]) == rule
+  expect prompting("dee", 2, []) == rule and prompting("dee", 2, [2]) == rule
+  expect prompting("dee", 2, [4, 4]) == rule and prompting("dee", 1, [2]) == rule
+
+  var later = mid_run()
+  later.runs.put(("show", 2), run_of(["A1 B1 C1", "E1 E2 D2"]))
+  expect prompting("dee", 2, [4, 2], before: later) == rule
+}
+
 // ## Whispers
 
 fn whispering(user_id: Str, author_id: Str, show_id: Str = "show") -> Text? {
@@ -279,6 +345,7 @@ test "a director gets no new show after their twentieth, but can still edit the 
 test "a show gets no new run after its two hundredth" {
   (count, opening) = (each(199, 200), run_of(["A1", "E1"]))
   var before = mid_run()
+  before.books.clear()
   for number in 1..=count { before.runs.put(("show", number), stopped(opening)) }
   expect refusal_from(before, "dee", current => current.runs.put(("show", count + 1), opening))
     == if count < 200 { none } else { quota_rule }
@@ -333,12 +400,13 @@ test "each row belongs to a show" {
 test "a server doesn't start on a row that has no show" {
   empty = State {}
   var stored = copy empty
-  orphan = each(Leftover.nothing, :invitation, :book, :runs, :routes, :whispers)
+  orphan = each(Leftover.nothing, :invitation, :book, :runs, :run_books, :routes, :whispers)
   match orphan {
     :nothing => {}
     :invitation => stored.invitations.put("show", code_of("NEW"))
     :book => stored.books.put("show", stored_book(duet_book()))
     :runs => stored.runs.put(("show", 1), stopped(run_of(["A1", "E1"])))
+    :run_books => stored.run_books.put(("show", 1), taken_book([]))
     :routes => stored.routes.put(("show", "bo"), route_of("E1"))
     :whispers => stored.whispers.put(("show", "1", "bo"), psst())
   }
@@ -347,7 +415,7 @@ test "a server doesn't start on a row that has no show" {
 }
 
 test "a closed show leaves nothing" {
-  expect closing("dee", leaving: each(:invitation, :book, :runs, :routes, :whispers))
+  expect closing("dee", leaving: each(:invitation, :book, :runs, :run_books, :routes, :whispers))
     == "a closed show leaves nothing"
 }
 

@@ -1,0 +1,123 @@
+import calls { ExportCall }
+import tasks
+import server/scenarios
+import ../share/prompt_book { book_of, duet_book }
+import ../share/scene { cue_of }
+import ../share/square { at }
+import ./books { saved_book, with_book }
+import ./company { cast_in, Troupe }
+import ./history
+import ./main { play }
+import ./runs { on_stage, perform, stepping, tracks_of }
+import ./shows { revision }
+
+with scenarios
+
+// The troupe, with the curtain up on a first run that has the duet's book.
+pub fn on_book() -> Troupe {
+  show = with_book()
+  show.dee.send(Server.runs.start(show.id))
+  show
+}
+
+fn prompting(show: Troupe, beat: Int) -> ExportCall<()> { Server.prompts.give(show.id, 1, beat) }
+
+// What Ann is sent of a run's prompts.
+fn lines_sent(show: Troupe, number: Int = 1) -> List<Text> {
+  run = show.ann.send(Server.history.replay(show.id, number))
+  run.prompts.flat_map(given => given.fillers.map(it => "{it.mark.name()}: {it.who(run.cast)}"))
+}
+
+test "a prompt counts once, outlasts a restart, and stays with its own run" {
+  play(() => {
+    show = with_book()
+    holding = revision(it => it.cues.push(cue_of("Hold", 6, "B2")))
+    _ = show.dee.send(Server.shows.revise(show.id, holding))
+    show.dee.send(Server.runs.start(show.id))
+    for _ in 0..2 { show.dee.send(prompting(show, 4)) }
+    expect lines_sent(show) == ["C1: Ann's shadow", "B2: Ann", "E2: Bo"]
+    show.dee.send(prompting(show, 6))
+    expect show.ann.send(prompting(show, 2)) fails e and e.kind is :forbidden
+    expect tracks_of(show) == ["A1", "E1"]
+
+    perform(show, "B1 E2  C1 D2")
+    expect show.dee.send(prompting(show, 2)) fails e
+      and e.message == "“Meet” has already been played."
+    show.dee.send(Server.runs.stop(show.id, 1))
+    scenarios.kill()
+    scenarios.start([])
+    show.dee.send(Server.runs.start(show.id))
+    expect lines_sent(show) == ["C1: Ann's shadow", "B2: Ann", "E2: Bo", "B2: Ann"]
+    expect lines_sent(show, number: 2) == []
+    expect show.ann.send(Server.history.list(show.id)).map(run => run.prompts) == [0, 2]
+  })
+}
+
+test "a prompt needs a cue, and a run that's going" {
+  play(() => {
+    show = on_book()
+    expect show.dee.send(prompting(show, each(-1, 0, 3, 25))) fails e and e.kind is :invalid
+    show.dee.send(Server.runs.stop(show.id, 1))
+    expect show.dee.send(prompting(show, 4)) fails e and e.message.contains("already come down")
+  })
+}
+
+test "a run keeps its book though the show loses or replaces it" {
+  play(() => {
+    show = on_book()
+    if each(true, false) {
+      _ = show.dee.send(Server.shows.revise(show.id, revision(it => it.scenery.push(at("B1")))))
+      expect saved_book(show) is none
+    } else {
+      _ = show.dee.send(Server.shows.revise(show.id, revision(it => it.cues.truncate(1))))
+      show.dee.send(Server.books.keep(show.id, book_of(["A1 A2 B2 B1 C1", "E1 E2"])))
+    }
+
+    show.dee.send(prompting(show, 2))
+    expect lines_sent(show) == ["A1: Ann's shadow", "C1: Ann", "D2: Bo"]
+  })
+}
+
+test "a book that's kept after the curtain rises doesn't reach that run" {
+  play(() => {
+    show = on_stage()
+    show.dee.send(Server.books.keep(show.id, duet_book()))
+    expect show.dee.send(prompting(show, 4)) fails e and e.message == "That run has no prompt book."
+  })
+}
+
+// Cy has joined and has an entrance, so the first run has one actor too many for the book.
+pub fn outgrown() -> Troupe {
+  show = with_book()
+  _ = show.dee.send(Server.shows.revise(show.id, revision(it => it.entrances.push(at("A3")))))
+  _ = cast_in(show.dee, show.id, "Cy")
+  show.dee.send(Server.runs.start(show.id))
+  show
+}
+
+test "a run doesn't take a book that's for fewer actors than it has, or more" {
+  play(() => {
+    show = outgrown()
+    expect show.dee.send(prompting(show, 4)) fails e and e.message == "That run has no prompt book."
+    for actor in [copy show.ann, copy show.bo] { actor.send(Server.company.leave(show.id)) }
+    show.dee.send(Server.runs.start(show.id))
+    expect show.dee.send(Server.prompts.give(show.id, 2, 4)) fails e
+      and e.message == "That run has no prompt book."
+  })
+}
+
+test "prompts that race each other and their cue's last step count once at most" {
+  play(() => {
+    show = on_book()
+    perform(show, "B1 E2  C1")
+    racing = [
+      show.dee.new_call(prompting(show, 2)),
+      show.dee.new_call(prompting(show, 2)),
+      show.bo.new_call(stepping(show, 2, "D2")),
+    ]
+    statuses = simulate(only: [], () => tasks.map_index(3, i => racing[i].send().status()))
+    expect statuses[2] == 200 and statuses.all(status => status == 200 or status == 400)
+    expect lines_sent(show).size == if statuses[..2].has(200) { 3 } else { 0 }
+    expect tracks_of(show) == ["A1, B1, C1", "E1, E2, D2"]
+  })
+}
