@@ -1,13 +1,15 @@
 import calls { ExportCall }
 import tasks
-import server/scenarios
+import test_tabs { BrowserTab, css }
+import server/scenarios { becomes_true, wait }
 import ../share/prompt_book { book_of, duet_book }
 import ../share/scene { cue_of }
-import ../share/square { at }
+import ../share/square { at, squares }
 import ./books { saved_book, with_book }
 import ./company { cast_in, Troupe }
 import ./history
 import ./main { play }
+import ./pencil
 import ./runs { on_stage, perform, stepping, tracks_of }
 import ./shows { revision }
 
@@ -119,5 +121,70 @@ test "prompts that race each other and their cue's last step count once at most"
     expect statuses[2] == 200 and statuses.all(status => status == 200 or status == 400)
     expect lines_sent(show).size == if statuses[..2].has(200) { 3 } else { 0 }
     expect tracks_of(show) == ["A1, B1, C1", "E1, E2, D2"]
+  })
+}
+
+// ## Through the page
+
+pub fn lines(tab: BrowserTab) -> List<Text> { tab.texts(css(".prompt-lines .names")) }
+
+fn late_lines(tab: BrowserTab) -> List<Text> {
+  tab.texts(css(".prompt-lines li:has(.badge) :is(.names, .badge)"))
+}
+
+test "the whole company reads a prompt at once, and again in the replay" with test_tabs {
+  play(() => {
+    show = on_book()
+    (desk, tab) = (show.dee.open_tab("/shows/{show.id}"), show.ann.open_tab("/shows/{show.id}"))
+    expect desk.count(css(".prompt-button")) == 2 and tab.count(css(".prompt-button")) == 0
+    desk.double_click("Prompt Bow on beat 4")
+    bow: List<Text> = ["C1: Ann's shadow", "B2: Ann", "E2: Bo"]
+    expect becomes_true(2s, () => lines(tab) == bow and lines(desk) == bow)
+    expect tab.texts(css("li:has(.prompt-lines) .cue b")) == ["Bow"]
+    expect desk.count(css(".prompt-button")) == 1 and desk.count(css(".no-prompts")) == 0
+
+    perform(show, "B1 E2  C1 D2")
+    expect becomes_true(2s, () => desk.count(css(".prompt-button")) == 0)
+    show.dee.send(Server.runs.stop(show.id, 1))
+    show.dee.send(Server.runs.start(show.id))
+    expect becomes_true(2s, () => lines(tab) == [])
+    tab.click("Runs")
+    expect tab.texts(css("tbody td:nth-child(3)")) == ["0", "1"]
+    tab.click("Run 1")
+    expect lines(tab) == bow
+  })
+}
+
+test "a line says that it's too late after a committed step, until its cue is played"
+    with test_tabs {
+  play(() => {
+    show = on_book()
+    for beat in [2, 4] { show.dee.send(prompting(show, beat)) }
+    tab = show.bo.open_tab("/shows/{show.id}")
+    show.ann.send(Server.pencil.draw(show.id, 1, squares("A1 A2")))
+    wait(2s)
+    expect lines(tab).size == 6 and late_lines(tab) == []
+    for step in [(copy show.ann, "A2"), (copy show.bo, "D1")] {
+      step.0.send(stepping(show, 1, step.1))
+      wait(2s)
+      expect late_lines(tab) == ["C1: Ann", "too late", "C1: Ann's shadow", "too late"]
+    }
+
+    perform(show, "B2 D2")
+    wait(2s)
+    expect lines(tab).size == 6 and late_lines(tab) == ["C1: Ann's shadow", "too late"]
+  })
+}
+
+test "in a run without a book, just the director is told why they can't prompt" with test_tabs {
+  play(() => {
+    has_book = each(true, false)
+    show = if has_book { outgrown() } else { on_stage() }
+    desk = show.dee.open_tab("/shows/{show.id}")
+    reason = "You can't prompt, since the curtain rose with no prompt book for"
+    expect desk.texts(css(".no-prompts, .prompt-button")) == [
+      if has_book { "{reason} 3 actors. The book is for 2 actors." } else { "{reason} 2 actors." },
+    ]
+    expect show.ann.open_tab("/shows/{show.id}").count(css(".no-prompts")) == 0
   })
 }

@@ -2,8 +2,9 @@
 import ../../share/scene { Cue, Scene }
 import ../../share/square { names_of }
 
-// `shown` is the cue whose marks are on the stage, and `status` draws how a cue stands.
-pub view CueSheet(scene: Scene, shown: Cue?, status: view(Cue), on.pick: Cue) {
+// `shown` is the cue whose marks are on the stage, `status` draws how a cue stands, and `notes` go
+// under it.
+pub view CueSheet(scene: Scene, shown: Cue?, status: view(Cue), notes: view(Cue), on.pick: Cue) {
   <ol class="cues">
     for index, cue in scene.running_order() key index {
       <li>
@@ -12,6 +13,7 @@ pub view CueSheet(scene: Scene, shown: Cue?, status: view(Cue), on.pick: Cue) {
           <span class="cue-words"><b>{cue.name}</b><small>{names_of(cue.marks)}</small></span>
           status(cue)
         </button>
+        notes(cue)
       </li>
     }
   </ol>

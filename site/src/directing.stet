@@ -1,5 +1,7 @@
 // The director's controls.
 import widgets/dialog
+import ../../share/scene { Cue }
+import ../../src/prompts
 import ../../src/runs { RunView }
 import ../../src/shows { Playbill }
 
@@ -34,4 +36,25 @@ pub view DirectorButtons(id: Text, run: RunView) {
     <button class="ghost" on.click={stop_run()}>"Stop the run"</button>
     <button on.click={call_beat(@coming)}>"Call beat {@coming}"</button>
   </div>
+}
+
+pub view PromptButton(id: Text, number: Int, cue: Cue) {
+  <button
+    class="small prompt-button"
+    aria-label="Prompt {cue.name} on beat {cue.beat}"
+    on.click={await Server.prompts.give(id, number, cue.beat)}
+  >
+    "Prompt"
+  </button>
+}
+
+// The show's book may have changed since the curtain rose, so this speaks of each in turn.
+pub view WhyNoPrompts(show: Playbill, run: RunView) {
+  <small class="muted no-prompts">
+    "You can't prompt, since the curtain rose with no prompt book for "
+    "{run.cast.size.with_noun("actor", "actors")}."
+    if show.book_actors is some(count) and count != run.cast.size {
+      " The book is for {count.with_noun("actor", "actors")}."
+    }
+  </small>
 }

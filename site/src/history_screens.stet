@@ -10,6 +10,7 @@ view RunsScreen(id: Text) at "/shows/{id}/runs" in ShowLayout {
   live columns = [
     data_table.column("number", "Run"),
     data_table.column("hit", "Cues hit"),
+    data_table.column("prompts", "Prompts"),
     data_table.column("ending", "Ending"),
     data_table.column("cast", "Cast"),
     data_table.column("started", "Started"),
@@ -26,6 +27,7 @@ view RunsScreen(id: Text) at "/shows/{id}/runs" in ShowLayout {
             "Run {run.number}"
           </a>
           "hit" => "{run.hit} of {run.cues}"
+          "prompts" => "{run.prompts}"
           "ending" => <span class="badge" class.success={run.ending is :perfect}>
             {run.ending.label}
           </span>

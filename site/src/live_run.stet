@@ -9,7 +9,7 @@ import ../../src/runs { RunView }
 import ../../src/shows { Playbill }
 import ./acting { ActorPrompt, pencilling }
 import ./book_status { BookStatus }
-import ./directing { DirectorButtons, StartButton }
+import ./directing { DirectorButtons, PromptButton, StartButton, WhyNoPrompts }
 import ./figures { Costume, Legend }
 import ./run_stage { RunStage, ScoreCard, viewing }
 
@@ -17,6 +17,7 @@ pub view LiveRun(show: Playbill, saved: RunView, on.move_on) {
   live run = acting.with_route(saved, Server.pencil.draw.pending_for(show.id)?.route)
   live shown = viewing(@run)
   live hand = pencilling(show.id, @run, on.draw: @shown.go_to(value), on.commit: @shown.follow())
+  live is_directing = show.is_director and not @run.is_over
   var listener = shortcuts.Listener()
 
   <div
@@ -63,7 +64,14 @@ pub view LiveRun(show: Playbill, saved: RunView, on.move_on) {
     </div>
     <aside class="stack">
       if not @run.is_over { <CallBoard run={@run} expected={@shown.expected}/> }
-      <ScoreCard run={@run} shown={@shown}/>
+      <ScoreCard run={@run} shown={@shown}>
+        view unprompted(cue) {
+          if @is_directing and @run.has_book and not @run.performance.is_played(cue.beat) {
+            <PromptButton id={show.id} number={@run.number} cue={cue}/>
+          }
+        }
+        if @is_directing and not @run.has_book { <WhyNoPrompts show={show} run={@run}/> }
+      </ScoreCard>
     </aside>
   </div>
 }

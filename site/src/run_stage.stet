@@ -7,6 +7,7 @@ import ../../share/square { Square }
 import ../../src/runs { RunView }
 import ./cue_sheet { CueSheet }
 import ./figures { Figures, RouteLine }
+import ./prompt_lines { PromptLines }
 import ./stage { Stage }
 
 // Which beat of a run is on show. It follows the run unless someone has chosen a beat to look at.
@@ -133,7 +134,8 @@ view Timeline(played: Performance, shown: viewing) {
   </div>
 }
 
-pub view ScoreCard(run: RunView, shown: viewing) {
+// `unprompted` goes under each cue that has no prompt, and `children` go above them all.
+pub view ScoreCard(run: RunView, shown: viewing, unprompted: view(Cue), children: view()) {
   live scene = run.performance.scene
 
   <section class="card stack">
@@ -141,9 +143,17 @@ pub view ScoreCard(run: RunView, shown: viewing) {
       <h2>"Cues"</h2>
       <strong class="end score">"{run.performance.score()} of {@scene.cues.size} hit"</strong>
     </div>
+    children()
     <CueSheet scene={@scene} shown={shown.cue} on.pick={shown.look_at(value.beat)}>
       view status(cue) {
         <CueStatus run={run} expected={shown.expected} cue={cue}/>
+      }
+      view notes(cue) {
+        if run.prompts.first_where(it => it.beat == cue.beat) is some(given) {
+          <PromptLines given={given} run={run}/>
+        } else {
+          unprompted(cue)
+        }
       }
     </CueSheet>
   </section>
