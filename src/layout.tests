@@ -2,12 +2,14 @@
 import calls { Edit }
 import test_tabs { BrowserTab, css }
 import server/scenarios { TestClient, wait }
+import ../share/prompt_book { book_of }
 import ../share/scene { Columns, cue_of, duet, Rows, Scene }
-import ../share/square { squares }
+import ../share/square { at, squares }
 import ./account { joined, joined_as, signed_in, UserName }
 import ./company { admit, cast_in }
 import ./main { play }
 import ./pencil
+import ./prompts
 import ./reading { pick }
 import ./runs
 import ./shows { Script }
@@ -24,7 +26,7 @@ fn spills(tab: BrowserTab) -> List<Text> {
     tab.resize(width, 800)
     for box in [
       "html", "header", "main", "main > *", ".card", ".list li", ".alert", ".whispers", "td",
-      ":has(> table)", "dialog", ".toasts > *",
+      ":has(> table)", "dialog", ".toasts > *", ".prompt-lines li",
     ] {
       if tab.count(css(box)) > 0 and tab.overflows_horizontally(css(box)) {
         found.push("{box} at {width}")
@@ -204,6 +206,64 @@ test "a stage of any width can be read, with shadows and the widest tags" with t
         tab.resize(width, 800)
         expect clutter(tab) is none
       }
+    }
+  })
+}
+
+// ## Prompts
+
+// Six actors with the widest labels are on a stage this wide, and all eight cues are prompted. A
+// line is too late, and there's a warning. Returns the show's id and its director.
+fn fully_prompted(columns: Columns, name: Str) -> (Text, TestClient) {
+  cues = List.filled_by(8, i => cue_of("Tableau {i}", 3 * i + 3, "A1 B1 C1 A3 B3 C3"))
+  entrances = squares("A1 B1 C1 A3 B3 C3")
+  var still = Scene { columns, rows: min(columns, 6), scenery: [], entrances, cues }
+  still.cues[0] = cue_of("Step down", 2, "A1 B1 C1 A2 B2 C2")
+  dee = joined("Dee")
+  book = book_of(["A1 A2 A2 A1", "B1 B2 B2 B1", "C1 C2 C2 C1", "A3", "B3", "C3"])
+  id = dee.send(Server.shows.create("Dusk", still, book))
+  cast = ["Wa", "Wm", "Ww", "Ma", "Mm", "Mw"].map(start => {
+    admit(dee, id, joined_as(start.lower_ascii(), UserName("{start}{name}")))
+  })
+
+  dee.send(Server.runs.start(id))
+  for cue in still.cues { dee.send(Server.prompts.give(id, 1, cue.beat)) }
+  cast[0].send(Server.runs.step(id, 1, 1, at("A2")))
+  cast[1].send(Server.runs.step(id, 1, 1, at("A1")))
+  cast[1].send(Server.pencil.draw(id, 1, squares("B1 A1 A2")))
+  (id, dee)
+}
+
+test "a prompt's labels can be read on a stage of any width, and hide nothing" with test_tabs {
+  set_time_limit(5m)
+  play(() => {
+    (id, dee) = fully_prompted(each(3..=8), "")
+    tab = dee.open_tab("/shows/{id}")
+    for beat in [2, 20] {
+      tab.click("Look at beat {beat}")
+      wait(1s)
+      for width in [390, 900, 1280] {
+        tab.resize(width, 800)
+        labels = tab.bounding_boxes(css(".square .filler"))
+        expect labels.size == 12 and labels.all(box => box.width >= 15.0 and box.height >= 10.0)
+        expect clutter(tab) is none and not tab.overflows_horizontally(css(".due, .chalk"))
+      }
+    }
+
+    expect out_of_sight(tab) == []
+  })
+}
+
+test "a prompt's lines fit with the widest names, and so do the book and the list of runs"
+    with test_tabs {
+  set_time_limit(5m)
+  play(() => {
+    (id, dee) = fully_prompted(8, "W".repeat(98))
+    tab = dee.open_tab("/")
+    for screen in ["", "/runs", "/runs/1", "/book"] {
+      tab.visit("/shows/{id}{screen}")
+      expect spills(tab) == []
+      if screen == "" { expect tab.is_visible("too late") }
     }
   })
 }

@@ -155,6 +155,31 @@ test "the whole company reads a prompt at once, and again in the replay" with te
   })
 }
 
+// Lists the labels on one kind of tag, as in "C1 a, B2 A", with a shadow's in lower case.
+fn labels(tab: BrowserTab, tag: Str) -> Text {
+  tab.texts(css(".square:has(.{tag} .filler) .name"))
+    .map(name => {
+      label = "[data-square={name}] .{tag} .filler"
+      text = tab.texts(css(label))[0]
+      "{name} {if tab.count(css("{label}.by-shadow")) > 0 { text.lower_ascii() } else { text }}"
+    })
+    .join(", ")
+}
+
+test "a prompted cue's marks have labels, whether it's the cue at hand or the one after"
+    with test_tabs {
+  play(() => {
+    show = on_book()
+    show.dee.send(prompting(show, 4))
+    tab = show.bo.open_tab("/shows/{show.id}")
+    expect labels(tab, "due") == "" and labels(tab, "chalk") == "C1 a, B2 A, E2 B"
+    show.dee.send(prompting(show, 2))
+    expect becomes_true(2s, () => labels(tab, "due") == "A1 a, C1 A, D2 B")
+    tab.click("Look at beat 4")
+    expect labels(tab, "due") == "C1 a, B2 A, E2 B" and labels(tab, "chalk") == ""
+  })
+}
+
 test "a line says that it's too late after a committed step, until its cue is played"
     with test_tabs {
   play(() => {

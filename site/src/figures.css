@@ -16,6 +16,7 @@
 
 @container square (width < 60px) {
   .figure svg { height: calc(100% - var(--strip)) }
+  :global(.prompted) .figure svg { height: calc(100% - 2 * var(--strip)) }
 }
 
 .actor, .pencilled { z-index: 3 }

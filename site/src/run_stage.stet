@@ -64,12 +64,15 @@ pub view RunStage(
     cue={shown.cue}
     filled={@filled}
     offered={offered}
+    prompts={run.prompts}
+    cast={run.cast}
     is_pickable={is_pickable}
     on.pick={on.pick(value)}
   >
     <svg
       class="routes"
       viewBox="0 0 {@played.scene.columns * 100} {@played.scene.rows * 100}"
+      preserveAspectRatio="none"
       aria-hidden="true"
     >
       for actor, route in run.routes key actor {

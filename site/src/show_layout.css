@@ -1,7 +1,7 @@
 .marquee { align-items: end; border-bottom: 1px solid var(--border) }
 hgroup { display: flex; flex-wrap: wrap; align-items: baseline; gap: 0 0.9rem; padding-bottom: 0.5rem }
 h1 { overflow-wrap: anywhere }
-nav { display: flex; gap: clamp(0.9rem, 2vw, 1.5rem) }
+nav { display: flex; flex-wrap: wrap; gap: 0 clamp(0.9rem, 2vw, 1.5rem) }
 
 a {
   padding: 0.6rem 0;

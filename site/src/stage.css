@@ -92,6 +92,11 @@
 .key div { display: none; gap: 0.4rem; width: max-content; padding: 2px 0.4rem 0 0; background: #24140c }
 .key span { position: static }
 
+/* A prompt's labels need both strips, so the smallest squares grow taller to fit a figure between. */
+.prompted { width: 100%; min-height: calc(var(--rows) * 56px) }
+.square :has(> :global(.filler)) { display: flex; padding-left: 0; overflow: hidden; white-space: pre }
+.square :global(.filler) { min-width: 1.4em; border-radius: 0; font-size: max(11px, 1em) }
+
 /* A small square has one strip, where its tags are just numbers. The key has their words. */
 @container square (width < 60px) {
   .name { padding: 0 }
@@ -99,6 +104,10 @@
   .square .due:not(:last-child) { right: 12px }
   .word { font-size: 0; line-height: 0 }
   .key div { display: flex }
+
+  .prompted .square :is(.due, .chalk) { right: 0; width: auto; min-width: 12px }
+  .prompted .square .chalk { inset: auto 0 0 auto; border-inline: 1px dashed }
+  .chalk :global(.filler) + .word { font-size: inherit; line-height: inherit }
 }
 
 .offered::after {

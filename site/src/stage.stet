@@ -1,15 +1,19 @@
 // Draws a stage's floor, with its scenery and marks. figures.stet draws what stands on it.
 import icons { Icon }
+import ../../share/prompt { Filler, Prompt }
 import ../../share/scene { Cue, Scene }
 import ../../share/square { Square }
+import ./prompt_lines { FillerLabel }
 
 // `cue` is the one whose marks are shown, and `filled` has those to light up. `offered` has the
-// squares that it makes sense to pick.
+// squares that it makes sense to pick. `cast` has the names of the actors in `prompts`.
 pub view Stage(
   scene: Scene,
   cue: Cue?,
   filled: [Square] = [],
   offered: [Square] = [],
+  prompts: [Prompt] = [],
+  cast: [Text] = [],
   is_pickable: Bool = false,
   on.pick: Square,
   children: view(),
@@ -18,7 +22,7 @@ pub view Stage(
   live later_cue = if cue is some(shown) { scene.next_cue(shown.beat + 1) } else { none }
 
   <div class="proscenium" style.--columns={scene.columns} style.--rows={scene.rows}>
-    <div class="boards" role="group" aria-label="The stage">
+    <div class="boards" class.prompted={not prompts.is_empty()} role="group" aria-label="The stage">
       for place in scene.squares() key place.name() {
         is_mark = cue is some(shown) and shown.marks.has(place)
         <button
@@ -35,10 +39,14 @@ pub view Stage(
           <span class="name">{place.name()}</span>
           if scene.scenery.has(place) { <Prop place={place}/> }
           if is_mark and cue is some(shown) {
-            <span class="due"><span class="word">"beat "</span>"{shown.beat}"</span>
+            <span class="due">
+              <Tag word="beat" beat={shown.beat} filler={filler_on(place, shown, prompts)} cast={cast}/>
+            </span>
           }
           if @later_cue is some(later) and later.marks.has(place) {
-            <span class="chalk"><span class="word">"then "</span>"{later.beat}"</span>
+            <span class="chalk">
+              <Tag word="then" beat={later.beat} filler={filler_on(place, later, prompts)} cast={cast}/>
+            </span>
           }
         </button>
       }
@@ -51,6 +59,21 @@ pub view Stage(
       children()
     </div>
   </div>
+}
+
+fn filler_on(mark: Square, cue: Cue, prompts: [Prompt]) -> Filler? {
+  given = try prompts.first_where(it => it.beat == cue.beat)
+  given.fillers.first_where(it => it.mark == mark)
+}
+
+// Once a mark has been prompted, its filler's label takes the word's place.
+view Tag(word: Str, beat: Int, filler: Filler?, cast: [Text]) {
+  if filler is some(known) {
+    <FillerLabel filler={known} cast={cast}/>
+    <span class="word">" {beat}"</span>
+  } else {
+    <span class="word">"{word} "</span>"{beat}"
+  }
 }
 
 // Which prop stands on a square is only for looks.
