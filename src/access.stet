@@ -83,13 +83,26 @@ pub fn Member.invitation_code(self, db: State) -> Text? {
   stored.read(private_rows.read_as(@show_id))?.code
 }
 
-// This is the only way to read the steps of any book. It returns none for an actor.
+// Apart from a solution, this is the only way to read a book's steps. It returns none for an actor.
 pub fn open_book(reader: Member, stored: Private<SavedBook>) -> Book? {
   claim (result is not none)
     == (reader.show.director_id == reader.user_id and stored.owner == reader.show_id)
 
   if not reader.is_director() { return none }
   stored.read(private_rows.read_as(reader.show_id))?.book
+}
+
+// Returns none unless the director has shown this run's book to the company.
+pub fn Member.solution(self, db: State, number: Int) -> Book? {
+  claim if result is not none {
+    db.run_books.row((@show_id, number)) is some(taken)
+      and taken.is_shown
+      and taken.sealed.owner == @show_id
+  }
+
+  taken = try @run_book(db, number)
+  if not taken.is_shown { return none }
+  taken.sealed.read(private_rows.read_as(@show_id))?.book
 }
 
 // How many actors the show's book is for, which is all that an actor may know of it.

@@ -86,10 +86,13 @@ fn set_up_users(name: Str) -> Customer {
   }
 
   user.send(Server.runs.start(show_id))
-  user.send(Server.prompts.give(show_id, 1, 4))
-  user.send(Server.runs.call_beat(show_id, 1, 1))
-  actor.send(Server.runs.step(show_id, 1, 2, at("B1")))
-  actor.send(Server.pencil.draw(show_id, 1, squares("A1 A1 B1 C1")))
+  user.send(Server.runs.stop(show_id, 1))
+  user.send(Server.prompts.show_solution(show_id, 1))
+  user.send(Server.runs.start(show_id))
+  user.send(Server.prompts.give(show_id, 2, 4))
+  user.send(Server.runs.call_beat(show_id, 2, 1))
+  actor.send(Server.runs.step(show_id, 2, 2, at("B1")))
+  actor.send(Server.pencil.draw(show_id, 2, squares("A1 A1 B1 C1")))
   user.send(Server.whispers.send(show_id, "Places, says {name}"))
   Customer {
     people: [copy user, actor],

@@ -20,13 +20,14 @@ import ./roster
 import ./routes
 import ./state { database }
 
-// Only a show's company can read its whispers, and only its director its code or a book's steps.
-// This doesn't cover a copy of one.
+// Only a show's company can read its whispers, and only its director its code or a book's steps,
+// until they show a solution. This doesn't cover a copy of one.
 claim never uses private_rows.read_as except [
   access.open,
   access.Member.invitation_code,
   access.open_book,
   access.Member.book_actors,
+  access.Member.solution,
   state.unsealed,
 ]
 

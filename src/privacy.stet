@@ -37,6 +37,8 @@ pub type Call =
   | current_book
   | keep_book(Book)
   | prompt(number: Int, beat: Int)
+  | show_solution(number: Int)
+  | solution(number: Int)
 
 fn make_call(edit db: State, edit tx: Tx, user: User, id: Text, call: Call) {
   match call {
@@ -60,6 +62,8 @@ fn make_call(edit db: State, edit tx: Tx, user: User, id: Text, call: Call) {
     :current_book => _ = books.current(user, db, id)
     :keep_book(book) => books.keep(user, edit db, id, book)
     :prompt(number, beat) => prompts.give(user, edit db, id, number, beat)
+    :show_solution(number) => prompts.show_solution(user, edit db, id, number)
+    :solution(number) => _ = prompts.solution(user, db, id, number)
   }
 }
 

@@ -4,7 +4,7 @@ import server/backend { User }
 import ../share/prompt { Prompt }
 import ./access
 import ./access { Member }
-import ./runs
+import ./runs { RunView }
 import ./state { RunBook, State }
 
 // Prompts the cue that's on this beat.
@@ -21,6 +21,27 @@ export mutation give(user: User, edit db: State, id: Text, number: Int, beat: In
   book = access.open_book(director, taken.sealed) else panic("a run's book belongs to its show")
   taken.prompts.push(Prompt(book.performed(played.scene), cue))
   db.run_books.put((id, number), taken)
+}
+
+export mutation show_solution(user: User, edit db: State, id: Text, number: Int) {
+  claim identical(db, State { ..old db, run_books: db.run_books })
+
+  director = access.director(db, user, id)
+  if not director.run(db, number).is_over() {
+    fail calls.invalid("The solution can only be shown once the run is over.")
+  }
+
+  db.run_books.put((id, number), RunBook { ..book_of_run(db, director, number), is_shown: true })
+}
+
+// The run as it would have gone by its book.
+export query solution(user: User, db: State, id: Text, number: Int) -> RunView {
+  member = access.member(db, user, id)
+  run = RunView(db, member, number)
+  book = member.solution(db, number)
+    else fail calls.forbidden("The director hasn't shown a solution to that run.")
+  performed = book.performed(run.performance.scene)
+  RunView { ..run, performance: performed, routes: performed.tracks, prompts: [] }
 }
 
 fn book_of_run(db: State, member: Member, number: Int) -> RunBook {

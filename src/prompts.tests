@@ -1,15 +1,16 @@
 import calls { ExportCall }
 import tasks
 import test_tabs { BrowserTab, css }
-import server/scenarios { becomes_true, wait }
-import ../share/prompt_book { book_of, duet_book }
-import ../share/scene { cue_of }
+import server/scenarios { TestClient, becomes_true, wait }
+import ../share/prompt_book { Book, book_of, duet_book }
+import ../share/scene { cue_of, duet }
 import ../share/square { at, squares }
 import ./books { saved_book, with_book }
 import ./company { cast_in, Troupe }
 import ./history
 import ./main { play }
 import ./pencil
+import ./reading { figures, score_card, squares_with }
 import ./runs { on_stage, perform, stepping, tracks_of }
 import ./shows { revision }
 
@@ -211,5 +212,84 @@ test "in a run without a book, just the director is told why they can't prompt" 
       if has_book { "{reason} 3 actors. The book is for 2 actors." } else { "{reason} 2 actors." },
     ]
     expect show.ann.open_tab("/shows/{show.id}").count(css(".no-prompts")) == 0
+  })
+}
+
+// ## The solution
+
+fn solution_for(reader: TestClient, show: Troupe) -> Book {
+  Book { tracks: reader.send(Server.prompts.solution(show.id, 1)).performance.tracks }
+}
+
+test "a solution waits for the run's end and the director, and then is the whole company's" {
+  play(() => {
+    show = on_book()
+    showing = Server.prompts.show_solution(show.id, 1)
+    _ = show.dee.send(Server.shows.revise(show.id, revision(it => it.scenery.push(at("B1")))))
+    expect show.dee.send(showing) fails e and e.message.contains("once the run is over")
+    show.dee.send(Server.runs.stop(show.id, 1))
+    expect show.ann.send(showing) fails e and e.kind is :forbidden
+    expect solution_for(show.ann, show) fails e and e.kind is :forbidden
+
+    for _ in 0..2 { show.dee.send(showing) }
+    scenarios.kill()
+    scenarios.start([])
+    expect solution_for(show.ann, show) == duet_book()
+    expect show.ann.send(Server.prompts.solution(show.id, 1)).performance.scene == duet()
+    listed = show.ann.send(Server.history.list(show.id))
+    expect listed.map(run => "{run.ending.label}, {run.hit} of {run.cues}") == ["Stopped, 0 of 2"]
+
+    expect solution_for(cast_in(show.dee, show.id, "Cy"), show) == duet_book()
+    show.bo.send(Server.company.leave(show.id))
+    expect solution_for(show.bo, show) fails e and e.kind is :not_found
+  })
+}
+
+test "showing one run's solution doesn't show the next's" {
+  play(() => {
+    show = on_book()
+    perform(show, "B1 E2  C1 D2  B1 E2  A1 E2")
+    show.dee.send(Server.prompts.show_solution(show.id, 1))
+    show.dee.send(Server.runs.start(show.id))
+    show.dee.send(Server.runs.stop(show.id, 2))
+    expect show.ann.send(Server.prompts.solution(show.id, 2)) fails e and e.kind is :forbidden
+  })
+}
+
+test "a run without a book has no solution" with test_tabs {
+  play(() => {
+    show = outgrown()
+    show.dee.send(Server.runs.stop(show.id, 1))
+    expect show.dee.send(Server.prompts.show_solution(show.id, 1)) fails e
+      and e.message == "That run has no prompt book."
+    expect not show.dee.open_tab("/shows/{show.id}").is_visible("Show the solution")
+  })
+}
+
+test "the director is asked before showing the solution, at the curtain call or in the replay"
+    with test_tabs {
+  play(() => {
+    show = on_book()
+    address = "/shows/{show.id}{each("", "/runs/1")}"
+    (desk, tab) = (show.dee.open_tab(address), show.ann.open_tab(address))
+    expect not desk.is_visible("Show the solution")
+    _ = show.dee.send(Server.shows.revise(show.id, revision(it => it.scenery.push(at("B1")))))
+    show.dee.send(Server.runs.stop(show.id, 1))
+    wait(2s)
+    desk.click("Show the solution")
+    desk.click("Cancel")
+    wait(2s)
+    expect not tab.is_visible("See the solution") and not tab.is_visible("Show the solution")
+    desk.click("Show the solution")
+    desk.click("Show it")
+    expect becomes_true(2s, () => tab.is_visible("See the solution"))
+
+    tab.click("See the solution")
+    expect tab.is_visible("The solution to run 1, not what was played")
+    expect squares_with(tab, "scenery") == "C2"
+    tab.click("Look at beat 2")
+    expect tab.is_visible("Solution · Beat 2") and figures(tab, "actor") == "Ann on C1, Bo on D2"
+    tab.click("See what was played")
+    expect score_card(tab) == ["0 of 2 hit", "Not played", "Not played"]
   })
 }

@@ -152,6 +152,7 @@ fn runs_keep_their_book(before: State, after: State) -> Bool {
         and after.runs.has(key)
         and after.books.get(key.0) == now.sealed
         and now.prompts.is_empty()
+        and not now.is_shown
     })
 }
 
@@ -166,6 +167,16 @@ fn director_prompts(before: State, after: State, user_id: Str) -> Bool {
       and was.prompts.all(earlier => earlier.beat != added.beat)
       and not run.is_over()
       and not run.performance.is_played(added.beat)
+  })
+}
+
+fn director_shows_solution(before: State, after: State, user_id: Str) -> Bool {
+  after.run_books.all_changes(before.run_books, (key, old_book, new_book) => {
+    (some(was), some(now)) = (old_book, new_book) else return true
+    if now.is_shown == was.is_shown { return true }
+    now.is_shown
+      and before.is_directed_by(key.0, user_id)
+      and before.runs.get(key)?.is_over() == true
   })
 }
 

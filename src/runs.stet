@@ -23,6 +23,7 @@ pub data RunView {
   is_over: Bool,
   has_book: Bool = false,
   prompts: List<Prompt> = [],
+  has_solution: Bool = false,  // Whether the director has shown its book.
 }
 
 pub fn RunView.new(db: State, member: Member, number: Int) -> RunView {
@@ -46,6 +47,7 @@ pub fn RunView.new(db: State, member: Member, number: Int) -> RunView {
     is_over: run.is_over(),
     has_book: book is not none,
     prompts: book?.prompts else [],
+    has_solution: book?.is_shown == true,
   }
 }
 

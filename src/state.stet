@@ -103,7 +103,7 @@ pub fn Run.is_over(self) -> Bool {
 
 // The book that a run took as its curtain rose, and what the director has let out of it. It's kept
 // apart from the run, so that helping the company can't touch their steps.
-pub data RunBook { sealed: Private<SavedBook>, prompts: List<Prompt> = [] }
+pub data RunBook { sealed: Private<SavedBook>, prompts: List<Prompt> = [], is_shown: Bool = false }
 
 pub data Route { run_number: Int, squares: Track }
 
@@ -249,6 +249,12 @@ pub State is saved_state.Stored {
       director_prompts(before, after, user_id),
     )
     proved require kept_prompts
+
+    kept_solutions = tx.keeps_rule(
+      "only the director shows a solution, once its run is over, and for good",
+      director_shows_solution(before, after, user_id),
+    )
+    proved require kept_solutions
 
     kept_routes = tx.keeps_rule(
       "only the cast pencils, each their own route",

@@ -29,6 +29,8 @@ fn taken_book(beats: [CueBeat]) -> RunBook {
   }
 }
 
+fn shown(book: RunBook) -> RunBook { RunBook { ..book, is_shown: true } }
+
 fn psst() -> Private<Whisper> {
   Private("show", Whisper { text: "Psst", sent: Moment.epoch() })
 }
@@ -267,7 +269,7 @@ test "a run takes its show's book as the curtain rises, and keeps it" {
   rule = "a run takes its show's book as the curtain rises, and keeps it"
   (opening, other) = (run_of(["A1", "E1"]), RunBook { sealed: stored_book(other_book()) })
   expect starting(opening, book: none) == rule and starting(opening, book: other) == rule
-  expect starting(opening, book: taken_book([4])) == rule
+  expect starting(opening, book: each(taken_book([4]), shown(taken_book([])))) == rule
   expect refusal("dee", current => current.run_books.put(("show", 1), other)) == rule
   expect refusal("dee", current => current.run_books.remove(("show", 1))) == rule
   expect refusal("dee", current => current.run_books.put(("show", 3), taken_book([]))) == rule
@@ -312,6 +314,20 @@ test "only the director prompts, before a cue is played, and a prompt is final" 
   var later = mid_run()
   later.runs.put(("show", 2), run_of(["A1 B1 C1", "E1 E2 D2"]))
   expect prompting("dee", 2, [4, 2], before: later) == rule
+}
+
+test "only the director shows a solution, once its run is over, and for good" {
+  rule = "only the director shows a solution, once its run is over, and for good"
+  user_id = each("dee", "ann", "mal")
+  expect refusal(user_id, current => current.run_books.put(("show", 1), shown(taken_book([]))))
+    == if user_id == "dee" { none } else { rule }
+  expect refusal("dee", current => current.run_books.put(("show", 2), shown(taken_book([4]))))
+    == rule
+
+  var before = mid_run()
+  before.run_books.put(("show", 1), shown(taken_book([])))
+  expect refusal_from(before, "dee", current => current.run_books.put(("show", 1), taken_book([])))
+    == rule
 }
 
 // ## Whispers

@@ -1,5 +1,6 @@
-// Where the director replays the prompt book.
+// Where the director replays the prompt book, and the company a run's solution.
 import ../../src/books
+import ../../src/prompts
 import ../../src/runs { RunView }
 import ../../src/shows
 import ./rehearsal { with_understudies }
@@ -30,4 +31,12 @@ view BookScreen(id: Text) at "/shows/{id}/book" in ShowLayout {
       <p>"Hit every cue in a rehearsal and keep it, or improvise a scene, which brings its own."</p>
     </div>
   }
+}
+
+view SolutionScreen(id: Text, number: Int) at "/shows/{id}/runs/{number}/solution" in ShowLayout {
+  live solution = await Server.prompts.solution(id, number)
+
+  <Replay run={@solution} title="The solution to run {number}, not what was played" billing="Solution">
+    <a class="button" href="/shows/{id}/runs/{number}">"See what was played"</a>
+  </Replay>
 }

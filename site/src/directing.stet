@@ -48,6 +48,24 @@ pub view PromptButton(id: Text, number: Int, cue: Cue) {
   </button>
 }
 
+// The director can show the solution to a run that's over, and then anyone can open it.
+pub view SolutionButton(show: Playbill, run: RunView) {
+  action show_solution() {
+    skip if running
+
+    detail = "The whole company will be able to replay this run's prompt book, and that's final."
+    if await dialog.confirm("Show the solution?", detail, accept: "Show it") {
+      await Server.prompts.show_solution(show.id, run.number)
+    }
+  }
+
+  if run.has_solution {
+    <a class="button" href="/shows/{show.id}/runs/{run.number}/solution">"See the solution"</a>
+  } else if show.is_director and run.has_book and run.is_over {
+    <button on.click={show_solution()}>"Show the solution"</button>
+  }
+}
+
 // The show's book may have changed since the curtain rose, so this speaks of each in turn.
 pub view WhyNoPrompts(show: Playbill, run: RunView) {
   <small class="muted no-prompts">

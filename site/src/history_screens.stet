@@ -2,6 +2,8 @@
 import extra/data_table
 import widgets/relative_time { RelativeTime }
 import ../../src/history
+import ../../src/shows
+import ./directing { SolutionButton }
 import ./replay { Replay }
 import ./show_layout { ShowLayout }
 
@@ -41,7 +43,8 @@ view RunsScreen(id: Text) at "/shows/{id}/runs" in ShowLayout {
 }
 
 view ReplayScreen(id: Text, number: Int) at "/shows/{id}/runs/{number}" in ShowLayout {
+  live show = await Server.shows.playbill(id)
   live run = await Server.history.replay(id, number)
 
-  <Replay run={@run} title="Run {number}"/>
+  <Replay run={@run} title="Run {number}"><SolutionButton show={@show} run={@run}/></Replay>
 }

@@ -9,7 +9,7 @@ import ../../src/runs { RunView }
 import ../../src/shows { Playbill }
 import ./acting { ActorPrompt, pencilling }
 import ./book_status { BookStatus }
-import ./directing { DirectorButtons, PromptButton, StartButton, WhyNoPrompts }
+import ./directing { DirectorButtons, PromptButton, SolutionButton, StartButton, WhyNoPrompts }
 import ./figures { Costume, Legend }
 import ./run_stage { RunStage, ScoreCard, viewing }
 
@@ -40,6 +40,7 @@ pub view LiveRun(show: Playbill, saved: RunView, on.move_on) {
           <CurtainCall played={@run.performance}>
             if @run.performance.scene == show.scene { <BookStatus show={show}/> }
           </CurtainCall>
+          <SolutionButton show={show} run={@run}/>
           if @run.performance.scene != show.scene {
             <button class="primary" on.click={on.move_on()}>"See the next scene"</button>
           } else if show.is_director {

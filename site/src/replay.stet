@@ -4,8 +4,9 @@ import ../../src/runs { RunView }
 import ./figures { Costume, Legend }
 import ./run_stage { RunStage, ScoreCard, viewing }
 
-// `billing` goes on the stage's plaque, for steps that the company didn't play.
-pub view Replay(run: RunView, title: Str, billing: Str? = none) {
+// `billing` goes on the stage's plaque, for steps that the company didn't play. `children` go
+// beside the Replay button.
+pub view Replay(run: RunView, title: Str, billing: Str? = none, children: view()) {
   live shown = viewing(run)
 
   action play_back() {
@@ -33,6 +34,7 @@ pub view Replay(run: RunView, title: Str, billing: Str? = none) {
             }
           </div>
         </div>
+        children()
         <button class="primary" on.click={play_back()}><Icon name={icons.play}/>"Replay"</button>
       </div>
       <Legend has_me={run.my_part is not none}/>
