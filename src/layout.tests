@@ -267,3 +267,39 @@ test "a prompt's lines fit with the widest names, and so do the book and the lis
     }
   })
 }
+
+// ## The editor
+
+fn is_in_sight(tab: BrowserTab, part: Str) -> Bool {
+  tab.bounding_boxes(part).all(box => box.y >= 0.0 and box.y + box.height <= 800.0)
+}
+
+fn shows_saving(tab: BrowserTab) -> Bool {
+  is_in_sight(tab, css("button", text: "Save the scene"))
+    and is_in_sight(tab, css(".alert", text: "The prompt book won't fit this scene."))
+}
+
+test "Save and the book's warning show without scrolling, despite eight cues" with test_tabs {
+  set_time_limit(2m)
+  play(() => {
+    (id, dee) = fully_prompted(8, "")
+    tab = dee.open_tab("/shows/{id}/scene")
+    tab.click("Scenery")
+    pick(tab, "A2")
+    expect shows_saving(tab)
+
+    // The cue's fields have to be scrolled to.
+    tab.click("Cue name")
+    wait(2s)
+    expect shows_saving(tab)
+
+    // A save that's refused says why where it can be read.
+    pick(tab, "A1 B1 C1 B2 C2")
+    wait(2s)
+    tab.reload()
+    wait(2s)
+    tab.click("Save the scene")
+    wait(2s)
+    expect is_in_sight(tab, css(".form-error", text: "“Step down” needs at least one mark."))
+  })
+}

@@ -144,19 +144,21 @@ view SceneEditor(show: Playbill, saved_book: Book?) {
         />
       </section>
       <drafts.Autosave name="scene"/>
-      if @loses_book { <p class="alert warning">"The prompt book won't fit this scene."</p> }
-      <div class="row">
-        <button class="primary">"Save the scene"</button>
-        <button
-          type="button"
-          class="ghost"
-          on.click={
-            form.reset()
-            router.push("/shows/{show.id}")
-          }
-        >
-          "Cancel"
-        </button>
+      <div class="stack saving">
+        if @loses_book { <p class="alert warning">"The prompt book won't fit this scene."</p> }
+        <div class="row">
+          <button class="primary">"Save the scene"</button>
+          <button
+            type="button"
+            class="ghost"
+            on.click={
+              form.reset()
+              router.push("/shows/{show.id}")
+            }
+          >
+            "Cancel"
+          </button>
+        </div>
       </div>
     </aside>
   </form>
