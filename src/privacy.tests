@@ -1,11 +1,14 @@
 import server/scenarios { TestClient, anonymous }
 import server/two_worlds
-import ../share/scene { duet }
+import ../share/prompt_book { book_of }
+import ../share/scene { cue_of, duet }
 import ../share/square { at, squares }
 import ./account { joined, signed_in }
-import ./company { cast_in, Troupe }
+import ./books
+import ./company { cast_in, Troupe, troupe }
 import ./main { play }
-import ./runs { on_stage }
+import ./prompts
+import ./runs { on_stage, perform }
 import ./shows { revision }
 
 with scenarios
@@ -60,6 +63,9 @@ fn pry(person: TestClient, id: Str, number: Int) {
   _ = person.post_call(Server.pencil.draw(id, number, squares("A1 B1")))
   _ = person.post_call(Server.runs.step(id, number, 1, at("B1")))
   _ = person.post_call(Server.runs.call_beat(id, number, 1))
+  _ = person.post_call(Server.prompts.give(id, number, 2))
+  _ = person.post_call(Server.prompts.show_solution(id, number))
+  _ = person.post_call(Server.prompts.solution(id, number))
 }
 
 test "someone who has left or been dismissed can't tell what the company does next" {
@@ -110,5 +116,38 @@ test "no actor, past or present, can learn a renewed code" {
     })
 
     for actor in actors { pry(actor, show.id, 2) }
+  })
+}
+
+// The two books fill "Bow" alike. They differ in their length, and in who fills "Meet".
+test "an actor can't tell one book from another, beyond the prompts that they're given" {
+  set_time_limit(5m)
+  two_worlds.run(play, worlds => {
+    show = troupe()
+    loose = revision(it => {
+      it.cues = [cue_of("Meet", 2, "C1"), cue_of("Bow", 6, "A2 E2")]
+    })
+
+    _ = show.dee.send(Server.shows.revise(show.id, loose))
+    show.dee.send(Server.company.renew_code(show.id))
+    _ = worlds.secretly_either(
+      owner: show.dee,
+      outsiders: [show.ann, show.bo],
+      () => show.dee.post_call(Server.books.keep(show.id, book_of([
+        "A1 B1 C1 B1 A1 A2 A2",
+        "E1 E2",
+      ]))),
+      () => show.dee.post_call(Server.books.keep(show.id, book_of(["A1 A2", "E1 D1 C1 D1 D2 E2"]))),
+    )
+
+    for number in [1, 2] {
+      show.dee.send(Server.runs.start(show.id))
+      show.dee.send(Server.prompts.give(show.id, number, 6))
+      perform(show, "A2 E2")
+      show.ann.send(Server.pencil.draw(show.id, number, squares("A1 A2 A3")))
+      show.bo.send(Server.pencil.draw(show.id, number, squares("E1 E2 E3")))
+      if number == 1 { show.dee.send(Server.runs.stop(show.id, 1)) }
+      for actor in [copy show.ann, copy show.bo] { pry(actor, show.id, number) }
+    }
   })
 }
