@@ -1,5 +1,5 @@
 // A prompt says who fills each of a cue's marks in the book, and gives away nothing else of it.
-import ./performance { end_of, Performance, shadow_delay, shadow_on }
+import ./performance { end_of, Performance, shadow_delay, shadow_on, Track }
 import ./scene { Cue, CueBeat }
 import ./square { Square }
 
@@ -10,7 +10,24 @@ pub data Prompt { beat: CueBeat, fillers: List<Filler> }
 
 // `solution` is a book's performance.
 pub fn Prompt.new(solution: Performance, cue: Cue) -> Prompt {
+  claim result.beat == cue.beat and result.fillers.size == cue.marks.size
+  claim every index, filler in result.fillers {
+    filler.mark == cue.marks[index] and filler.is_true_of(solution.tracks, cue.beat)
+  }
+
   Prompt { beat: cue.beat, fillers: cue.marks.map(mark => filler_of(solution, mark, cue.beat)) }
+}
+
+// A shadow is only named where no actor stands.
+spec fn Filler.is_true_of(self, tracks: [Track], beat: Int) -> Bool {
+  @actor < tracks.size
+    and if @is_shadow {
+      beat >= 2
+        and tracks[@actor].get(beat - 2) == @mark
+        and every track in tracks { track.get(beat) != @mark }
+    } else {
+      tracks[@actor].get(beat) == @mark
+    }
 }
 
 fn filler_of(solution: Performance, mark: Square, beat: CueBeat) -> Filler {

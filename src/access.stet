@@ -107,6 +107,8 @@ pub fn Member.solution(self, db: State, number: Int) -> Book? {
 
 // How many actors the show's book is for, which is all that an actor may know of it.
 pub fn Member.book_actors(self, db: State) -> Size? {
+  claim result == db.book_of(@show_id)?.tracks.size
+
   stored = try db.books.get(@show_id)
   stored.read(private_rows.read_as(@show_id))?.book.tracks.size
 }

@@ -25,7 +25,7 @@ export mutation keep(user: User, edit db: State, id: Text, book: Book) {
   claim if (old db.shows.row(id)) is some(saved)
       and saved.director_id == user.id
       and book.fitted_to(saved.scene) is some(kept) {
-    succeeds and db.books.row(id) == Private(id, SavedBook { book: kept })
+    succeeds and db.book_of(id) == kept
   } else {
     fails and identical(db, old db)
   }

@@ -251,8 +251,11 @@ test "an improvised scene brings its book, even after a reload and an edit" with
   play(() => {
     show = if each(true, false) { with_book() } else { troupe() }
     desk = show.dee.open_tab("/shows/{show.id}/scene")
-    desk.click("Fiendish")
-    wait(2s)
+    for level in ["Gentle", "Fiendish"] {
+      desk.click(level)
+      wait(2s)
+    }
+
     desk.reload()
     wait(2s)
     desk.type("Cue name", "Curtsy")

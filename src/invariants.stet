@@ -17,8 +17,9 @@ fn rows_have_a_show(before: State, after: State) -> Bool {
     and after.books.all_changes(before.books, (show_id, _, book) => {
       book is none or (book?.owner == show_id and after.shows.has(show_id))
     })
-    and after.run_books.all_changes(before.run_books, (key, _, book) => {
-      book is none or (book?.sealed.owner == key.0 and after.shows.has(key.0))
+    and after.run_books.all_changes(before.run_books, (key, old_book, new_book) => {
+      owner = new_book?.sealed.owner else return true
+      (owner == key.0 or owner == old_book?.sealed.owner) and after.shows.has(key.0)
     })
 }
 
@@ -47,8 +48,8 @@ fn books_win(before: State, after: State) -> Bool {
 }
 
 fn State.has_losing_book(self, show_id: Str) -> Bool {
-  (some(show), some(book)) = (@shows.get(show_id), unsealed(@books.get(show_id))) else return false
-  not book.wins(show.scene)
+  show = @shows.get(show_id) else return false
+  unsealed(show_id, @books.get(show_id)) is some(book) and not book.wins(show.scene)
 }
 
 // ## Runs that are going

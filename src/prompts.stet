@@ -10,6 +10,22 @@ import ./state { RunBook, State }
 // Prompts the cue that's on this beat.
 export mutation give(user: User, edit db: State, id: Text, number: Int, beat: Int) {
   claim identical(db, State { ..old db, run_books: db.run_books })  // It touches no run or route.
+  claim if (old db.shows.row(id))?.director_id == user.id
+      and runs.going_run(old db, id, number) is some(run)
+      and (old db.run_books.row((id, number))) is some(was)
+      and run.performance.scene.cue_on(beat) is some(due)
+      and not run.performance.is_played(beat) {
+    succeeds
+      and if was.prompts.any(given => given.beat == beat) {
+        identical(db, old db)
+      } else {
+        was.book(id) is some(kept)
+          and db.run_books.row((id, number))?.prompts
+            == was.prompts + [Prompt(kept.performed(run.performance.scene), due)]
+      }
+  } else {
+    fails
+  }
 
   director = access.director(db, user, id)
   played = runs.run_in_play(db, director, number).performance
@@ -25,6 +41,11 @@ export mutation give(user: User, edit db: State, id: Text, number: Int, beat: In
 
 export mutation show_solution(user: User, edit db: State, id: Text, number: Int) {
   claim identical(db, State { ..old db, run_books: db.run_books })
+  claim succeeds
+    == ((old db.shows.row(id))?.director_id == user.id
+      and (old db.runs.row((id, number)))?.is_over() == true
+      and (old db.run_books.row((id, number))) is not none)
+  claim if succeeds { db.run_books.row((id, number))?.is_shown == true }
 
   director = access.director(db, user, id)
   if not director.run(db, number).is_over() {

@@ -56,7 +56,7 @@ fn director_changes_book(before: State, after: State, user_id: Str) -> Bool {
     before.is_directed_by(show_id, user_id)
       or after.is_directed_by(show_id, user_id)
       or (old_book is none
-        and unsealed(new_book) is some(book)
+        and unsealed(show_id, new_book) is some(book)
         and was_just_played(book, show_id, before, after))
   })
 }
@@ -143,17 +143,22 @@ fn routes_are_own(before: State, after: State, user_id: Str) -> Bool {
 fn runs_keep_their_book(before: State, after: State) -> Bool {
   after.runs.all_changes(before.runs, (key, old_run, new_run) => {
     (none, some(run)) = (old_run, new_run) else return true
-    after.run_books.has(key) == (unsealed(after.books.get(key.0))?.tracks.size == run.cast.size)
+    after.run_books.has(key) or not after.has_book_for(key.0, run)
   })
     and after.run_books.all_changes(before.run_books, (key, old_book, new_book) => {
       now = new_book else return not after.shows.has(key.0)
       if old_book is some(was) { return now.sealed == was.sealed }
       not before.runs.has(key)
-        and after.runs.has(key)
+        and after.runs.get(key) is some(run)
+        and after.has_book_for(key.0, run)
         and after.books.get(key.0) == now.sealed
         and now.prompts.is_empty()
         and not now.is_shown
     })
+}
+
+fn State.has_book_for(self, show_id: Str, run: Run) -> Bool {
+  unsealed(show_id, @books.get(show_id))?.tracks.size == run.cast.size
 }
 
 fn director_prompts(before: State, after: State, user_id: Str) -> Bool {

@@ -89,6 +89,7 @@ export mutation create(
       and (book is none or book?.fitted_to(scene) is not none))
   claim if succeeds {
     db.shows.row(result) == Show { title, director_id: user.id, scene }
+      and db.book_of(result) == book?.fitted_to(scene)
   }
 
   if db.shows.count_by(it => it.director, user.id) >= max_directed {
@@ -97,7 +98,7 @@ export mutation create(
 
   id = tx.new_id()
   db.shows.insert(id, Show { title, director_id: user.id, scene })
-  if book is some(steps) { books.set(edit db, id, books.fitted(steps, scene)) }
+  books.set(edit db, id, book.map(steps => books.fitted(steps, scene)))
   company.issue_code(edit db, edit tx, id)
   id
 }
@@ -108,6 +109,13 @@ pub data Script { title: Title, scene: Scene, new_book: Book? = none }
 
 // A run that's under way keeps the scene that it began with.
 export mutation revise(user: User, edit db: State, id: Text, change: Edit<Script>) -> Script {
+  claim if succeeds {
+    any Edit<Script>.over(_, _, _) returned typed {
+      db.shows.row(id)?.scene == result.scene
+        and db.book_of(id) == (typed.new_book else (old db).book_of(id))?.fitted_to(result.scene)
+    }
+  }
+
   director = access.director(db, user, id)
   show = director.show
   var revised = change.over(Script { title: show.title, scene: show.scene })

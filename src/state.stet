@@ -134,10 +134,15 @@ pub State is store.Tables
 pub fn State.run_count(self, show_id: Str) -> Int { @runs.count_under(show_id) }
 
 // This is for the rules alone. An export gets a book from access.stet.
-fn unsealed(stored: Private<SavedBook>?) -> Book? {
+fn unsealed(show_id: Str, stored: Private<SavedBook>?) -> Book? {
   sealed = try stored
-  sealed.read(private_rows.read_as(sealed.owner))?.book
+  sealed.read(private_rows.read_as(show_id))?.book
 }
+
+// For claims to say what's in a book.
+pub spec fn State.book_of(self, show_id: Text) -> Book? { unsealed(show_id, @books.row(show_id)) }
+
+pub spec fn RunBook.book(self, show_id: Text) -> Book? { unsealed(show_id, @sealed) }
 
 pub const database = saved_state.Database<State>.new()
 

@@ -410,6 +410,10 @@ test "each row belongs to a show" {
   expect refusal("dee", current => current.invitations.put("show", invitation)) == rule
   book = Private("other", SavedBook { book: duet_book() })
   expect refusal("dee", current => current.books.put("show", book)) == rule
+
+  var stored = mid_run()
+  stored.run_books.put(("show", 1), RunBook { sealed: book })
+  expect rows_have_a_show(State {}, mid_run()) and not rows_have_a_show(State {}, stored)
 }
 
 // In a change, other rules refuse these first. A start only has the invariants.

@@ -36,7 +36,11 @@ view BookScreen(id: Text) at "/shows/{id}/book" in ShowLayout {
 view SolutionScreen(id: Text, number: Int) at "/shows/{id}/runs/{number}/solution" in ShowLayout {
   live solution = await Server.prompts.solution(id, number)
 
-  <Replay run={@solution} title="The solution to run {number}, not what was played" billing="Solution">
+  <Replay
+    run={@solution}
+    title="The solution to run {number}, not what was played"
+    billing="Solution"
+  >
     <a class="button" href="/shows/{id}/runs/{number}">"See what was played"</a>
   </Replay>
 }

@@ -57,7 +57,13 @@ pub fn with_understudies(names: List<Text>, part_count: Size) -> List<Text> {
 
 // Understudies play the parts that `names` doesn't cover. `children` go under the cues, and
 // `ovation` is drawn once every cue has been hit.
-pub view Rehearsal(scene: Scene, names: List<Text>, me: Size? = none, ovation: view(Book), children: view()) {
+pub view Rehearsal(
+  scene: Scene,
+  names: List<Text>,
+  me: Size? = none,
+  ovation: view(Book),
+  children: view(),
+) {
   var moments: List<Performance> = []  // The performance after each step.
   var preferred: Size = 0
 

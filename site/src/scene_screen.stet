@@ -145,7 +145,9 @@ view SceneEditor(show: Playbill, saved_book: Book?) {
       </section>
       <drafts.Autosave name="scene"/>
       <div class="stack saving">
-        if @loses_book { <p class="alert warning">"The prompt book won't fit this scene."</p> }
+        if @loses_book {
+          <p class="alert warning">"The prompt book won't fit this scene."</p>
+        }
         <div class="row">
           <button class="primary">"Save the scene"</button>
           <button

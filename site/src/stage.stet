@@ -40,12 +40,22 @@ pub view Stage(
           if scene.scenery.has(place) { <Prop place={place}/> }
           if is_mark and cue is some(shown) {
             <span class="due">
-              <Tag word="beat" beat={shown.beat} filler={filler_on(place, shown, prompts)} cast={cast}/>
+              <Tag
+                word="beat"
+                beat={shown.beat}
+                filler={filler_on(place, shown, prompts)}
+                cast={cast}
+              />
             </span>
           }
           if @later_cue is some(later) and later.marks.has(place) {
             <span class="chalk">
-              <Tag word="then" beat={later.beat} filler={filler_on(place, later, prompts)} cast={cast}/>
+              <Tag
+                word="then"
+                beat={later.beat}
+                filler={filler_on(place, later, prompts)}
+                cast={cast}
+              />
             </span>
           }
         </button>
