@@ -61,7 +61,7 @@ None.
 - An improvised scene brings its book when it's saved, even after a reload, and Cancel keeps the old one. Saving an edited scene keeps its book exactly when that still wins, and the editor warns before a save that would lose it. Once a scene is improvised, the old book no longer counts as its book.
 - The green room, a rehearsal and the list of shows say "Can be won with 2 actors" or "No prompt book yet". So does a curtain call, while its scene is still the show's. A scene without a book can be run.
 - While a run with a book is going, the director can prompt any cue whose beat hasn't been played, and isn't asked first. The company then reads who fills each mark in the book, which is the actor if a shadow is there too. Prompting a cue twice counts once. Prompts stay in the run's replay, and the list of runs counts them. In a run without a book, the director is told why they can't prompt.
-- A prompt's labels are on its cue's marks whenever the stage shows those, as the cue at hand or as the one after. A shadow's label is dark, and leans. Once a run has a prompt, very small squares grow taller to make room.
+- A prompt's labels are on its cue's marks whenever the stage shows those, as the cue at hand or as the one after. A label takes the place of its tag's word, and on a small square the cue at hand has just the label. A shadow's label is dark, and leans. Once a run has a prompt, very small squares grow taller to make room.
 - Until its cue is played, a prompt's line adds "too late" once that actor's committed steps leave them no way to do just what it says, even with the stage to themselves. Each line is judged by itself, and a stopped run's stay as they were.
 - Once a run with a book is over, even if it was stopped, the director can show its solution, and is asked first. From then on the whole company, including anyone who joins later, can replay it from the run's curtain call or its replay.
-- In the editor, "Save the scene" and the book's warning fit a window of 1280 by 800, even with eight cues.
+- In the editor, "Save the scene" and the book's warning fit a window of 1280 by 800, even with eight cues. In any wide window they stay at its foot, as does the reason that a save is refused.

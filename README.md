@@ -2,7 +2,7 @@
 
 A cooperative stage puzzle. Each actor's shadow repeats their steps two beats late, and the company has to get an actor or a shadow onto every mark of each cue, on its exact beat.
 
-A director sets out a stage and its cues, or has the app improvise a scene that can be solved, and sends friends a code. The actors pencil routes that everyone can see, preview where the shadows will fall on any beat, whisper, and commit one step a beat. Runs are scored and can be replayed. Anyone can rehearse alone, and /practice needs no account. NOTES.md has the rules.
+A director sets out a stage and its cues, or has the app improvise a scene that can be solved, and sends friends a code. The actors pencil routes that everyone can see, preview where the shadows will fall on any beat, whisper, and commit one step a beat. Runs are scored and can be replayed. A show's prompt book is a way to win its scene, from which the director can prompt a cue, or show the solution afterward. Anyone can rehearse alone, and /practice needs no account. NOTES.md has the rules.
 
     stet run --watch    # serves it at http://127.0.0.1:8081, and prints the code that it would mail you
     stet test           # runs the tests; both commands need Node 22.15 or later
@@ -20,6 +20,11 @@ Of the preview, in share/forecast.stet and clashes.stet:
 - If everyone keeps to their route and then stands still, each shadow falls where it was forecast, and a cue is hit exactly when all of its marks were forecast to be filled.
 - The warning names the first beat on which two actors need one square, or some are all waiting for each other. If two need one square on that beat, it has two such actors and their square. Otherwise it has just those who'd be stuck, in cast order. With no warning, someone's next pencilled step is always accepted, until the run ends.
 
+Of the prompt book, in share/prompt_book.stet and prompt.stet:
+- A book is judged to win exactly when its actors start on the first entrances, go a step at a time on open floor, never clash, and hit every cue, with no steps past the last. However far a run has followed such a book, someone's next step in it is accepted, until the run ends with every cue hit.
+- Fitting a book to a scene drops just the steps past the last cue, and only gives a book that wins. One that wins already is left as it is.
+- A prompt names, for each of its cue's marks, someone who fills it in the book, and a shadow only where no actor stands. When a line is too late is only tested.
+
 Of the page's logic, in site/src/labels.stet and scene_edits.stet:
 - Each actor in a cast gets a different label. That it's short is only tested.
 - With up to six entrances on the stage, shrinking it and growing it straight back gives the same scene. That the page keeps it, through other edits and reloads, is only tested.
@@ -27,14 +32,18 @@ Of the page's logic, in site/src/labels.stet and scene_edits.stet:
 Of every mutation, including any that's added later, in src/rules.stet and invariants.stet:
 - A run opens with its show's scene and cast, with each actor on their own entrance. Actors keep the order that they joined in, and nobody joins twice.
 - A show has one run going at a time, and none goes on without one of its actors.
-- A committed step is final, and a run's scene and cast are fixed. A run that's over doesn't change. Runs go only when their whole show is closed, which leaves none of its runs, routes, whispers or code.
+- A committed step is final, and a run's scene and cast are fixed. A run that's over doesn't change. Runs go only when their whole show is closed, which leaves none of its runs, routes, books, whispers or code.
 - Only an actor moves themselves or pencils their route. A director can only have them stand still.
 - Only the director edits or closes a show, issues its code, dismisses an actor or starts a run. A run is stopped only by them, or by one of its actors leaving.
+- A show's book always wins its scene as it's saved. Only the director changes it, except that a show with none can get the steps that one of its runs has just played in that scene.
+- A run takes its show's book as it opens, exactly when that's for as many actors as it has, and keeps it. Only the director prompts, once for each beat, while the run is going and before that beat is played. Only they show the solution, once it's over. Neither is taken back.
 - Nobody is put in a cast by someone else, and only the company whispers, each from their own account.
 - Nobody starts a show while they direct 20, no show gets a run after its 200th, and its whispers don't grow past 100. Someone else's whisper goes only with its show, or as its oldest with 100 left.
 
 Of today's exports, in their own files and src/privacy.stet:
 - The server accepts an actor's step exactly when the game does, and saves that square for that actor. It also accepts just the valid requests to create a show, start or stop a run, call a beat, pencil, whisper or leave.
+- A book is kept exactly when the director sends one that fits the saved scene, and a refusal changes nothing. A new show gets the book that it brings. A revised scene gets the book that it brings, or else the one that it had, fitted to it, and has none if that doesn't win.
+- The server accepts just the valid requests to prompt or to show a solution, and saves the prompt that the run's own book gives. Neither changes any run or route.
 - A dismissal is accepted exactly when the director asks, even if that actor has already left. It leaves them out, keeps the rest of the cast, and issues a code.
 - Joining takes a code whose hash is on file for that show, and is then refused only if the cast is full.
 - A pencilled route takes no step. The server's view of a run has its saved steps, and each route for as long as it fits. Which run's view a query sends is only tested.
@@ -42,6 +51,7 @@ Of today's exports, in their own files and src/privacy.stet:
 - Anyone who isn't in a company now, including a former actor or an admin, gets one fixed refusal from each export that takes a show's id, whether or not the show exists. Their list of shows leaves it out.
 - No two people on a show's roster have one name, and its director's isn't numbered. Only the roster, someone's own top bar and the staff's list call `account.name_of`.
 - A saved whisper is only opened for its show's company, and a saved invitation code for its director. That doesn't cover a copy of either, or the code's hash.
+- A saved book is only opened for its show's director, to count its actors, as a solution that has been shown, or by the store's rules. That doesn't cover a copy, such as a prompt.
 
 ### Where the proofs stop
 - They're about calls that return, and don't rule out a panic. They trust Stet's store, and its word for who is signed in.
@@ -51,20 +61,22 @@ Of today's exports, in their own files and src/privacy.stet:
 
 ## What's checked at run time
 - That only staff set someone else's name. This isn't proved.
-- That each run that's saved is fair, and each scene can be played.
-- When a new build starts, that the rows already on the disk each belong to a show, and that only a show's latest run is going, with all of its actors. It won't start otherwise.
+- That each run that's saved is fair, and each scene can be played. A book is judged on each save too, which is how the proved rule about it is kept.
+- When a new build starts, that the rows already on the disk each belong to a show, that each show's book wins, and that only a show's latest run is going, with all of its actors. It won't start otherwise.
 
 ## What's only tested
 - That a renewed code differs from the old one, which stops working, and that no actor, past or present, can learn it.
 - That the other exports, such as looking up a code, tell a stranger, an admin, a visitor or a former actor nothing of a show's scene, runs, routes or whispers.
 - That valid requests to revise or close a show or renew its code are accepted, that a member's list has all of their shows, and that the latest 100 whispers are shown.
 - That a roster has everyone whom its show names, that it numbers namesakes in order and ignores extra spaces, and that each query gives the right person's name. **Lookalike letters aren't caught,** and nor are invisible characters other than spaces. So the director's whispers also have a mark, which goes by their account.
-- The scores and endings in the list of runs, and the limits on a stage's size and a cue's beat.
-- That improvised scenes can be solved, and the editor's warnings. That routes with a warning really can't be played is tested for casts of 1 to 6.
+- That an actor is sent the same for two different books, beyond the prompts that they're given. An improvised scene and its book come from one 62-bit seed, which isn't sent, but the generator isn't a cryptographic one.
+- That a winning run does become the book, that no book which could be played is judged to lose, and that each query sends the right number of actors, prompts and solution. "Too late" is compared with trying every way to go on.
+- The scores, endings and counts of prompts in the list of runs, and the limits on a stage's size and a cue's beat.
+- That improvised scenes can be solved and bring their books, and the editor's warnings. That routes with a warning really can't be played is tested for casts of 1 to 6.
 - Accounts, races, lost replies, screens that are behind, crashes and restarts.
-- Everything that the page shows, and that it asks before a director's or a leaver's final actions, takes one step for a double press, and keeps a half-typed whisper or a half-set scene.
+- Everything that the page shows, and that it asks before a director's or a leaver's final actions other than a prompt, takes one step for a double press, and keeps a half-typed whisper or a half-set scene.
 - That a dismissal's question stays until it's answered, that a pasted link works as its code does, and that saving a scene keeps just what's on its stage.
-- In Chromium, that the longest names fit, that no tag covers a figure or a square's name, and that a run's controls show without scrolling.
+- In Chromium, that the longest names fit, that no tag covers a figure or a square's name, that prompts can be read on a phone, and that a run's controls and the editor's Save show without scrolling.
 
 ## Finding your way
 - share/ has the game, which both sides use. src/ is the server: start at state.stet, rules.stet and access.stet. site/src/ is the page: start at live_run.stet.
@@ -75,11 +87,11 @@ Of today's exports, in their own files and src/privacy.stet:
 ## Putting it online
 Stet's pages are experimental, and `stet doc KNOWN.pages` lists their known bugs.
 
-**Many accounts could fill the server.** Anyone may sign up, and staff can't close their shows. The limits on shows, runs and whispers only bound each account, to about 40 MB with the largest scenes. To have staff invite everyone instead, see share/joining.stet.
+**Many accounts could fill the server.** Anyone may sign up, and staff can't close their shows. The limits on shows, runs and whispers only bound each account, to about 50 MB with the largest scenes. To have staff invite everyone instead, see share/joining.stet.
 
 For a hosting service, run `stet release --verify --target x86_64-linux-gnu` and then `stet deploy docker`, which adds a Dockerfile and out/backup. Ship everything in out/, and give it these settings. `stet doc DEPLOY BACKUPS` has the rest.
 - HOST=0.0.0.0 serves other machines, and PORT is 8080 by default. HOSTS lists the names that people call it by, separated by commas, such as notes.example.com or a router's nas.lan or nas.fritz.box. The server refuses any other, apart from an address or a local name such as localhost.
 - STET_BEHIND_PROXY=https says that a proxy in front of it handles TLS. With no proxy, as on a local network, set it to `none`. Passwords and cookies then travel unencrypted.
-- DATA is the folder that it saves in, which has to be on a disk that lasts. After the first start, set DATA_THERE=1, so that it won't start empty if that disk is missing. Back it up with `out/backup --from FOLDER --to NEW_FOLDER`, and never with cp. Take a backup before upgrading, since a build that doesn't number namesakes can't open what this one saves.
+- DATA is the folder that it saves in, which has to be on a disk that lasts. After the first start, set DATA_THERE=1, so that it won't start empty if that disk is missing. Back it up with `out/backup --from FOLDER --to NEW_FOLDER`, and never with cp. Take a backup before upgrading, since a build from before prompt books can't open what this one saves.
 - ADMIN_EMAIL and ADMIN_PASSWORD add an admin. Use an address that's yours, since its mail can reset the password. If no admin can sign in, a new address adds another.
 - SMTP is the mail relay's HOST:PORT, and SMTP_LOGIN is user:password@HOST if it needs a login. MAIL_FROM is the sender's address, and SITE_URL is where a mail's links lead. The built server starts without them, but nobody can create an account. To try it on your own machine, set SMTP=log, which prints the mail.
