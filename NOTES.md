@@ -1,7 +1,7 @@
 # Notes
 
 ## Open questions about the spec
-None.
+- **Should an actor's copy get a book that's still a secret?** The book is to go with a copy "wherever it can", but whoever makes a copy directs it, and could replay its book in the middle of the original's run. So the secret is kept, and an actor's copy only gets steps that the company has already seen. Otherwise it reads "No prompt book yet".
 
 ## Rules that must always hold
 ### The stage
@@ -21,6 +21,12 @@ None.
 - Nothing sent to an actor gives away a book, beyond its number of actors, the steps played, the prompts given and the solutions shown.
 - A prompt or a solution never moves an actor, pencils a route, or changes a run's score or ending. Neither can be taken back.
 - A run takes the show's book as the curtain rises, if that's for exactly as many actors as it has. Later changes don't reach it.
+
+### Copies
+- Copying a show changes nothing in the original.
+- A copy starts with exactly the scene that was saved, and with nobody in it but its director.
+- Only someone who is in a show's company now can copy it.
+- An actor's copy gives away no more of a book than anything else that they're sent.
 
 ### Who may see and do what
 - **A visitor** can create an account, sign in, and try the practice scene.
@@ -65,3 +71,6 @@ None.
 - Until its cue is played, a prompt's line adds "too late" once that actor's committed steps leave them no way to do just what it says, even with the stage to themselves. Each line is judged by itself, and a stopped run's stay as they were.
 - Once a run with a book is over, even if it was stopped, the director can show its solution, and is asked first. From then on the whole company, including anyone who joins later, can replay it from the run's curtain call or its replay.
 - In the editor, "Save the scene" and the book's warning fit a window of 1280 by 800, even with eight cues. In any wide window they stay at its foot, as does the reason that a save is refused.
+- Anyone in the company can copy a show from its Company screen, even during a run. The title starts as the show's own. They direct the copy, which counts toward their 20 shows, and has its own code and no cast, runs or whispers. A half-set scene doesn't count, and nor does an older one that a run is still playing. From then on the two shows are separate, whoever leaves or is dismissed.
+- The director's copy has the show's book. If the show has one, an actor's copy gets steps for as many actors that win the saved scene: the latest such solution that's been shown, or else the first such run that hit every cue. Those may differ from the show's book, which is never consulted. An actor is told this before they copy a show that has a book.
+- While a run has a prompt, the key under its stage says what an actor's tag and a shadow's mean. So does its replay's.
