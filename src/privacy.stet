@@ -7,11 +7,12 @@ import ../share/prompt_book { Book }
 import ../share/square { Square }
 import ./books
 import ./company
+import ./copies
 import ./history
 import ./pencil
 import ./prompts
 import ./runs
-import ./shows { Script }
+import ./shows { Script, Title }
 import ./state { State, WhisperText }
 import ./whispers
 
@@ -39,6 +40,7 @@ pub type Call =
   | prompt(number: Int, beat: Int)
   | show_solution(number: Int)
   | solution(number: Int)
+  | make_copy(Title)
 
 fn make_call(edit db: State, edit tx: Tx, user: User, id: Text, call: Call) {
   match call {
@@ -64,6 +66,7 @@ fn make_call(edit db: State, edit tx: Tx, user: User, id: Text, call: Call) {
     :prompt(number, beat) => prompts.give(user, edit db, id, number, beat)
     :show_solution(number) => prompts.show_solution(user, edit db, id, number)
     :solution(number) => _ = prompts.solution(user, db, id, number)
+    :make_copy(title) => _ = copies.make(user, edit db, edit tx, id, title)
   }
 }
 

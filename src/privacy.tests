@@ -17,7 +17,7 @@ const has_a_case = """
   company/code company/renew_code company/leave company/dismiss history/list history/replay
   pencil/draw runs/latest runs/start runs/step runs/call_beat runs/stop shows/playbill shows/revise
   shows/close whispers/recent whispers/send books/current books/keep prompts/give
-  prompts/show_solution prompts/solution
+  prompts/show_solution prompts/solution copies/make
   """
 
 const takes_no_show_id = """

@@ -5,6 +5,7 @@ import ./account
 import ./account_mail
 import ./books
 import ./company
+import ./copies
 import ./history
 import ./pencil
 import ./people
@@ -27,6 +28,7 @@ pub fn add(edit router: backend.Router) {
   account.add_routes(edit router)
   books.add_routes(edit router)
   company.add_routes(edit router)
+  copies.add_routes(edit router)
   history.add_routes(edit router)
   pencil.add_routes(edit router)
   people.add_routes(edit router)
