@@ -2,15 +2,15 @@ import calls { Edit }
 import tasks
 import test_tabs
 import server/scenarios { TestClient }
-import ../share/prompt_book { duet_book }
-import ../share/scene { duet, Scene }
-import ../share/square { at }
+import ../share/prompt_book { Book, book_of, duet_book }
+import ../share/scene { cue_of, duet, Scene }
+import ../share/square { at, squares }
 import ./account { joined, signed_in }
-import ./books { with_book }
+import ./books { saved_book, with_book }
 import ./company { cast_in, cast_of, Troupe, troupe }
 import ./history
 import ./main { play }
-import ./prompts { lines }
+import ./prompts { lines, on_book }
 import ./reading { book_status }
 import ./runs { on_stage, perform }
 import ./shows { revision, Script }
@@ -134,5 +134,91 @@ test "a copy that races a revision gets a scene with that scene's book" {
     expect statuses == [200, 200]
     copied = show.dee.send(Server.shows.mine())[0].show
     expect copied.title == "Dawn" and (copied.scene == duet()) == (copied.book_actors == 2)
+  })
+}
+
+// ## The book of an actor's copy
+
+fn book_of_anns_copy(show: Troupe) -> Book? {
+  show.ann.send(Server.books.current(copy_by(show.ann, show)))
+}
+
+// Another way to win the duet, in which Bo goes by D1.
+fn other_book() -> Book { book_of(["A1 B1 C1 B1 B2", "E1 D1 D2 E2 E2"]) }
+
+fn stop_and_show(show: Troupe, number: Int) {
+  show.dee.send(Server.runs.stop(show.id, number))
+  show.dee.send(Server.prompts.show_solution(show.id, number))
+}
+
+test "an actor's copy has no book while it's a secret, and has it once it's been shown" {
+  play(() => {
+    show = on_book()
+    for beat in [2, 4] { show.dee.send(Server.prompts.give(show.id, 1, beat)) }
+    expect book_of_anns_copy(show) is none
+    perform(show, "B1 E2  C1 D2  B1 E2  A1 E2")
+    expect book_of_anns_copy(show) is none
+    show.dee.send(Server.prompts.show_solution(show.id, 1))
+    expect book_of_anns_copy(show) == duet_book()
+  })
+}
+
+test "an actor's copy has the book that came from the company's first winning run" {
+  play(() => {
+    show = on_stage()
+    perform(show, "B1 E2  C1 D2  B1 E2  B2 E2")
+    show.dee.send(Server.runs.start(show.id))
+    perform(show, "B1 D1  C1 D2  B1 E2  B2 E2")
+    expect book_of_anns_copy(show) == duet_book() and saved_book(show) == duet_book()
+  })
+}
+
+test "an actor's copy has the steps that they've seen, and never a book that they haven't" {
+  play(() => {
+    show = on_book()
+    perform(show, "B1 D1  C1 D2  B1 E2  B2 E2")
+    expect book_of_anns_copy(show) == other_book()
+
+    show.dee.send(Server.prompts.show_solution(show.id, 1))
+    show.dee.send(Server.books.keep(show.id, other_book()))
+    show.dee.send(Server.runs.start(show.id))
+    expect book_of_anns_copy(show) == duet_book()
+    stop_and_show(show, 2)
+    expect book_of_anns_copy(show) == other_book()
+  })
+}
+
+type Since = fewer_cues | scenery_in_the_way | book_for_three | book_lost
+
+test "steps that were seen only go with a copy if they fit the saved scene and its book's cast" {
+  play(() => {
+    show = on_book()
+    if each(true, false) {
+      stop_and_show(show, 1)
+    } else {
+      perform(show, "B1 E2  C1 D2  B1 E2  B2 E2")
+    }
+
+    show.dee.send(Server.books.keep(show.id, other_book()))
+    since = each(Since.all)
+    change = revision(it => match since {
+      :fewer_cues => { _ = it.cues.remove(0) }
+      :scenery_in_the_way => {
+        it.cues = [cue_of("Meet", 2, "A1 C1 D2")]
+        it.scenery.push(at("E2"))
+      }
+      :book_for_three => it.entrances.push(at("A3"))
+      :book_lost => it.scenery.push(at("D1"))
+    })
+
+    _ = show.dee.send(Server.shows.revise(show.id, change))
+    if since is :book_for_three {
+      trio_book = Book { tracks: duet_book().tracks + [squares("A3")] }
+      show.dee.send(Server.books.keep(show.id, trio_book))
+    }
+
+    expect (saved_book(show) is none) == (since is :book_lost)
+    expect book_of_anns_copy(show)
+      == if since is :fewer_cues { book_of(["A1 B1 C1", "E1 E2 D2"]) } else { none }
   })
 }

@@ -1,13 +1,14 @@
 import server/scenarios { TestClient, anonymous }
 import server/two_worlds
-import ../share/prompt_book { book_of }
+import ../share/prompt_book { book_of, duet_book }
 import ../share/scene { cue_of, duet }
 import ../share/square { at, squares }
 import ./account { joined, signed_in }
 import ./books
 import ./company { cast_in, Troupe, troupe }
+import ./copies
 import ./main { play }
-import ./prompts
+import ./prompts { on_book }
 import ./runs { on_stage, perform }
 import ./shows { revision }
 
@@ -149,5 +150,26 @@ test "an actor can't tell one book from another, beyond the prompts that they're
       if number == 1 { show.dee.send(Server.runs.stop(show.id, 1)) }
       for actor in [copy show.ann, copy show.bo] { pry(actor, show.id, number) }
     }
+  })
+}
+
+// In one world the book is still the first run's, and in the other it has been replaced.
+test "an actor can't tell one book from another by copying the show" {
+  set_time_limit(5m)
+  is_shown = each(true, false)
+  two_worlds.run(play, worlds => {
+    show = on_book()
+    show.dee.send(Server.runs.stop(show.id, 1))
+    if is_shown { show.dee.send(Server.prompts.show_solution(show.id, 1)) }
+    show.dee.send(Server.company.renew_code(show.id))
+    other = book_of(["A1 B1 C1 B1 B2", "E1 D1 D2 E2 E2"])
+    _ = worlds.secretly_either(
+      owner: show.dee,
+      outsiders: [show.ann],
+      () => show.dee.post_call(Server.books.keep(show.id, duet_book())),
+      () => show.dee.post_call(Server.books.keep(show.id, other)),
+    )
+
+    _ = show.ann.post_call(Server.books.current(show.ann.send(Server.copies.make(show.id, "Dawn"))))
   })
 }
