@@ -1,18 +1,19 @@
 import calls { Edit }
 import tasks
-import test_tabs
-import server/scenarios { TestClient }
+import test_tabs { BrowserTab, css }
+import server/scenarios { TestClient, wait }
 import ../share/prompt_book { Book, book_of, duet_book }
 import ../share/scene { cue_of, duet, Scene }
-import ../share/square { at, squares }
+import ../share/square { at, names_of, squares }
 import ./account { joined, signed_in }
 import ./books { saved_book, with_book }
 import ./company { cast_in, cast_of, Troupe, troupe }
 import ./history
 import ./main { play }
+import ./pencil { drawing }
 import ./prompts { lines, on_book }
-import ./reading { book_status }
-import ./runs { on_stage, perform }
+import ./reading { book_status, pick, squares_with }
+import ./runs { on_stage, perform, tracks_of }
 import ./shows { revision, Script }
 import ./whispers
 
@@ -220,5 +221,134 @@ test "steps that were seen only go with a copy if they fit the saved scene and i
     expect (saved_book(show) is none) == (since is :book_lost)
     expect book_of_anns_copy(show)
       == if since is :fewer_cues { book_of(["A1 B1 C1", "E1 E2 D2"]) } else { none }
+  })
+}
+
+// ## Through the page
+
+// Opens the Company screen, and presses "Copy the show".
+fn asked_to_copy(member: TestClient, show: Troupe) -> BrowserTab {
+  tab = member.open_tab("/shows/{show.id}/company")
+  tab.click("Copy the show")
+  tab
+}
+
+test "a double press makes one copy and opens it, even on a bad network" with test_tabs {
+  play(() => {
+    show = on_stage()
+    perform(show, "B1 E2  C1 D2  B1 E2  A1 E2")
+    show.bo.send(Server.whispers.send(show.id, "So close"))
+    tab = asked_to_copy(show.ann, show)
+    expect tab.value("Title") == "Dusk"
+    tab.type("Title", "Dawn")
+    tab.set_network(each(:ok, :lost_reply(1), :late_request(5s), :repeat(5s)))
+    tab.double_click("Make the copy")
+    wait(10s)
+    expect titles(show.ann) == ["Dawn", "Dusk"]
+    expect tab.texts(css(".marquee hgroup > *")) == ["Dawn", "You direct"]
+    expect tab.is_visible("The curtain is down") and book_status(tab) == "No prompt book yet"
+    expect squares_with(tab, "scenery") == "C2" and not tab.screen().contains("So close")
+
+    tab.back()
+    tab.click("Copy the show")
+    expect tab.value("Title") == "Dusk"
+  })
+}
+
+test "a copy can't be made again while it opens, or cancelled while it's made" with test_tabs {
+  play(() => {
+    show = troupe()
+    tab = asked_to_copy(show.ann, show)
+    tab.set_network(:late_request(1s))
+    tab.click("Make the copy")
+    tab.press("escape")
+    expect tab.is_disabled("Cancel")
+
+    tab.set_network(:late_reply(5s), only: "/_calls/runs/latest")
+    wait(1500ms)
+    expect titles(show.ann).size == 2 and tab.is_visible("The cast")
+    expect not tab.is_visible("Make the copy")
+    wait(10s)
+    expect tab.is_visible("You direct")
+  })
+}
+
+test "a copy that's made during a run has the saved scene, and leaves the run alone"
+    with test_tabs {
+  play(() => {
+    show = on_stage()
+    perform(show, "B1")
+    show.bo.send(drawing(show, "E1 E2 D2"))
+    _ = show.dee.send(Server.shows.revise(show.id, revision(it => it.scenery.push(at("A3")))))
+    desk = show.dee.open_tab("/shows/{show.id}/scene")
+    desk.click("Scenery")
+    pick(desk, "B3")
+    wait(2s)
+
+    old_rows = rows_of(show.id)
+    for tab in [show.bo.open_tab("/shows/{show.id}"), copy desk] {
+      for label in ["Company", "Copy the show", "Make the copy"] { tab.click(label) }
+      expect tab.is_visible("The curtain is down") and squares_with(tab, "scenery") == "C2 A3"
+      tab.click("Scene")
+      wait(2s)
+      expect squares_with(tab, "scenery") == "C2 A3"
+    }
+
+    expect rows_of(show.id) == old_rows and tracks_of(show) == ["A1, B1", "E1"]
+    expect show.bo.send(Server.runs.latest(show.id))?.routes.map(route => names_of(route))
+      == ["A1, B1", "E1, E2, D2"]
+    desk.visit("/shows/{show.id}/scene")
+    wait(2s)
+    expect squares_with(desk, "scenery") == "C2 A3 B3"
+  })
+}
+
+test "a copy's title has the usual limits, and Cancel makes nothing" with test_tabs {
+  play(() => {
+    show = troupe()
+    tab = asked_to_copy(show.ann, show)
+    for title in [Text(" "), "é".repeat(61)] {
+      tab.type("Title", title)
+      tab.click("Make the copy")
+      expect tab.is_visible("Enter a title of up to 60 characters.")
+    }
+
+    tab.type("Title", "")
+    tab.click("Make the copy")
+    tab.type("Title", "Dawn")
+    if each(true, false) { tab.click("Cancel") } else { tab.press("escape") }
+    wait(2s)
+    expect titles(show.ann) == ["Dusk"] and not tab.is_visible("Make the copy")
+
+    tab.click("Copy the show")
+    expect tab.value("Title") == "Dusk"
+    tab.type("Title", "é".repeat(60))
+    tab.click("Make the copy")
+    expect titles(show.ann) == ["é".repeat(60), "Dusk"]
+  })
+}
+
+test "someone who directs twenty shows is told why they can't copy one" with test_tabs {
+  play(() => {
+    show = troupe()
+    for _ in 0..20 { _ = copy_by(show.ann, show) }
+    tab = asked_to_copy(show.ann, show)
+    tab.click("Make the copy")
+    expect tab.texts(css("dialog .form-error"))
+      == ["You already direct 20 shows. Close one to make room."]
+    tab.click("Cancel")
+    expect not tab.is_visible("Make the copy")
+  })
+}
+
+test "only an actor is told that the book may stay behind, and only if there is one"
+    with test_tabs {
+  play(() => {
+    has_book = each(true, false)
+    show = if has_book { with_book() } else { troupe() }
+    told = [copy show.ann, copy show.dee].map(
+      member => asked_to_copy(member, show).screen().contains("the director's secret")
+    )
+    expect told == [has_book, false]
   })
 }

@@ -72,6 +72,8 @@ test "the widest names fit every screen that shows one" with test_tabs {
 
     pick(tab, "B1")
     found["toast"] = spills(tab)
+    for label in ["Company", "Copy the show"] { tab.click(label) }
+    found["copy"] = spills(tab)
     for address in [Text("/"), "/join/{dee.send(Server.company.code(id))}"] {
       tab.visit(address)
       found[address] = spills(tab)

@@ -2,9 +2,11 @@
 import router
 import widgets/dialog
 import ../../src/company
-import ../../src/shows { Actor }
+import ../../src/copies
+import ../../src/shows { Actor, Playbill, Title }
 import ./figures { Costume }
 import ./invitation { InvitationCard }
+import ./layout { Field }
 import ./show_layout { ShowLayout }
 
 view CompanyScreen(id: Text) at "/shows/{id}/company" in ShowLayout {
@@ -48,12 +50,9 @@ view CompanyScreen(id: Text) at "/shows/{id}/company" in ShowLayout {
       </ul>
     </section>
     <aside class="stack">
-      if @show.is_director {
-        <InvitationCard id={id}/>
-        <CloseButton id={id}/>
-      } else {
-        <LeaveButton id={id}/>
-      }
+      if @show.is_director { <InvitationCard id={id}/> }
+      <CopyButton show={@show}/>
+      if @show.is_director { <CloseButton id={id}/> } else { <LeaveButton id={id}/> }
     </aside>
   </div>
   if @asked_about is some(actor) {
@@ -79,6 +78,44 @@ view DismissalQuestion(name: Str, on.answer: Bool) {
       <button class="danger" on.click={on.answer(true)}>"Dismiss"</button>
     </footer>
   </dialog.AlertDialog>
+}
+
+view CopyButton(show: Playbill) {
+  var is_asking = false
+
+  action make_copy(title: Title) {
+    skip if running
+
+    id = await Server.copies.make(show.id, title)
+    @is_asking = false  // This screen stays up while the next one loads.
+    router.push("/shows/{id}")
+  }
+
+  // Once the copy has been asked for, it's too late to cancel it.
+  fn cancel() {
+    if not make_copy.running { @is_asking = false }
+  }
+
+  <button on.click={@is_asking = true}>"Copy the show"</button>
+  if @is_asking {
+    <dialog.Dialog aria-label="Copy this show" on.close={cancel()}>
+      <h2>"Copy this show"</h2>
+      <p class="muted">
+        "You'll direct the copy. It has the scene as it's saved, and no cast, runs or whispers."
+        if not show.is_director and show.book_actors is not none {
+          " The prompt book is the director's secret, so the copy only gets one if the company has"
+          " won this scene or been shown its solution."
+        }
+      </p>
+      <form on.submit={make_copy(form)}>
+        <Field label="Title" name="title" value={show.title} required autocomplete="off"/>
+        <footer>
+          <button type="button" disabled={make_copy.running} on.click={cancel()}>"Cancel"</button>
+          <button class="primary">"Make the copy"</button>
+        </footer>
+      </form>
+    </dialog.Dialog>
+  }
 }
 
 view LeaveButton(id: Text) {
