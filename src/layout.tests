@@ -9,7 +9,7 @@ import ./account { joined, joined_as, signed_in, UserName }
 import ./company { admit, cast_in }
 import ./main { play }
 import ./pencil
-import ./prompts
+import ./prompts { on_book }
 import ./reading { pick }
 import ./runs
 import ./shows { Script }
@@ -26,7 +26,7 @@ fn spills(tab: BrowserTab) -> List<Text> {
     tab.resize(width, 800)
     for box in [
       "html", "header", "main", "main > *", ".card", ".list li", ".alert", ".whispers", "td",
-      ":has(> table)", "dialog", ".toasts > *", ".prompt-lines li",
+      ":has(> table)", "dialog", ".toasts > *", ".prompt-lines li", ".prompt-key",
     ] {
       if tab.count(css(box)) > 0 and tab.overflows_horizontally(css(box)) {
         found.push("{box} at {width}")
@@ -250,6 +250,26 @@ test "a prompt's labels can be read on a stage of any width, and hide nothing" w
         expect labels.size == 12 and labels.all(box => box.width >= 15.0 and box.height >= 10.0)
         expect clutter(tab) is none and not tab.overflows_horizontally(css(".due, .chalk"))
       }
+    }
+
+    expect out_of_sight(tab) == []
+  })
+}
+
+test "a prompt's key shows on a desk and on a phone, and pushes nothing out of sight"
+    with test_tabs {
+  play(() => {
+    show = on_book()
+    show.dee.send(Server.prompts.give(show.id, 1, 4))
+    show.ann.send(Server.pencil.draw(show.id, 1, squares("A1 B1 C1 D1 E1")))  // for a warning
+    tab = show.ann.open_tab("/shows/{show.id}")
+    for width in [390, 1280] {
+      tab.resize(width, 800)
+      boxes = tab.bounding_boxes(css(".prompt-key :is(.chalk, .meaning)"))
+      expect boxes.size == 4 and is_in_sight(tab, css(".prompt-key li"))
+      expect boxes.all(
+        box => box.height >= 11.0 and box.x >= 0.0 and box.x + box.width <= F64(width)
+      )
     }
 
     expect out_of_sight(tab) == []

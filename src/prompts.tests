@@ -181,6 +181,29 @@ test "a prompted cue's marks have labels, whether it's the cue at hand or the on
   })
 }
 
+test "the key explains both kinds of tag just while a run has a prompt, and in its replay"
+    with test_tabs {
+  play(() => {
+    show = on_book()
+    tab = show.bo.open_tab("/shows/{show.id}")
+    expect not tab.screen().lower_ascii().contains("prompt")
+    show.dee.send(prompting(show, 4))
+    meanings: List<Text> = [
+      "Prompt: actor A fills that mark on beat 4",
+      "Prompt: A's shadow fills that mark on beat 4",
+    ]
+    expect becomes_true(2s, () => tab.texts(css(".prompt-key .meaning")) == meanings)
+    expect tab.texts(css(".prompt-key :is(.filler, .word)")) == ["A", "4", "A", "4"]
+    expect tab.texts(css(".prompt-key li:has(.by-shadow) .meaning")) == meanings[1..]
+
+    show.dee.send(Server.runs.stop(show.id, 1))
+    show.dee.send(Server.runs.start(show.id))
+    expect becomes_true(2s, () => tab.count(css(".prompt-key")) == 0)
+    tab.visit("/shows/{show.id}/runs/1")
+    expect tab.texts(css(".prompt-key .meaning")) == meanings
+  })
+}
+
 test "a line says that it's too late after a committed step, until its cue is played"
     with test_tabs {
   play(() => {

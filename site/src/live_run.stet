@@ -12,6 +12,7 @@ import ./book_status { BookStatus }
 import ./directing { DirectorButtons, PromptButton, SolutionButton, StartButton, WhyNoPrompts }
 import ./figures { Costume, Legend }
 import ./run_stage { RunStage, ScoreCard, viewing }
+import ./stage { PromptKey }
 
 pub view LiveRun(show: Playbill, saved: RunView, on.move_on) {
   live run = acting.with_route(saved, Server.pencil.draw.pending_for(show.id)?.route)
@@ -59,6 +60,7 @@ pub view LiveRun(show: Playbill, saved: RunView, on.move_on) {
         }
       </div>
       <div class="row footnotes">
+        <PromptKey prompts={@run.prompts} cast={@run.cast}/>
         <Legend has_me={@run.my_part is not none}/>
         if @hand.part is not none { <KeyHelp/> }
       </div>

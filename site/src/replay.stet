@@ -3,6 +3,7 @@ import icons { Icon }
 import ../../src/runs { RunView }
 import ./figures { Costume, Legend }
 import ./run_stage { RunStage, ScoreCard, viewing }
+import ./stage { PromptKey }
 
 // `billing` goes on the stage's plaque, for steps that the company didn't play. `children` go
 // beside the Replay button.
@@ -37,6 +38,7 @@ pub view Replay(run: RunView, title: Str, billing: Str? = none, children: view()
         children()
         <button class="primary" on.click={play_back()}><Icon name={icons.play}/>"Replay"</button>
       </div>
+      <PromptKey prompts={run.prompts} cast={run.cast}/>
       <Legend has_me={run.my_part is not none}/>
     </div>
     <aside><ScoreCard run={run} shown={@shown}/></aside>

@@ -94,8 +94,8 @@
 
 /* A prompt's labels need both strips, so the smallest squares grow taller to fit a figure between. */
 .prompted { width: 100%; min-height: calc(var(--rows) * 56px) }
-.square :has(> :global(.filler)) { display: flex; padding-left: 0; overflow: hidden; white-space: pre }
-.square :global(.filler) { min-width: 1.4em; border-radius: 0; font-size: max(11px, 1em) }
+:is(.square, .prompt-key) :has(> :global(.filler)) { display: flex; padding-left: 0; overflow: hidden; white-space: pre }
+:is(.square, .prompt-key) :global(.filler) { min-width: 1.4em; border-radius: 0; font-size: max(11px, 1em) }
 
 /* A small square has one strip, where its tags are just numbers. The key has their words. */
 @container square (width < 60px) {
@@ -109,6 +109,22 @@
   .prompted .square .chalk { inset: auto 0 0 auto; border-inline: 1px dashed }
   .chalk :global(.filler) + .word { font-size: inherit; line-height: inherit }
 }
+
+.prompt-key {
+  --tag-size: 12px;
+  --strip: 18px;
+  display: flex;
+  flex-wrap: wrap;
+  justify-content: center;
+  gap: 0.3rem 1.1rem;
+  width: 100%;
+  padding: 0;
+  color: var(--muted-foreground);
+  font-size: 0.8rem;
+}
+
+.prompt-key li { display: flex; align-items: center; gap: 0.4rem }
+.prompt-key .chalk { position: static; flex: none; box-shadow: 0 0 0 2px #d9ac70 }
 
 .offered::after {
   content: "";

@@ -3,6 +3,7 @@ import icons { Icon }
 import ../../share/prompt { Filler, Prompt }
 import ../../share/scene { Cue, Scene }
 import ../../share/square { Square }
+import ./labels { labels_for }
 import ./prompt_lines { FillerLabel }
 
 // `cue` is the one whose marks are shown, and `filled` has those to light up. `offered` has the
@@ -84,6 +85,25 @@ view Tag(word: Str, beat: Int, filler: Filler?, cast: [Text]) {
   } else {
     <span class="word">"{word} "</span>"{beat}"
   }
+}
+
+// Says what a prompt's tags mean, if there's a prompt. Its examples come from the first.
+pub view PromptKey(prompts: [Prompt], cast: [Text]) {
+  given = prompts.first() else return
+  example = given.fillers.first() else return
+  label = labels_for(cast)[example.actor]
+
+  <ul class="prompt-key" aria-label="What a prompt's tags mean">
+    for is_shadow in [false, true] {
+      who = if is_shadow { "{label}'s shadow" } else { "actor {label}" }
+      <li>
+        <span class="chalk" aria-hidden="true">
+          <Tag word="then" beat={given.beat} filler={Filler { ..example, is_shadow }} cast={cast}/>
+        </span>
+        <span class="meaning">"Prompt: {who} fills that mark on beat {given.beat}"</span>
+      </li>
+    }
+  </ul>
 }
 
 // Which prop stands on a square is only for looks.
