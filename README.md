@@ -2,7 +2,7 @@
 
 A cooperative stage puzzle. Each actor's shadow repeats their steps two beats late, and the company has to get an actor or a shadow onto every mark of each cue, on its exact beat.
 
-A director sets out a stage and its cues, or has the app improvise a scene that can be solved, and sends friends a code. The actors pencil routes that everyone can see, preview where the shadows will fall on any beat, whisper, and commit one step a beat. Runs are scored and can be replayed. A show's prompt book is a way to win its scene, from which the director can prompt a cue, or show the solution afterward. Anyone can rehearse alone, and /practice needs no account. NOTES.md has the rules.
+A director sets out a stage and its cues, or has the app improvise a scene that can be solved, and sends friends a code. The actors pencil routes that everyone can see, preview where the shadows will fall on any beat, whisper, and commit one step a beat. Runs are scored and can be replayed. A show's prompt book is a way to win its scene, from which the director can prompt a cue, or show the solution afterward. Anyone in the company can copy a show, to direct its scene for other friends. Anyone can rehearse alone, and /practice needs no account. NOTES.md has the rules.
 
     stet run --watch    # serves it at http://127.0.0.1:8081, and prints the code that it would mail you
     stet test           # runs the tests; both commands need Node 22.15 or later
@@ -43,6 +43,8 @@ Of every mutation, including any that's added later, in src/rules.stet and invar
 Of today's exports, in their own files and src/privacy.stet:
 - The server accepts an actor's step exactly when the game does, and saves that square for that actor. It also accepts just the valid requests to create a show, start or stop a run, call a beat, pencil, whisper or leave.
 - A book is kept exactly when the director sends one that fits the saved scene, and a refusal changes nothing. A new show gets the book that it brings. A revised scene gets the book that it brings, or else the one that it had, fitted to it, and has none if that doesn't win.
+- Only someone who is in the company now can copy a show. They're refused just when they direct 20 already, given that the show's runs and book are as the store's rules keep them. The copy is a new show that they direct, with the saved scene, no cast and a code. Nothing else is saved but its book, so the original doesn't change.
+- The director's copy has the show's book. If an actor's has a book, it's the steps of one of the show's runs or of a solution that was shown, fitted to the scene. When an actor's gets one, and which, is only tested.
 - The server accepts just the valid requests to prompt or to show a solution, and saves the prompt that the run's own book gives. Neither changes any run or route.
 - A dismissal is accepted exactly when the director asks, even if that actor has already left. It leaves them out, keeps the rest of the cast, and issues a code.
 - Joining takes a code whose hash is on file for that show, and is then refused only if the cast is full.
@@ -51,7 +53,7 @@ Of today's exports, in their own files and src/privacy.stet:
 - Anyone who isn't in a company now, including a former actor or an admin, gets one fixed refusal from each export that takes a show's id, whether or not the show exists. Their list of shows leaves it out.
 - No two people on a show's roster have one name, and its director's isn't numbered. Only the roster, someone's own top bar and the staff's list call `account.name_of`.
 - A saved whisper is only opened for its show's company, and a saved invitation code for its director. That doesn't cover a copy of either, or the code's hash.
-- A saved book is only opened for its show's director, to count its actors, as a solution that has been shown, or by the store's rules. That doesn't cover a copy, such as a prompt.
+- A saved book is only opened for its show's director, to count its actors, as a solution that has been shown, or by the store's rules. That doesn't cover what's made from it, such as a prompt.
 
 ### Where the proofs stop
 - They're about calls that return, and don't rule out a panic. They trust Stet's store, and its word for who is signed in.
@@ -69,14 +71,15 @@ Of today's exports, in their own files and src/privacy.stet:
 - That the other exports, such as looking up a code, tell a stranger, an admin, a visitor or a former actor nothing of a show's scene, runs, routes or whispers.
 - That valid requests to revise or close a show or renew its code are accepted, that a member's list has all of their shows, and that the latest 100 whispers are shown.
 - That a roster has everyone whom its show names, that it numbers namesakes in order and ignores extra spaces, and that each query gives the right person's name. **Lookalike letters aren't caught,** and nor are invisible characters other than spaces. So the director's whispers also have a mark, which goes by their account.
-- That an actor is sent the same for two different books, beyond the prompts that they're given. An improvised scene and its book come from one 62-bit seed, which isn't sent, but the generator isn't a cryptographic one.
+- That an actor is sent the same for two different books, beyond the prompts that they're given, even if they copy the show. An improvised scene and its book come from one 62-bit seed, which isn't sent, but the generator isn't a cryptographic one.
 - That a winning run does become the book, that no book which could be played is judged to lose, and that each query sends the right number of actors, prompts and solution. "Too late" is compared with trying every way to go on.
+- That a copy's code differs from the original's, and that editing or closing one of the two leaves the other alone.
 - The scores, endings and counts of prompts in the list of runs, and the limits on a stage's size and a cue's beat.
 - That improvised scenes can be solved and bring their books, and the editor's warnings. That routes with a warning really can't be played is tested for casts of 1 to 6.
 - Accounts, races, lost replies, screens that are behind, crashes and restarts.
-- Everything that the page shows, and that it asks before a director's or a leaver's final actions other than a prompt, takes one step for a double press, and keeps a half-typed whisper or a half-set scene.
+- Everything that the page shows, and that it asks before a director's or a leaver's final actions other than a prompt, takes one step or makes one copy for a double press, and keeps a half-typed whisper or a half-set scene.
 - That a dismissal's question stays until it's answered, that a pasted link works as its code does, and that saving a scene keeps just what's on its stage.
-- In Chromium, that the longest names fit, that no tag covers a figure or a square's name, that prompts can be read on a phone, and that a run's controls and the editor's Save show without scrolling.
+- In Chromium, that the longest names fit, that no tag covers a figure or a square's name, that prompts and their key can be read on a phone, and that a run's controls and the editor's Save show without scrolling.
 
 ## Finding your way
 - share/ has the game, which both sides use. src/ is the server: start at state.stet, rules.stet and access.stet. site/src/ is the page: start at live_run.stet.
