@@ -18,59 +18,66 @@ Of the game, in share/performance.stet, fair_play.stet and scene.stet:
 
 Of the preview, in share/forecast.stet and clashes.stet:
 - If everyone keeps to their route and then stands still, each shadow falls where it was forecast, and a cue is hit exactly when all of its marks were forecast to be filled.
-- The warning names the first beat on which two actors need one square, or some are all waiting for each other. If two need one square on that beat, it has two such actors and their square. Otherwise it has just those who'd be stuck, in cast order. With no warning, someone's next pencilled step is always accepted, until the run ends.
+- The warning is for the first beat on which two actors need one square, or some are all waiting for each other. It picks two who need one square, if there are any, and otherwise just those who'd be stuck, in cast order.
+- With no warning, someone's next pencilled step is always accepted, until the run ends.
 
 Of the prompt book, in share/prompt_book.stet and prompt.stet:
-- A book is judged to win exactly when its actors start on the first entrances, go a step at a time on open floor, never clash, and hit every cue, with no steps past the last. However far a run has followed such a book, someone's next step in it is accepted, until the run ends with every cue hit.
-- Fitting a book to a scene drops just the steps past the last cue, and only gives a book that wins. One that wins already is left as it is.
-- A prompt names, for each of its cue's marks, someone who fills it in the book, and a shadow only where no actor stands. When a line is too late is only tested.
+- A book is judged to win exactly when its actors start on the first entrances, go a step at a time on open floor, never clash, and hit every cue, with no steps past the last.
+- A company that follows a winning book never gets stuck, and hits every cue.
+- Fitting a book to a scene drops just the steps past the last cue, and only gives a book that wins. One that wins already is left as it is. It's only tested that a book with extra steps is shortened, and not lost.
+- For each of its cue's marks, a prompt picks someone who fills it in the book, and a shadow only where no actor stands. When a line is too late is only tested.
 
 Of the page's logic, in site/src/labels.stet and scene_edits.stet:
 - Each actor in a cast gets a different label. That it's short is only tested.
 - With up to six entrances on the stage, shrinking it and growing it straight back gives the same scene. That the page keeps it, through other edits and reloads, is only tested.
 
-Of every mutation, including any that's added later, in src/rules.stet and invariants.stet:
+Of every change that the server saves, including by code that's added later, in src/rules.stet and invariants.stet:
 - A run opens with its show's scene and cast, with each actor on their own entrance. Actors keep the order that they joined in, and nobody joins twice.
 - A show has one run going at a time, and none goes on without one of its actors.
 - A committed step is final, and a run's scene and cast are fixed. A run that's over doesn't change. Runs go only when their whole show is closed, which leaves none of its runs, routes, books, whispers or code.
 - Only an actor moves themselves or pencils their route. A director can only have them stand still.
 - Only the director edits or closes a show, issues its code, dismisses an actor or starts a run. A run is stopped only by them, or by one of its actors leaving.
-- A show's book always wins its scene as it's saved. Only the director changes it, except that a show with none can get the steps that one of its runs has just played in that scene.
-- A run takes its show's book as it opens, exactly when that's for as many actors as it has, and keeps it. Only the director prompts, once for each beat, while the run is going and before that beat is played. Only they show the solution, once it's over. Neither is taken back.
+- A show's book always wins its scene as it's saved, since that's checked on every save. Only the director changes the book, except that a show with none can get one from a run that has just won its scene.
+- A run takes its show's book as it opens, exactly when that's for as many actors as it has, and keeps it.
+- Only the director prompts a cue, once, while the run is going and before the cue is played. Only they show the solution, once the run is over. Neither is taken back.
 - Nobody is put in a cast by someone else, and only the company whispers, each from their own account.
 - Nobody starts a show while they direct 20, no show gets a run after its 200th, and its whispers don't grow past 100. Someone else's whisper goes only with its show, or as its oldest with 100 left.
 
-Of today's exports, in their own files and src/privacy.stet:
+Of the requests that the server takes today, in their own files and src/privacy.stet:
 - The server accepts an actor's step exactly when the game does, and saves that square for that actor. It also accepts just the valid requests to create a show, start or stop a run, call a beat, pencil, whisper or leave.
-- A book is kept exactly when the director sends one that fits the saved scene, and a refusal changes nothing. A new show gets the book that it brings. A revised scene gets the book that it brings, or else the one that it had, fitted to it, and has none if that doesn't win.
-- Only someone who is in the company now can copy a show. They're refused just when they direct 20 already, given that the show's runs and book are as the store's rules keep them. The copy is a new show that they direct, with the saved scene, no cast and a code. Nothing else is saved but its book, so the original doesn't change.
-- The director's copy has the show's book. If an actor's has a book, it's the steps of one of the show's runs or of a solution that was shown, fitted to the scene. When an actor's gets one, and which, is only tested.
+- A book is kept exactly when the director sends one that fits the saved scene, and a refusal changes nothing. A new show gets the book that it brings.
+- When a scene is revised, the show gets the new book that came with it, or else keeps its old one, and has none if that book doesn't fit. That the director's edits are what's saved is only tested.
+- Only someone who is in the company now can copy a show, and they're refused just when they direct 20 already.
+- A copy is a new show that they direct, with the saved scene, a code and no cast. Copying changes nothing in the original.
+- The director's copy has the show's book. An actor's can only get steps that the company has played, or been shown as a solution. Whether it gets a book, and which, is only tested.
 - The server accepts just the valid requests to prompt or to show a solution, and saves the prompt that the run's own book gives. Neither changes any run or route.
-- A dismissal is accepted exactly when the director asks, even if that actor has already left. It leaves them out, keeps the rest of the cast, and issues a code.
-- Joining takes a code whose hash is on file for that show, and is then refused only if the cast is full.
-- A pencilled route takes no step. The server's view of a run has its saved steps, and each route for as long as it fits. Which run's view a query sends is only tested.
-- The list of runs has the latest 100, with the newest first. A member gets it if no run is missing.
-- Anyone who isn't in a company now, including a former actor or an admin, gets one fixed refusal from each export that takes a show's id, whether or not the show exists. Their list of shows leaves it out.
-- No two people on a show's roster have one name, and its director's isn't numbered. Only the roster, someone's own top bar and the staff's list call `account.name_of`.
-- A saved whisper is only opened for its show's company, and a saved invitation code for its director. That doesn't cover a copy of either, or the code's hash.
-- A saved book is only opened for its show's director, to count its actors, as a solution that has been shown, or by the store's rules. That doesn't cover what's made from it, such as a prompt.
+- A dismissal is accepted exactly when the director asks, even if that actor has already left. That actor is then out, and the rest of the cast stays. That they can't rejoin with the old code is only tested.
+- Nobody joins without a code that matches the show's, and anyone with one gets in unless the cast is full. That only the right code matches is only tested.
+- A pencilled route takes no step. The server's view of a run has its saved steps, and, while it's going, each route that still follows from them. That a screen is sent the right run is only tested.
+- A member can get the list of runs, which has the latest 100, with the newest first.
+- Anyone who isn't in a company now, including a former actor or an admin, gets the same refusal for every request that names the show by its id, whether or not the show exists. Their list of shows leaves it out.
+- No two people in a show are given exactly the same name, and its director's isn't numbered. **Two names can still look the same,** through lookalike letters or invisible characters. So the director's whispers also have a mark, which is only tested.
+- The server only reads a saved whisper for its show's company, and an invitation code for its director or to match it.
+- It only reads a book for its director, to count its actors, to check a save, or as a solution that has been shown.
 
 ### Where the proofs stop
 - They're about calls that return, and don't rule out a panic. They trust Stet's store, and its word for who is signed in.
-- They end at the values that the server, share/ and those two files of the page work out. None covers what the page draws or sends.
-- The proof about outsiders covers the exports that privacy.stet lists, and a test fails if a new one isn't accounted for. Nothing checks how long a reply takes.
+- They end before anything is put into words or drawn. That a warning, a refusal or a prompt's line says the right thing, with the right names, is only tested. So is all that the page draws or sends.
+- They say whom a whisper, a code or a book is read for, and not where it goes next. That none of them leaks is only tested.
+- The proofs that a member can copy a show, or list its runs, assume that none of its runs is missing and that its book wins.
+- The proof about outsiders covers the requests that privacy.stet lists, and a test fails if a new one isn't accounted for. Nothing checks how long a reply takes.
 - A rule that allowed too much would be proved too, so src/state.tests breaks each one on purpose.
 
 ## What's checked at run time
 - That only staff set someone else's name. This isn't proved.
-- That each run that's saved is fair, and each scene can be played. A book is judged on each save too, which is how the proved rule about it is kept.
+- That each run that's saved is fair, each scene can be played, and each book wins.
 - When a new build starts, that the rows already on the disk each belong to a show, that each show's book wins, and that only a show's latest run is going, with all of its actors. It won't start otherwise.
 
 ## What's only tested
 - That a renewed code differs from the old one, which stops working, and that no actor, past or present, can learn it.
-- That the other exports, such as looking up a code, tell a stranger, an admin, a visitor or a former actor nothing of a show's scene, runs, routes or whispers.
+- That the other requests, such as looking up a code, tell a stranger, an admin, a visitor or a former actor nothing of a show's scene, runs, routes or whispers.
 - That valid requests to revise or close a show or renew its code are accepted, that a member's list has all of their shows, and that the latest 100 whispers are shown.
-- That a roster has everyone whom its show names, that it numbers namesakes in order and ignores extra spaces, and that each query gives the right person's name. **Lookalike letters aren't caught,** and nor are invisible characters other than spaces. So the director's whispers also have a mark, which goes by their account.
+- That everyone in a show has a name there, that namesakes are numbered in order, ignoring extra spaces, and that each screen gives the right person's name.
 - That an actor is sent the same for two different books, beyond the prompts that they're given, even if they copy the show. An improvised scene and its book come from one 62-bit seed, which isn't sent, but the generator isn't a cryptographic one.
 - That a winning run does become the book, that no book which could be played is judged to lose, and that each query sends the right number of actors, prompts and solution. "Too late" is compared with trying every way to go on.
 - That a copy's code differs from the original's, and that editing or closing one of the two leaves the other alone.
