@@ -23,3 +23,25 @@ README.md or NOTES.md names each of these, so they aren't counted as bugs. All b
 - **A lookalike name isn't numbered.** "Dee" followed by U+2060, or with a Cyrillic "е", whispers as a second Dee, though without the director's mark. So two honest Zoës look alike too, if their keyboards encode "ë" differently.
 - **An actor can stop a run by leaving, and walk straight back in** with the same code, until the director renews it.
 - **Many accounts could fill the server,** since anyone may sign up and staff can't close their shows.
+
+## 2027-01-08, second review, at 2e8a2a6
+One cosmetic bug. The code hasn't changed since the review above, so its bug is still open, and this one looked elsewhere. All of it was on the built server, and the screens were in Chromium.
+
+### What was tried
+- **Accounts:** joining from an invitation link, wrong codes, mixed-case addresses, a used reset link, a reset across a restart, and a new password. Then a session that ends in mid-run or under a dialog, signing out in another tab, and an actor signing in on a device that has the director's half-set scene.
+- **Staff:** inviting a taken address, inviting again or withdrawing someone of a higher rank, disabling a director in mid-run, double clicks in the list of people, and two admins disabling each other at once.
+- **Running the server:** no mail settings, a relay that's busy or refuses one address, ADMIN_EMAIL set to a member's address and to a new one, DATA_THERE, two servers on one folder, and each large data file cut in half.
+- **A full account:** 20 shows of 200 runs, with the largest scenes and six actors. Each call that was timed took under 20 ms, and a restart took half a second and lost nothing.
+- **The editor:** 3,700 random actions, with 340 saves and 410 reloads or detours. Each save and each restored draft matched the screen, and the book was lost just when the editor warned of it.
+- **The rest of the page:** the keys and the focus, a held Enter, a second press of "Start the show" at up to 1 s of lag, Undo in a rehearsal, replays, sorting 100 runs, jumping between shows by Back, Hebrew and Arabic names, and the largest scene at 320 to 900 pixels wide.
+
+### Bugs
+1. **A director's name in Arabic or Hebrew scrambles the show's line in the list of shows.**
+   - **Input:** someone named "محمد" directs a show with 2 cues and 2 actors. One of the actors opens "Your shows".
+   - **Right answer:** from left to right, "Directed by", the name, and then "· 2 cues · 2 actors", as for any other name. Such a name is allowed.
+   - **What it did:** the number of cues is drawn before the name. From left to right it reads "Directed by 2 ·", the name, and then "cues · 2 actors". It only shows in a picture, since the page's text is in the right order.
+
+### For the owner to decide
+Both were seen.
+- **A whisper that misses its box can commit a step, for good.** Ann has pencilled B1. She clicks the whispers' card 6 pixels below the box, or on its heading, and types "can we". The "c" commits B1, and nothing is typed. The same happens if she reloads and goes on typing. It isn't counted as a bug, since C is the key for Commit, and an owner may want the keys to work with nothing focused.
+- **A full account takes more than README.md's "about 50 MB".** It added about 70 MB of memory. On disk it took 32 MB when compacted, but the folder reached 106 MB between compactions.
