@@ -3,7 +3,7 @@ import test_tabs { BrowserTab, css }
 import server/scenarios { becomes_true, wait }
 import ./company { cast_in, Troupe }
 import ./main { play }
-import ./reading { figures, pick, score_card, squares_with }
+import ./reading { figures, pick, score_card, squares_with, type_blindly }
 import ./runs { on_stage, perform, stepping, tracks_of }
 
 with scenarios
@@ -181,5 +181,26 @@ test "the actor whose step plays a cue sees it light up too" with test_tabs {
     tab.click("Commit D2")
     wait(1s)
     expect tab.is_visible("Beat 2") and squares_with(tab, "filled") == "A1 C1 D2"
+  })
+}
+
+// ## Stray typing
+
+test "a whisper that misses its box commits no step" with test_tabs {
+  play(() => {
+    show = on_stage()
+    (ann, bo) = (anns_tab(show), bos_tab(show))
+    heading = css("h2", text: "Stage whispers")
+    pick(ann, "B1")
+    ann.click(heading)
+    type_blindly(ann, "can we")
+    ann.reload()
+    type_blindly(ann, "can we")
+    ann.focus(css("[data-square=B1]"))
+    type_blindly(ann, "can we")
+    bo.click(heading)
+    type_blindly(bo, "one sec")
+    expect tracks_of(show) == ["A1", "E1"]
+    expect ann.is_enabled("Commit B1") and bo.is_enabled("Commit E1")
   })
 }

@@ -30,3 +30,8 @@ pub fn book_status(tab: BrowserTab) -> Text { tab.texts(css(".book-status")).joi
 pub fn pick(tab: BrowserTab, names: Str) {
   for name in names.words() { tab.click(css("[data-square={name}]")) }
 }
+
+// Types this a key at a time, wherever the focus is.
+pub fn type_blindly(tab: BrowserTab, text: Str) {
+  for key in text.chars { tab.press(if key == ' ' { "space" } else { "{key}" }) }
+}
