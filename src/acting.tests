@@ -204,3 +204,28 @@ test "a whisper that misses its box commits no step" with test_tabs {
     expect ann.is_enabled("Commit B1") and bo.is_enabled("Commit E1")
   })
 }
+
+test "no letter, digit or punctuation commits a step, wherever the focus is" with test_tabs {
+  set_time_limit(2m)
+  play(() => {
+    show = on_stage()
+    tab = anns_tab(show)
+    pick(tab, "B1")
+    tab.reload()  // Now nothing has the focus.
+    focused = each(
+      "",
+      css("[data-square=B1]"),
+      css(".prompt"),
+      "Commit B1",
+      "Rub out",
+      "Look at beat 2",
+      "Keys",
+      css(".whispers"),
+      "Whisper",
+    )
+    if focused != "" { tab.focus(focused) }
+    for key in u8('!')..=u8('~') { tab.press("{Char(key)}") }
+    type_blindly(tab, "çсבم٣")
+    expect tracks_of(show) == ["A1", "E1"] and tab.is_enabled("Commit B1")
+  })
+}
