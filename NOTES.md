@@ -6,6 +6,7 @@
 ## Rules that must always hold
 ### The stage
 - A step that I've committed is never changed or taken back, by me or by the director.
+- Typing letters, digits or punctuation never commits a step, wherever the focus is.
 - I take one step on each beat, and the beat is played once everyone has taken theirs.
 - A step is one square up, down, left or right, or standing still. It never goes off the stage or into scenery.
 - A step onto a square that another actor has just claimed is refused, so two actors never stand on one square.
@@ -55,6 +56,7 @@
 - A run that's over stays on the stage until the director sets a different scene. Anyone who was watching it keeps it until they press "See the next scene", leave the screen, or another run starts.
 - An invitation code works until it's renewed. Dismissing an actor renews it. Leaving doesn't, so until then someone who left can see the cast, or rejoin.
 - A link that's pasted for an invitation code works as its code does. Only the code is used, so it never leads to another site.
+- The key for Commit is Ctrl+Enter, or Cmd+Enter on a Mac, and does nothing to the stage from among the whispers. Space or Enter presses the Commit button while that has the focus.
 - For half a second after committing a step, the page ignores another commit.
 - A pencilled route claims nothing, and is dropped if its actor goes another way, or picks a square that only follows from where they really stand. The preview takes everyone to stand still where their route ends, and warns of the first beat on which actors would meet, swap or go round a ring. On that beat, two who need one square come first. Otherwise it names everyone who'd be stuck, in cast order, even if they're in separate swaps.
 - A scene that's half set stays on the director's device until they save or cancel it, even through a sign-out. Placing scenery drops whatever was on its square, and only Cancel brings that back.

@@ -42,7 +42,7 @@ test "the keys pencil, rub out and commit, but can't rub out a committed step" w
     for key in ["right", "backspace", "down", "s", "right"] { tab.press(key) }
     expect figures(tab, "pencilled") == "Ann on B2, Bo on E1"
       and tab.is_visible("Preview of beat 3")
-    tab.press("c")
+    tab.press("ctrl+enter")
     expect tab.texts(css(".route .claimed text")) == ["1"]
     for key in ["backspace", "backspace", "backspace"] { tab.press(key) }
     expect tracks_of(show) == ["A1, A2", "E1"] and tab.is_disabled("Rub out")
@@ -113,10 +113,37 @@ test "a bounce of the commit key doesn't commit the following beat too" with tes
     show.bo.send(stepping(show, 1, "E2"))
     tab = anns_tab(show)
     pick(tab, "B1 C1")
-    tab.press("c")
-    tab.press("c")
+    tab.press("ctrl+enter")
+    tab.press("ctrl+enter")
     wait(2s)
     expect tracks_of(show) == ["A1, B1", "E1, E2"]
+  })
+}
+
+test "the commit key takes one step from a square, and none from among the whispers"
+    with test_tabs {
+  play(() => {
+    show = on_stage()
+    (ann, bo, key) = (anns_tab(show), bos_tab(show), each("ctrl+enter", "meta+enter"))
+    pick(ann, "B1")
+    for target in ["Whisper", "Send", css(".whispers")] { ann.press_in(target, key) }
+    expect tracks_of(show) == ["A1", "E1"]
+    ann.press_in(css("[data-square=B1]"), key)
+    expect tracks_of(show) == ["A1, B1", "E1"] and ann.texts(css(".route text")) == ["1"]
+
+    pick(bo, "E2 D2")
+    for _ in 0..2 { bo.press(key) }
+    wait(2s)
+    expect tracks_of(show) == ["A1, B1", "E1, E2"]
+    expect bo.texts(css(".route text")) == ["2"] and bo.is_enabled("Commit D2")
+  })
+}
+
+test "the list of keys ends with the one for Commit" with test_tabs {
+  play(() => {
+    tab = anns_tab(on_stage())
+    tab.click("Keys")
+    expect tab.texts(css("kbd:has(kbd)")) == ["↑", "↓", "←", "→", "S", "Backspace", "Ctrl Enter"]
   })
 }
 
@@ -129,7 +156,7 @@ fn commit_by(tab: BrowserTab, gesture: Gesture) {
     :tap => tab.tap(button)
     :enter => tab.press_in(button, "enter")
     :space => tab.press_in(button, "space")
-    :shortcut => tab.press("c")
+    :shortcut => tab.press("ctrl+enter")
   }
 }
 

@@ -11,6 +11,7 @@ import ../../src/runs { RunView }
 
 pub type Key = toward(Direction) | stand_still | rub_out | commit
 
+// These are heard even when nothing has the focus, so Commit's isn't one that a whisper could have.
 pub const keys: List<Command<Key>> = [
   Command { id: :toward(:up), label: "Pencil a step up", keys: "up" },
   Command { id: :toward(:down), label: "Pencil a step down", keys: "down" },
@@ -18,7 +19,7 @@ pub const keys: List<Command<Key>> = [
   Command { id: :toward(:right), label: "Pencil a step right", keys: "right" },
   Command { id: :stand_still, label: "Pencil a beat of standing still", keys: "s" },
   Command { id: :rub_out, label: "Rub out the last step", keys: "backspace" },
-  Command { id: :commit, label: "Commit the next step", keys: "c" },
+  Command { id: :commit, label: "Commit the next step", keys: "mod+enter" },
 ]
 
 // Adds any pencilling that's still on its way to the server, so that it shows at once.
