@@ -1,0 +1,95 @@
+// The order in which a scene was set doesn't make it a different one.
+import test_tabs { BrowserTab, css }
+import server/scenarios { wait }
+import ../share/prompt_book { duet_book }
+import ../share/square { at }
+import ./company { Troupe, troupe }
+import ./copies
+import ./main { play }
+import ./reading { book_status, pick }
+import ./runs { on_stage, perform }
+import ./shows { revision }
+import ./books
+
+with scenarios
+
+const winning_steps = "B1 E2  C1 D2  B1 E2  B2 E2"
+
+fn choose_cue(desk: BrowserTab, name: Str) { desk.click(css(".cue b", text: name)) }
+
+// Saves what Dee does in the editor, and gives her tab, which is then on the stage.
+fn after_editing(show: Troupe, make_edits: fn(BrowserTab)) -> BrowserTab {
+  desk = show.dee.open_tab("/shows/{show.id}/scene")
+  make_edits(desk)
+  desk.click("Save the scene")
+  expect desk.address() == "/shows/{show.id}"
+  wait(2s)
+  desk
+}
+
+fn stays_on_stage(tab: BrowserTab) -> Bool {
+  tab.is_visible("A standing ovation!")
+    and book_status(tab) == "Can be won with 2 actors"
+    and not tab.is_visible("See the next scene")
+}
+
+test "a run still becomes the book and stays up, though squares and cues were taken off and put back"
+    with test_tabs {
+  play(() => {
+    show = troupe()
+    _ = show.dee.send(Server.shows.revise(show.id, revision(it => it.scenery.push(at("A3")))))
+    show.dee.send(Server.runs.start(show.id))
+    tab = show.ann.open_tab("/shows/{show.id}")
+    _ = after_editing(show, desk => {
+      desk.click("Scenery")
+      pick(desk, "C2 C2")
+      desk.click("Marks")
+      choose_cue(desk, "Bow")
+      pick(desk, "C1 C1")
+      choose_cue(desk, "Meet")
+      for label in ["Remove this cue", "Add a cue"] { desk.click(label) }
+      desk.type("Cue name", "Meet")
+      desk.type("On beat", "2")
+      pick(desk, "A1 C1 D2")
+    })
+
+    perform(show, winning_steps)
+    wait(2s)
+    expect stays_on_stage(tab)
+    tab.reload()
+    expect stays_on_stage(tab)
+    copy_id = show.ann.send(Server.copies.make(show.id, "Dawn"))
+    expect show.ann.send(Server.books.current(copy_id)) == duet_book()
+
+    saver = after_editing(show, desk => {
+      choose_cue(desk, "Bow")
+      pick(desk, "B2 B2")
+    })
+
+    expect stays_on_stage(tab) and stays_on_stage(saver)
+  })
+}
+
+test "entrances in another order, or a renamed cue, make a different scene" with test_tabs {
+  play(() => {
+    show = on_stage()
+    tab = show.ann.open_tab("/shows/{show.id}")
+    saver = after_editing(show, desk => {
+      if each(true, false) {
+        desk.click("Entrances")
+        pick(desk, "A1 A1")
+      } else {
+        choose_cue(desk, "Bow")
+        desk.type("Cue name", "Curtsy")
+      }
+    })
+
+    perform(show, winning_steps)
+    wait(2s)
+    for watcher in [tab, saver] {
+      expect watcher.is_visible("A standing ovation!")
+      watcher.click("See the next scene")
+      expect book_status(watcher) == "No prompt book yet"
+    }
+  })
+}
