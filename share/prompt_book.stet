@@ -63,6 +63,12 @@ pub proof fn following_a_book_wins(book: Book, so_far: Performance) {
   }
 }
 
+// Two scenes never count as the same if some steps would win just one of them.
+pub proof fn same_scenes_are_won_alike(book: Book, one: Scene, other: Scene) {
+  require one.is_same_as(other)
+  claim book.wins(one) == book.wins(other)
+}
+
 // Drops the steps past the last cue, and returns what's left if it wins.
 pub fn Book.fitted_to(self, scene: Scene) -> Book? {
   claim if @wins(scene) { result == self }

@@ -37,6 +37,43 @@ pub fn Scene.is_open(self, square: Square) -> Bool {
   @contains(square) and not @scenery.has(square)
 }
 
+// Whether it's the same scene to those who play it. `==` also compares the order in which the
+// scenery, the marks and the cues were placed.
+pub fn Scene.is_same_as(self, other: Scene) -> Bool {
+  @columns == other.columns
+    and @rows == other.rows
+    and are_same_squares(@scenery, other.scenery)
+    and @entrances == other.entrances
+    and @has_cues_of(other)
+    and other.has_cues_of(self)
+}
+
+fn Scene.has_cues_of(self, other: Scene) -> Bool {
+  other.cues.all(theirs => {
+    @cues.any(cue => {
+      cue.name == theirs.name
+        and cue.beat == theirs.beat
+        and are_same_squares(cue.marks, theirs.marks)
+    })
+  })
+}
+
+fn are_same_squares(these: [Square], those: [Square]) -> Bool {
+  these.all(it => those.has(it)) and those.all(it => these.has(it))
+}
+
+// `shuffled` has one scene's cues in the other's order.
+pub proof fn order_makes_no_difference(one: Scene, other: Scene, shuffled: List<Cue>) {
+  require other == Scene { ..one, scenery: other.scenery, cues: other.cues }
+  require is_permutation(one.scenery, other.scenery) and is_permutation(one.cues, shuffled)
+  require other.cues.size == shuffled.size and every index, cue in other.cues {
+    cue == Cue { ..shuffled[index], marks: cue.marks }
+      and is_permutation(cue.marks, shuffled[index].marks)
+  }
+
+  claim one.is_same_as(other)
+}
+
 // Leaves out whatever is off the stage, which the editor keeps in case the stage grows again.
 pub fn Scene.cropped(self) -> Scene {
   Scene {

@@ -20,6 +20,39 @@ pub fn duet() -> Scene {
   }
 }
 
+// The duet with a second piece of scenery, so that each of its lists has an order.
+pub fn dusk() -> Scene { Scene { ..duet(), scenery: squares("C2 A3") } }
+
+pub type Listed = scenery | marks | cues
+
+pub fn reordered(listed: Listed) -> Scene {
+  var same = dusk()
+  match listed {
+    :scenery => same.scenery.reverse()
+    :marks => for edit cue in same.cues { cue.marks.reverse() }
+    :cues => same.cues.reverse()
+  }
+
+  same
+}
+
+fn is_same_after(change: fn(edit Scene)) -> Bool {
+  var changed = dusk()
+  change(edit changed)
+  changed.is_same_as(dusk()) or dusk().is_same_as(changed)
+}
+
+test "a scene is the same in whatever order it was set, and differs after any other change" {
+  expect reordered(each(Listed.all)).is_same_as(dusk())
+  expect not is_same_after(it => { it.columns = 6 }) and not is_same_after(it => { it.rows = 4 })
+  expect not is_same_after(it => it.scenery.truncate(1))
+  expect not is_same_after(it => it.entrances.reverse())
+  expect not is_same_after(it => it.cues.truncate(1))
+  expect not is_same_after(it => { it.cues[0].name = "Curtsy" })
+  expect not is_same_after(it => { it.cues[0].beat = 5 })
+  expect not is_same_after(it => it.cues[0].marks.truncate(2))
+}
+
 fn problem_after(change: fn(edit Scene)) -> Text {
   var changed = duet()
   change(edit changed)

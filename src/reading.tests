@@ -33,5 +33,7 @@ pub fn pick(tab: BrowserTab, names: Str) {
 
 // Types this a key at a time, wherever the focus is.
 pub fn type_blindly(tab: BrowserTab, text: Str) {
-  for key in text.chars { tab.press(if key == ' ' { "space" } else { "{key}" }) }
+  for key in text.chars {
+    tab.press(if key == ' ' { "space" } else { "{key}" })
+  }
 }

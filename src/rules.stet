@@ -69,6 +69,16 @@ fn was_just_played(book: Book, show_id: Str, before: State, after: State) -> Boo
   })
 }
 
+fn winning_runs_leave_a_book(before: State, after: State) -> Bool {
+  after.runs.all_changes(before.runs, (key, _, new_run) => {
+    (some(run), some(show)) = (new_run, after.shows.get(key.0)) else return true
+    after.books.has(key.0)
+      or not run.performance.is_finished()
+      or not run.performance.scene.is_same_as(show.scene)
+      or not (Book { tracks: run.performance.tracks }).wins(show.scene)
+  })
+}
+
 // ## Runs
 
 fn runs_open_as_set(before: State, after: State) -> Bool {

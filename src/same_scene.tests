@@ -1,19 +1,25 @@
 // The order in which a scene was set doesn't make it a different one.
+import calls { Edit }
 import test_tabs { BrowserTab, css }
 import server/scenarios { wait }
 import ../share/prompt_book { duet_book }
-import ../share/square { at }
+import ../share/scene { dusk, Listed, reordered, Scene }
 import ./company { Troupe, troupe }
 import ./copies
 import ./main { play }
 import ./reading { book_status, pick }
 import ./runs { on_stage, perform }
-import ./shows { revision }
+import ./shows { Script }
 import ./books
 
 with scenarios
 
 const winning_steps = "B1 E2  C1 D2  B1 E2  B2 E2"
+
+fn set_scene(show: Troupe, scene: Scene) {
+  was = Script { title: "Dusk", scene: show.dee.send(Server.shows.playbill(show.id)).scene }
+  _ = show.dee.send(Server.shows.revise(show.id, Edit.of(was, Script { ..was, scene })))
+}
 
 fn choose_cue(desk: BrowserTab, name: Str) { desk.click(css(".cue b", text: name)) }
 
@@ -37,7 +43,7 @@ test "a run still becomes the book and stays up, though squares and cues were ta
     with test_tabs {
   play(() => {
     show = troupe()
-    _ = show.dee.send(Server.shows.revise(show.id, revision(it => it.scenery.push(at("A3")))))
+    set_scene(show, dusk())
     show.dee.send(Server.runs.start(show.id))
     tab = show.ann.open_tab("/shows/{show.id}")
     _ = after_editing(show, desk => {
@@ -91,5 +97,39 @@ test "entrances in another order, or a renamed cue, make a different scene" with
       watcher.click("See the next scene")
       expect book_status(watcher) == "No prompt book yet"
     }
+  })
+}
+
+// Going by way of another scene leaves the show in one order and its run in another, as an older
+// build did with any such save.
+test "whatever is set in another order, and whenever, the run stays up and becomes the book"
+    with test_tabs {
+  play(() => {
+    show = troupe()
+    set_scene(show, dusk())
+    show.dee.send(Server.runs.start(show.id))
+    (listed, is_during_run) = (each(Listed.all), each(true, false))
+    if not is_during_run { perform(show, winning_steps) }
+    set_scene(show, Scene { ..dusk(), columns: 6 })
+    set_scene(show, reordered(listed))
+    if is_during_run { perform(show, winning_steps) }
+    desk = show.dee.open_tab("/shows/{show.id}")
+    expect stays_on_stage(desk) and desk.is_visible("Run it again")
+  })
+}
+
+test "saving the same scene disturbs no rehearsal, and no other editor" with test_tabs {
+  play(() => {
+    show = troupe()
+    set_scene(show, dusk())
+    tab = show.ann.open_tab("/shows/{show.id}/rehearse")
+    pick(tab, "B1 E2  C1")
+    desk = show.dee.open_tab("/shows/{show.id}/scene")
+    pick(desk, "B1")
+    set_scene(show, reordered(each(Listed.all)))
+    wait(2s)
+    expect tab.is_visible("Bo's step for beat 2")
+    desk.click("Save the scene")
+    expect desk.address() == "/shows/{show.id}"
   })
 }

@@ -218,6 +218,12 @@ pub State is saved_state.Stored {
     )
     proved require kept_books
 
+    kept_wins = tx.keeps_rule(
+      "a run that wins its show's scene leaves the show with a book",
+      winning_runs_leave_a_book(before, after),
+    )
+    proved require kept_wins
+
     kept_final = tx.keeps_rule("a committed step is final", steps_are_final(before, after))
     proved require kept_final
 

@@ -173,6 +173,19 @@ test "an actor's winning step gives a show its first book, of that run's steps" 
   }) == if snag is :none_at_all { none } else { book_rule }
 }
 
+test "a run that wins its show's scene leaves it with a book, in whatever order that was set" {
+  var before = mid_run()
+  before.runs.put(("show", 2), run_of(["A1 B1 C1 B1", "E1 E2 D2 E2 E2"]))
+  before.books.clear()
+  if each(false, true) {
+    _ = before.shows.update("show", show => show.scene.cues.reverse())
+  }
+
+  expect refusal_from(before, "ann", current => {
+    current.runs.put(("show", 2), run_of(["A1 B1 C1 B1 B2", "E1 E2 D2 E2 E2"]))
+  }) == "a run that wins its show's scene leaves the show with a book"
+}
+
 test "a book wins its show's scene" {
   rule = "a book wins its show's scene"
   expect saving_book("dee", book_of(["A1 B1 C1 B1 A1", "E1 E2 D2 E2 E2"])) == rule
