@@ -15,6 +15,7 @@
 - My shadow stands where I stood two beats earlier. It's in nobody's way. I take my place on beat 0, and it's in the wings until beat 2.
 - A cue counts only if every one of its marks holds an actor or a shadow on that exact beat.
 - A run's scene and cast don't change once the curtain is up, and a run that's over stays as it ended.
+- Saving the same scene, in whatever order it was set, changes nothing about which run stays on the stage or becomes the book.
 - Shrinking the stage and growing it straight back leaves the scene as it was.
 
 ### The prompt book
@@ -53,6 +54,7 @@
 - Beats have no clock. The director can call the beat, and whoever hasn't stepped then stands still, for good.
 - Someone who joins during a run watches it, and acts in the next.
 - A run stops if one of its actors leaves or is dismissed. The cues that were hit still count.
+- Two scenes are the same when they have the same stage, the same scenery, the same entrances in the same order, and cues with the same names, beats and marks. The order in which scenery, marks or cues were placed doesn't count, so saving the same scene again leaves its marks listed as they were.
 - A run that's over stays on the stage until the director sets a different scene. Anyone who was watching it keeps it until they press "See the next scene", leave the screen, or another run starts.
 - An invitation code works until it's renewed. Dismissing an actor renews it. Leaving doesn't, so until then someone who left can see the cast, or rejoin.
 - A link that's pasted for an invitation code works as its code does. Only the code is used, so it never leads to another site.
@@ -65,7 +67,7 @@
 - A company sees its latest 100 whispers and 100 runs, including those from before a member joined. Once it has 100 whispers, each new one deletes the oldest.
 - A show has at most one prompt book: steps for some number of actors, from the first entrances in order, that keep the stage's rules and hit every cue. Each actor stands still where their steps end, and steps past the last cue are dropped. The server refuses any other, judging by the scene as it's saved then.
 - The director can keep a rehearsal that hits every cue as the book, in place of any other. A rehearsal has an actor for each entrance, so its book does too.
-- A run that hits every cue becomes the book, if the show has none and its scene is still that run's. Even a renamed cue makes it a different scene.
+- A run that hits every cue becomes the book, if the show has none and its scene is still that run's.
 - An improvised scene brings its book when it's saved, even after a reload, and Cancel keeps the old one. Saving an edited scene keeps its book exactly when that still wins, and the editor warns before a save that would lose it. Once a scene is improvised, the old book no longer counts as its book.
 - The green room, a rehearsal and the list of shows say "Can be won with 2 actors" or "No prompt book yet". So does a curtain call, while its scene is still the show's. A scene without a book can be run.
 - While a run with a book is going, the director can prompt any cue whose beat hasn't been played, and isn't asked first. The company then reads who fills each mark in the book, which is the actor if a shadow is there too. Prompting a cue twice counts once. Prompts stay in the run's replay, and the list of runs counts them. In a run without a book, the director is told why they can't prompt.

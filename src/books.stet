@@ -36,9 +36,9 @@ export mutation keep(user: User, edit db: State, id: Text, book: Book) {
 
 // A run that hits every cue becomes the book, if the show has none and still has that scene.
 pub fn learn_from(edit db: State, member: Member, played: Performance) {
-  if not played.is_finished() or played.scene != member.show.scene { return }
+  if not played.is_finished() or not played.scene.is_same_as(member.show.scene) { return }
   book = Book { tracks: played.tracks }
-  if not db.books.has(member.show_id) and book.wins(played.scene) {
+  if not db.books.has(member.show_id) and book.wins(member.show.scene) {
     set(edit db, member.show_id, book)
   }
 }

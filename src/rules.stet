@@ -65,7 +65,8 @@ fn director_changes_book(before: State, after: State, user_id: Str) -> Bool {
 fn was_just_played(book: Book, show_id: Str, before: State, after: State) -> Bool {
   show = after.shows.get(show_id) else return false
   not after.runs.all_changes(before.runs, (key, _, run) => {
-    key.0 != show_id or run?.performance != Performance { scene: show.scene, tracks: book.tracks }
+    played = run?.performance else return true
+    key.0 != show_id or played.tracks != book.tracks or not played.scene.is_same_as(show.scene)
   })
 }
 

@@ -121,6 +121,9 @@ export mutation revise(user: User, edit db: State, id: Text, change: Edit<Script
   var revised = change.over(Script { title: show.title, scene: show.scene })
   revised.scene = revised.scene.cropped()
   if revised.scene.problem() is some(problem) { fail calls.invalid(problem) }
+
+  // A rehearsal, or an editor in another tab, would take a new order for a change.
+  if revised.scene.is_same_as(show.scene) { revised.scene = show.scene }
   db.shows.put(id, Show { ..show, title: revised.title, scene: revised.scene })
   book: Book? = revised.new_book.take() else books.book_for(db, director)
   books.set(edit db, id, book?.fitted_to(revised.scene))

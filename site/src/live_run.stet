@@ -19,6 +19,7 @@ pub view LiveRun(show: Playbill, saved: RunView, on.move_on) {
   live shown = viewing(@run)
   live hand = pencilling(show.id, @run, on.draw: @shown.go_to(value), on.commit: @shown.follow())
   live is_directing = show.is_director and not @run.is_over
+  live is_current_scene = @run.performance.scene.is_same_as(show.scene)
   var listener = shortcuts.Listener()
 
   <div
@@ -39,10 +40,10 @@ pub view LiveRun(show: Playbill, saved: RunView, on.move_on) {
       <div class="card prompt" tabindex="-1">
         if @run.is_over {
           <CurtainCall played={@run.performance}>
-            if @run.performance.scene == show.scene { <BookStatus show={show}/> }
+            if @is_current_scene { <BookStatus show={show}/> }
           </CurtainCall>
           <SolutionButton show={show} run={@run}/>
-          if @run.performance.scene != show.scene {
+          if not @is_current_scene {
             <button class="primary" on.click={on.move_on()}>"See the next scene"</button>
           } else if show.is_director {
             <a class="button" href="/shows/{show.id}/scene">"Set a new scene"</a>

@@ -29,7 +29,7 @@ view StageScreen(id: Text) at "/shows/{id}" in StageLayout {
   // already, so whoever watched it moves on in their own time.
   if @latest is some(run)
       and (not run.is_over
-        or run.performance.scene == @show.scene
+        or run.performance.scene.is_same_as(@show.scene)
         or @watched_number == run.number) {
     <LiveRun key={run.number} show={@show} saved={run} on.move_on={@watched_number = none}/>
   } else {
