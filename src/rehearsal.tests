@@ -1,9 +1,12 @@
 // Trying a scene alone, through the page.
-import test_tabs { css, open_tab }
-import server/scenarios { becomes_true }
-import ./company { troupe }
+import test_tabs { BrowserTab, css, open_tab }
+import server/scenarios { becomes_true, wait }
+import ../share/prompt_book { duet_book }
+import ../share/square { at }
+import ./books { saved_book, with_book }
+import ./company { Troupe, troupe }
 import ./main { play }
-import ./reading { figures, pick, score_card }
+import ./reading { book_status, figures, pick, score_card }
 import ./runs { on_stage, tracks_of }
 import ./shows { revision }
 
@@ -44,5 +47,41 @@ test "a visitor can win the practice scene, and move on to a harder one" with te
     expect tab.is_visible("The company hit 3 of 3 cues.")
     tab.click("Tricky")
     expect score_card(tab)[0] == "0 of 4 hit"
+  })
+}
+
+// ## Replacing the book
+
+const keep = "Keep as the prompt book"
+
+// Says what the director is being asked, if anything.
+fn question(desk: BrowserTab) -> Text { desk.texts(css("dialog :is(h2, p)")).join(" ") }
+
+fn asks_about(books: Size, rehearsals: Size) -> Text {
+  (was, now) = (books.with_noun("actor", "actors"), rehearsals.with_noun("actor", "actors"))
+  "Replace the prompt book? The book is for {was}, and this rehearsal has {now}."
+    + " If you replace it, only a run with {now} can be prompted."
+}
+
+test "the director is asked before a rehearsal for three replaces a book for two" with test_tabs {
+  play(() => {
+    show = with_book()
+    _ = show.dee.send(Server.shows.revise(show.id, revision(it => it.entrances.push(at("A3")))))
+    desk = show.dee.open_tab("/shows/{show.id}/rehearse")
+    pick(desk, "B1 E2 A3  C1 D2 A3  B1 E2 A3  B2 E2 A3")
+    desk.click(keep)
+    expect book_status(desk) == "Can be won with 2 actors" and question(desk) == asks_about(2, 3)
+    desk.click("Cancel")
+    wait(2s)
+    expect saved_book(show) == duet_book() and desk.is_visible("A standing ovation!")
+    desk.click(keep)
+    desk.click("Replace it")
+    expect book_status(desk) == "Can be won with 3 actors"
+
+    desk.click("Start over")
+    pick(desk, "B1 D1 A3  C1 D2 A3  B1 E2 A3  B2 E2 A3")
+    wait(2s)
+    desk.click(keep)
+    expect question(desk) == "" and saved_book(show)?.tracks[1][1] == at("D1")
   })
 }
