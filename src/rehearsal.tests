@@ -1,7 +1,8 @@
 // Trying a scene alone, through the page.
 import test_tabs { BrowserTab, css, open_tab }
 import server/scenarios { becomes_true, wait }
-import ../share/prompt_book { duet_book }
+import ../share/prompt_book { Book, book_of, duet_book }
+import ../share/scene { cue_of }
 import ../share/square { at }
 import ./books { saved_book, with_book }
 import ./company { Troupe, troupe }
@@ -83,5 +84,57 @@ test "the director is asked before a rehearsal for three replaces a book for two
     wait(2s)
     desk.click(keep)
     expect question(desk) == "" and saved_book(show)?.tracks[1][1] == at("D1")
+  })
+}
+
+// When the show gets the book that a rehearsal would replace, as from another tab or a winning run.
+type Timing = beforehand | unseen | after_the_press | while_asked
+
+test "a rehearsal replaces a book for a different number only once that's been asked about"
+    with test_tabs {
+  play(() => {
+    show = troupe()
+    (actors, timing) = (each(1, 2, 3), each(Timing.all))
+    steps = book_of(["A1 B1", "E1", "A3"])
+    keeping =
+      [1, 2, 3].map(count => Server.books.keep(show.id, Book { tracks: steps.tracks[..count] }))
+    _ = show.dee.send(Server.shows.revise(show.id, revision(it => {
+      it.entrances.push(at("A3"))
+      it.cues = [cue_of("Step", 1, "B1")]
+    })))
+
+    desk = show.dee.open_tab("/shows/{show.id}/rehearse")
+    pick(desk, "B1 E2 A3")
+    match timing {
+      :beforehand => {}
+      :unseen => desk.set_network(:hold_streams)
+      :after_the_press => {
+        desk.set_network(:late_request(3s))
+        desk.click(keep)
+      }
+      :while_asked => {
+        show.dee.send(keeping[if actors == 1 { 1 } else { 0 }])
+        desk.click(keep)
+      }
+    }
+
+    show.dee.send(keeping[actors - 1])
+    wait(1s)
+    if timing is :beforehand | :unseen { desk.click(keep) }
+    if timing is :while_asked and question(desk) != "" { desk.click("Replace it") }
+    wait(5s)
+
+    if actors != 3 {
+      expect saved_book(show)?.tracks.size == actors
+      if timing is :after_the_press | :while_asked {
+        expect desk.has_text(css("body"), "The prompt book has just changed")
+        desk.click(keep)
+      }
+
+      expect question(desk) == asks_about(actors, 3)
+      desk.click("Replace it")
+    }
+
+    expect question(desk) == "" and saved_book(show) == book_of(["A1 B1", "E1 E2", "A3 A3"])
   })
 }
