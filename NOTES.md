@@ -23,6 +23,7 @@
 - Nothing sent to an actor gives away a book, beyond its number of actors, the steps played, the prompts given and the solutions shown.
 - A prompt or a solution never moves an actor, pencils a route, or changes a run's score or ending. Neither can be taken back.
 - A run takes the show's book as the curtain rises, if that's for exactly as many actors as it has. Later changes don't reach it.
+- The page never lets a rehearsal replace a book for a different number of actors without asking the director.
 
 ### Copies
 - Copying a show changes nothing in the original.
@@ -66,7 +67,7 @@
 - The editor warns of a cue with too many marks, or with one that's out of reach, but still saves it. A cue with no warning may be impossible too.
 - A company sees its latest 100 whispers and 100 runs, including those from before a member joined. Once it has 100 whispers, each new one deletes the oldest.
 - A show has at most one prompt book: steps for some number of actors, from the first entrances in order, that keep the stage's rules and hit every cue. Each actor stands still where their steps end, and steps past the last cue are dropped. The server refuses any other, judging by the scene as it's saved then.
-- The director can keep a rehearsal that hits every cue as the book, in place of any other. A rehearsal has an actor for each entrance, so its book does too.
+- The director can keep a rehearsal that hits every cue as the book, in place of any other. A rehearsal has an actor for each entrance, so its book does too. If the show's book is for a different number, they're asked first, with both numbers, and Cancel leaves the book and the rehearsal as they were. If a book for yet another number comes meanwhile, they're asked about that one too.
 - A run that hits every cue becomes the book, if the show has none and its scene is still that run's.
 - An improvised scene brings its book when it's saved, even after a reload, and Cancel keeps the old one. Saving an edited scene keeps its book exactly when that still wins, and the editor warns before a save that would lose it. Once a scene is improvised, the old book no longer counts as its book.
 - The green room, a rehearsal and the list of shows say "Can be won with 2 actors" or "No prompt book yet". So does a curtain call, while its scene is still the show's. A scene without a book can be run.

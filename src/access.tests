@@ -78,7 +78,7 @@ fn set_up_users(name: Str) -> Customer {
   trio_book = Book { tracks: duet_book().tracks + [squares("A3")] }
   revised = Script { ..script, scene: trio, new_book: trio_book }
   _ = user.send(Server.shows.revise(show_id, Edit.of(script, revised)))
-  user.send(Server.books.keep(show_id, trio_book))
+  _ = user.send(Server.books.keep(show_id, trio_book, 2))
   actor = cast_in(user, show_id, "actor-{name}")
   (dismissed, dismissed_id) = invited("dismissed-{name}")
   for person in [copy dismissed, copy leaver] {

@@ -21,17 +21,40 @@ pub fn book_for(db: State, member: Member) -> Book? {
   access.open_book(member, stored)
 }
 
-export mutation keep(user: User, edit db: State, id: Text, book: Book) {
+// With `replacing`, it only takes the place of a book for that many actors, or for as many as its
+// own. Any other stays, and this returns its number of actors, for the page to ask about.
+export mutation keep(
+  user: User,
+  edit db: State,
+  id: Text,
+  book: Book,
+  replacing: Size? = none,
+) -> Size? {
+  spec had = (old db).book_of(id)?.tracks.size
   claim if (old db.shows.row(id)) is some(saved)
       and saved.director_id == user.id
       and book.fitted_to(saved.scene) is some(kept) {
-    succeeds and db.book_of(id) == kept
+    succeeds
+      and if replacing is none or had is none or had == replacing or had == book.tracks.size {
+        result is none and db.book_of(id) == kept
+      } else {
+        result == had and identical(db, old db)
+      }
   } else {
     fails and identical(db, old db)
   }
 
-  show = access.director(db, user, id).show
-  set(edit db, id, fitted(book, show.scene))
+  director = access.director(db, user, id)
+  new_book = fitted(book, director.show.scene)
+  if replacing is some(agreed)
+      and director.book_actors(db) is some(actors)
+      and actors != agreed
+      and actors != book.tracks.size {
+    return actors
+  }
+
+  set(edit db, id, new_book)
+  none
 }
 
 // A run that hits every cue becomes the book, if the show has none and still has that scene.

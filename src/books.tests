@@ -17,7 +17,7 @@ with scenarios
 // The troupe, once Dee has kept the duet's book.
 pub fn with_book() -> Troupe {
   show = troupe()
-  show.dee.send(Server.books.keep(show.id, duet_book()))
+  _ = show.dee.send(Server.books.keep(show.id, duet_book()))
   show
 }
 
@@ -41,7 +41,7 @@ test "a book is refused from an actor, or if it misses a cue or leaps, and the o
 test "a book replaces any other, and an actor only learns how many it's for" {
   play(() => {
     (show, other) = (with_book(), book_of(["A1 B1 C1 B1 B2", "E1 D1 D2 E2 E2"]))
-    show.dee.send(Server.books.keep(show.id, other))
+    _ = show.dee.send(Server.books.keep(show.id, other))
     expect saved_book(show) == other and book_actors(show) == 2
     expect show.ann.send(Server.books.current(show.id)) is none
   })
@@ -98,7 +98,7 @@ test "a run that misses a cue doesn't become the book, and one that wins doesn't
     perform(show, "B1 E2  C1 D2  B1 E2  A1 E2")
     expect saved_book(show) is none
     show.dee.send(Server.runs.start(show.id))
-    show.dee.send(Server.books.keep(show.id, duet_book()))
+    _ = show.dee.send(Server.books.keep(show.id, duet_book()))
     perform(show, "B1 D1  C1 D2  B1 E2  B2 E2")
     expect saved_book(show) == duet_book()
   })
@@ -147,7 +147,7 @@ test "the director can replay the book, even during a run, and an actor can't" w
     desk = show.dee.open_tab("/shows/{show.id}")
     desk.click("Book")
     expect desk.is_visible("No prompt book yet")
-    show.dee.send(Server.books.keep(show.id, book_of(["A1 B1 C1 B1 B2", "E1 E2 D2 E2"])))
+    _ = show.dee.send(Server.books.keep(show.id, book_of(["A1 B1 C1 B1 B2", "E1 E2 D2 E2"])))
     expect becomes_true(2s, () => desk.is_visible("Prompt book · Beat 4"))
     desk.click("Replay")
     wait(500ms)

@@ -181,7 +181,7 @@ test "an actor's copy has the steps that they've seen, and never a book that the
     expect book_of_anns_copy(show) == other_book()
 
     show.dee.send(Server.prompts.show_solution(show.id, 1))
-    show.dee.send(Server.books.keep(show.id, other_book()))
+    _ = show.dee.send(Server.books.keep(show.id, other_book()))
     show.dee.send(Server.runs.start(show.id))
     expect book_of_anns_copy(show) == duet_book()
     stop_and_show(show, 2)
@@ -200,7 +200,7 @@ test "steps that were seen only go with a copy if they fit the saved scene and i
       perform(show, "B1 E2  C1 D2  B1 E2  B2 E2")
     }
 
-    show.dee.send(Server.books.keep(show.id, other_book()))
+    _ = show.dee.send(Server.books.keep(show.id, other_book()))
     since = each(Since.all)
     change = revision(it => match since {
       :fewer_cues => { _ = it.cues.remove(0) }
@@ -215,7 +215,7 @@ test "steps that were seen only go with a copy if they fit the saved scene and i
     _ = show.dee.send(Server.shows.revise(show.id, change))
     if since is :book_for_three {
       trio_book = Book { tracks: duet_book().tracks + [squares("A3")] }
-      show.dee.send(Server.books.keep(show.id, trio_book))
+      _ = show.dee.send(Server.books.keep(show.id, trio_book))
     }
 
     expect (saved_book(show) is none) == (since is :book_lost)

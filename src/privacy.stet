@@ -36,7 +36,7 @@ pub type Call =
   | draw(number: Int, route: Track)
   | whisper(WhisperText)
   | current_book
-  | keep_book(Book)
+  | keep_book(book: Book, replacing: Size?)
   | prompt(number: Int, beat: Int)
   | show_solution(number: Int)
   | solution(number: Int)
@@ -62,7 +62,7 @@ fn make_call(edit db: State, edit tx: Tx, user: User, id: Text, call: Call) {
     :draw(number, route) => pencil.draw(user, edit db, id, number, route)
     :whisper(text) => whispers.send(user, edit db, edit tx, id, text)
     :current_book => _ = books.current(user, db, id)
-    :keep_book(book) => books.keep(user, edit db, id, book)
+    :keep_book(book, replacing) => _ = books.keep(user, edit db, id, book, replacing)
     :prompt(number, beat) => prompts.give(user, edit db, id, number, beat)
     :show_solution(number) => prompts.show_solution(user, edit db, id, number)
     :solution(number) => _ = prompts.solution(user, db, id, number)

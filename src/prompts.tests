@@ -73,7 +73,7 @@ test "a run keeps its book though the show loses or replaces it" {
       expect saved_book(show) is none
     } else {
       _ = show.dee.send(Server.shows.revise(show.id, revision(it => it.cues.truncate(1))))
-      show.dee.send(Server.books.keep(show.id, book_of(["A1 A2 B2 B1 C1", "E1 E2"])))
+      _ = show.dee.send(Server.books.keep(show.id, book_of(["A1 A2 B2 B1 C1", "E1 E2"])))
     }
 
     show.dee.send(prompting(show, 2))
@@ -84,7 +84,7 @@ test "a run keeps its book though the show loses or replaces it" {
 test "a book that's kept after the curtain rises doesn't reach that run" {
   play(() => {
     show = on_stage()
-    show.dee.send(Server.books.keep(show.id, duet_book()))
+    _ = show.dee.send(Server.books.keep(show.id, duet_book()))
     expect show.dee.send(prompting(show, 4)) fails e and e.message == "That run has no prompt book."
   })
 }

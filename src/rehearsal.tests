@@ -107,30 +107,27 @@ test "a rehearsal replaces a book for a different number only once that's been a
     pick(desk, "B1 E2 A3")
     match timing {
       :beforehand => {}
-      :unseen => desk.set_network(:hold_streams)
+      :unseen => desk.set_network(:offline)
       :after_the_press => {
         desk.set_network(:late_request(3s))
         desk.click(keep)
       }
       :while_asked => {
-        show.dee.send(keeping[if actors == 1 { 1 } else { 0 }])
+        _ = show.dee.send(keeping[if actors == 1 { 1 } else { 0 }])
         desk.click(keep)
       }
     }
 
-    show.dee.send(keeping[actors - 1])
+    _ = show.dee.send(keeping[actors - 1])
     wait(1s)
+    if timing is :unseen { expect book_status(desk) == "No prompt book yet" }
     if timing is :beforehand | :unseen { desk.click(keep) }
-    if timing is :while_asked and question(desk) != "" { desk.click("Replace it") }
+    if timing is :while_asked { desk.click("Replace it") }
+    desk.set_network(:ok)
     wait(5s)
 
     if actors != 3 {
       expect saved_book(show)?.tracks.size == actors
-      if timing is :after_the_press | :while_asked {
-        expect desk.has_text(css("body"), "The prompt book has just changed")
-        desk.click(keep)
-      }
-
       expect question(desk) == asks_about(actors, 3)
       desk.click("Replace it")
     }

@@ -103,7 +103,7 @@ test "closing a show deletes all of its rows, and none of another show's" {
     other_id = dee.send(Server.shows.create("Dawn", duet()))
     for actor in [copy ann, bo] { _ = admit(dee, other_id, actor) }
     for show_id in [copy id, copy other_id] {
-      dee.send(Server.books.keep(show_id, duet_book()))
+      _ = dee.send(Server.books.keep(show_id, duet_book()))
       dee.send(Server.runs.start(show_id))
       ann.send(Server.pencil.draw(show_id, 1, squares("A1 B1")))
       ann.send(Server.whispers.send(show_id, "Psst"))

@@ -1,6 +1,7 @@
 // Trying a scene alone, by moving every actor in turn. No step is sent to the server, so each
 // can be taken back.
 import icons { Icon }
+import widgets/dialog
 import widgets/toasts
 import ../../share/performance { end_of, Performance }
 import ../../share/prompt_book { Book }
@@ -8,7 +9,7 @@ import ../../share/scene { Scene }
 import ../../share/square { Square }
 import ../../src/books
 import ../../src/runs { RunView }
-import ../../src/shows
+import ../../src/shows { Playbill }
 import ./book_status { BookStatus }
 import ./figures { Costume, Legend }
 import ./live_run { CurtainCall }
@@ -25,7 +26,7 @@ view RehearsalScreen(id: Text) at "/shows/{id}/rehearse" in ShowLayout {
     me={@show.my_part}
   >
     view ovation(book) {
-      if @show.is_director { <KeepButton id={id} book={book}/> }
+      if @show.is_director { <KeepButton show={@show} book={book}/> }
     }
     <BookStatus show={@show}/>
     <p class="muted">
@@ -35,16 +36,29 @@ view RehearsalScreen(id: Text) at "/shows/{id}/rehearse" in ShowLayout {
   </Rehearsal>
 }
 
-view KeepButton(id: Text, book: Book) {
-  <button
-    class="primary"
-    on.click={
-      await Server.books.keep(id, book)
-      toasts.show("That's the prompt book now.")
+view KeepButton(show: Playbill, book: Book) {
+  // The screen may be behind, so the server can name another book to ask about.
+  action keep(rehearsed: Book) {
+    skip if running
+
+    actors = rehearsed.tracks.size
+    var replacing = show.book_actors else actors
+    loop {
+      if replacing != actors and not await confirm_replacing(replacing, actors) { return }
+      replacing = (await Server.books.keep(show.id, rehearsed, replacing)) else break
     }
-  >
-    "Keep as the prompt book"
-  </button>
+
+    toasts.show("That's the prompt book now.")
+  }
+
+  <button class="primary" on.click={keep(book)}>"Keep as the prompt book"</button>
+}
+
+fn confirm_replacing(old_count: Size, new_count: Size) -> Bool {
+  (was, now) = (old_count.with_noun("actor", "actors"), new_count.with_noun("actor", "actors"))
+  detail = "The book is for {was}, and this rehearsal has {now}."
+    + " If you replace it, only a run with {now} can be prompted."
+  await dialog.confirm("Replace the prompt book?", detail, accept: "Replace it")
 }
 
 const understudies: List<Text> = ["Viola", "Puck", "Rosalind", "Oberon", "Miranda", "Touchstone"]
