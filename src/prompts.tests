@@ -3,10 +3,10 @@ import tasks
 import test_tabs { BrowserTab, css }
 import server/scenarios { TestClient, becomes_true, wait }
 import ../share/prompt_book { Book, book_of, duet_book }
-import ../share/scene { cue_of, duet }
+import ../share/scene { cue_of, CueBeat, duet }
 import ../share/square { at, squares }
 import ./books { saved_book, with_book }
-import ./company { cast_in, Troupe }
+import ./company { cast_in, Troupe, troupe }
 import ./history
 import ./main { play }
 import ./pencil
@@ -201,6 +201,30 @@ test "the key explains both kinds of tag just while a run has a prompt, and in i
     expect becomes_true(2s, () => tab.count(css(".prompt-key")) == 0)
     tab.visit("/shows/{show.id}/runs/1")
     expect tab.texts(css(".prompt-key .meaning")) == meanings
+  })
+}
+
+// A run whose only cue is on this beat, and has been prompted. In its book, Ann steps to B1.
+pub fn prompted_step(beat: CueBeat) -> Troupe {
+  show = troupe()
+  step = revision(it => { it.cues = [cue_of("Step", beat, "B1")] })
+  _ = show.dee.send(Server.shows.revise(show.id, step))
+  _ = show.dee.send(Server.books.keep(show.id, book_of(["A1 B1", "E1"])))
+  show.dee.send(Server.runs.start(show.id))
+  show.dee.send(prompting(show, beat))
+  show
+}
+
+test "the key to a prompt on beat 1 says that its tags are examples, and has no shadow until beat 2"
+    with test_tabs {
+  play(() => {
+    show = prompted_step(1)
+    tab = show.ann.open_tab("/shows/{show.id}{each("", "/runs/1")}")
+    expect lines(tab) == ["B1: Ann"]
+    expect tab.texts(css(".prompt-key .meaning")) == [
+      "Example prompt: actor A would fill that mark on beat 2",
+      "Example prompt: A's shadow would fill that mark on beat 2",
+    ]
   })
 }
 
