@@ -228,6 +228,22 @@ test "the key to a prompt on beat 1 says that its tags are examples, and has no 
   })
 }
 
+test "whichever beat is prompted, each tag in the key is called an example, and could happen"
+    with test_tabs {
+  play(() => {
+    show = prompted_step(each(1..=24))
+    for screen in ["", "/runs/1"] {
+      tab = show.bo.open_tab("/shows/{show.id}{screen}")
+      for (kind, earliest) in [(".by-shadow", 2), (".filler:not(.by-shadow)", 1)] {
+        [beat, meaning] =
+          tab.texts(css(".prompt-key li:has({kind}) :is(.word, .meaning)")) else never
+        expect beat.to_int() is some(number) and earliest <= number <= 24
+        expect meaning.starts_with("Example") and meaning.ends_with("on beat {beat}")
+      }
+    }
+  })
+}
+
 test "a line says that it's too late after a committed step, until its cue is played"
     with test_tabs {
   play(() => {
