@@ -78,4 +78,4 @@
 - In the editor, "Save the scene" and the book's warning fit a window of 1280 by 800, even with eight cues. In any wide window they stay at its foot, as does the reason that a save is refused.
 - Anyone in the company can copy a show from its Company screen, even during a run. The title starts as the show's own. They direct the copy, which counts toward their 20 shows, and has its own code and no cast, runs or whispers. A half-set scene doesn't count, and nor does an older one that a run is still playing. From then on the two shows are separate, whoever leaves or is dismissed.
 - The director's copy has the show's book. If the show has one, an actor's copy gets steps for as many actors that win the saved scene: the latest such solution that's been shown, or else the first such run that hit every cue. Those may differ from the show's book, and aren't compared with it. An actor is warned that the book may stay behind. Once "Make the copy" is pressed, it can't be cancelled.
-- While a run has a prompt, the key under its stage says what an actor's tag and a shadow's mean. So does its replay's. Its examples use the first prompt's beat and its first actor's label, and aren't prompts themselves.
+- While a run has a prompt, the key under its stage says what an actor's tag and a shadow's mean. So does its replay's. It calls each an example. They use the first prompt's first actor's label and its beat, or beat 2 if that's later, since no shadow is on the stage before then.

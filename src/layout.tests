@@ -9,7 +9,7 @@ import ./account { joined, joined_as, signed_in, UserName }
 import ./company { admit, cast_in }
 import ./main { play }
 import ./pencil
-import ./prompts { on_book }
+import ./prompts { on_book, prompted_step }
 import ./reading { pick }
 import ./runs
 import ./shows { Script }
@@ -273,6 +273,15 @@ test "a prompt's key shows on a desk and on a phone, and pushes nothing out of s
     }
 
     expect out_of_sight(tab) == []
+  })
+}
+
+test "the key to a prompt on beat 1 fits a desk and a phone too" with test_tabs {
+  play(() => {
+    show = prompted_step(1)
+    tab = show.ann.open_tab("/shows/{show.id}")
+    expect is_in_sight(tab, css(".proscenium, .prompt button, .call, .prompt-key li"))
+    expect spills(tab) == []
   })
 }
 

@@ -189,8 +189,8 @@ test "the key explains both kinds of tag just while a run has a prompt, and in i
     expect not tab.screen().lower_ascii().contains("prompt")
     show.dee.send(prompting(show, 4))
     meanings: List<Text> = [
-      "Prompt: actor A fills that mark on beat 4",
-      "Prompt: A's shadow fills that mark on beat 4",
+      "Example prompt: actor A fills that mark on beat 4",
+      "Example prompt: A's shadow fills that mark on beat 4",
     ]
     expect becomes_true(2s, () => tab.texts(css(".prompt-key .meaning")) == meanings)
     expect tab.texts(css(".prompt-key :is(.filler, .word)")) == ["A", "4", "A", "4"]
@@ -222,8 +222,8 @@ test "the key to a prompt on beat 1 says that its tags are examples, and has no 
     tab = show.ann.open_tab("/shows/{show.id}{each("", "/runs/1")}")
     expect lines(tab) == ["B1: Ann"]
     expect tab.texts(css(".prompt-key .meaning")) == [
-      "Example prompt: actor A would fill that mark on beat 2",
-      "Example prompt: A's shadow would fill that mark on beat 2",
+      "Example prompt: actor A fills that mark on beat 2",
+      "Example prompt: A's shadow fills that mark on beat 2",
     ]
   })
 }

@@ -1,5 +1,6 @@
 // Draws a stage's floor, with its scenery and marks. figures.stet draws what stands on it.
 import icons { Icon }
+import ../../share/performance { shadow_delay }
 import ../../share/prompt { Filler, Prompt }
 import ../../share/scene { Cue, Scene }
 import ../../share/square { Square }
@@ -92,15 +93,16 @@ pub view PromptKey(prompts: [Prompt], cast: [Text]) {
   given = prompts.first() else return
   example = given.fillers.first() else return
   label = labels_for(cast)[example.actor]
+  beat = max(given.beat, shadow_delay)  // Until then, shadows are in the wings.
 
   <ul class="prompt-key" aria-label="What a prompt's tags mean">
     for is_shadow in [false, true] {
       who = if is_shadow { "{label}'s shadow" } else { "actor {label}" }
       <li>
         <span class="chalk" aria-hidden="true">
-          <Tag word="then" beat={given.beat} filler={Filler { ..example, is_shadow }} cast={cast}/>
+          <Tag word="then" beat={beat} filler={Filler { ..example, is_shadow }} cast={cast}/>
         </span>
-        <span class="meaning">"Prompt: {who} fills that mark on beat {given.beat}"</span>
+        <span class="meaning">"Example prompt: {who} fills that mark on beat {beat}"</span>
       </li>
     }
   </ul>
