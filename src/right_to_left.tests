@@ -1,12 +1,18 @@
 // Names, titles and cues' names that are written from right to left.
-import test_tabs { css }
-import server/scenarios
-import ../share/scene { duet }
-import ./account { joined, joined_as, UserName }
+import test_tabs { BrowserTab, css }
+import server/scenarios { wait }
+import ../share/prompt_book { book_of }
+import ../share/scene { cue_of, duet, Scene }
+import ../share/square { squares }
+import ./account { joined, joined_as, signed_in, UserName }
 import ./company { admit, cast_in }
 import ./main { play }
+import ./pencil
+import ./prompts
+import ./reading { pick }
 import ./runs
-import ./shows
+import ./shows { Title }
+import ./whispers
 
 with scenarios
 
@@ -44,5 +50,69 @@ test "those whom a beat is waiting for are listed from left to right" with test_
     [first, second] =
       [arabic, hebrew].map(name => desk.bounding_box(css(".prompt h2 *", text: name))) else never
     expect desk.bounding_box(css(".prompt h2")).x < first.x and first.x + first.width < second.x
+  })
+}
+
+// ## Every screen
+
+fn uses_of(word: Str, texts: [Text]) -> Int { texts.sum(text => text.split_text(word).size - 1) }
+
+// Whether the screen shows the word, and always apart from what's around it. A browser keeps apart
+// what's in a <bdi>, or between U+2068 and U+2069.
+fn keeps_apart(tab: BrowserTab, word: Str) -> Bool {
+  page = tab.texts(css("body")) + [tab.title()]
+  drawn = uses_of(word, page) - uses_of(word, tab.texts(css(".sr-only")))
+  drawn > 0
+    and drawn == uses_of(word, tab.texts(css("bdi"))) + uses_of("\u{2068}{word}\u{2069}", page)
+}
+
+test "no screen lets a name, a title or a cue's name run together with what's around it"
+    with test_tabs {
+  set_time_limit(2m)
+  play(() => {
+    word: Text = each(arabic, hebrew)
+    [dee, ann, bo] = ["dee", "ann", "bo"].map(login => joined_as(login, UserName(word))) else never
+    scene = Scene { ..duet(), entrances: squares("A1 B1"), cues: [cue_of(word, 2, "A1")] }
+    id = dee.send(Server.shows.create(Title(word), scene, book_of(["A1", "B1"])))
+    for person in [copy dee, copy ann, copy bo] {
+      admit(dee, id, person).send(Server.whispers.send(id, "Psst"))
+    }
+
+    var found = Map<Text, Bool>()
+    tab = ann.open_tab("/shows/{id}")
+    found["green room"] = keeps_apart(tab, word)
+
+    dee.send(Server.runs.start(id))
+    dee.send(Server.prompts.give(id, 1, 2))
+    wait(2s)
+    pick(tab, "B1")
+    found["collision"] = keeps_apart(tab, word) and tab.has_text(css(".prompt"), "is still on B1")
+    bo.send(Server.pencil.draw(id, 1, squares("B1 A1")))
+    wait(2s)
+    found["swap"] = keeps_apart(tab, word) and tab.has_text(css(".alert"), "for each other")
+    for screen in ["scene", "book", "runs", "runs/1", "company", "rehearse"] {
+      tab.visit("/shows/{id}/{screen}")
+      found[screen] = keeps_apart(tab, word)
+    }
+
+    pick(tab, "A2 A2")
+    found["toast"] = keeps_apart(tab, word) and tab.has_text(css(".toasts"), "has just claimed")
+    for address in [Text("/"), "/join/{dee.send(Server.company.code(id))}"] {
+      tab.visit(address)
+      found[address] = keeps_apart(tab, word)
+    }
+
+    desk = dee.open_tab("/shows/{id}")
+    found["waiting"] = keeps_apart(desk, word)
+    for label in [Text("Company"), "Dismiss {word} (2)"] { desk.click(label) }
+    found["question"] = keeps_apart(desk, word)
+    desk.visit("/shows/{id}/scene")
+    pick(desk, "B1 C1 D1 A2")
+    found["warning"] = keeps_apart(desk, word) and desk.has_text(css(".alert"), "has 5 marks")
+    pick(desk, "A1 B1 C1 D1 A2")
+    desk.click("Save the scene")
+    found["refusal"] = keeps_apart(desk, word) and desk.has_text(css("form"), "at least one mark")
+    found["people"] = keeps_apart(signed_in("admin").open_tab("/people"), word)
+    expect found.keys().filter(screen => found.get(screen) == false) == []
   })
 }
