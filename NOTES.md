@@ -49,6 +49,7 @@
 - Each actor in a cast has a different label: their initial, or if that's taken, their first two letters or their initial and a number. So Ann, Amy and Anna are "A", "Am" and "A2". A name with no letter has "?" for its initial. My own figure has a star for its head.
 - During a run, the stage, Commit, who has stepped and any warning fit a window of 1280 by 800. A very long name or title can still push them down.
 - Where squares are small, their "beat 3" and "then 6" tags show just the number, and a key under the stage has the words.
+- A name, title or cue's name that's written from right to left reads that way within itself, and leaves the words and numbers around it in their places. A namesake's number stays on its right.
 - A long name wraps, apart from your own in the top bar, which is cut short.
 - A cast has up to 6 actors, who take the entrances in the order that they joined.
 - A run needs an entrance for each actor, and may leave spare ones empty. It ends on its last cue's beat, and a show has one going at a time.

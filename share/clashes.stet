@@ -7,11 +7,12 @@ pub data Clash { beat: Int, kind: ClashKind }
 
 // `cast` has each actor's name.
 pub fn Clash.message(self, cast: [Text]) -> Text {
+  named = cast.map(name => bidi.isolated_name(name))
   match @kind {
     :collision(one, other, place) =>
-      "{cast[one]} and {cast[other]} would collide at {place.name()} on beat {@beat}."
+      "{named[one]} and {named[other]} would collide at {place.name()} on beat {@beat}."
     :deadlock(stuck) => {
-      (names, last) = (stuck.map(actor => cast[actor]), stuck.size - 1)
+      (names, last) = (stuck.map(actor => named[actor]), stuck.size - 1)
       "{names[..last].join(", ")} and {names[last]} would be waiting for each other on beat {@beat}."
     }
   }

@@ -2,6 +2,7 @@
 // only pencilled in. It claims no square, and can be rubbed out.
 part clashes
 
+import ./bidi
 import ./performance { begins_with, can_be_walked, end_of, Performance, shadow_on, Track }
 import ./scene { Cue }
 import ./square { Square }

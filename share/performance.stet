@@ -1,6 +1,7 @@
 // The rules of the game. The server plays by them, and the page uses them for its previews.
 part fair_play
 
+import ./bidi
 import ./scene { Cue, Scene }
 import ./square { Square }
 
@@ -177,7 +178,9 @@ pub fn Refusal.message(self, to: Square, cast: [Text]) -> Text {
     :too_early => "Wait for the others to step first."
     :too_far => "{to.name()} is too far. A step is one square up, down, left or right."
     :not_open => "There's no room to stand on {to.name()}."
-    :claimed(actor) => "{cast[actor]} has just claimed {to.name()}. Choose another square."
-    :occupied(actor) => "{cast[actor]} is still on {to.name()}, and has to step off it first."
+    :claimed(actor) =>
+      "{bidi.isolated_name(cast[actor])} has just claimed {to.name()}. Choose another square."
+    :occupied(actor) =>
+      "{bidi.isolated_name(cast[actor])} is still on {to.name()}, and has to step off it first."
   }
 }

@@ -1,4 +1,5 @@
 // A prompt says who fills each of a cue's marks in the book, and gives away nothing else of it.
+import ./bidi
 import ./performance { end_of, Performance, shadow_delay, shadow_on, Track }
 import ./scene { Cue, CueBeat }
 import ./square { Square }
@@ -42,7 +43,8 @@ fn filler_of(solution: Performance, mark: Square, beat: CueBeat) -> Filler {
 
 // `cast` has each actor's name.
 pub fn Filler.who(self, cast: [Text]) -> Text {
-  if @is_shadow { "{cast[@actor]}'s shadow" } else { copy cast[@actor] }
+  name = bidi.isolated_name(cast[@actor])
+  if @is_shadow { "{name}'s shadow" } else { name }
 }
 
 // Whether the cue is still to come, and the actor's committed steps leave them no way to do what

@@ -1,4 +1,5 @@
 // What a director sets out: a stage, where the actors enter, and the cues.
+import ./bidi
 import ./square { max_columns, max_rows, Square }
 
 pub const min_side = 3
@@ -11,6 +12,8 @@ pub type Rows = Int where min_side <= it <= max_rows, "Choose from 3 to 6 rows."
 pub type CueBeat = Int where 1 <= it <= max_beat, "Choose a beat from 1 to 24."
 
 pub data Cue { name: Text, beat: CueBeat, marks: List<Square> }
+
+pub fn Cue.quoted_name(self) -> Text { "“{bidi.isolated(@name)}”" }
 
 // The first actor starts on the first entrance, and so on. Nobody can stand on scenery.
 pub data Scene {
@@ -187,9 +190,9 @@ fn Scene.problem_with(self, cue: Cue) -> Text? {
     return "Give the cue on beat {cue.beat} a name of up to 40 characters."
   }
 
-  if cue.marks.is_empty() { return "“{cue.name}” needs at least one mark." }
+  if cue.marks.is_empty() { return "{cue.quoted_name()} needs at least one mark." }
   if not @has_room_for(cue.marks) {
-    return "Each mark of “{cue.name}” needs an open square of its own."
+    return "Each mark of {cue.quoted_name()} needs an open square of its own."
   }
 
   none

@@ -1,6 +1,7 @@
 // A show's earlier runs.
 import fields
 import server/backend { User }
+import ../share/bidi
 import ./access
 import ./access { Member }
 import ./roster { Roster }
@@ -51,7 +52,7 @@ fn summary(db: State, member: Member, names: Roster, number: Int) -> RunSummary 
   RunSummary {
     number,
     started: run.started,
-    cast: names.names_of(run.cast).join(", "),
+    cast: names.names_of(run.cast).map(name => bidi.isolated_name(name)).join(", "),
     hit,
     cues,
     prompts: member.run_book(db, number)?.prompts.size else 0,

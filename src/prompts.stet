@@ -31,7 +31,10 @@ export mutation give(user: User, edit db: State, id: Text, number: Int, beat: In
   played = runs.run_in_play(db, director, number).performance
   var taken = book_of_run(db, director, number)
   cue = played.scene.cue_on(beat) else fail calls.invalid("There's no cue on beat {beat}.")
-  if played.is_played(beat) { fail calls.invalid("“{cue.name}” has already been played.") }
+  if played.is_played(beat) {
+    fail calls.invalid("{cue.quoted_name()} has already been played.")
+  }
+
   if taken.prompts.any(given => given.beat == beat) { return }
 
   book = access.open_book(director, taken.sealed) else panic("a run's book belongs to its show")

@@ -53,6 +53,18 @@ test "those whom a beat is waiting for are listed from left to right" with test_
   })
 }
 
+test "a namesake's number comes after their name" with test_tabs {
+  play(() => {
+    dee = joined_as("dee", arabic)
+    id = dee.send(Server.shows.create("Dusk", duet()))
+    tab = admit(dee, id, joined_as("ann", arabic)).open_tab("/shows/{id}/company")
+    expect tab.texts(css(".cast b")) == ["{arabic} (2)"]
+    (whole, name) =
+      (tab.bounding_box(css(".cast b")), tab.bounding_box(css(".cast b *", text: arabic)))
+    expect (name.x - whole.x).abs() < 1.0 and name.width < whole.width
+  })
+}
+
 // ## Every screen
 
 fn uses_of(word: Str, texts: [Text]) -> Int { texts.sum(text => text.split_text(word).size - 1) }
@@ -95,8 +107,8 @@ test "no screen lets a name, a title or a cue's name run together with what's ar
       found[screen] = keeps_apart(tab, word)
     }
 
-    pick(tab, "A2 A2")
-    found["toast"] = keeps_apart(tab, word) and tab.has_text(css(".toasts"), "has just claimed")
+    pick(tab, "B1")
+    found["toast"] = keeps_apart(tab, word) and tab.has_text(css(".toasts"), "is still on B1")
     for address in [Text("/"), "/join/{dee.send(Server.company.code(id))}"] {
       tab.visit(address)
       found[address] = keeps_apart(tab, word)

@@ -3,6 +3,7 @@ import ../../src/books
 import ../../src/prompts
 import ../../src/runs { RunView }
 import ../../src/shows
+import ./names { Name }
 import ./rehearsal { with_understudies }
 import ./replay { Replay }
 import ./show_layout { ShowLayout }
@@ -12,7 +13,7 @@ view BookScreen(id: Text) at "/shows/{id}/book" in ShowLayout {
   live book = await Server.books.current(id)
 
   if not @show.is_director {
-    <p class="empty">"Only {@show.director} can read the prompt book."</p>
+    <p class="empty">"Only " <Name name={@show.director}/> " can read the prompt book."</p>
   } else if @book is some(book) {
     performed = book.performed(@show.scene)
     run = RunView {

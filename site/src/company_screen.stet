@@ -7,6 +7,7 @@ import ../../src/shows { Actor, Playbill, Title }
 import ./figures { Costume }
 import ./invitation { InvitationCard }
 import ./layout { Field }
+import ./names { Name }
 import ./show_layout { ShowLayout }
 
 view CompanyScreen(id: Text) at "/shows/{id}/company" in ShowLayout {
@@ -28,7 +29,7 @@ view CompanyScreen(id: Text) at "/shows/{id}/company" in ShowLayout {
           <li>
             <Costume actor={index} cast={@show.cast.map(it => it.name)}/>
             <div>
-              <b>{actor.name}</b>
+              <b><Name name={actor.name}/></b>
               <small>
                 match @show.scene.entrances.get(index) {
                   some(entrance) => "Enters on {entrance.name()}"
@@ -69,7 +70,7 @@ view CompanyScreen(id: Text) at "/shows/{id}/company" in ShowLayout {
 // This stays up if the actor leaves, where `dialog.confirm` would go along with their row.
 view DismissalQuestion(name: Str, on.answer: Bool) {
   <dialog.AlertDialog aria-label="Dismiss {name}?" on.close={on.answer(false)}>
-    <h2>"Dismiss {name}?"</h2>
+    <h2>"Dismiss " <Name name={name}/> "?"</h2>
     <p class="muted">
       "The invitation code will change, so that they can't rejoin. A run that they're in will stop."
     </p>

@@ -10,7 +10,9 @@ pub view CueSheet(scene: Scene, shown: Cue?, status: view(Cue), notes: view(Cue)
       <li>
         <button type="button" class="plain cue" aria-pressed={shown == cue} on.click={on.pick(cue)}>
           <span class="cue-beat"><small>"beat "</small>"{cue.beat}"</span>
-          <span class="cue-words"><b>{cue.name}</b><small>{names_of(cue.marks)}</small></span>
+          <span class="cue-words">
+            <b><bdi>{cue.name}</bdi></b><small>{names_of(cue.marks)}</small>
+          </span>
           status(cue)
         </button>
         notes(cue)

@@ -1,4 +1,5 @@
 // Before the curtain rises, the company can study the scene.
+import ../../share/bidi
 import ../../src/shows { Playbill }
 import ./book_status { BookStatus }
 import ./cue_sheet { CueSheet }
@@ -46,5 +47,9 @@ fn readiness(show: Playbill) -> Text {
     return "With {actors} of {parts} parts cast, some cues may be out of reach."
   }
 
-  if show.is_director { "Every part is cast." } else { "Waiting for {show.director} to raise it." }
+  if show.is_director {
+    "Every part is cast."
+  } else {
+    "Waiting for {bidi.isolated_name(show.director)} to raise it."
+  }
 }

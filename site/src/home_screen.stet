@@ -7,6 +7,7 @@ import ../../src/shows { Playbill, Standing, Title }
 import ./book_status { BookStatus }
 import ./invitation { CodeForm }
 import ./layout { Field, MemberLayout }
+import ./names { Name }
 
 view Home() at "/" in MemberLayout {
   live posters = await Server.shows.mine()
@@ -35,9 +36,9 @@ view Home() at "/" in MemberLayout {
 view Poster(show: Playbill, standing: Standing) {
   <li class="card poster">
     <FloorPlan scene={show.scene}/>
-    <h2><a href="/shows/{show.id}">{show.title}</a></h2>
+    <h2><a href="/shows/{show.id}"><bdi>{show.title}</bdi></a></h2>
     <p class="muted">
-      if show.is_director { "You direct" } else { "Directed by {show.director}" }
+      if show.is_director { "You direct" } else { "Directed by " <Name name={show.director}/> }
       " · {show.scene.cues.size.with_noun("cue", "cues")}"
       " · {show.cast.size.with_noun("actor", "actors")}"
     </p>

@@ -6,6 +6,7 @@ import unicode
 import widgets/toasts
 import ../../src/company
 import ./layout { MemberLayout }
+import ./names { Name, Names }
 
 // Only a director is shown this.
 pub view InvitationCard(id: Text) {
@@ -75,9 +76,11 @@ view JoinScreen(code: Text) at "/join/{code}" in MemberLayout {
 
   <title>"You're invited"</title>
   <article class="card stack invited">
-    <p class="muted">"{@invited.director} invites you to act in"</p>
-    <h1>{@invited.title}</h1>
-    if not @invited.cast.is_empty() { <p class="muted">"With {@invited.cast.join(", ")}"</p> }
+    <p class="muted"><Name name={@invited.director}/> " invites you to act in"</p>
+    <h1><bdi>{@invited.title}</bdi></h1>
+    if not @invited.cast.is_empty() {
+      <p class="muted">"With " <Names names={@invited.cast}/></p>
+    }
     if @invited.joined_show_id is some(id) {
       <a class="button primary" href="/shows/{id}">"Go to your show"</a>
     } else {

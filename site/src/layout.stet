@@ -5,6 +5,7 @@ import icons { Icon }
 import widgets/dialog
 import widgets/toasts
 import ../../src/account
+import ./names { Name }
 import ./sign_in { SignInAgain }
 
 // Goes around every screen.
@@ -35,7 +36,7 @@ pub view MemberLayout(children: view()) in Layout {
       <div class="row end">
         <a class="button ghost" href="/account" aria-label="Your account">
           <Avatar name={@name}/>
-          <span class="wide-only own-name" title={@name}>{@name}</span>
+          <span class="wide-only own-name" title={@name}><Name name={@name}/></span>
         </a>
         <button class="ghost" on.click={Server.sign_out("/")}>"Sign out"</button>
       </div>

@@ -11,6 +11,7 @@ import ./acting { ActorPrompt, pencilling }
 import ./book_status { BookStatus }
 import ./directing { DirectorButtons, PromptButton, SolutionButton, StartButton, WhyNoPrompts }
 import ./figures { Costume, Legend }
+import ./names { Name, Names }
 import ./run_stage { RunStage, ScoreCard, viewing }
 import ./stage { PromptKey }
 
@@ -89,7 +90,7 @@ view KeyHelp() {
 
 view Waiting(run: RunView) {
   <div role="status">
-    <h2>"Waiting for {still_to_step(run).join(", ")}"</h2>
+    <h2>"Waiting for " <Names names={still_to_step(run)}/></h2>
     <small>"Beat {run.performance.beat() + 1} is played once everyone has stepped."</small>
   </div>
 }
@@ -122,7 +123,7 @@ view CallBoard(run: RunView, expected: Performance) {
     for actor, name in run.cast key actor {
       <div class="row call">
         <Costume actor={actor} cast={run.cast}/>
-        <span class="names">{name}</span>
+        <span class="names"><Name name={name}/></span>
         if run.my_part == actor { <small class="muted">"you"</small> }
         if run.performance.has_stepped(actor) {
           <span class="end badge success">

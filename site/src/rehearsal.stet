@@ -13,6 +13,7 @@ import ../../src/shows { Playbill }
 import ./book_status { BookStatus }
 import ./figures { Costume, Legend }
 import ./live_run { CurtainCall }
+import ./names { Name }
 import ./run_stage { RunStage, ScoreCard, viewing }
 import ./show_layout { ShowLayout }
 
@@ -122,7 +123,7 @@ pub view Rehearsal(
           <div role="status">
             <h2>
               <Costume actor={@mover} cast={@cast}/>" "
-              <span>"{@cast[@mover]}'s step for beat {@beat}"</span>
+              <span><Name name={@cast[@mover]}/> "'s step for beat {@beat}"</span>
             </h2>
             <small>"Pick a blue square."</small>
           </div>

@@ -2,6 +2,7 @@
 import icons { Icon }
 import ../../src/runs { RunView }
 import ./figures { Costume, Legend }
+import ./names { Name }
 import ./run_stage { RunStage, ScoreCard, viewing }
 import ./stage { PromptKey }
 
@@ -31,7 +32,7 @@ pub view Replay(run: RunView, title: Str, billing: Str? = none, children: view()
           <div class="row">
             <small>"With"</small>
             for actor, name in run.cast key actor {
-              <small><Costume actor={actor} cast={run.cast}/>" {name}"</small>
+              <small><Costume actor={actor} cast={run.cast}/>" " <Name name={name}/></small>
             }
           </div>
         </div>

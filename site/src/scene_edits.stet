@@ -72,7 +72,7 @@ pub fn add_cue(edit scene: Scene) {
 pub fn warning(scene: Scene, cue: Cue) -> Text? {
   most = scene.entrances.size * if cue.beat < 2 { 1 } else { 2 }
   if cue.marks.size > most {
-    return "“{cue.name}” has {cue.marks.size} marks, and the cast can only fill {most} on that beat."
+    return "{cue.quoted_name()} has {cue.marks.size} marks, and the cast can only fill {most} on that beat."
   }
 
   in_reach = scene.in_reach(scene.entrances, cue.beat)

@@ -12,6 +12,7 @@ import ../../src/shows { Playbill, Script }
 import ./cue_sheet { CueSheet }
 import ./figures { Entrances }
 import ./layout { Field }
+import ./names { Name }
 import ./scene_edits { Tool }
 import ./show_layout { ShowLayout }
 import ./stage { Stage }
@@ -23,7 +24,7 @@ view SceneScreen(id: Text) at "/shows/{id}/scene" in ShowLayout {
   if @show.is_director {
     <SceneEditor key={id} show={@show} saved_book={@book}/>
   } else {
-    <p class="empty">"Only {@show.director} can set the scene."</p>
+    <p class="empty">"Only " <Name name={@show.director}/> " can set the scene."</p>
   }
 }
 

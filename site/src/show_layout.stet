@@ -1,17 +1,19 @@
 // Goes around each of a show's screens.
 import router
+import ../../share/bidi
 import ../../src/shows
 import ./layout { MemberLayout }
+import ./names { Name }
 
 pub view ShowLayout(id: Text, children: view()) at "/shows/{id}" in MemberLayout {
   live show = await Server.shows.playbill(id)
 
-  <title>"{@show.title} · The Late Shadow"</title>
+  <title>"{bidi.isolated(@show.title)} · The Late Shadow"</title>
   <header class="marquee">
     <hgroup>
-      <h1>{@show.title}</h1>
+      <h1><bdi>{@show.title}</bdi></h1>
       <p>
-        if @show.is_director { "You direct" } else { "Directed by {@show.director}" }
+        if @show.is_director { "You direct" } else { "Directed by " <Name name={@show.director}/> }
       </p>
     </hgroup>
     <nav aria-label="This show">

@@ -2,6 +2,7 @@
 import icons { Icon }
 import widgets/relative_time { RelativeTime }
 import ../../src/whispers
+import ./names { Name }
 
 pub view WhisperCard(id: Text) {
   live found = Server.whispers.recent(id)
@@ -17,7 +18,7 @@ pub view WhisperCard(id: Text) {
           <div>
             <small class="muted">
               if whisper.is_directors { <DirectorsMark/> }
-              <b>{whisper.author}</b>
+              <b><Name name={whisper.author}/></b>
               <RelativeTime at={whisper.sent} is_past={true}/>
             </small>
             <p>{whisper.text}</p>
