@@ -1,7 +1,7 @@
 # Notes
 
 ## Open questions about the spec
-- **Should an actor's copy get a book that's still a secret?** The book is to go with a copy "wherever it can", but whoever makes a copy directs it, and could replay its book in the middle of the original's run. So the secret is kept, and an actor's copy only gets steps that the company has already seen. Otherwise it reads "No prompt book yet".
+None.
 
 ## Rules that must always hold
 ### The stage
@@ -29,7 +29,7 @@
 - Copying a show changes nothing in the original.
 - A copy starts with exactly the scene that was saved, and with nobody in it but its director.
 - Only someone who is in a show's company now can copy it.
-- An actor's copy gives away no more of a book than anything else that they're sent.
+- An actor's copy gives away no more of a book than anything else that they're sent, so it never gets one that's still a secret.
 
 ### Who may see and do what
 - **A visitor** can create an account, sign in, and try the practice scene.

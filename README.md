@@ -15,6 +15,7 @@ Of the game, in share/performance.stet, fair_play.stet and scene.stet:
 - An actor who is due to step can always stand still.
 - A shadow is where its actor was two beats earlier. A cue is hit exactly when its beat has been played with an actor or a shadow on every mark, and the score counts those cues.
 - A saved scene has 1 to 6 entrances and 1 to 8 cues, each cue on a beat of its own, with its entrances and marks on open floor.
+- Putting a scene's scenery, marks or cues in another order leaves it the same scene, and two scenes that count as the same are won by the same steps. That any other change, such as a renamed cue, makes it a different scene is only tested.
 
 Of the preview, in share/forecast.stet and clashes.stet:
 - If everyone keeps to their route and then stands still, each shadow falls where it was forecast, and a cue is hit exactly when all of its marks were forecast to be filled.
@@ -38,6 +39,7 @@ Of every change that the server saves, including by code that's added later, in 
 - Only an actor moves themselves or pencils their route. A director can only have them stand still.
 - Only the director edits or closes a show, issues its code, dismisses an actor or starts a run. A run is stopped only by them, or by one of its actors leaving.
 - A show's book always wins its scene as it's saved, since that's checked on every save. Only the director changes the book, except that a show with none can get one from a run that has just won its scene.
+- A run that ends with steps that make a winning book for its show's scene, in whatever order that was set, never leaves the show without a book.
 - A run takes its show's book as it opens, exactly when that's for as many actors as it has, and keeps it.
 - Only the director prompts a cue, once, while the run is going and before the cue is played. Only they show the solution, once the run is over. Neither is taken back.
 - Nobody is put in a cast by someone else, and only the company whispers, each from their own account.
@@ -45,7 +47,7 @@ Of every change that the server saves, including by code that's added later, in 
 
 Of the requests that the server takes today, in their own files and src/privacy.stet:
 - The server accepts an actor's step exactly when the game does, and saves that square for that actor. It also accepts just the valid requests to create a show, start or stop a run, call a beat, pencil, whisper or leave.
-- A book is kept exactly when the director sends one that fits the saved scene, and a refusal changes nothing. A new show gets the book that it brings.
+- A book is kept exactly when the director sends one that fits the saved scene, unless the request says what it may replace, and the show's book is for neither that number of actors nor the new one's. Otherwise nothing changes. That the page always says so, and asks first, is only tested. A new show gets the book that it brings.
 - When a scene is revised, the show gets the new book that came with it, or else keeps its old one, and has none if that book doesn't fit. That the director's edits are what's saved is only tested.
 - Only someone who is in the company now can copy a show, and they're refused just when they direct 20 already.
 - A copy is a new show that they direct, with the saved scene, a code and no cast. Copying changes nothing in the original.
@@ -79,12 +81,14 @@ Of the requests that the server takes today, in their own files and src/privacy.
 - That valid requests to revise or close a show or renew its code are accepted, that a member's list has all of their shows, and that the latest 100 whispers are shown.
 - That everyone in a show has a name there, that namesakes are numbered in order, ignoring extra spaces, and that each screen gives the right person's name.
 - That an actor is sent the same for two different books, beyond the prompts that they're given, even if they copy the show. An improvised scene and its book come from one 62-bit seed, which isn't sent, but the generator isn't a cryptographic one.
-- That a winning run does become the book, that no book which could be played is judged to lose, and that each query sends the right number of actors, prompts and solution. "Too late" is compared with trying every way to go on.
+- That no book which could be played is judged to lose, so that a run which hits every cue does make a book, and that each query sends the right number of actors, prompts and solution. "Too late" is compared with trying every way to go on.
 - That a copy's code differs from the original's, and that editing or closing one of the two leaves the other alone.
 - The scores, endings and counts of prompts in the list of runs, and the limits on a stage's size and a cue's beat.
 - That improvised scenes can be solved and bring their books, and the editor's warnings. That routes with a warning really can't be played is tested for casts of 1 to 6.
 - Accounts, races, lost replies, screens that are behind, crashes and restarts.
 - Everything that the page shows, and that it asks before a director's or a leaver's final actions other than a prompt, takes one step or makes one copy for a double press, and keeps a half-typed whisper or a half-set scene.
+- That no typed character commits a step, wherever the focus is, though Space presses a focused Commit button. That saving the same scene leaves a curtain call, a rehearsal and another editor alone.
+- That every screen isolates a name, a title or a cue's name that's written from right to left. Where it's then drawn is measured, in Chromium, for a show's line, those being waited for and a namesake's number.
 - That a dismissal's question stays until it's answered, that a pasted link works as its code does, and that saving a scene keeps just what's on its stage.
 - In Chromium, that the longest names fit, that no tag covers a figure or a square's name, that prompts and their key can be read on a phone, and that a run's controls and the editor's Save show without scrolling.
 
@@ -102,6 +106,6 @@ Stet's pages are experimental, and `stet doc KNOWN.pages` lists their known bugs
 For a hosting service, run `stet release --verify --target x86_64-linux-gnu` and then `stet deploy docker`, which adds a Dockerfile and out/backup. Ship everything in out/, and give it these settings. `stet doc DEPLOY BACKUPS` has the rest.
 - HOST=0.0.0.0 serves other machines, and PORT is 8080 by default. HOSTS lists the names that people call it by, separated by commas, such as notes.example.com or a router's nas.lan or nas.fritz.box. The server refuses any other, apart from an address or a local name such as localhost.
 - STET_BEHIND_PROXY=https says that a proxy in front of it handles TLS. With no proxy, as on a local network, set it to `none`. Passwords and cookies then travel unencrypted.
-- DATA is the folder that it saves in, which has to be on a disk that lasts. After the first start, set DATA_THERE=1, so that it won't start empty if that disk is missing. Back it up with `out/backup --from FOLDER --to NEW_FOLDER`, and never with cp. Take a backup before upgrading, since a build from before prompt books can't open what this one saves.
+- DATA is the folder that it saves in, which has to be on a disk that lasts. After the first start, set DATA_THERE=1, so that it won't start empty if that disk is missing. Back it up with `out/backup --from FOLDER --to NEW_FOLDER`, and never with cp. Take a backup before upgrading, since an earlier build may not open what this one saves.
 - ADMIN_EMAIL and ADMIN_PASSWORD add an admin. Use an address that's yours, since its mail can reset the password. If no admin can sign in, a new address adds another.
 - SMTP is the mail relay's HOST:PORT, and SMTP_LOGIN is user:password@HOST if it needs a login. MAIL_FROM is the sender's address, and SITE_URL is where a mail's links lead. The built server starts without them, but nobody can create an account. To try it on your own machine, set SMTP=log, which prints the mail.
