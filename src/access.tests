@@ -6,7 +6,8 @@ import ../share/prompt_book { Book, duet_book }
 import ../share/scene { duet, Scene }
 import ../share/square { at, squares }
 import ./account { joined, signed_in }
-import ./company { cast_in, troupe }
+import ./company
+import ./helpers { cast_in, troupe }
 import ./main { play }
 import ./people { invited }
 import ./shows { Script }

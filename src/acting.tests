@@ -1,10 +1,9 @@
 // Taking steps through the page.
 import test_tabs { BrowserTab, css }
 import server/scenarios { becomes_true, wait }
-import ./company { cast_in, Troupe }
+import ./helpers { cast_in, on_stage, perform, stepping, tracks_of, Troupe }
 import ./main { play }
 import ./reading { figures, pick, score_card, squares_with, type_blindly }
-import ./runs { on_stage, perform, stepping, tracks_of }
 
 with scenarios
 

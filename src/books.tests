@@ -6,22 +6,13 @@ import ../share/prompt_book { book_of, duet_book }
 import ../share/scene { cue_of, duet, Scene }
 import ../share/square { at }
 import ./account { joined }
-import ./company { cast_in, Troupe, troupe }
+import ./helpers { cast_in, on_stage, perform, revision, saved_book, Troupe, troupe, with_book }
 import ./main { play }
 import ./reading { book_status, figures, pick }
-import ./runs { on_stage, perform }
-import ./shows { revision, Script }
+import ./runs
+import ./shows { Script }
 
 with scenarios
-
-// The troupe, once Dee has kept the duet's book.
-pub fn with_book() -> Troupe {
-  show = troupe()
-  _ = show.dee.send(Server.books.keep(show.id, duet_book()))
-  show
-}
-
-pub fn saved_book(show: Troupe) -> Book? { show.dee.send(Server.books.current(show.id)) }
 
 fn book_actors(show: Troupe) -> Size? { show.ann.send(Server.shows.playbill(show.id)).book_actors }
 

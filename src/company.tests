@@ -3,34 +3,12 @@ import test_tabs { BrowserTab, css, open_tab }
 import server/scenarios { TestClient, becomes_true, wait }
 import ../share/scene { duet }
 import ./account { join_by_form, joined, signed_in }
+import ./helpers { cast_of, on_stage, tracks_of, Troupe, troupe }
 import ./main { play }
-import ./runs { on_stage, tracks_of }
+import ./runs
 import ./shows
 
 with scenarios
-
-pub fn cast_in(director: TestClient, show_id: Str, name: Str) -> TestClient {
-  admit(director, show_id, joined(name))
-}
-
-pub fn admit(director: TestClient, show_id: Str, take actor: TestClient) -> TestClient {
-  _ = actor.send(Server.company.join(director.send(Server.company.code(show_id))))
-  actor
-}
-
-// Dee directs Ann and Bo in the duet, in the show that has this id.
-pub data Troupe { id: Text, dee: TestClient, ann: TestClient, bo: TestClient }
-
-pub fn troupe() -> Troupe {
-  dee = joined("Dee")
-  id = dee.send(Server.shows.create("Dusk", duet()))
-  (ann, bo) = (cast_in(dee, id, "Ann"), cast_in(dee, id, "Bo"))
-  Troupe { id, dee, ann, bo }
-}
-
-pub fn cast_of(member: TestClient, id: Str) -> List<Text> {
-  member.send(Server.shows.playbill(id)).cast.map(actor => actor.name)
-}
 
 test "friends join by the code, and nobody joins twice or acts in their own show" {
   play(() => {

@@ -6,15 +6,18 @@ import ../share/prompt_book { Book, book_of, duet_book }
 import ../share/scene { cue_of, duet, Scene }
 import ../share/square { at, names_of, squares }
 import ./account { joined, signed_in }
-import ./books { saved_book, with_book }
-import ./company { cast_in, cast_of, Troupe, troupe }
+import ./books
+import ./company
+import ./helpers {
+  cast_in, cast_of, drawing, on_book, on_stage, perform, revision, saved_book, tracks_of, Troupe,
+  troupe, with_book,
+}
 import ./history
 import ./main { play }
-import ./pencil { drawing }
-import ./prompts { lines, on_book }
-import ./reading { book_status, pick, squares_with }
-import ./runs { on_stage, perform, tracks_of }
-import ./shows { revision, Script }
+import ./prompts
+import ./reading { book_status, pick, prompt_lines, squares_with }
+import ./runs
+import ./shows { Script }
 import ./whispers
 
 with scenarios
@@ -77,7 +80,7 @@ test "the director's copy has the book, whatever becomes of the original" with t
     for name in ["Cy", "Ed"] { _ = cast_in(dee, dawn, name) }
     desk.click("Raise the curtain")
     desk.click("Prompt Bow on beat 4")
-    expect lines(desk) == ["C1: Cy's shadow", "B2: Cy", "E2: Ed"]
+    expect prompt_lines(desk) == ["C1: Cy's shadow", "B2: Cy", "E2: Ed"]
     expect dee.send(Server.runs.latest(dawn))?.number == 1
   })
 }

@@ -3,10 +3,10 @@ import test_tabs { css }
 import server/scenarios { wait }
 import ../share/scene { Columns, cue_of, duet, Scene }
 import ../share/square { squares }
-import ./company { cast_in, Troupe, troupe }
+import ./helpers { cast_in, on_stage, Troupe, troupe }
 import ./main { play }
 import ./reading { pick, squares_with }
-import ./runs { on_stage }
+import ./runs
 import ./shows
 
 with scenarios

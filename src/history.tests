@@ -1,9 +1,9 @@
 import test_tabs { css }
 import server/scenarios { wait }
-import ./company { cast_in, Troupe, troupe }
+import ./helpers { cast_in, on_stage, perform, Troupe, troupe }
 import ./main { play }
 import ./reading { figures, score_card }
-import ./runs { on_stage, perform }
+import ./runs
 
 with scenarios
 

@@ -6,10 +6,11 @@ import ../share/prompt_book { book_of }
 import ../share/scene { Columns, cue_of, duet, Rows, Scene }
 import ../share/square { at, squares }
 import ./account { joined, joined_as, signed_in, UserName }
-import ./company { admit, cast_in }
+import ./company
+import ./helpers { admit, cast_in, on_book, prompted_step }
 import ./main { play }
 import ./pencil
-import ./prompts { on_book, prompted_step }
+import ./prompts
 import ./reading { pick }
 import ./runs
 import ./shows { Script }

@@ -5,7 +5,8 @@ import server/scenarios { TestClient, wait }
 import ../share/scene { duet, Scene }
 import ../share/square { at, squares }
 import ./account { joined, joined_as }
-import ./company { admit, cast_of, Troupe, troupe }
+import ./company
+import ./helpers { admit, cast_of, Troupe, troupe }
 import ./history
 import ./main { play }
 import ./reading { figures }

@@ -1,20 +1,13 @@
 import calls { ExportCall }
 import server/scenarios
 import ../share/square { names_of, squares }
-import ./company { Troupe }
+import ./helpers { drawing, latest_run, on_stage, perform, stepping, tracks_of, Troupe }
 import ./main { play }
-import ./runs { on_stage, perform, stepping, tracks_of }
+import ./runs
 
 with scenarios
 
-pub fn drawing(show: Troupe, route: Str) -> ExportCall<()> {
-  Server.pencil.draw(show.id, 1, squares(route))
-}
-
-fn routes_of(show: Troupe) -> List<Text> {
-  run = show.dee.send(Server.runs.latest(show.id)) else panic("no run has started")
-  run.routes.map(route => names_of(route))
-}
+fn routes_of(show: Troupe) -> List<Text> { latest_run(show).routes.map(route => names_of(route)) }
 
 test "the company sees a route, which takes no step and claims no square" {
   play(() => {

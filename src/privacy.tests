@@ -5,12 +5,13 @@ import ../share/scene { cue_of, duet }
 import ../share/square { at, squares }
 import ./account { joined, signed_in }
 import ./books
-import ./company { cast_in, Troupe, troupe }
+import ./company
 import ./copies
+import ./helpers { cast_in, on_book, on_stage, perform, revision, Troupe, troupe }
 import ./main { play }
-import ./prompts { on_book }
-import ./runs { on_stage, perform }
-import ./shows { revision }
+import ./prompts
+import ./runs
+import ./shows
 
 with scenarios
 

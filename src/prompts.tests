@@ -5,23 +5,20 @@ import server/scenarios { TestClient, becomes_true, wait }
 import ../share/prompt_book { Book, book_of, duet_book }
 import ../share/scene { cue_of, CueBeat, duet }
 import ../share/square { at, squares }
-import ./books { saved_book, with_book }
-import ./company { cast_in, Troupe, troupe }
+import ./books
+import ./company
+import ./helpers {
+  cast_in, on_book, on_stage, perform, prompted_step, revision, saved_book, stepping, tracks_of,
+  Troupe, with_book,
+}
 import ./history
 import ./main { play }
 import ./pencil
-import ./reading { figures, score_card, squares_with }
-import ./runs { on_stage, perform, stepping, tracks_of }
-import ./shows { revision }
+import ./reading { figures, prompt_lines, score_card, squares_with }
+import ./runs
+import ./shows
 
 with scenarios
-
-// The troupe, with the curtain up on a first run that has the duet's book.
-pub fn on_book() -> Troupe {
-  show = with_book()
-  show.dee.send(Server.runs.start(show.id))
-  show
-}
 
 fn prompting(show: Troupe, beat: Int) -> ExportCall<()> { Server.prompts.give(show.id, 1, beat) }
 
@@ -90,7 +87,7 @@ test "a book that's kept after the curtain rises doesn't reach that run" {
 }
 
 // Cy has joined and has an entrance, so the first run has one actor too many for the book.
-pub fn outgrown() -> Troupe {
+fn outgrown() -> Troupe {
   show = with_book()
   _ = show.dee.send(Server.shows.revise(show.id, revision(it => it.entrances.push(at("A3")))))
   _ = cast_in(show.dee, show.id, "Cy")
@@ -127,8 +124,6 @@ test "prompts that race each other and their cue's last step count once at most"
 
 // ## Through the page
 
-pub fn lines(tab: BrowserTab) -> List<Text> { tab.texts(css(".prompt-lines .names")) }
-
 fn late_lines(tab: BrowserTab) -> List<Text> {
   tab.texts(css(".prompt-lines li:has(.badge) :is(.names, .badge)"))
 }
@@ -140,7 +135,7 @@ test "the whole company reads a prompt at once, and again in the replay" with te
     expect desk.count(css(".prompt-button")) == 2 and tab.count(css(".prompt-button")) == 0
     desk.double_click("Prompt Bow on beat 4")
     bow: List<Text> = ["C1: Ann's shadow", "B2: Ann", "E2: Bo"]
-    expect becomes_true(2s, () => lines(tab) == bow and lines(desk) == bow)
+    expect becomes_true(2s, () => prompt_lines(tab) == bow and prompt_lines(desk) == bow)
     expect tab.texts(css("li:has(.prompt-lines) .cue b")) == ["Bow"]
     expect desk.count(css(".prompt-button")) == 1 and desk.count(css(".no-prompts")) == 0
 
@@ -148,11 +143,11 @@ test "the whole company reads a prompt at once, and again in the replay" with te
     expect becomes_true(2s, () => desk.count(css(".prompt-button")) == 0)
     show.dee.send(Server.runs.stop(show.id, 1))
     show.dee.send(Server.runs.start(show.id))
-    expect becomes_true(2s, () => lines(tab) == [])
+    expect becomes_true(2s, () => prompt_lines(tab) == [])
     tab.click("Runs")
     expect tab.texts(css("tbody td:nth-child(3)")) == ["0", "1"]
     tab.click("Run 1")
-    expect lines(tab) == bow
+    expect prompt_lines(tab) == bow
   })
 }
 
@@ -204,23 +199,12 @@ test "the key explains both kinds of tag just while a run has a prompt, and in i
   })
 }
 
-// A run whose only cue is on this beat, and has been prompted. In its book, Ann steps to B1.
-pub fn prompted_step(beat: CueBeat) -> Troupe {
-  show = troupe()
-  step = revision(it => { it.cues = [cue_of("Step", beat, "B1")] })
-  _ = show.dee.send(Server.shows.revise(show.id, step))
-  _ = show.dee.send(Server.books.keep(show.id, book_of(["A1 B1", "E1"])))
-  show.dee.send(Server.runs.start(show.id))
-  show.dee.send(prompting(show, beat))
-  show
-}
-
 test "the key to a prompt on beat 1 says that its tags are examples, and has no shadow until beat 2"
     with test_tabs {
   play(() => {
     show = prompted_step(1)
     tab = show.ann.open_tab("/shows/{show.id}{each("", "/runs/1")}")
-    expect lines(tab) == ["B1: Ann"]
+    expect prompt_lines(tab) == ["B1: Ann"]
     expect tab.texts(css(".prompt-key .meaning")) == [
       "Example prompt: actor A fills that mark on beat 2",
       "Example prompt: A's shadow fills that mark on beat 2",
@@ -252,7 +236,7 @@ test "a line says that it's too late after a committed step, until its cue is pl
     tab = show.bo.open_tab("/shows/{show.id}")
     show.ann.send(Server.pencil.draw(show.id, 1, squares("A1 A2")))
     wait(2s)
-    expect lines(tab).size == 6 and late_lines(tab) == []
+    expect prompt_lines(tab).size == 6 and late_lines(tab) == []
     for step in [(copy show.ann, "A2"), (copy show.bo, "D1")] {
       step.0.send(stepping(show, 1, step.1))
       wait(2s)
@@ -261,7 +245,7 @@ test "a line says that it's too late after a committed step, until its cue is pl
 
     perform(show, "B2 D2")
     wait(2s)
-    expect lines(tab).size == 6 and late_lines(tab) == ["C1: Ann's shadow", "too late"]
+    expect prompt_lines(tab).size == 6 and late_lines(tab) == ["C1: Ann's shadow", "too late"]
   })
 }
 

@@ -2,7 +2,7 @@
 import tasks
 import server/scenarios
 import ../share/scene { duet }
-import ./company { Troupe, troupe }
+import ./helpers { Troupe, troupe }
 import ./main { play }
 import ./runs
 import ./shows

@@ -26,6 +26,9 @@ pub fn score_card(tab: BrowserTab) -> List<Text> { tab.texts(css(".score, .cue .
 // What the page says about the show's prompt book.
 pub fn book_status(tab: BrowserTab) -> Text { tab.texts(css(".book-status")).join(", ") }
 
+// What the company reads of its prompts, as in "C1: Ann's shadow".
+pub fn prompt_lines(tab: BrowserTab) -> List<Text> { tab.texts(css(".prompt-lines .names")) }
+
 // Clicks each of these squares in turn.
 pub fn pick(tab: BrowserTab, names: Str) {
   for name in names.words() { tab.click(css("[data-square={name}]")) }

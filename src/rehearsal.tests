@@ -4,12 +4,11 @@ import server/scenarios { becomes_true, wait }
 import ../share/prompt_book { Book, book_of, duet_book }
 import ../share/scene { cue_of }
 import ../share/square { at }
-import ./books { saved_book, with_book }
-import ./company { Troupe, troupe }
+import ./books
+import ./helpers { on_stage, revision, saved_book, tracks_of, troupe, with_book }
 import ./main { play }
 import ./reading { book_status, figures, pick, score_card }
-import ./runs { on_stage, tracks_of }
-import ./shows { revision }
+import ./shows
 
 with scenarios
 

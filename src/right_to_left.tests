@@ -5,7 +5,8 @@ import ../share/prompt_book { book_of }
 import ../share/scene { cue_of, duet, Scene }
 import ../share/square { squares }
 import ./account { joined, joined_as, signed_in, UserName }
-import ./company { admit, cast_in }
+import ./company
+import ./helpers { admit, cast_in }
 import ./main { play }
 import ./pencil
 import ./prompts

@@ -3,9 +3,9 @@ import calls { ExportCall }
 import tasks
 import server/scenarios { anonymous, wait }
 import ../share/scene { duet }
-import ../share/square { at, names_of }
 import ./account { joined }
-import ./company { cast_in, Troupe, troupe }
+import ./company
+import ./helpers { cast_in, latest_run, on_stage, perform, stepping, tracks_of, Troupe, troupe }
 import ./main { play }
 import ./shows
 import ./history
@@ -15,34 +15,6 @@ with scenarios
 // The statuses of a mutation's reply.
 const accepted = 200
 const invalid = 400
-
-// The troupe, with the curtain up on its first run.
-pub fn on_stage() -> Troupe {
-  show = troupe()
-  show.dee.send(Server.runs.start(show.id))
-  show
-}
-
-pub fn stepping(show: Troupe, beat: Size, to: Str) -> ExportCall<()> {
-  Server.runs.step(show.id, 1, beat, at(to))
-}
-
-// Has Ann and Bo take these steps by turns, in the latest run.
-pub fn perform(show: Troupe, steps: Str) {
-  run = latest_run(show)
-  for turn, to in steps.words().list() {
-    actor = if turn % 2 == 0 { show.ann } else { show.bo }
-    actor.send(Server.runs.step(show.id, run.number, run.performance.beat() + 1 + turn / 2, at(to)))
-  }
-}
-
-fn latest_run(show: Troupe) -> RunView {
-  show.dee.send(Server.runs.latest(show.id)) else panic("no run has started")
-}
-
-pub fn tracks_of(show: Troupe) -> List<Text> {
-  latest_run(show).performance.tracks.map(track => names_of(track))
-}
 
 test "a run ends on its last cue, and the next starts afresh" {
   play(() => {

@@ -4,11 +4,11 @@ import test_tabs { BrowserTab, css }
 import server/scenarios { wait }
 import ../share/prompt_book { duet_book }
 import ../share/scene { dusk, Listed, reordered, Scene }
-import ./company { Troupe, troupe }
 import ./copies
+import ./helpers { on_stage, perform, Troupe, troupe }
 import ./main { play }
 import ./reading { book_status, pick }
-import ./runs { on_stage, perform }
+import ./runs
 import ./shows { Script }
 import ./books
 

@@ -4,10 +4,11 @@ import ../share/prompt_book { duet_book }
 import ../share/scene { duet }
 import ../share/square { squares }
 import ./account { joined }
-import ./company { admit, Troupe, troupe }
+import ./company
+import ./helpers { admit, on_stage, perform, revision, Troupe, troupe }
 import ./main { play }
 import ./reading { squares_with }
-import ./runs { on_stage, perform }
+import ./runs
 import ./books
 import ./pencil
 import ./whispers
@@ -50,12 +51,6 @@ test "a stranger can't list a show or open it" {
     expect mal.send(Server.shows.mine()).is_empty()
     expect mal.send(Server.shows.playbill(id)) fails e and e.kind is :not_found
   })
-}
-
-pub fn revision(change: fn(edit Scene)) -> Edit<Script> {
-  var revised = duet()
-  change(edit revised)
-  Edit.of(Script { title: "Dusk", scene: duet() }, Script { title: "Dusk", scene: revised })
 }
 
 test "moving a mark during a run doesn't change that run's score" {

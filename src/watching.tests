@@ -4,12 +4,13 @@ import server/scenarios { becomes_true, wait }
 import ../share/scene { cue_of, duet, Scene }
 import ../share/square { at, squares }
 import ./account { joined }
-import ./company { cast_in, troupe }
+import ./company
+import ./helpers { cast_in, drawing, on_stage, perform, revision, tracks_of, troupe }
 import ./main { play }
-import ./pencil { drawing }
+import ./pencil
 import ./reading { figures, score_card, squares_with }
-import ./runs { on_stage, perform, tracks_of }
-import ./shows { revision }
+import ./runs
+import ./shows
 
 with scenarios
 

@@ -1,9 +1,10 @@
 import test_tabs { BrowserTab, css }
 import server/scenarios { becomes_true, wait }
-import ./company { cast_in, Troupe, troupe }
+import ./company
+import ./helpers { cast_in, on_stage, perform, revision, tracks_of, Troupe, troupe }
 import ./main { play }
-import ./runs { on_stage, perform, tracks_of }
-import ./shows { revision }
+import ./runs
+import ./shows
 
 with scenarios
 
