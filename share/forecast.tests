@@ -1,5 +1,5 @@
-import ./performance { duet_with }
-import ./scene { cue_of, duet, Scene }
+import ./samples { cue_of, duet, duet_with }
+import ./scene { Scene }
 import ./square { at, Direction, names_of, squares }
 
 fn expecting(routes: [Str]) -> Performance {

@@ -1,11 +1,11 @@
-import ./scene { cue_of, duet }
+import ./samples { cue_of, duet, duet_with, winning_steps }
 import ./square { at, squares }
 
 // Takes the actor's next step.
 fn Performance.walk(edit self, actor: Size, to: Str) { @step(actor, @tracks[actor].size, at(to)) }
 
 // The duet, after the two actors have taken these steps by turns.
-pub fn duet_after(steps: Str) -> Performance {
+fn duet_after(steps: Str) -> Performance {
   var played = Performance(duet(), 2)
   for turn, to in steps.words().list() { played.walk(turn % 2, to) }
   played
@@ -25,7 +25,7 @@ test "a shadow enters on beat 2, and repeats each step" {
 }
 
 test "actors and shadows hit cues together" {
-  played = duet_after("B1 E2  C1 D2  B1 E2  B2 E2")
+  played = duet_after(winning_steps)
   expect played.score() == 2 and played.is_finished()
 }
 
@@ -79,11 +79,6 @@ test "calling a beat keeps the steps that were taken, and holds the others still
   expect played == duet_after("B1 E1")
   played.call_beat()
   expect played == duet_after("B1 E1  B1 E1")
-}
-
-// A performance of the duet with any tracks at all.
-pub fn duet_with(tracks: [Str]) -> Performance {
-  Performance { scene: duet(), tracks: tracks.map(names => Track.of(squares(names)) else never) }
 }
 
 test "a performance isn't fair if an actor leaps, crosses scenery, collides or runs ahead" {

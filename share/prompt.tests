@@ -1,6 +1,7 @@
-import ./performance { can_be_walked, duet_with, Track }
-import ./prompt_book { book_of, duet_book, Moves, wandering }
-import ./scene { cue_of, duet, Scene }
+import ./performance { can_be_walked, Track }
+import ./prompt_book { Moves, wandering }
+import ./samples { book_of, cue_of, duet, duet_book, duet_with }
+import ./scene { Scene }
 import ./square { at, squares }
 
 fn lines(solution: Performance, cue: Cue) -> List<Text> {

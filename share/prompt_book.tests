@@ -1,11 +1,8 @@
-import ./performance { duet_with, end_of }
-import ./scene { cue_of, duet }
+import ./performance { end_of }
+import ./samples {
+  book_of, cue_of, duet, duet_book, leaping_book, losing_book, short_book, trio_book,
+}
 import ./square { at, Direction, squares }
-
-pub fn book_of(tracks: [Str]) -> Book { Book { tracks: duet_with(tracks).tracks } }
-
-// The book that most tests use.
-pub fn duet_book() -> Book { book_of(["A1 B1 C1 B1 B2", "E1 E2 D2 E2 E2"]) }
 
 fn fitted_after(change: fn(edit Scene)) -> Book? {
   var changed = duet()
@@ -15,15 +12,15 @@ fn fitted_after(change: fn(edit Scene)) -> Book? {
 
 test "a book has to hit every cue, a step at a time, from the first entrances in order" {
   expect duet_book().wins(duet())
-  expect not book_of(["A1 B1 C1 B1 A1", "E1 E2 D2 E2 E2"]).wins(duet())
-  expect not book_of(["A1 B1 C1 B1 B2", "E1 D2 D2 E2 E2"]).wins(duet())
+  expect not losing_book().wins(duet())
+  expect not leaping_book().wins(duet())
   expect not Book { tracks: duet_book().tracks.reversed() }.wins(duet())
-  expect not Book { tracks: duet_book().tracks + [squares("A3")] }.wins(duet())
+  expect not trio_book().wins(duet())
   expect not Book { tracks: [] }.wins(duet())
 }
 
 test "each actor stands still where their steps end" {
-  expect book_of(["A1 B1 C1 B1 B2", "E1 E2 D2 E2"]).wins(duet())
+  expect short_book().wins(duet())
   expect fitted_after(it => it.cues.push(cue_of("Hold", 6, "B2"))) == duet_book()
 }
 

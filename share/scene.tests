@@ -1,49 +1,14 @@
+import ./samples { cluttered_duet, cue_of, duet, Listed, reordered }
 import ./square { at, squares }
 
-pub fn cue_of(name: Str, beat: CueBeat, marks: Str) -> Cue {
-  Cue { name, beat, marks: squares(marks) }
-}
-
-// The scene that most tests play. Its cues are out of order, as a director may leave them.
-//
-//       A B C D E
-//     1 1 . . . 2
-//     2 . . # . .
-//     3 . . . . .
-pub fn duet() -> Scene {
-  Scene {
-    columns: 5,
-    rows: 3,
-    scenery: squares("C2"),
-    entrances: squares("A1 E1"),
-    cues: [cue_of("Bow", 4, "C1 B2 E2"), cue_of("Meet", 2, "A1 C1 D2")],
-  }
-}
-
-// The duet with a second piece of scenery, so that each of its lists has an order.
-pub fn dusk() -> Scene { Scene { ..duet(), scenery: squares("C2 A3") } }
-
-pub type Listed = scenery | marks | cues
-
-pub fn reordered(listed: Listed) -> Scene {
-  var same = dusk()
-  match listed {
-    :scenery => same.scenery.reverse()
-    :marks => for edit cue in same.cues { cue.marks.reverse() }
-    :cues => same.cues.reverse()
-  }
-
-  same
-}
-
 fn is_same_after(change: fn(edit Scene)) -> Bool {
-  var changed = dusk()
+  var changed = cluttered_duet()
   change(edit changed)
-  changed.is_same_as(dusk()) or dusk().is_same_as(changed)
+  changed.is_same_as(cluttered_duet()) or cluttered_duet().is_same_as(changed)
 }
 
 test "a scene is the same in whatever order it was set, and differs after any other change" {
-  expect reordered(each(Listed.all)).is_same_as(dusk())
+  expect reordered(each(Listed.all)).is_same_as(cluttered_duet())
   expect not is_same_after(it => { it.columns = 6 }) and not is_same_after(it => { it.rows = 4 })
   expect not is_same_after(it => it.scenery.truncate(1))
   expect not is_same_after(it => it.entrances.reverse())

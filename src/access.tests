@@ -2,8 +2,8 @@ import calls { Edit }
 import server/access_test { Customer }
 import server/scenarios { anonymous }
 import server/two_worlds
-import ../share/prompt_book { Book, duet_book }
-import ../share/scene { duet, Scene }
+import ../share/samples { duet, duet_book, trio_book }
+import ../share/scene { Scene }
 import ../share/square { at, squares }
 import ./account { joined, signed_in }
 import ./company
@@ -76,10 +76,9 @@ fn set_up_users(name: Str) -> Customer {
   trio = Scene { ..duet(), entrances: squares("A1 E1 A3") }
   show_id = user.send(Server.shows.create("{name}'s show", duet(), duet_book()))
   script = Script { title: "{name}'s show", scene: duet() }
-  trio_book = Book { tracks: duet_book().tracks + [squares("A3")] }
-  revised = Script { ..script, scene: trio, new_book: trio_book }
+  revised = Script { ..script, scene: trio, new_book: trio_book() }
   _ = user.send(Server.shows.revise(show_id, Edit.of(script, revised)))
-  _ = user.send(Server.books.keep(show_id, trio_book, 2))
+  _ = user.send(Server.books.keep(show_id, trio_book(), 2))
   actor = cast_in(user, show_id, "actor-{name}")
   (dismissed, dismissed_id) = invited("dismissed-{name}")
   for person in [copy dismissed, copy leaver] {

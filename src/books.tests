@@ -2,8 +2,11 @@ import calls { Edit }
 import tasks
 import test_tabs { BrowserTab, css }
 import server/scenarios { becomes_true, wait }
-import ../share/prompt_book { book_of, duet_book }
-import ../share/scene { cue_of, duet, Scene }
+import ../share/samples {
+  book_of, cue_of, duet, duet_book, leaping_book, losing_book, losing_steps, other_book,
+  other_winning_steps, short_book, up_to_the_bow, winning_steps,
+}
+import ../share/scene { Scene }
 import ../share/square { at }
 import ./account { joined }
 import ./helpers { cast_in, on_stage, perform, revision, saved_book, Troupe, troupe, with_book }
@@ -20,8 +23,8 @@ test "a book is refused from an actor, or if it misses a cue or leaps, and the o
   play(() => {
     show = with_book()
     expect show.ann.send(Server.books.keep(show.id, duet_book())) fails e and e.kind is :forbidden
-    for tracks in [["A1 B1 C1 B1 A1", "E1 E2 D2 E2 E2"], ["A1 B1 C1 B1 B2", "E1 D2 D2 E2 E2"]] {
-      expect show.dee.send(Server.books.keep(show.id, book_of(tracks))) fails e
+    for book in [losing_book(), leaping_book()] {
+      expect show.dee.send(Server.books.keep(show.id, book)) fails e
         and e.message == "Those steps don't win the scene as it's saved now."
     }
 
@@ -31,9 +34,9 @@ test "a book is refused from an actor, or if it misses a cue or leaps, and the o
 
 test "a book replaces any other, and an actor only learns how many it's for" {
   play(() => {
-    (show, other) = (with_book(), book_of(["A1 B1 C1 B1 B2", "E1 D1 D2 E2 E2"]))
-    _ = show.dee.send(Server.books.keep(show.id, other))
-    expect saved_book(show) == other and book_actors(show) == 2
+    show = with_book()
+    _ = show.dee.send(Server.books.keep(show.id, other_book()))
+    expect saved_book(show) == other_book() and book_actors(show) == 2
     expect show.ann.send(Server.books.current(show.id)) is none
   })
 }
@@ -76,7 +79,7 @@ test "a run that hits every cue becomes the book, unless the scene has changed" 
 test "a run that's won on a called beat becomes the book too" {
   play(() => {
     show = on_stage()
-    perform(show, "B1 E2  C1 D2  B1 E2  B2")
+    perform(show, "{up_to_the_bow}  B2")
     expect saved_book(show) is none
     show.dee.send(Server.runs.call_beat(show.id, 1, 4))
     expect saved_book(show) == duet_book()
@@ -86,11 +89,11 @@ test "a run that's won on a called beat becomes the book too" {
 test "a run that misses a cue doesn't become the book, and one that wins doesn't replace it" {
   play(() => {
     show = on_stage()
-    perform(show, "B1 E2  C1 D2  B1 E2  A1 E2")
+    perform(show, losing_steps)
     expect saved_book(show) is none
     show.dee.send(Server.runs.start(show.id))
     _ = show.dee.send(Server.books.keep(show.id, duet_book()))
-    perform(show, "B1 D1  C1 D2  B1 E2  B2 E2")
+    perform(show, other_winning_steps)
     expect saved_book(show) == duet_book()
   })
 }
@@ -104,12 +107,12 @@ test "only the director can keep a winning rehearsal, and the company hears at o
     rehearsing = "/shows/{show.id}/rehearse"
     tabs = [Text("/"), "/shows/{show.id}", copy rehearsing].map(it => show.ann.open_tab(it))
     expect tabs.all(tab => book_status(tab) == "No prompt book yet")
-    pick(tabs[2], "B1 E2  C1 D2  B1 E2  B2 E2")
+    pick(tabs[2], winning_steps)
     expect tabs[2].is_visible("A standing ovation!")
     expect not tabs[2].is_visible("Keep as the prompt book")
 
     desk = show.dee.open_tab(rehearsing)
-    pick(desk, "B1 E2  C1 D2  B1 E2  A1 E2")
+    pick(desk, losing_steps)
     expect desk.is_visible("Warm applause") and not desk.is_visible("Keep as the prompt book")
     for _ in 0..2 { desk.click("Undo") }
     pick(desk, "B2 E2")
@@ -138,7 +141,7 @@ test "the director can replay the book, even during a run, and an actor can't" w
     desk = show.dee.open_tab("/shows/{show.id}")
     desk.click("Book")
     expect desk.is_visible("No prompt book yet")
-    _ = show.dee.send(Server.books.keep(show.id, book_of(["A1 B1 C1 B1 B2", "E1 E2 D2 E2"])))
+    _ = show.dee.send(Server.books.keep(show.id, short_book()))
     expect becomes_true(2s, () => desk.is_visible("Prompt book · Beat 4"))
     desk.click("Replay")
     wait(500ms)

@@ -2,8 +2,12 @@ import calls { Edit }
 import tasks
 import test_tabs { BrowserTab, css }
 import server/scenarios { TestClient, wait }
-import ../share/prompt_book { Book, book_of, duet_book }
-import ../share/scene { cue_of, duet, Scene }
+import ../share/prompt_book { Book }
+import ../share/samples {
+  book_of, cue_of, duet, duet_book, losing_steps, other_book, other_winning_steps, trio_book,
+  winning_steps,
+}
+import ../share/scene { Scene }
 import ../share/square { at, names_of, squares }
 import ./account { joined, signed_in }
 import ./books
@@ -38,7 +42,7 @@ test "a copy has the scene and a code of its own, but no cast, runs or whispers"
   play(() => {
     show = on_stage()
     Troupe { id, dee, ann, bo } = show
-    perform(show, "B1 E2  C1 D2  B1 E2  A1 E2")
+    perform(show, losing_steps)
     bo.send(Server.whispers.send(id, "So close"))
     (old_code, old_rows) = (dee.send(Server.company.code(id)), rows_of(id))
 
@@ -147,9 +151,6 @@ fn book_of_anns_copy(show: Troupe) -> Book? {
   show.ann.send(Server.books.current(copy_by(show.ann, show)))
 }
 
-// Another way to win the duet, in which Bo goes by D1.
-fn other_book() -> Book { book_of(["A1 B1 C1 B1 B2", "E1 D1 D2 E2 E2"]) }
-
 fn stop_and_show(show: Troupe, number: Int) {
   show.dee.send(Server.runs.stop(show.id, number))
   show.dee.send(Server.prompts.show_solution(show.id, number))
@@ -160,7 +161,7 @@ test "an actor's copy has no book while it's a secret, and has it once it's been
     show = on_book()
     for beat in [2, 4] { show.dee.send(Server.prompts.give(show.id, 1, beat)) }
     expect book_of_anns_copy(show) is none
-    perform(show, "B1 E2  C1 D2  B1 E2  A1 E2")
+    perform(show, losing_steps)
     expect book_of_anns_copy(show) is none
     show.dee.send(Server.prompts.show_solution(show.id, 1))
     expect book_of_anns_copy(show) == duet_book()
@@ -170,9 +171,9 @@ test "an actor's copy has no book while it's a secret, and has it once it's been
 test "an actor's copy has the book that came from the company's first winning run" {
   play(() => {
     show = on_stage()
-    perform(show, "B1 E2  C1 D2  B1 E2  B2 E2")
+    perform(show, winning_steps)
     show.dee.send(Server.runs.start(show.id))
-    perform(show, "B1 D1  C1 D2  B1 E2  B2 E2")
+    perform(show, other_winning_steps)
     expect book_of_anns_copy(show) == duet_book() and saved_book(show) == duet_book()
   })
 }
@@ -180,7 +181,7 @@ test "an actor's copy has the book that came from the company's first winning ru
 test "an actor's copy has the steps that they've seen, and never a book that they haven't" {
   play(() => {
     show = on_book()
-    perform(show, "B1 D1  C1 D2  B1 E2  B2 E2")
+    perform(show, other_winning_steps)
     expect book_of_anns_copy(show) == other_book()
 
     show.dee.send(Server.prompts.show_solution(show.id, 1))
@@ -197,11 +198,7 @@ type Since = fewer_cues | scenery_in_the_way | book_for_three | book_lost
 test "steps that were seen only go with a copy if they fit the saved scene and its book's cast" {
   play(() => {
     show = on_book()
-    if each(true, false) {
-      stop_and_show(show, 1)
-    } else {
-      perform(show, "B1 E2  C1 D2  B1 E2  B2 E2")
-    }
+    if each(true, false) { stop_and_show(show, 1) } else { perform(show, winning_steps) }
 
     _ = show.dee.send(Server.books.keep(show.id, other_book()))
     since = each(Since.all)
@@ -216,10 +213,7 @@ test "steps that were seen only go with a copy if they fit the saved scene and i
     })
 
     _ = show.dee.send(Server.shows.revise(show.id, change))
-    if since is :book_for_three {
-      trio_book = Book { tracks: duet_book().tracks + [squares("A3")] }
-      _ = show.dee.send(Server.books.keep(show.id, trio_book))
-    }
+    if since is :book_for_three { _ = show.dee.send(Server.books.keep(show.id, trio_book())) }
 
     expect (saved_book(show) is none) == (since is :book_lost)
     expect book_of_anns_copy(show)
@@ -239,7 +233,7 @@ fn asked_to_copy(member: TestClient, show: Troupe) -> BrowserTab {
 test "a double press makes one copy and opens it, even on a bad network" with test_tabs {
   play(() => {
     show = on_stage()
-    perform(show, "B1 E2  C1 D2  B1 E2  A1 E2")
+    perform(show, losing_steps)
     show.bo.send(Server.whispers.send(show.id, "So close"))
     tab = asked_to_copy(show.ann, show)
     expect tab.value("Title") == "Dusk"

@@ -1,7 +1,8 @@
 // Setting a scene through the page.
 import test_tabs { css }
 import server/scenarios { wait }
-import ../share/scene { Columns, cue_of, duet, Scene }
+import ../share/samples { cue_of, duet }
+import ../share/scene { Columns, Scene }
 import ../share/square { squares }
 import ./helpers { cast_in, on_stage, Troupe, troupe }
 import ./main { play }

@@ -2,8 +2,9 @@
 // reading.tests.
 import calls { Edit, ExportCall }
 import server/scenarios { TestClient }
-import ../share/prompt_book { Book, book_of, duet_book }
-import ../share/scene { cue_of, CueBeat, duet, Scene }
+import ../share/prompt_book { Book }
+import ../share/samples { book_of, cue_of, duet, duet_book }
+import ../share/scene { CueBeat, Scene }
 import ../share/square { at, names_of, squares }
 import ./account { joined }
 import ./books

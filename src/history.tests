@@ -1,5 +1,6 @@
 import test_tabs { css }
 import server/scenarios { wait }
+import ../share/samples { losing_steps, winning_steps }
 import ./helpers { cast_in, on_stage, perform, Troupe, troupe }
 import ./main { play }
 import ./reading { figures, score_card }
@@ -10,7 +11,7 @@ with scenarios
 test "each run is listed with its score, and can be replayed" with test_tabs {
   play(() => {
     show = on_stage()
-    for steps in ["B1 E2  C1 D2  B1 E2  A1 E2", "B1 E2  C1 D2  B1 E2  B2 E2"] {
+    for steps in [losing_steps, winning_steps] {
       perform(show, steps)
       show.dee.send(Server.runs.start(show.id))
     }

@@ -2,8 +2,8 @@
 import calls { Edit }
 import test_tabs { BrowserTab, css }
 import server/scenarios { TestClient, wait }
-import ../share/prompt_book { book_of }
-import ../share/scene { Columns, cue_of, duet, Rows, Scene }
+import ../share/samples { book_of, cue_of, duet }
+import ../share/scene { Columns, Rows, Scene }
 import ../share/square { at, squares }
 import ./account { joined, joined_as, signed_in, UserName }
 import ./company

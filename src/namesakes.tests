@@ -2,7 +2,8 @@
 import test_tabs { BrowserTab, css }
 import unicode
 import server/scenarios { TestClient, wait }
-import ../share/scene { duet, Scene }
+import ../share/samples { duet }
+import ../share/scene { Scene }
 import ../share/square { at, squares }
 import ./account { joined, joined_as }
 import ./company

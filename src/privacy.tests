@@ -1,7 +1,6 @@
 import server/scenarios { TestClient, anonymous }
 import server/two_worlds
-import ../share/prompt_book { book_of, duet_book }
-import ../share/scene { cue_of, duet }
+import ../share/samples { book_of, cue_of, duet, duet_book, other_book }
 import ../share/square { at, squares }
 import ./account { joined, signed_in }
 import ./books
@@ -163,12 +162,11 @@ test "an actor can't tell one book from another by copying the show" {
     show.dee.send(Server.runs.stop(show.id, 1))
     if is_shown { show.dee.send(Server.prompts.show_solution(show.id, 1)) }
     show.dee.send(Server.company.renew_code(show.id))
-    other = book_of(["A1 B1 C1 B1 B2", "E1 D1 D2 E2 E2"])
     _ = worlds.secretly_either(
       owner: show.dee,
       outsiders: [show.ann],
       () => show.dee.post_call(Server.books.keep(show.id, duet_book())),
-      () => show.dee.post_call(Server.books.keep(show.id, other)),
+      () => show.dee.post_call(Server.books.keep(show.id, other_book())),
     )
 
     _ = show.ann.post_call(Server.books.current(show.ann.send(Server.copies.make(show.id, "Dawn"))))

@@ -2,8 +2,8 @@ import calls { ExportCall }
 import tasks
 import test_tabs { BrowserTab, css }
 import server/scenarios { TestClient, becomes_true, wait }
-import ../share/prompt_book { Book, book_of, duet_book }
-import ../share/scene { cue_of, CueBeat, duet }
+import ../share/prompt_book { Book }
+import ../share/samples { book_of, cue_of, duet, duet_book, losing_steps }
 import ../share/square { at, squares }
 import ./books
 import ./company
@@ -295,7 +295,7 @@ test "a solution waits for the run's end and the director, and then is the whole
 test "showing one run's solution doesn't show the next's" {
   play(() => {
     show = on_book()
-    perform(show, "B1 E2  C1 D2  B1 E2  A1 E2")
+    perform(show, losing_steps)
     show.dee.send(Server.prompts.show_solution(show.id, 1))
     show.dee.send(Server.runs.start(show.id))
     show.dee.send(Server.runs.stop(show.id, 2))

@@ -1,7 +1,7 @@
 // The server holds every row in memory, so one account mustn't be able to add them without end.
 import tasks
 import server/scenarios
-import ../share/scene { duet }
+import ../share/samples { duet }
 import ./helpers { Troupe, troupe }
 import ./main { play }
 import ./runs

@@ -1,8 +1,8 @@
 // Trying a scene alone, through the page.
 import test_tabs { BrowserTab, css, open_tab }
 import server/scenarios { becomes_true, wait }
-import ../share/prompt_book { Book, book_of, duet_book }
-import ../share/scene { cue_of }
+import ../share/prompt_book { Book }
+import ../share/samples { book_of, cue_of, duet_book, other_winning_steps, winning_steps }
 import ../share/square { at }
 import ./books
 import ./helpers { on_stage, revision, saved_book, tracks_of, troupe, with_book }
@@ -63,12 +63,17 @@ fn asks_about(books: Size, rehearsals: Size) -> Text {
     + " If you replace it, only a run with {now} can be prompted."
 }
 
+// They stand on A3, and take their turn after Bo.
+fn with_a_third_actor(steps: Str) -> Text {
+  steps.split_text("  ").map(beat => "{beat} A3").join("  ")
+}
+
 test "the director is asked before a rehearsal for three replaces a book for two" with test_tabs {
   play(() => {
     show = with_book()
     _ = show.dee.send(Server.shows.revise(show.id, revision(it => it.entrances.push(at("A3")))))
     desk = show.dee.open_tab("/shows/{show.id}/rehearse")
-    pick(desk, "B1 E2 A3  C1 D2 A3  B1 E2 A3  B2 E2 A3")
+    pick(desk, with_a_third_actor(winning_steps))
     desk.click(keep)
     expect book_status(desk) == "Can be won with 2 actors" and question(desk) == asks_about(2, 3)
     desk.click("Cancel")
@@ -79,7 +84,7 @@ test "the director is asked before a rehearsal for three replaces a book for two
     expect book_status(desk) == "Can be won with 3 actors"
 
     desk.click("Start over")
-    pick(desk, "B1 D1 A3  C1 D2 A3  B1 E2 A3  B2 E2 A3")
+    pick(desk, with_a_third_actor(other_winning_steps))
     wait(2s)
     desk.click(keep)
     expect question(desk) == "" and saved_book(show)?.tracks[1][1] == at("D1")

@@ -1,8 +1,8 @@
 // Names, titles and cues' names that are written from right to left.
 import test_tabs { BrowserTab, css }
 import server/scenarios { wait }
-import ../share/prompt_book { book_of }
-import ../share/scene { cue_of, duet, Scene }
+import ../share/samples { book_of, cue_of, duet }
+import ../share/scene { Scene }
 import ../share/square { squares }
 import ./account { joined, joined_as, signed_in, UserName }
 import ./company

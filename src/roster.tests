@@ -1,5 +1,4 @@
-import ../share/performance { duet_with }
-import ../share/scene { duet }
+import ../share/samples { duet, duet_with }
 import ./state { Run }
 
 test "a show that was saved with no arrivals numbers its cast, and then its former actors" {

@@ -2,7 +2,7 @@
 import calls { ExportCall }
 import tasks
 import server/scenarios { anonymous, wait }
-import ../share/scene { duet }
+import ../share/samples { duet, losing_steps, winning_steps }
 import ./account { joined }
 import ./company
 import ./helpers { cast_in, latest_run, on_stage, perform, stepping, tracks_of, Troupe, troupe }
@@ -19,7 +19,7 @@ const invalid = 400
 test "a run ends on its last cue, and the next starts afresh" {
   play(() => {
     show = on_stage()
-    perform(show, "B1 E2  C1 D2  B1 E2  A1 E2")
+    perform(show, losing_steps)
     expect latest_run(show).is_over and latest_run(show).performance.score() == 1
     show.dee.send(Server.runs.start(show.id))
     expect show.ann.send(stepping(show, 1, "B1")) fails e
@@ -167,7 +167,7 @@ test "a run stops if one of its actors leaves, but not if a latecomer does" {
 test "dismissing an actor stops the latest run, whose hits still count, and leaves the others" {
   play(() => {
     show = on_stage()
-    perform(show, "B1 E2  C1 D2  B1 E2  B2 E2")
+    perform(show, winning_steps)
     show.dee.send(Server.runs.start(show.id))
     perform(show, "B1 E2  C1 D2")
     bo_id = show.dee.send(Server.shows.playbill(show.id)).cast[1].id

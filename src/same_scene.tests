@@ -2,8 +2,8 @@
 import calls { Edit }
 import test_tabs { BrowserTab, css }
 import server/scenarios { wait }
-import ../share/prompt_book { duet_book }
-import ../share/scene { dusk, Listed, reordered, Scene }
+import ../share/samples { cluttered_duet, duet_book, Listed, reordered, winning_steps }
+import ../share/scene { Scene }
 import ./copies
 import ./helpers { on_stage, perform, Troupe, troupe }
 import ./main { play }
@@ -13,8 +13,6 @@ import ./shows { Script }
 import ./books
 
 with scenarios
-
-const winning_steps = "B1 E2  C1 D2  B1 E2  B2 E2"
 
 fn set_scene(show: Troupe, scene: Scene) {
   was = Script { title: "Dusk", scene: show.dee.send(Server.shows.playbill(show.id)).scene }
@@ -43,7 +41,7 @@ test "a run still becomes the book and stays up, though squares and cues were ta
     with test_tabs {
   play(() => {
     show = troupe()
-    set_scene(show, dusk())
+    set_scene(show, cluttered_duet())
     show.dee.send(Server.runs.start(show.id))
     tab = show.ann.open_tab("/shows/{show.id}")
     _ = after_editing(show, desk => {
@@ -106,11 +104,11 @@ test "whatever is set in another order, and whenever, the run stays up and becom
     with test_tabs {
   play(() => {
     show = troupe()
-    set_scene(show, dusk())
+    set_scene(show, cluttered_duet())
     show.dee.send(Server.runs.start(show.id))
     (listed, is_during_run) = (each(Listed.all), each(true, false))
     if not is_during_run { perform(show, winning_steps) }
-    set_scene(show, Scene { ..dusk(), columns: 6 })
+    set_scene(show, Scene { ..cluttered_duet(), columns: 6 })
     set_scene(show, reordered(listed))
     if is_during_run { perform(show, winning_steps) }
     desk = show.dee.open_tab("/shows/{show.id}")
@@ -121,7 +119,7 @@ test "whatever is set in another order, and whenever, the run stays up and becom
 test "saving the same scene disturbs no rehearsal, and no other editor" with test_tabs {
   play(() => {
     show = troupe()
-    set_scene(show, dusk())
+    set_scene(show, cluttered_duet())
     tab = show.ann.open_tab("/shows/{show.id}/rehearse")
     pick(tab, "B1 E2  C1")
     desk = show.dee.open_tab("/shows/{show.id}/scene")

@@ -1,7 +1,6 @@
 import test_tabs { css }
 import server/scenarios
-import ../share/prompt_book { duet_book }
-import ../share/scene { duet }
+import ../share/samples { duet, duet_book }
 import ../share/square { squares }
 import ./account { joined }
 import ./company

@@ -1,9 +1,8 @@
 // These tests break each part of each rule in `State.rules` on purpose. The mutations never do, so
 // nothing else would notice if a rule were weakened or removed. Each says which rule has to refuse
 // the change, so that one rule can't cover for another.
-import ../share/performance { duet_with }
-import ../share/prompt_book { book_of, duet_book }
-import ../share/scene { CueBeat, duet }
+import ../share/samples { duet, duet_book, duet_with, losing_book, other_book }
+import ../share/scene { CueBeat }
 
 fn show_by(director_id: Str) -> Show { Show { title: "Dusk", director_id, scene: duet() } }
 
@@ -140,8 +139,6 @@ fn saving_book(user_id: Str, book: Book) -> Text? {
   refusal(user_id, current => current.books.put("show", stored_book(book)))
 }
 
-fn other_book() -> Book { book_of(["A1 B1 C1 B1 B2", "E1 D1 D2 E2 E2"]) }
-
 const book_rule = "only the director changes a show's book, though a winning run gives it one"
 
 test "only the director changes a show's book" {
@@ -151,44 +148,54 @@ test "only the director changes a show's book" {
   expect refusal(other, current => current.books.remove("show")) == book_rule
 }
 
+fn won_run() -> Run {
+  performance = Performance { scene: duet(), tracks: duet_book().tracks }
+  Run { cast: ["ann", "bo"], performance, started: Moment.epoch() }
+}
+
+// Only Ann's last step is still to come.
+fn nearly_won_run() -> Run {
+  var run = won_run()
+  _ = run.performance.tracks[0].pop()
+  run
+}
+
 type Snag = none_at_all | has_a_book | other_steps | other_scene | won_earlier
 
 test "an actor's winning step gives a show its first book, of that run's steps" {
   snag = each(Snag.all)
   var before = mid_run()
-  won = run_of(["A1 B1 C1 B1 B2", "E1 E2 D2 E2 E2"])
-  before.runs.put(("show", 2), run_of(["A1 B1 C1 B1", "E1 E2 D2 E2 E2"]))
+  before.runs.put(("show", 2), nearly_won_run())
   before.books.clear()
   match snag {
     :has_a_book => before.books.put("show", stored_book(other_book()))
     :other_scene => _ = before.shows.update("show", show => { show.scene.columns = 6 })
-    :won_earlier => before.runs.put(("show", 2), won)
+    :won_earlier => before.runs.put(("show", 2), won_run())
     else => {}
   }
 
   book = if snag is :other_steps { other_book() } else { duet_book() }
   expect refusal_from(before, "ann", current => {
-    if snag != :won_earlier { current.runs.put(("show", 2), won) }
+    if snag != :won_earlier { current.runs.put(("show", 2), won_run()) }
     current.books.put("show", stored_book(book))
   }) == if snag is :none_at_all { none } else { book_rule }
 }
 
 test "a run that wins its show's scene leaves it with a book, in whatever order that was set" {
   var before = mid_run()
-  before.runs.put(("show", 2), run_of(["A1 B1 C1 B1", "E1 E2 D2 E2 E2"]))
+  before.runs.put(("show", 2), nearly_won_run())
   before.books.clear()
   if each(false, true) {
     _ = before.shows.update("show", show => show.scene.cues.reverse())
   }
 
-  expect refusal_from(before, "ann", current => {
-    current.runs.put(("show", 2), run_of(["A1 B1 C1 B1 B2", "E1 E2 D2 E2 E2"]))
-  }) == "a run that wins its show's scene leaves the show with a book"
+  expect refusal_from(before, "ann", current => { current.runs.put(("show", 2), won_run()) })
+    == "a run that wins its show's scene leaves the show with a book"
 }
 
 test "a book wins its show's scene" {
   rule = "a book wins its show's scene"
-  expect saving_book("dee", book_of(["A1 B1 C1 B1 A1", "E1 E2 D2 E2 E2"])) == rule
+  expect saving_book("dee", losing_book()) == rule
   expect editing_show("dee", show => { show.scene.cues[0].beat = 5 }) == rule
 }
 

@@ -1,7 +1,8 @@
 // What the stage shows as a run goes on, from the director's seat.
 import test_tabs { css }
 import server/scenarios { becomes_true, wait }
-import ../share/scene { cue_of, duet, Scene }
+import ../share/samples { cue_of, duet, up_to_the_bow, winning_steps }
+import ../share/scene { Scene }
 import ../share/square { at, squares }
 import ./account { joined }
 import ./company
@@ -70,7 +71,7 @@ test "a run gets its curtain call, though the director has already set the next 
     show = on_stage()
     tab = show.ann.open_tab("/shows/{show.id}")
     _ = show.dee.send(Server.shows.revise(show.id, revision(it => { it.columns = 6 })))
-    perform(show, "B1 E2  C1 D2  B1 E2  B2 E2")
+    perform(show, winning_steps)
     expect becomes_true(2s, () => tab.is_visible("The company hit 2 of 2 cues."))
   })
 }
@@ -82,7 +83,7 @@ test "whoever is watching sees how a run ended, and can then turn to the next sc
   play(() => {
     show = on_stage()
     tabs = [show.dee.open_tab("/shows/{show.id}"), show.ann.open_tab("/shows/{show.id}")]
-    perform(show, "B1 E2  C1 D2  B1 E2")
+    perform(show, up_to_the_bow)
     is_revised = each(true, false)
     if is_revised {
       _ = show.dee.send(Server.shows.revise(show.id, revision(it => { it.columns = 6 })))

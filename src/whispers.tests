@@ -1,5 +1,6 @@
 import test_tabs { BrowserTab, css }
 import server/scenarios { becomes_true, wait }
+import ../share/samples { winning_steps }
 import ./company
 import ./helpers { cast_in, on_stage, perform, revision, tracks_of, Troupe, troupe }
 import ./main { play }
@@ -51,7 +52,7 @@ test "nothing that happens to a show interrupts someone who is typing a whisper"
 
     dee.send(Server.runs.start(id))
     expect is_still_typing(tab)
-    perform(show, "B1 E2  C1 D2  B1 E2  B2 E2")
+    perform(show, winning_steps)
     expect is_still_typing(tab)
     dee.send(Server.runs.start(id))
     expect is_still_typing(tab)

@@ -1,5 +1,5 @@
 import ../../share/improvise { ActorCount, Level }
-import ../../share/scene { cue_of, duet }
+import ../../share/samples { cue_of, duet }
 import ../../share/square { at, squares }
 
 test "scenery replaces a mark or an entrance, and they replace it" {
