@@ -1,6 +1,5 @@
-import calls { Edit }
 import tasks
-import test_tabs { BrowserTab, css }
+import test_tabs { BrowserTab }
 import server/scenarios { becomes_true, wait }
 import ../share/samples {
   book_of, cue_of, duet, duet_book, leaping_book, losing_book, losing_steps, other_book,
@@ -9,11 +8,13 @@ import ../share/samples {
 import ../share/scene { Scene }
 import ../share/square { at }
 import ./account { joined }
-import ./helpers { cast_in, on_stage, perform, revision, saved_book, Troupe, troupe, with_book }
+import ./helpers {
+  cast_in, on_stage, perform, revise, revising, saved_book, Troupe, troupe, with_book,
+}
 import ./main { play }
 import ./reading { book_status, figures, pick }
 import ./runs
-import ./shows { Script }
+import ./shows
 
 with scenarios
 
@@ -46,7 +47,7 @@ test "a book that races a scene that it can't win is refused or lost" {
     show = troupe()
     racing = [
       show.dee.new_call(Server.books.keep(show.id, duet_book())),
-      show.dee.new_call(Server.shows.revise(show.id, revision(it => it.scenery.push(at("B1"))))),
+      show.dee.new_call(revising(show.id, it => it.scenery.push(at("B1")))),
     ]
     statuses = simulate(only: [], () => tasks.map_index(2, i => racing[i].send().status()))
     expect statuses == [200, 200] or statuses == [400, 200]
@@ -64,12 +65,7 @@ test "a run that hits every cue becomes the book, unless the scene has changed" 
     dee.send(Server.runs.start(id))
     ann.send(Server.runs.step(id, 1, 1, at("B1")))
     is_revised = each(false, true)
-    if is_revised {
-      var revised = Script { title: "Dusk", scene: solo }
-      revised.scene.scenery.push(at("A3"))
-      _ = dee.send(Server.shows.revise(id, Edit.of(Script { title: "Dusk", scene: solo }, revised)))
-    }
-
+    if is_revised { revise(dee, id, it => it.scenery.push(at("A3"))) }
     ann.send(Server.runs.step(id, 1, 2, at("C1")))
     expect book_status(ann.open_tab("/shows/{id}"))
       == if is_revised { "No prompt book yet" } else { "Can be won with 1 actor" }
@@ -130,7 +126,7 @@ test "a curtain call says whether the scene can be won, until there's a differen
     tab = show.ann.open_tab("/shows/{show.id}")
     show.dee.send(Server.runs.stop(show.id, 1))
     expect becomes_true(2s, () => book_status(tab) == "Can be won with 2 actors")
-    _ = show.dee.send(Server.shows.revise(show.id, revision(it => { it.columns = 6 })))
+    revise(show.dee, show.id, it => { it.columns = 6 })
     expect becomes_true(2s, () => tab.is_visible("See the next scene")) and book_status(tab) == ""
   })
 }

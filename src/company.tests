@@ -1,6 +1,6 @@
 import tasks
 import test_tabs { BrowserTab, css, open_tab }
-import server/scenarios { TestClient, becomes_true, wait }
+import server/scenarios { becomes_true, wait }
 import ../share/samples { duet }
 import ./account { join_by_form, joined, signed_in }
 import ./helpers { cast_of, on_stage, tracks_of, Troupe, troupe }

@@ -1,4 +1,3 @@
-import calls { Edit }
 import tasks
 import test_tabs { BrowserTab, css }
 import server/scenarios { TestClient, wait }
@@ -7,21 +6,20 @@ import ../share/samples {
   book_of, cue_of, duet, duet_book, losing_steps, other_book, other_winning_steps, trio_book,
   winning_steps,
 }
-import ../share/scene { Scene }
-import ../share/square { at, names_of, squares }
+import ../share/square { at, names_of }
 import ./account { joined, signed_in }
 import ./books
 import ./company
 import ./helpers {
-  cast_in, cast_of, drawing, on_book, on_stage, perform, revision, saved_book, tracks_of, Troupe,
-  troupe, with_book,
+  cast_in, cast_of, drawing, on_book, on_stage, perform, revise, revising, rows_of, saved_book,
+  saved_scene, tracks_of, Troupe, troupe, with_book,
 }
 import ./history
 import ./main { play }
 import ./prompts
 import ./reading { book_status, pick, prompt_lines, squares_with }
 import ./runs
-import ./shows { Script }
+import ./shows
 import ./whispers
 
 with scenarios
@@ -30,8 +28,6 @@ with scenarios
 fn copy_by(member: TestClient, show: Troupe) -> Text {
   member.send(Server.copies.make(show.id, "Dawn"))
 }
-
-fn scene_of(member: TestClient, id: Str) -> Scene { member.send(Server.shows.playbill(id)).scene }
 
 // Has the newest first.
 fn titles(member: TestClient) -> List<Text> {
@@ -64,11 +60,6 @@ test "a copy has the scene and a code of its own, but no cast, runs or whispers"
   })
 }
 
-// Every row on the disk that's saved under this show.
-fn rows_of(show_id: Str) -> List<scenarios.StoredRow> {
-  scenarios.stored_rows().filter(row => row.key.contains(show_id))
-}
-
 test "the director's copy has the book, whatever becomes of the original" with test_tabs {
   play(() => {
     show = with_book()
@@ -76,11 +67,11 @@ test "the director's copy has the book, whatever becomes of the original" with t
     dawn = copy_by(dee, show)
     desk = dee.open_tab("/shows/{dawn}")
     expect book_status(desk) == "Can be won with 2 actors"
-    _ = dee.send(Server.shows.revise(id, revision(it => it.scenery.push(at("B1")))))
+    revise(dee, id, it => it.scenery.push(at("B1")))
     expect dee.send(Server.books.current(id)) is none
     dee.send(Server.shows.close(id))
 
-    expect scene_of(dee, dawn) == duet() and dee.send(Server.books.current(dawn)) == duet_book()
+    expect saved_scene(dee, dawn) == duet() and dee.send(Server.books.current(dawn)) == duet_book()
     for name in ["Cy", "Ed"] { _ = cast_in(dee, dawn, name) }
     desk.click("Raise the curtain")
     desk.click("Prompt Bow on beat 4")
@@ -109,13 +100,11 @@ test "an actor who is out keeps their copy, and is refused another as any outsid
     }
 
     expect titles(bo) == ["Dawn"]
-    was = Script { title: "Dawn", scene: duet() }
-    var renamed = copy was
-    renamed.scene.cues[0].name = "Curtsy"
-    _ = bo.send(Server.shows.revise(dawn, Edit.of(was, renamed)))
-    expect scene_of(bo, dawn).running_order().map(cue => cue.name) == ["Meet", "Curtsy"]
+    expect saved_scene(bo, dawn) == duet()
+    revise(bo, dawn, it => { it.cues[0].name = "Curtsy" })
+    expect saved_scene(bo, dawn).running_order().map(cue => cue.name) == ["Meet", "Curtsy"]
     bo.send(Server.shows.close(dawn))
-    expect scene_of(dee, id) == duet()
+    expect saved_scene(dee, id) == duet()
   })
 }
 
@@ -136,7 +125,7 @@ test "a copy that races a revision gets a scene with that scene's book" {
     show = with_book()
     racing = [
       show.dee.new_call(Server.copies.make(show.id, "Dawn")),
-      show.dee.new_call(Server.shows.revise(show.id, revision(it => it.scenery.push(at("B1"))))),
+      show.dee.new_call(revising(show.id, it => it.scenery.push(at("B1")))),
     ]
     statuses = simulate(only: [], () => tasks.map_index(2, i => racing[i].send().status()))
     expect statuses == [200, 200]
@@ -202,7 +191,7 @@ test "steps that were seen only go with a copy if they fit the saved scene and i
 
     _ = show.dee.send(Server.books.keep(show.id, other_book()))
     since = each(Since.all)
-    change = revision(it => match since {
+    revise(show.dee, show.id, it => match since {
       :fewer_cues => { _ = it.cues.remove(0) }
       :scenery_in_the_way => {
         it.cues = [cue_of("Meet", 2, "A1 C1 D2")]
@@ -212,7 +201,6 @@ test "steps that were seen only go with a copy if they fit the saved scene and i
       :book_lost => it.scenery.push(at("D1"))
     })
 
-    _ = show.dee.send(Server.shows.revise(show.id, change))
     if since is :book_for_three { _ = show.dee.send(Server.books.keep(show.id, trio_book())) }
 
     expect (saved_book(show) is none) == (since is :book_lost)
@@ -276,7 +264,7 @@ test "a copy that's made during a run has the saved scene, and leaves the run al
     show = on_stage()
     perform(show, "B1")
     show.bo.send(drawing(show, "E1 E2 D2"))
-    _ = show.dee.send(Server.shows.revise(show.id, revision(it => it.scenery.push(at("A3")))))
+    revise(show.dee, show.id, it => it.scenery.push(at("A3")))
     desk = show.dee.open_tab("/shows/{show.id}/scene")
     desk.click("Scenery")
     pick(desk, "B3")

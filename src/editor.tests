@@ -4,15 +4,12 @@ import server/scenarios { wait }
 import ../share/samples { cue_of, duet }
 import ../share/scene { Columns, Scene }
 import ../share/square { squares }
-import ./helpers { cast_in, on_stage, Troupe, troupe }
+import ./helpers { cast_in, on_stage, saved_scene, troupe }
 import ./main { play }
 import ./reading { pick, squares_with }
 import ./runs
-import ./shows
 
 with scenarios
-
-fn saved_scene(show: Troupe) -> Scene { show.ann.send(Server.shows.playbill(show.id)).scene }
 
 test "a director resizes the stage, dresses it and rewrites its cues" with test_tabs {
   play(() => {
@@ -31,7 +28,7 @@ test "a director resizes the stage, dresses it and rewrites its cues" with test_
     tab.click(css(".cue b", text: "Meet"))
     expect tab.value("Cue name") == "Meet" and tab.value("On beat") == "2"
     tab.click("Save the scene")
-    expect saved_scene(show) == Scene {
+    expect saved_scene(show.ann, show.id) == Scene {
       columns: 4,
       rows: 3,
       scenery: squares("B2"),
@@ -52,7 +49,7 @@ test "growing the stage brings back what shrinking hid, even after a reload" wit
     expect tab.value("Columns") == "3" and squares_with(tab, "mark") == "C1 B2"
     tab.type("Columns", "5")
     tab.click("Save the scene")
-    expect tab.address() == "/shows/{show.id}" and saved_scene(show) == duet()
+    expect tab.address() == "/shows/{show.id}" and saved_scene(show.ann, show.id) == duet()
   })
 }
 
@@ -65,7 +62,7 @@ test "saving keeps just what's on the stage, and nothing comes back afterward" w
       tab.type("Columns", "{columns}")
       wait(2s)
       tab.click("Save the scene")
-      expect saved_scene(show) == Scene {
+      expect saved_scene(show.ann, show.id) == Scene {
         ..duet(),
         columns,
         entrances: squares("A1"),
@@ -100,7 +97,7 @@ test "what's hidden goes at a save or at Cancel, though nothing else has changed
     tab.click("Scene")
     wait(2s)
     tab.type("Rows", "4")
-    expect squares_with(tab, "mark") == "C1 B2 E2" and saved_scene(show) == duet()
+    expect squares_with(tab, "mark") == "C1 B2 E2" and saved_scene(show.ann, show.id) == duet()
   })
 }
 
@@ -132,7 +129,7 @@ test "a scene that's half set is still there after a detour, and can be saved" w
 
     wait(2s)
     tab.click("Save the scene")
-    expect saved_scene(show) == Scene {
+    expect saved_scene(show.ann, show.id) == Scene {
       ..duet(),
       columns: 6,
       scenery: squares("C2 A3"),
@@ -150,7 +147,7 @@ test "Cancel drops a scene that's half set" with test_tabs {
     wait(2s)
     tab.click("Cancel")
     tab.click("Scene")
-    expect squares_with(tab, "scenery") == "C2" and saved_scene(show) == duet()
+    expect squares_with(tab, "scenery") == "C2" and saved_scene(show.ann, show.id) == duet()
   })
 }
 
@@ -181,7 +178,8 @@ test "the editor warns of a mark that's out of reach, and won't save a cue with 
     expect tab.is_visible("Nobody can reach C3 by beat 2.")
     tab.click("Add a cue")
     tab.click("Save the scene")
-    expect tab.is_visible("“A new cue” needs at least one mark.") and saved_scene(show) == duet()
+    expect tab.is_visible("“A new cue” needs at least one mark.")
+      and saved_scene(show.ann, show.id) == duet()
   })
 }
 
@@ -195,6 +193,7 @@ test "an improvised scene fits the cast, and takes the last run's place on the s
     tab.click("Scene")
     tab.click("Fiendish")
     tab.click("Save the scene")
-    expect saved_scene(show).entrances.size == 3 and tab.is_visible("Every part is cast.")
+    expect saved_scene(show.ann, show.id).entrances.size == 3
+      and tab.is_visible("Every part is cast.")
   })
 }

@@ -50,8 +50,7 @@ pub fn on_book() -> Troupe {
 // A run whose only cue is on this beat, and has been prompted. In its book, Ann steps to B1.
 pub fn prompted_step(beat: CueBeat) -> Troupe {
   show = troupe()
-  step = revision(it => { it.cues = [cue_of("Step", beat, "B1")] })
-  _ = show.dee.send(Server.shows.revise(show.id, step))
+  revise(show.dee, show.id, it => { it.cues = [cue_of("Step", beat, "B1")] })
   _ = show.dee.send(Server.books.keep(show.id, book_of(["A1 B1", "E1"])))
   show.dee.send(Server.runs.start(show.id))
   show.dee.send(Server.prompts.give(show.id, 1, beat))
@@ -69,10 +68,21 @@ pub fn admit(director: TestClient, show_id: Str, take actor: TestClient) -> Test
   actor
 }
 
-pub fn revision(change: fn(edit Scene)) -> Edit<Script> {
-  var revised = duet()
-  change(edit revised)
-  Edit.of(Script { title: "Dusk", scene: duet() }, Script { title: "Dusk", scene: revised })
+// Makes this change to the scene as it's saved now.
+pub fn revise(director: TestClient, show_id: Str, change: fn(edit Scene)) {
+  saved = director.send(Server.shows.playbill(show_id))
+  _ = director.send(revising(show_id, change, Script { title: saved.title, scene: saved.scene }))
+}
+
+// Gives the request without sending it, as from an editor that was opened on `seen`.
+pub fn revising(
+  show_id: Str,
+  change: fn(edit Scene),
+  seen: Script = Script { title: "Dusk", scene: duet() },
+) -> ExportCall<Script> {
+  var revised = copy seen
+  change(edit revised.scene)
+  Server.shows.revise(show_id, Edit.of(seen, revised))
 }
 
 pub fn stepping(show: Troupe, beat: Size, to: Str) -> ExportCall<()> {
@@ -98,6 +108,10 @@ pub fn cast_of(member: TestClient, id: Str) -> List<Text> {
   member.send(Server.shows.playbill(id)).cast.map(actor => actor.name)
 }
 
+pub fn saved_scene(member: TestClient, id: Str) -> Scene {
+  member.send(Server.shows.playbill(id)).scene
+}
+
 pub fn saved_book(show: Troupe) -> Book? { show.dee.send(Server.books.current(show.id)) }
 
 pub fn latest_run(show: Troupe) -> RunView {
@@ -106,4 +120,9 @@ pub fn latest_run(show: Troupe) -> RunView {
 
 pub fn tracks_of(show: Troupe) -> List<Text> {
   latest_run(show).performance.tracks.map(track => names_of(track))
+}
+
+// Every row on the disk that's saved under this show.
+pub fn rows_of(show_id: Str) -> List<scenarios.StoredRow> {
+  scenarios.stored_rows().filter(row => row.key.contains(show_id))
 }

@@ -1,5 +1,4 @@
 // Whether the page can be read. The tests that measure it run in a real browser.
-import calls { Edit }
 import test_tabs { BrowserTab, css }
 import server/scenarios { TestClient, wait }
 import ../share/samples { book_of, cue_of, duet }
@@ -7,13 +6,13 @@ import ../share/scene { Columns, Rows, Scene }
 import ../share/square { at, squares }
 import ./account { joined, joined_as, signed_in, UserName }
 import ./company
-import ./helpers { admit, cast_in, on_book, prompted_step }
+import ./helpers { admit, cast_in, on_book, prompted_step, revise }
 import ./main { play }
 import ./pencil
 import ./prompts
 import ./reading { pick }
 import ./runs
-import ./shows { Script }
+import ./shows
 import ./whispers
 
 with scenarios
@@ -130,11 +129,14 @@ test "six figures have six labels, and just my own has a star" with test_tabs {
   })
 }
 
-// Lists the parts of a run that would have to be scrolled to, in a window of 1280 by 800.
-fn out_of_sight(tab: BrowserTab) -> List<Text> {
-  parts: List<Text> = [".proscenium", ".prompt button", ".call", ".alert"]
+const parts_of_a_run: List<Text> = [
+  css(".proscenium"), css(".prompt button"), css(".call"), css(".alert"),
+]
+
+// Lists the parts that would have to be scrolled to, in a window that's 800 pixels high.
+fn out_of_sight(tab: BrowserTab, parts: [Text] = parts_of_a_run) -> List<Text> {
   parts.filter(
-    part => tab.bounding_boxes(css(part)).any(box => box.y < 0.0 or box.y + box.height > 800.0)
+    part => tab.bounding_boxes(part).any(box => box.y < 0.0 or box.y + box.height > 800.0)
   )
 }
 
@@ -149,10 +151,9 @@ test "the stage, Commit, who has stepped and a warning all show, despite eight c
 }
 
 // Starts a run on a stage of this size, with the same cues, in place of any that's going.
-fn restage(dee: TestClient, id: Str, columns: Columns, rows: Rows) {
-  was = Script { title: "Dusk", scene: dee.send(Server.shows.playbill(id)).scene }
-  resized = Scene { ..was.scene, columns, rows, entrances: squares("A1 B1 C1 A3 B3 C3") }
-  _ = dee.send(Server.shows.revise(id, Edit.of(was, Script { ..was, scene: resized })))
+fn start_resized_run(dee: TestClient, id: Str, columns: Columns, rows: Rows) {
+  entrances = squares("A1 B1 C1 A3 B3 C3")
+  revise(dee, id, it => { it = Scene { ..it, columns, rows, entrances } })
   if dee.send(Server.runs.latest(id)) is some(run) { dee.send(Server.runs.stop(id, run.number)) }
   dee.send(Server.runs.start(id))
   wait(2s)
@@ -165,7 +166,7 @@ test "an actor and the director see all of those on a stage of any shape" with t
     (desk, tab) = (dee.open_tab("/shows/{id}"), amy.open_tab("/shows/{id}"))
     for columns in [3, 5, 8] {
       for rows in 3..=6 {
-        restage(dee, id, columns, rows)
+        start_resized_run(dee, id, columns, rows)
         pick(tab, "C1")
         wait(2s)
         expect out_of_sight(tab) == [] and out_of_sight(desk) == []
@@ -203,7 +204,7 @@ test "a stage of any width can be read, with shadows and the widest tags" with t
     (id, dee, amy) = epic()
     tab = amy.open_tab("/shows/{id}")
     for columns in 3..=8 {
-      restage(dee, id, columns, min(columns, 6))
+      start_resized_run(dee, id, columns, min(columns, 6))
       tab.click("Look at beat 20")
       for width in [390, 900, 1280] {
         tab.resize(width, 800)
@@ -267,7 +268,7 @@ test "a prompt's key shows on a desk and on a phone, and pushes nothing out of s
     for width in [390, 1280] {
       tab.resize(width, 800)
       boxes = tab.bounding_boxes(css(".prompt-key :is(.chalk, .meaning)"))
-      expect boxes.size == 4 and is_in_sight(tab, css(".prompt-key li"))
+      expect boxes.size == 4 and out_of_sight(tab, [css(".prompt-key li")]) == []
       expect boxes.all(
         box => box.height >= 11.0 and box.x >= 0.0 and box.x + box.width <= F64(width)
       )
@@ -281,7 +282,7 @@ test "the key to a prompt on beat 1 fits a desk and a phone too" with test_tabs 
   play(() => {
     show = prompted_step(1)
     tab = show.ann.open_tab("/shows/{show.id}")
-    expect is_in_sight(tab, css(".proscenium, .prompt button, .call, .prompt-key li"))
+    expect out_of_sight(tab, [css(".proscenium, .prompt button, .call, .prompt-key li")]) == []
     expect spills(tab) == []
   })
 }
@@ -302,14 +303,10 @@ test "a prompt's lines fit with the widest names, and so do the book and the lis
 
 // ## The editor
 
-fn is_in_sight(tab: BrowserTab, part: Str) -> Bool {
-  tab.bounding_boxes(part).all(box => box.y >= 0.0 and box.y + box.height <= 800.0)
-}
-
-fn shows_saving(tab: BrowserTab) -> Bool {
-  is_in_sight(tab, css("button", text: "Save the scene"))
-    and is_in_sight(tab, css(".alert", text: "The prompt book won't fit this scene."))
-}
+const save_and_warning: List<Text> = [
+  css("button", text: "Save the scene"),
+  css(".alert", text: "The prompt book won't fit this scene."),
+]
 
 test "Save and the book's warning show without scrolling, despite eight cues" with test_tabs {
   set_time_limit(2m)
@@ -318,12 +315,12 @@ test "Save and the book's warning show without scrolling, despite eight cues" wi
     tab = dee.open_tab("/shows/{id}/scene")
     tab.click("Scenery")
     pick(tab, "A2")
-    expect shows_saving(tab)
+    expect out_of_sight(tab, save_and_warning) == []
 
     // The cue's fields have to be scrolled to.
     tab.click("Cue name")
     wait(2s)
-    expect shows_saving(tab)
+    expect out_of_sight(tab, save_and_warning) == []
 
     // A save that's refused says why where it can be read.
     pick(tab, "A1 B1 C1 B2 C2")
@@ -332,6 +329,7 @@ test "Save and the book's warning show without scrolling, despite eight cues" wi
     wait(2s)
     tab.click("Save the scene")
     wait(2s)
-    expect is_in_sight(tab, css(".form-error", text: "“Step down” needs at least one mark."))
+    refusal = css(".form-error", text: "“Step down” needs at least one mark.")
+    expect out_of_sight(tab, [refusal]) == []
   })
 }

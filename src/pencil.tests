@@ -1,9 +1,7 @@
-import calls { ExportCall }
 import server/scenarios
-import ../share/square { names_of, squares }
+import ../share/square { names_of }
 import ./helpers { drawing, latest_run, on_stage, perform, stepping, tracks_of, Troupe }
 import ./main { play }
-import ./runs
 
 with scenarios
 

@@ -6,7 +6,7 @@ import ./account { joined, signed_in }
 import ./books
 import ./company
 import ./copies
-import ./helpers { cast_in, on_book, on_stage, perform, revision, Troupe, troupe }
+import ./helpers { cast_in, on_book, on_stage, perform, revise, revising, Troupe, troupe }
 import ./main { play }
 import ./prompts
 import ./runs
@@ -60,7 +60,7 @@ fn recast() -> (Troupe, List<TestClient>) {
 // two_worlds varies one argument at a time, so these are the calls whose arguments have to agree.
 fn pry(person: TestClient, id: Str, number: Int) {
   _ = person.post_call(Server.history.replay(id, number))
-  _ = person.post_call(Server.shows.revise(id, revision(it => { it.rows = 4 })))
+  _ = person.post_call(revising(id, it => { it.rows = 4 }))
   _ = person.post_call(Server.pencil.draw(id, number, squares("A1 B1")))
   _ = person.post_call(Server.runs.step(id, number, 1, at("B1")))
   _ = person.post_call(Server.runs.call_beat(id, number, 1))
@@ -74,7 +74,7 @@ test "someone who has left or been dismissed can't tell what the company does ne
   two_worlds.run(play, worlds => {
     (show, former_actors) = recast()
     _ = worlds.secretly(owner: show.bo, outsiders: former_actors, () => {
-      _ = show.dee.send(Server.shows.revise(show.id, revision(it => { it.columns = 6 })))
+      revise(show.dee, show.id, it => { it.columns = 6 })
       show.ann.send(Server.runs.step(show.id, 2, 1, at("B1")))
       show.bo.send(Server.pencil.draw(show.id, 2, squares("E1 E2 D2")))
       show.ann.post_call(Server.whispers.send(show.id, "Go left"))
@@ -90,7 +90,7 @@ test "a stranger, an admin or a visitor can't tell a show's scene or its routes"
     (show, outsiders) = (on_stage(), [joined("Mal"), signed_in("admin"), anonymous()])
     show.dee.send(Server.company.renew_code(show.id))
     _ = worlds.secretly(owner: show.bo, outsiders: outsiders, () => {
-      _ = show.dee.send(Server.shows.revise(show.id, revision(it => it.cues.truncate(1))))
+      revise(show.dee, show.id, it => it.cues.truncate(1))
       show.ann.post_call(Server.pencil.draw(show.id, 1, squares("A1 B1 C1")))
     })
 
@@ -125,11 +125,10 @@ test "an actor can't tell one book from another, beyond the prompts that they're
   set_time_limit(5m)
   two_worlds.run(play, worlds => {
     show = troupe()
-    loose = revision(it => {
+    revise(show.dee, show.id, it => {
       it.cues = [cue_of("Meet", 2, "C1"), cue_of("Bow", 6, "A2 E2")]
     })
 
-    _ = show.dee.send(Server.shows.revise(show.id, loose))
     show.dee.send(Server.company.renew_code(show.id))
     _ = worlds.secretly_either(
       owner: show.dee,

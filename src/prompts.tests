@@ -8,7 +8,7 @@ import ../share/square { at, squares }
 import ./books
 import ./company
 import ./helpers {
-  cast_in, on_book, on_stage, perform, prompted_step, revision, saved_book, stepping, tracks_of,
+  cast_in, on_book, on_stage, perform, prompted_step, revise, saved_book, stepping, tracks_of,
   Troupe, with_book,
 }
 import ./history
@@ -16,7 +16,6 @@ import ./main { play }
 import ./pencil
 import ./reading { figures, prompt_lines, score_card, squares_with }
 import ./runs
-import ./shows
 
 with scenarios
 
@@ -31,8 +30,7 @@ fn lines_sent(show: Troupe, number: Int = 1) -> List<Text> {
 test "a prompt counts once, outlasts a restart, and stays with its own run" {
   play(() => {
     show = with_book()
-    holding = revision(it => it.cues.push(cue_of("Hold", 6, "B2")))
-    _ = show.dee.send(Server.shows.revise(show.id, holding))
+    revise(show.dee, show.id, it => it.cues.push(cue_of("Hold", 6, "B2")))
     show.dee.send(Server.runs.start(show.id))
     for _ in 0..2 { show.dee.send(prompting(show, 4)) }
     expect lines_sent(show) == ["C1: Ann's shadow", "B2: Ann", "E2: Bo"]
@@ -66,10 +64,10 @@ test "a run keeps its book though the show loses or replaces it" {
   play(() => {
     show = on_book()
     if each(true, false) {
-      _ = show.dee.send(Server.shows.revise(show.id, revision(it => it.scenery.push(at("B1")))))
+      revise(show.dee, show.id, it => it.scenery.push(at("B1")))
       expect saved_book(show) is none
     } else {
-      _ = show.dee.send(Server.shows.revise(show.id, revision(it => it.cues.truncate(1))))
+      revise(show.dee, show.id, it => it.cues.truncate(1))
       _ = show.dee.send(Server.books.keep(show.id, book_of(["A1 A2 B2 B1 C1", "E1 E2"])))
     }
 
@@ -89,7 +87,7 @@ test "a book that's kept after the curtain rises doesn't reach that run" {
 // Cy has joined and has an entrance, so the first run has one actor too many for the book.
 fn outgrown() -> Troupe {
   show = with_book()
-  _ = show.dee.send(Server.shows.revise(show.id, revision(it => it.entrances.push(at("A3")))))
+  revise(show.dee, show.id, it => it.entrances.push(at("A3")))
   _ = cast_in(show.dee, show.id, "Cy")
   show.dee.send(Server.runs.start(show.id))
   show
@@ -272,7 +270,7 @@ test "a solution waits for the run's end and the director, and then is the whole
   play(() => {
     show = on_book()
     showing = Server.prompts.show_solution(show.id, 1)
-    _ = show.dee.send(Server.shows.revise(show.id, revision(it => it.scenery.push(at("B1")))))
+    revise(show.dee, show.id, it => it.scenery.push(at("B1")))
     expect show.dee.send(showing) fails e and e.message.contains("once the run is over")
     show.dee.send(Server.runs.stop(show.id, 1))
     expect show.ann.send(showing) fails e and e.kind is :forbidden
@@ -320,7 +318,7 @@ test "the director is asked before showing the solution, at the curtain call or 
     address = "/shows/{show.id}{each("", "/runs/1")}"
     (desk, tab) = (show.dee.open_tab(address), show.ann.open_tab(address))
     expect not desk.is_visible("Show the solution")
-    _ = show.dee.send(Server.shows.revise(show.id, revision(it => it.scenery.push(at("B1")))))
+    revise(show.dee, show.id, it => it.scenery.push(at("B1")))
     show.dee.send(Server.runs.stop(show.id, 1))
     wait(2s)
     desk.click("Show the solution")

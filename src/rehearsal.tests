@@ -5,10 +5,9 @@ import ../share/prompt_book { Book }
 import ../share/samples { book_of, cue_of, duet_book, other_winning_steps, winning_steps }
 import ../share/square { at }
 import ./books
-import ./helpers { on_stage, revision, saved_book, tracks_of, troupe, with_book }
+import ./helpers { on_stage, revise, saved_book, tracks_of, troupe, with_book }
 import ./main { play }
 import ./reading { book_status, figures, pick, score_card }
-import ./shows
 
 with scenarios
 
@@ -32,7 +31,7 @@ test "a rehearsal starts over if the director changes the scene" with test_tabs 
     show = troupe()
     tab = show.ann.open_tab("/shows/{show.id}/rehearse")
     pick(tab, "B1 D1")
-    _ = show.dee.send(Server.shows.revise(show.id, revision(it => it.entrances.truncate(1))))
+    revise(show.dee, show.id, it => it.entrances.truncate(1))
     expect becomes_true(2s, () => figures(tab, "actor") == "Ann on A1")
   })
 }
@@ -71,7 +70,7 @@ fn with_a_third_actor(steps: Str) -> Text {
 test "the director is asked before a rehearsal for three replaces a book for two" with test_tabs {
   play(() => {
     show = with_book()
-    _ = show.dee.send(Server.shows.revise(show.id, revision(it => it.entrances.push(at("A3")))))
+    revise(show.dee, show.id, it => it.entrances.push(at("A3")))
     desk = show.dee.open_tab("/shows/{show.id}/rehearse")
     pick(desk, with_a_third_actor(winning_steps))
     desk.click(keep)
@@ -102,10 +101,10 @@ test "a rehearsal replaces a book for a different number only once that's been a
     steps = book_of(["A1 B1", "E1", "A3"])
     keeping =
       [1, 2, 3].map(count => Server.books.keep(show.id, Book { tracks: steps.tracks[..count] }))
-    _ = show.dee.send(Server.shows.revise(show.id, revision(it => {
+    revise(show.dee, show.id, it => {
       it.entrances.push(at("A3"))
       it.cues = [cue_of("Step", 1, "B1")]
-    })))
+    })
 
     desk = show.dee.open_tab("/shows/{show.id}/rehearse")
     pick(desk, "B1 E2 A3")

@@ -4,6 +4,7 @@ import server/scenarios { wait }
 import ../share/scene { Columns, Cue, Rows, Scene }
 import ../share/square { Square, squares }
 import ./account { joined }
+import ./helpers { saved_scene }
 import ./main { play }
 import ./reading { figures, pick, squares_with }
 import ./shows
@@ -116,7 +117,7 @@ fn expect_to_match_the_model(changes: [Change]) {
   expect model.scene() == expected
 
   tab.click("Save the scene")
-  expect dee.send(Server.shows.playbill(id)).scene
+  expect saved_scene(dee, id)
     == if expected.problem() is none { expected } else { crowded().scene() }
 }
 

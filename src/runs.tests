@@ -1,5 +1,4 @@
 // These call the server directly, as anyone could.
-import calls { ExportCall }
 import tasks
 import server/scenarios { anonymous, wait }
 import ../share/samples { duet, losing_steps, winning_steps }

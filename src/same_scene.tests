@@ -1,23 +1,15 @@
 // The order in which a scene was set doesn't make it a different one.
-import calls { Edit }
 import test_tabs { BrowserTab, css }
 import server/scenarios { wait }
 import ../share/samples { cluttered_duet, duet_book, Listed, reordered, winning_steps }
-import ../share/scene { Scene }
 import ./copies
-import ./helpers { on_stage, perform, Troupe, troupe }
+import ./helpers { on_stage, perform, revise, Troupe, troupe }
 import ./main { play }
 import ./reading { book_status, pick }
 import ./runs
-import ./shows { Script }
 import ./books
 
 with scenarios
-
-fn set_scene(show: Troupe, scene: Scene) {
-  was = Script { title: "Dusk", scene: show.dee.send(Server.shows.playbill(show.id)).scene }
-  _ = show.dee.send(Server.shows.revise(show.id, Edit.of(was, Script { ..was, scene })))
-}
 
 fn choose_cue(desk: BrowserTab, name: Str) { desk.click(css(".cue b", text: name)) }
 
@@ -41,7 +33,7 @@ test "a run still becomes the book and stays up, though squares and cues were ta
     with test_tabs {
   play(() => {
     show = troupe()
-    set_scene(show, cluttered_duet())
+    revise(show.dee, show.id, it => { it = cluttered_duet() })
     show.dee.send(Server.runs.start(show.id))
     tab = show.ann.open_tab("/shows/{show.id}")
     _ = after_editing(show, desk => {
@@ -104,12 +96,12 @@ test "whatever is set in another order, and whenever, the run stays up and becom
     with test_tabs {
   play(() => {
     show = troupe()
-    set_scene(show, cluttered_duet())
+    revise(show.dee, show.id, it => { it = cluttered_duet() })
     show.dee.send(Server.runs.start(show.id))
     (listed, is_during_run) = (each(Listed.all), each(true, false))
     if not is_during_run { perform(show, winning_steps) }
-    set_scene(show, Scene { ..cluttered_duet(), columns: 6 })
-    set_scene(show, reordered(listed))
+    revise(show.dee, show.id, it => { it.columns = 6 })
+    revise(show.dee, show.id, it => { it = reordered(listed) })
     if is_during_run { perform(show, winning_steps) }
     desk = show.dee.open_tab("/shows/{show.id}")
     expect stays_on_stage(desk) and desk.is_visible("Run it again")
@@ -119,12 +111,12 @@ test "whatever is set in another order, and whenever, the run stays up and becom
 test "saving the same scene disturbs no rehearsal, and no other editor" with test_tabs {
   play(() => {
     show = troupe()
-    set_scene(show, cluttered_duet())
+    revise(show.dee, show.id, it => { it = cluttered_duet() })
     tab = show.ann.open_tab("/shows/{show.id}/rehearse")
     pick(tab, "B1 E2  C1")
     desk = show.dee.open_tab("/shows/{show.id}/scene")
     pick(desk, "B1")
-    set_scene(show, reordered(each(Listed.all)))
+    revise(show.dee, show.id, it => { it = reordered(each(Listed.all)) })
     wait(2s)
     expect tab.is_visible("Bo's step for beat 2")
     desk.click("Save the scene")

@@ -4,7 +4,7 @@ import ../share/samples { duet, duet_book }
 import ../share/square { squares }
 import ./account { joined }
 import ./company
-import ./helpers { admit, on_stage, perform, revision, Troupe, troupe }
+import ./helpers { admit, on_stage, perform, revise, revising, rows_of, Troupe, troupe }
 import ./main { play }
 import ./reading { squares_with }
 import ./runs
@@ -56,7 +56,7 @@ test "moving a mark during a run doesn't change that run's score" {
   play(() => {
     show = on_stage()
     perform(show, "B1 E1  C1 E1")
-    _ = show.dee.send(Server.shows.revise(show.id, revision(it => it.cues[1].marks.truncate(2))))
+    revise(show.dee, show.id, it => it.cues[1].marks.truncate(2))
     expect show.ann.send(Server.runs.latest(show.id))?.performance.score() == 0
   })
 }
@@ -64,13 +64,12 @@ test "moving a mark during a run doesn't change that run's score" {
 test "a revision is refused from an actor, from a screen that's behind, or if it can't be played" {
   play(() => {
     Troupe { id, dee, ann, .. } = troupe()
-    expect dee.send(Server.shows.revise(id, revision(it => it.cues[0].marks.clear()))) fails e
+    expect revise(dee, id, it => it.cues[0].marks.clear()) fails e
       and e.message == "“Bow” needs at least one mark."
-    widening = Server.shows.revise(id, revision(it => { it.columns = 6 }))
+    widening = revising(id, it => { it.columns = 6 })
     expect ann.send(widening) fails e and e.kind is :forbidden
     _ = dee.send(widening)
-    expect dee.send(Server.shows.revise(id, revision(it => { it.rows = 4 }))) fails e
-      and e.code == "changed_elsewhere"
+    expect dee.send(revising(id, it => { it.rows = 4 })) fails e and e.code == "changed_elsewhere"
   })
 }
 
@@ -86,11 +85,6 @@ test "only the director closes a show, and its runs and its code go with it" {
   })
 }
 
-// Lists the table of each row on the disk that's saved under this show.
-fn tables_with(show_id: Str) -> List<Text> {
-  scenarios.stored_rows().filter(row => row.key.contains(show_id)).map(row => row.table).sorted()
-}
-
 test "closing a show deletes all of its rows, and none of another show's" {
   play(() => {
     Troupe { id, dee, ann, bo } = troupe()
@@ -101,14 +95,13 @@ test "closing a show deletes all of its rows, and none of another show's" {
       dee.send(Server.runs.start(show_id))
       ann.send(Server.pencil.draw(show_id, 1, squares("A1 B1")))
       ann.send(Server.whispers.send(show_id, "Psst"))
+      expect rows_of(show_id).map(row => row.table).sorted()
+        == ["books", "invitations", "routes", "run_books", "runs", "shows", "whispers"]
     }
 
-    all_tables: List<Text> = [
-      "books", "invitations", "routes", "run_books", "runs", "shows", "whispers",
-    ]
-    expect tables_with(id) == all_tables
+    other_rows = rows_of(other_id)
     dee.send(Server.shows.close(id))
-    expect tables_with(id).is_empty() and tables_with(other_id) == all_tables
+    expect rows_of(id).is_empty() and rows_of(other_id) == other_rows
   })
 }
 

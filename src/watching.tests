@@ -6,7 +6,7 @@ import ../share/scene { Scene }
 import ../share/square { at, squares }
 import ./account { joined }
 import ./company
-import ./helpers { cast_in, drawing, on_stage, perform, revision, tracks_of, troupe }
+import ./helpers { cast_in, drawing, on_stage, perform, revise, tracks_of, troupe }
 import ./main { play }
 import ./pencil
 import ./reading { figures, score_card, squares_with }
@@ -70,7 +70,7 @@ test "a run gets its curtain call, though the director has already set the next 
   play(() => {
     show = on_stage()
     tab = show.ann.open_tab("/shows/{show.id}")
-    _ = show.dee.send(Server.shows.revise(show.id, revision(it => { it.columns = 6 })))
+    revise(show.dee, show.id, it => { it.columns = 6 })
     perform(show, winning_steps)
     expect becomes_true(2s, () => tab.is_visible("The company hit 2 of 2 cues."))
   })
@@ -86,7 +86,7 @@ test "whoever is watching sees how a run ended, and can then turn to the next sc
     perform(show, up_to_the_bow)
     is_revised = each(true, false)
     if is_revised {
-      _ = show.dee.send(Server.shows.revise(show.id, revision(it => { it.columns = 6 })))
+      revise(show.dee, show.id, it => { it.columns = 6 })
     }
 
     match each(Finale.all) {

@@ -2,10 +2,9 @@ import test_tabs { BrowserTab, css }
 import server/scenarios { becomes_true, wait }
 import ../share/samples { winning_steps }
 import ./company
-import ./helpers { cast_in, on_stage, perform, revision, tracks_of, Troupe, troupe }
+import ./helpers { cast_in, on_stage, perform, revise, tracks_of, Troupe, troupe }
 import ./main { play }
 import ./runs
-import ./shows
 
 with scenarios
 
@@ -62,7 +61,7 @@ test "nothing that happens to a show interrupts someone who is typing a whisper"
     expect is_still_typing(tab)
     bo.send(Server.company.leave(id))
     expect is_still_typing(tab)
-    _ = dee.send(Server.shows.revise(id, revision(it => { it.columns = 6 })))
+    revise(dee, id, it => { it.columns = 6 })
     expect is_still_typing(tab)
   })
 }
