@@ -60,6 +60,23 @@ test "a square that can't be reached is explained, and another first step starts
   })
 }
 
+test "a route ends at the last cue, and no shadow is promised for after it" with test_tabs {
+  play(() => {
+    show = on_stage()
+    tab = anns_tab(show)
+    pick(tab, "B1 C1 B1 B2 A2")
+    expect tab.has_text(css(".toasts"), "Your route already reaches the last cue.")
+    expect tab.texts(css(".route text")) == ["1", "2", "3", "4"]
+
+    perform(show, "B1 E2")
+    wait(2s)
+    expect tab.is_visible("Committing it is final. Your shadow will fall on C1 on beat 4.")
+    perform(show, "C1 D2")
+    wait(2s)
+    expect tab.texts(css(".prompt small")) == ["Committing it is final."]
+  })
+}
+
 test "an actor whose square is claimed under them is told, and can go elsewhere" with test_tabs {
   play(() => {
     show = on_stage()

@@ -3,8 +3,9 @@ import test_tabs { BrowserTab, css, open_tab }
 import server/scenarios { becomes_true, wait }
 import ../share/samples { duet }
 import ./account { join_by_form, joined, signed_in }
-import ./helpers { cast_of, on_stage, tracks_of, Troupe, troupe }
+import ./helpers { cast_in, cast_of, on_stage, tracks_of, Troupe, troupe }
 import ./main { play }
+import ./reading { figures, starred }
 import ./runs
 import ./shows
 
@@ -214,6 +215,19 @@ test "when one actor leaves, the next takes their entrance, and can be dismissed
     desk.click("Dismiss Bo")
     desk.click(css("dialog .danger"))
     expect desk.is_visible("Nobody has joined yet.")
+  })
+}
+
+test "an actor with no entrance is told so, isn't in their rehearsal, and can't set the scene"
+    with test_tabs {
+  play(() => {
+    Troupe { id, dee, .. } = troupe()
+    tab = cast_in(dee, id, "Cy").open_tab("/shows/{id}/company")
+    expect tab.texts(css(".cast small")) == ["Enters on A1", "Enters on E1", "Needs an entrance"]
+    tab.click("Rehearse")
+    expect figures(tab, "actor") == "Ann on A1, Bo on E1" and starred(tab) == []
+    tab.visit("/shows/{id}/scene")
+    expect tab.is_visible("Only Dee can set the scene.")
   })
 }
 

@@ -17,7 +17,7 @@ import ./helpers {
 import ./history
 import ./main { play }
 import ./prompts
-import ./reading { book_status, pick, prompt_lines, squares_with }
+import ./reading { book_status, figures, pick, prompt_lines, squares_with, starred }
 import ./runs
 import ./shows
 import ./whispers
@@ -77,6 +77,19 @@ test "the director's copy has the book, whatever becomes of the original" with t
     desk.click("Prompt Bow on beat 4")
     expect prompt_lines(desk) == ["C1: Cy's shadow", "B2: Cy", "E2: Ed"]
     expect dee.send(Server.runs.latest(dawn))?.number == 1
+  })
+}
+
+test "understudies play a copy's book until friends join, and no figure has a star" with test_tabs {
+  play(() => {
+    show = with_book()
+    dawn = copy_by(show.dee, show)
+    desk = show.dee.open_tab("/shows/{dawn}/book")
+    expect desk.is_visible("Prompt book · Beat 4")
+    expect figures(desk, "actor") == "Viola on B2, Puck on E2" and starred(desk) == []
+    _ = cast_in(show.dee, dawn, "Cy")
+    wait(2s)
+    expect figures(desk, "actor") == "Cy on B2, Puck on E2" and starred(desk) == []
   })
 }
 

@@ -4,10 +4,12 @@ import server/scenarios { wait }
 import ../share/samples { cue_of, duet }
 import ../share/scene { Columns, Scene }
 import ../share/square { squares }
+import ./account { joined }
 import ./helpers { cast_in, on_stage, saved_scene, troupe }
 import ./main { play }
-import ./reading { pick, squares_with }
+import ./reading { book_status, pick, squares_with }
 import ./runs
+import ./shows
 
 with scenarios
 
@@ -195,5 +197,18 @@ test "an improvised scene fits the cast, and takes the last run's place on the s
     tab.click("Save the scene")
     expect saved_scene(show.ann, show.id).entrances.size == 3
       and tab.is_visible("Every part is cast.")
+  })
+}
+
+test "with no cast, a scene is improvised for as many actors as there are entrances"
+    with test_tabs {
+  play(() => {
+    dee = joined("Dee")
+    id = dee.send(Server.shows.create("Dusk", Scene { ..duet(), entrances: squares("A1 E1 A3") }))
+    tab = dee.open_tab("/shows/{id}/scene")
+    tab.click("Tricky")
+    tab.click("Save the scene")
+    expect tab.address() == "/shows/{id}" and book_status(tab) == "Can be won with 3 actors"
+    expect tab.count(css(".square")) == 30 and tab.count(css(".cue")) == 4
   })
 }

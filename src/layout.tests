@@ -10,7 +10,7 @@ import ./helpers { admit, cast_in, on_book, prompted_step, revise }
 import ./main { play }
 import ./pencil
 import ./prompts
-import ./reading { pick }
+import ./reading { pick, starred }
 import ./runs
 import ./shows
 import ./whispers
@@ -109,10 +109,6 @@ fn epic() -> (Text, TestClient, TestClient) {
   id = dee.send(Server.shows.create("Dusk", grand))
   cast = ["Ann", "Amy", "Al", "Sam", "Sue", "Bo"].map(name => cast_in(dee, id, name))
   (id, dee, cast[1])
-}
-
-fn starred(tab: BrowserTab) -> List<Text> {
-  tab.texts(css(".figure:has([aria-label=You] polygon) .sr-only"))
 }
 
 test "six figures have six labels, and just my own has a star" with test_tabs {

@@ -14,7 +14,7 @@ import ./helpers {
 import ./history
 import ./main { play }
 import ./pencil
-import ./reading { figures, prompt_lines, score_card, squares_with }
+import ./reading { figures, prompt_lines, score_card, squares_with, starred }
 import ./runs
 
 with scenarios
@@ -336,5 +336,21 @@ test "the director is asked before showing the solution, at the curtain call or 
     expect tab.is_visible("Solution · Beat 2") and figures(tab, "actor") == "Ann on C1, Bo on D2"
     tab.click("See what was played")
     expect score_card(tab) == ["0 of 2 hit", "Not played", "Not played"]
+  })
+}
+
+test "a solution has its own score and an actor's star, but none of the run's prompts"
+    with test_tabs {
+  play(() => {
+    show = on_book()
+    show.dee.send(prompting(show, 4))
+    show.dee.send(Server.runs.stop(show.id, 1))
+    show.dee.send(Server.prompts.show_solution(show.id, 1))
+    tab = show.bo.open_tab("/shows/{show.id}/runs/1/solution")
+    expect score_card(tab)[0] == "2 of 2 hit" and starred(tab) == ["Bo on E2"]
+    expect prompt_lines(tab) == [] and tab.count(css(".prompt-key")) == 0
+    tab.click("See what was played")
+    expect prompt_lines(tab) == ["C1: Ann's shadow", "B2: Ann", "E2: Bo"]
+    expect tab.count(css(".prompt-key")) == 1 and score_card(tab)[0] == "0 of 2 hit"
   })
 }

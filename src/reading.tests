@@ -20,6 +20,11 @@ pub fn figures(tab: BrowserTab, kind: Str) -> Text {
   labels.join(", ")
 }
 
+// Lists the figures that have a star for a head.
+pub fn starred(tab: BrowserTab) -> List<Text> {
+  tab.texts(css(".figure:has([aria-label=You] polygon) .sr-only"))
+}
+
 // Gives the score, and then how each cue stands.
 pub fn score_card(tab: BrowserTab) -> List<Text> { tab.texts(css(".score, .cue .badge")) }
 

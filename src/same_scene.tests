@@ -3,7 +3,7 @@ import test_tabs { BrowserTab, css }
 import server/scenarios { wait }
 import ../share/samples { cluttered_duet, duet_book, Listed, reordered, winning_steps }
 import ./copies
-import ./helpers { on_stage, perform, revise, Troupe, troupe }
+import ./helpers { on_book, on_stage, perform, revise, Troupe, troupe }
 import ./main { play }
 import ./reading { book_status, pick }
 import ./runs
@@ -63,6 +63,16 @@ test "a run still becomes the book and stays up, though squares and cues were ta
     })
 
     expect stays_on_stage(tab) and stays_on_stage(saver)
+  })
+}
+
+test "a new title leaves the curtain call up" with test_tabs {
+  play(() => {
+    show = on_book()
+    perform(show, winning_steps)
+    desk = after_editing(show, editor => editor.type("Title", "Twilight"))
+    expect desk.texts(css("h1")) == ["Twilight"]
+    expect stays_on_stage(desk) and desk.is_visible("Run it again")
   })
 }
 

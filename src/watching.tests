@@ -9,7 +9,7 @@ import ./company
 import ./helpers { cast_in, drawing, on_stage, perform, revise, tracks_of, troupe }
 import ./main { play }
 import ./pencil
-import ./reading { figures, score_card, squares_with }
+import ./reading { book_status, figures, score_card, squares_with }
 import ./runs
 import ./shows
 
@@ -62,6 +62,32 @@ test "each cue lights up as it's played, and the hits are counted" with test_tab
     wait(1s)
     tab.click("Run it again")
     expect score_card(tab) == ["0 of 2 hit", "1/3 planned", "0/3 planned"]
+  })
+}
+
+test "a run that hits no cue gets a cough, no roses and no book" with test_tabs {
+  play(() => {
+    show = on_stage()
+    for beat in 1..=4 { show.dee.send(Server.runs.call_beat(show.id, 1, beat)) }
+    tab = show.dee.open_tab("/shows/{show.id}")
+    expect tab.is_visible("A cough from the back row")
+    expect tab.is_visible("The company hit 0 of 2 cues.")
+    expect book_status(tab) == "No prompt book yet" and tab.count(css(".roses")) == 0
+    tab.click("Runs")
+    expect tab.texts(css("tbody .badge")) == ["Finished"]
+  })
+}
+
+test "a winning run has roses just on its last beat, and so does its replay" with test_tabs {
+  play(() => {
+    show = on_stage()
+    perform(show, winning_steps)
+    tab = show.ann.open_tab("/shows/{show.id}{each("", "/runs/1")}")
+    expect tab.count(css(".roses")) == 1
+    tab.click("Look at beat 2")
+    expect tab.count(css(".roses")) == 0
+    tab.click("Look at beat 4")
+    expect tab.count(css(".roses")) == 1
   })
 }
 
