@@ -65,7 +65,7 @@ pub fn named_actors(db: State, show_id: Str, show: Show) -> List<Text> {
     for id in row.read(run => copy run.cast) { named.add(id) }
   }
 
-  latest = db.whispers.all().under(show_id).reversed().limit(whispers.shown_count).keys()
+  latest = db.whispers.all().under(show_id).reversed().limit(whispers.max_whispers).keys()
   for (_, _, author_id) in reverse latest { named.add(author_id) }
 
   var in_order = Set.of(show.arrivals.filter(id => named.has(id)))

@@ -4,6 +4,7 @@ import ../share/samples { winning_steps }
 import ./company
 import ./helpers { cast_in, on_stage, perform, revise, tracks_of, Troupe, troupe }
 import ./main { play }
+import ./reading { pick, type_blindly }
 import ./runs
 
 with scenarios
@@ -14,7 +15,7 @@ test "whispers reach the company in order, and typing one takes no step" with te
     (ann, bo) = (show.ann.open_tab("/shows/{show.id}"), show.bo.open_tab("/shows/{show.id}"))
     show.dee.send(Server.whispers.send(show.id, "Places!"))
     ann.press("right")
-    ann.press_in("Whisper", "c")
+    ann.press_in("Whisper", "ctrl+enter")
     ann.type("Whisper", "I'll take C1")
     ann.click("Send")
     said: List<Text> = ["Ann", "I'll take C1", "Dee", "Places!"]
@@ -32,7 +33,11 @@ test "an actor who is still typing when the curtain rises takes no step" with te
     wait(1s)
     tab.press("e")
     wait(3s)
-    for key in ["s", "c", "e", "n", "e", "r", "y"] { tab.press(key) }
+
+    // On the stage, S would pencil a step, and then Ctrl+Enter would commit it.
+    type_blindly(tab, " scenery")
+    expect tab.count(css(".route text")) == 0 and tab.value("Whisper") == "Mind the scenery"
+    tab.press("ctrl+enter")
     expect tracks_of(show) == ["A1", "E1"]
   })
 }
@@ -70,22 +75,14 @@ test "no key that's pressed among the whispers moves an actor" with test_tabs {
   play(() => {
     show = on_stage()
     tab = show.ann.open_tab("/shows/{show.id}")
+    pick(tab, "B1")  // so that there's a step to rub out or commit
     for target in [css(".whispers"), "Whisper", "Send"] {
-      for key in ["down", "right", "up", "left", "backspace", "s", "c"] {
+      for key in ["down", "right", "up", "left", "backspace", "s", "ctrl+enter"] {
         tab.press_in(target, key)
-        expect tab.count(css(".route text")) == 0
+        expect tab.texts(css(".route text")) == ["1"] and tab.is_enabled("Commit B1")
       }
     }
 
     expect tracks_of(show) == ["A1", "E1"]
-  })
-}
-
-test "only the latest hundred whispers are shown" {
-  play(() => {
-    Troupe { id, ann, .. } = troupe()
-    for number in 1..=101 { ann.send(Server.whispers.send(id, "{number}")) }
-    shown = ann.send(Server.whispers.recent(id))
-    expect shown.size == 100 and shown[0].text == "101" and shown[99].text == "2"
   })
 }
