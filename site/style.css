@@ -29,10 +29,10 @@ p, h2, .list > li > div, .toasts, .names { overflow-wrap: anywhere }
 }
 
 /* What there is to do next, under the stage. */
-.prompt { display: flex; flex-wrap: wrap; align-items: center; gap: 0.6rem 1rem }
-.prompt > :first-child { flex: 1 1 14rem; overflow-wrap: anywhere }
-.prompt > * { margin: 0 }
-.prompt small { display: block; color: var(--muted-foreground) }
+.panel { display: flex; flex-wrap: wrap; align-items: center; gap: 0.6rem 1rem }
+.panel > :first-child { flex: 1 1 14rem; overflow-wrap: anywhere }
+.panel > * { margin: 0 }
+.panel small { display: block; color: var(--muted-foreground) }
 .footnotes { justify-content: center }
 
 /* Each actor's color. */

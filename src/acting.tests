@@ -16,7 +16,7 @@ test "two actors pencil their routes, commit them beat by beat, and hit every cu
     (ann, bo) = (anns_tab(show), bos_tab(show))
     expect squares_with(ann, "offered") == "B1 A2" and ann.is_disabled("Commit")
     pick(ann, "B1 C1 B1 B2")
-    expect ann.has_text(css(".prompt"), "Your shadow will fall on B1 on beat 3.")
+    expect ann.has_text(css(".panel"), "Your shadow will fall on B1 on beat 3.")
     pick(bo, "E2 D2 E2")
     bo.click("Stand still")
     expect figures(bo, "shadow") == "Ann's shadow on C1, Bo's shadow on D2"
@@ -25,7 +25,7 @@ test "two actors pencil their routes, commit them beat by beat, and hit every cu
     for (anns, bos) in [("B1", "E2"), ("C1", "D2"), ("B1", "E2"), ("B2", "E2")] {
       wait(2s)
       ann.click("Commit {anns}")
-      expect ann.is_visible("You've claimed {anns}") and ann.is_disabled(css(".prompt .primary"))
+      expect ann.is_visible("You've claimed {anns}") and ann.is_disabled(css(".panel .primary"))
       bo.click("Commit {bos}")
     }
 
@@ -73,7 +73,7 @@ test "a route ends at the last cue, and no shadow is promised for after it" with
     expect tab.is_visible("Committing it is final. Your shadow will fall on C1 on beat 4.")
     perform(show, "C1 D2")
     wait(2s)
-    expect tab.texts(css(".prompt small")) == ["Committing it is final."]
+    expect tab.texts(css(".panel small")) == ["Committing it is final."]
   })
 }
 
@@ -90,7 +90,7 @@ test "an actor whose square is claimed under them is told, and can go elsewhere"
     ann.click("Commit C1")
     bo.set_network(:ok)
     wait(5s)
-    expect bo.has_text(css(".prompt"), "Ann has just claimed C1.") and bo.is_disabled("Commit C1")
+    expect bo.has_text(css(".panel"), "Ann has just claimed C1.") and bo.is_disabled("Commit C1")
     pick(bo, "D2")
     bo.click("Commit D2")
     expect tracks_of(show) == ["A1, B1, C1", "E1, D1, D2"]
@@ -166,7 +166,7 @@ test "the list of keys ends with the one for Commit" with test_tabs {
 type Gesture = click | tap | enter | space | shortcut
 
 fn commit_by(tab: BrowserTab, gesture: Gesture) {
-  button = css(".prompt .primary")
+  button = css(".panel .primary")
   match gesture {
     :click => tab.click(button)
     :tap => tab.tap(button)
@@ -211,7 +211,7 @@ test "a latecomer watches, and has nothing to press" with test_tabs {
   play(() => {
     show = on_stage()
     tab = cast_in(show.dee, show.id, "Cy").open_tab("/shows/{show.id}")
-    expect tab.is_visible("You're in the next run") and tab.count(css(".prompt button")) == 0
+    expect tab.is_visible("You're in the next run") and tab.count(css(".panel button")) == 0
   })
 }
 
@@ -258,7 +258,7 @@ test "no letter, digit or punctuation commits a step, wherever the focus is" wit
     focused = each(
       "",
       css("[data-square=B1]"),
-      css(".prompt"),
+      css(".panel"),
       "Commit B1",
       "Rub out",
       "Look at beat 2",

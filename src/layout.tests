@@ -126,7 +126,7 @@ test "six figures have six labels, and just my own has a star" with test_tabs {
 }
 
 const parts_of_a_run: List<Text> = [
-  css(".proscenium"), css(".prompt button"), css(".call"), css(".alert"),
+  css(".proscenium"), css(".panel button"), css(".call"), css(".alert"),
 ]
 
 // Lists the parts that would have to be scrolled to, in a window that's 800 pixels high.
@@ -278,7 +278,7 @@ test "the key to a prompt on beat 1 fits a desk and a phone too" with test_tabs 
   play(() => {
     show = prompted_step(1)
     tab = show.ann.open_tab("/shows/{show.id}")
-    expect out_of_sight(tab, [css(".proscenium, .prompt button, .call, .prompt-key li")]) == []
+    expect out_of_sight(tab, [css(".proscenium, .panel button, .call, .prompt-key li")]) == []
     expect spills(tab) == []
   })
 }

@@ -49,8 +49,8 @@ test "those whom a beat is waiting for are listed from left to right" with test_
     desk = dee.open_tab("/shows/{id}")
     expect desk.is_visible("Waiting for {arabic}, {hebrew}")
     [first, second] =
-      [arabic, hebrew].map(name => desk.bounding_box(css(".prompt h2 *", text: name))) else never
-    expect desk.bounding_box(css(".prompt h2")).x < first.x and first.x + first.width < second.x
+      [arabic, hebrew].map(name => desk.bounding_box(css(".panel h2 *", text: name))) else never
+    expect desk.bounding_box(css(".panel h2")).x < first.x and first.x + first.width < second.x
   })
 }
 
@@ -99,7 +99,7 @@ test "no screen lets a name, a title or a cue's name run together with what's ar
     dee.send(Server.prompts.give(id, 1, 2))
     wait(2s)
     pick(tab, "B1")
-    found["collision"] = keeps_apart(tab, word) and tab.has_text(css(".prompt"), "is still on B1")
+    found["collision"] = keeps_apart(tab, word) and tab.has_text(css(".panel"), "is still on B1")
     bo.send(Server.pencil.draw(id, 1, squares("B1 A1")))
     wait(2s)
     found["swap"] = keeps_apart(tab, word) and tab.has_text(css(".alert"), "for each other")

@@ -92,7 +92,7 @@ pub helper pencilling(id: Text, run: RunView, on.draw: Int, on.commit) {
   }
 }
 
-pub view ActorPrompt(run: RunView, me: Size, hand: pencilling) {
+pub view ActorPanel(run: RunView, me: Size, hand: pencilling) {
   live has_stepped = run.performance.has_stepped(me)
   live refusal = if hand.next_step is some(to) {
     run.performance.refusal(me, hand.next_beat, to)

@@ -21,7 +21,7 @@ pub view GreenRoom(show: Playbill) {
           me={show.my_part}
         />
       </Stage>
-      <div class="card prompt">
+      <div class="card panel">
         <div role="status">
           <h2>"The curtain is down"</h2>
           <small>{readiness(show)}</small>

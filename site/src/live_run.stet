@@ -7,7 +7,7 @@ import ../../share/performance { end_of, Performance }
 import ../../src/pencil
 import ../../src/runs { RunView }
 import ../../src/shows { Playbill }
-import ./acting { ActorPrompt, pencilling }
+import ./acting { ActorPanel, pencilling }
 import ./book_status { BookStatus }
 import ./directing { DirectorButtons, PromptButton, SolutionButton, StartButton, WhyNoPrompts }
 import ./figures { Costume, Legend }
@@ -38,7 +38,7 @@ pub view LiveRun(show: Playbill, saved: RunView, on.move_on) {
         is_pickable={@hand.part is not none}
         on.pick={@hand.add(value)}
       />
-      <div class="card prompt" tabindex="-1">
+      <div class="card panel" tabindex="-1">
         if @run.is_over {
           <CurtainCall played={@run.performance}>
             if @is_current_scene { <BookStatus show={show}/> }
@@ -51,7 +51,7 @@ pub view LiveRun(show: Playbill, saved: RunView, on.move_on) {
             <StartButton show={show} label="Run it again"/>
           }
         } else if @hand.part is some(me) {
-          <ActorPrompt run={@run} me={me} hand={@hand}/>
+          <ActorPanel run={@run} me={me} hand={@hand}/>
         } else {
           <Waiting run={@run}/>
           if show.is_director {

@@ -116,7 +116,7 @@ pub view Rehearsal(
         is_pickable={not @run.is_over}
         on.pick={walk(value)}
       />
-      <div class="card prompt" tabindex="-1">
+      <div class="card panel" tabindex="-1">
         if @run.is_over {
           <CurtainCall played={@played}/>
         } else {

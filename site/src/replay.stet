@@ -26,7 +26,7 @@ pub view Replay(run: RunView, title: Str, billing: Str? = none, children: view()
   <div class="house">
     <div class="stack">
       <RunStage run={run} shown={@shown} billing={billing}/>
-      <div class="card prompt">
+      <div class="card panel">
         <div>
           <h2>{title}</h2>
           <div class="row">

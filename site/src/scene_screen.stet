@@ -168,7 +168,7 @@ view SceneEditor(show: Playbill, saved_book: Book?) {
 }
 
 view ToolBar(edit tool: Tool) {
-  <div class="card prompt">
+  <div class="card panel">
     <small>{@tool.hint}</small>
     <div class="segmented" role="group" aria-label="What to place">
       for choice in Tool.all {
