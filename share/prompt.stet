@@ -41,6 +41,12 @@ fn filler_of(solution: Performance, mark: Square, beat: CueBeat) -> Filler {
   Filler { mark, actor, is_shadow: true }
 }
 
+// Returns none unless the cue has been prompted.
+pub fn filler_on(mark: Square, cue: Cue, prompts: [Prompt]) -> Filler? {
+  given = try prompts.first_where(it => it.beat == cue.beat)
+  given.fillers.first_where(it => it.mark == mark)
+}
+
 // `cast` has each actor's name.
 pub fn Filler.who(self, cast: [Text]) -> Text {
   name = bidi.isolated_name(cast[@actor])

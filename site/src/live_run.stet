@@ -12,8 +12,8 @@ import ./book_status { BookStatus }
 import ./directing { DirectorButtons, PromptButton, SolutionButton, StartButton, WhyNoPrompts }
 import ./figures { Costume, Legend }
 import ./names { Name, Names }
+import ./prompt_views { PromptKey }
 import ./run_stage { RunStage, ScoreCard, viewing }
-import ./stage { PromptKey }
 
 pub view LiveRun(show: Playbill, saved: RunView, on.move_on) {
   live run = acting.with_route(saved, Server.pencil.draw.pending_for(show.id)?.route)

@@ -3,8 +3,8 @@ import icons { Icon }
 import ../../src/runs { RunView }
 import ./figures { Costume, Legend }
 import ./names { Name }
+import ./prompt_views { PromptKey }
 import ./run_stage { RunStage, ScoreCard, viewing }
-import ./stage { PromptKey }
 
 // `billing` goes on the stage's plaque, for steps that the company didn't play. `children` go
 // beside the Replay button.

@@ -7,7 +7,7 @@ import ../../share/square { Square }
 import ../../src/runs { RunView }
 import ./cue_sheet { CueSheet }
 import ./figures { Figures, RouteLine }
-import ./prompt_lines { PromptLines }
+import ./prompt_views { PromptLines }
 import ./stage { Stage }
 
 // Which beat of a run is on show. It follows the run unless someone has chosen a beat to look at.

@@ -59,72 +59,29 @@
 .square:disabled { cursor: default }
 .square:enabled:hover:not(.mark) { background-color: #fff3 }
 .square:focus-visible { outline: 3px solid #1b1209; outline-offset: -3px }
-.name, .due, .chalk { position: absolute; z-index: 4; font-size: var(--tag-size); line-height: var(--strip); text-align: center }
-.name { inset: 0 auto auto 0; padding: 0 0.3em; border-radius: 0 0 0.3em }
+
+.name {
+  position: absolute;
+  z-index: 4;
+  inset: 0 auto auto 0;
+  padding: 0 0.3em;
+  border-radius: 0 0 0.3em;
+  font-size: var(--tag-size);
+  line-height: var(--strip);
+  text-align: center;
+}
+
 :is(.filled, .offered) .name { background: #fffbe8 }
 
 .square.mark { background-color: #fffbe8b0; box-shadow: inset 0 0 0 3px #fff, 0 0 1.2rem #fff6d0 }
 .square.filled { background-color: #9ff0b4d0; box-shadow: inset 0 0 0 3px #157a3c, 0 0 1.4rem #b6ffc9 }
 
-.due {
-  inset: 0 0 auto auto;
-  padding: 0 0.3em;
-  border-radius: 0 0 0 0.5em;
-  background: #7a1424;
-  color: #fff;
-  font-weight: 600;
-}
-
-.filled .due { background: #157a3c }
-
-.chalk {
-  inset: auto 0 0 auto;
-  padding: 0 0.35em;
-  border: 1px dashed #7a1424;
-  border-radius: 0.4em;
-  background: #f6e3bd;
-  color: #7a1424;
-  line-height: calc(var(--strip) - 2px);
-}
-
-/* This is as wide as a square, so that it can tell when they're small. */
-.key { position: absolute; inset: 100% auto auto 0; width: calc(100% / var(--columns) - 2px); container: square / inline-size }
-.key div { display: none; gap: 0.4rem; width: max-content; padding: 2px 0.4rem 0 0; background: #24140c }
-.key span { position: static }
-
 /* A prompt's labels need both strips, so the smallest squares grow taller to fit a figure between. */
 .prompted { width: 100%; min-height: calc(var(--rows) * 56px) }
-:is(.square, .prompt-key) :has(> :global(.filler)) { display: flex; padding-left: 0; overflow: hidden; white-space: pre }
-:is(.square, .prompt-key) :global(.filler) { min-width: 1.4em; border-radius: 0; font-size: max(11px, 1em) }
 
-/* A small square has one strip, where its tags are just numbers. The key has their words. */
 @container square (width < 60px) {
   .name { padding: 0 }
-  .square :is(.due, .chalk) { inset: 0 0 auto auto; width: 12px; padding: 0; border-inline: 0; border-radius: 2px }
-  .square .due:not(:last-child) { right: 12px }
-  .word { font-size: 0; line-height: 0 }
-  .key div { display: flex }
-
-  .prompted .square :is(.due, .chalk) { right: 0; width: auto; min-width: 12px }
-  .prompted .square .chalk { inset: auto 0 0 auto; border-inline: 1px dashed }
-  .chalk :global(.filler) + .word { font-size: inherit; line-height: inherit }
 }
-
-.prompt-key {
-  --tag-size: 12px;
-  --strip: 18px;
-  display: flex;
-  flex-wrap: wrap;
-  justify-content: center;
-  gap: 0.3rem 1.1rem;
-  width: 100%;
-  padding: 0;
-  color: var(--muted-foreground);
-  font-size: 0.8rem;
-}
-
-.prompt-key li { display: flex; align-items: center; gap: 0.4rem }
-.prompt-key .chalk { position: static; flex: none; box-shadow: 0 0 0 2px #d9ac70 }
 
 .offered::after {
   content: "";

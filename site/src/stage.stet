@@ -1,11 +1,10 @@
 // Draws a stage's floor, with its scenery and marks. figures.stet draws what stands on it.
 import icons { Icon }
-import ../../share/performance { shadow_delay }
-import ../../share/prompt { Filler, Prompt }
+import ../../share/prompt { filler_on, Prompt }
 import ../../share/scene { Cue, Scene }
 import ../../share/square { Square }
-import ./labels { labels_for }
-import ./prompt_lines { FillerLabel }
+import ./prompt_views { PromptTag }
+import ./tags { Tag, TaggedCue, TagWords }
 
 // `cue` is the one whose marks are shown, and `filled` has those to light up. `offered` has the
 // squares that it makes sense to pick. `cast` has the names of the actors in `prompts`.
@@ -20,17 +19,15 @@ pub view Stage(
   on.pick: Square,
   children: view(),
 ) {
-  // A shadow has to be set two beats early, so the cue after this one is chalked in too.
-  live later_cue = if cue is some(shown) { scene.next_cue(shown.beat + 1) } else { none }
+  live tagged_cues = cues_to_tag(scene, cue)
 
   <div class="proscenium" style.--columns={scene.columns} style.--rows={scene.rows}>
     <div class="boards" class.prompted={not prompts.is_empty()} role="group" aria-label="The stage">
       for place in scene.squares() key place.name() {
-        is_mark = cue is some(shown) and shown.marks.has(place)
         <button
           type="button"
           class="plain square"
-          class.mark={is_mark}
+          class.mark={cue is some(shown) and shown.marks.has(place)}
           class.filled={filled.has(place)}
           class.offered={offered.has(place)}
           class.scenery={scene.scenery.has(place)}
@@ -40,72 +37,27 @@ pub view Stage(
         >
           <span class="name">{place.name()}</span>
           if scene.scenery.has(place) { <Prop place={place}/> }
-          if is_mark and cue is some(shown) {
-            <span class="due">
-              <Tag
-                word="beat"
-                beat={shown.beat}
-                filler={filler_on(place, shown, prompts)}
-                cast={cast}
-              />
-            </span>
-          }
-          if @later_cue is some(later) and later.marks.has(place) {
-            <span class="chalk">
-              <Tag
-                word="then"
-                beat={later.beat}
-                filler={filler_on(place, later, prompts)}
-                cast={cast}
-              />
-            </span>
+          for tagged in @tagged_cues if tagged.cue.marks.has(place) {
+            if filler_on(place, tagged.cue, prompts) is some(filler) {
+              <PromptTag kind={tagged.kind} beat={tagged.cue.beat} filler={filler} cast={cast}/>
+            } else {
+              <Tag kind={tagged.kind} beat={tagged.cue.beat}/>
+            }
           }
         </button>
       }
-      <div class="key" aria-hidden="true">
-        <div>
-          if cue is some(shown) { <span class="due">"beat {shown.beat}"</span> }
-          if @later_cue is some(later) { <span class="chalk">"then {later.beat}"</span> }
-        </div>
-      </div>
+      <TagWords cues={@tagged_cues}/>
       children()
     </div>
   </div>
 }
 
-fn filler_on(mark: Square, cue: Cue, prompts: [Prompt]) -> Filler? {
-  given = try prompts.first_where(it => it.beat == cue.beat)
-  given.fillers.first_where(it => it.mark == mark)
-}
-
-// Once a mark has been prompted, its filler's label takes the word's place.
-view Tag(word: Str, beat: Int, filler: Filler?, cast: [Text]) {
-  if filler is some(known) {
-    <FillerLabel filler={known} cast={cast}/>
-    <span class="word">" {beat}"</span>
-  } else {
-    <span class="word">"{word} "</span>"{beat}"
-  }
-}
-
-// Says what a prompt's tags mean, if there's a prompt. Its examples come from the first.
-pub view PromptKey(prompts: [Prompt], cast: [Text]) {
-  given = prompts.first() else return
-  example = given.fillers.first() else return
-  label = labels_for(cast)[example.actor]
-  beat = max(given.beat, shadow_delay)  // Until then, shadows are in the wings.
-
-  <ul class="prompt-key" aria-label="What a prompt's tags mean">
-    for is_shadow in [false, true] {
-      who = if is_shadow { "{label}'s shadow" } else { "actor {label}" }
-      <li>
-        <span class="chalk" aria-hidden="true">
-          <Tag word="then" beat={beat} filler={Filler { ..example, is_shadow }} cast={cast}/>
-        </span>
-        <span class="meaning">"Example prompt: {who} fills that mark on beat {beat}"</span>
-      </li>
-    }
-  </ul>
+// A shadow has to be set two beats early, so the cue after this one is chalked in too.
+fn cues_to_tag(scene: Scene, at_hand: Cue?) -> List<TaggedCue> {
+  cue = at_hand else return []
+  due = TaggedCue { kind: :due, cue }
+  later = scene.next_cue(cue.beat + 1) else return [due]
+  [due, TaggedCue { kind: :chalk, cue: later }]
 }
 
 // Which prop stands on a square is only for looks.
