@@ -10,7 +10,7 @@ import ./history_screens
 import ./home_screen
 import ./invitation
 import ./people_screen
-import ./rehearsal
+import ./rehearsal_screen
 import ./reset_screens
 import ./scene_screen
 import ./stage_screen

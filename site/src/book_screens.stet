@@ -4,9 +4,9 @@ import ../../src/prompts
 import ../../src/runs { RunView }
 import ../../src/shows
 import ./names { Name }
-import ./rehearsal { with_understudies }
 import ./replay { Replay }
 import ./show_layout { ShowLayout }
+import ./understudies { with_understudies }
 
 view BookScreen(id: Text) at "/shows/{id}/book" in ShowLayout {
   live show = await Server.shows.playbill(id)

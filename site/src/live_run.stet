@@ -9,6 +9,7 @@ import ../../src/runs { RunView }
 import ../../src/shows { Playbill }
 import ./acting { ActorPanel, pencilling }
 import ./book_status { BookStatus }
+import ./curtain_call { CurtainCall }
 import ./directing { DirectorButtons, PromptButton, SolutionButton, StartButton, WhyNoPrompts }
 import ./figures { Costume, Legend }
 import ./names { Name, Names }
@@ -97,23 +98,6 @@ view Waiting(run: RunView) {
 
 fn still_to_step(run: RunView) -> List<Text> {
   run.performance.actors_due().map(actor => run.cast[actor])
-}
-
-pub view CurtainCall(played: Performance, children: view()) {
-  <div role="status">
-    <h2>{review(played.is_finished(), played.score(), played.scene.cues.size - played.score())}</h2>
-    <small>
-      "The company hit {played.score()} of {played.scene.cues.size.with_noun("cue", "cues")}."
-    </small>
-    children()
-  </div>
-}
-
-table review(is_finished: Bool, hit: Int, missed: Int) -> Str {
-  false | _ | _ => "The run was stopped"
-  true  | _ | 0 => "A standing ovation!"
-  true  | 0 | _ => "A cough from the back row"
-  true  | _ | _ => "Warm applause"
 }
 
 // Who has stepped for the coming beat.

@@ -1,74 +1,17 @@
 // Trying a scene alone, by moving every actor in turn. No step is sent to the server, so each
 // can be taken back.
 import icons { Icon }
-import widgets/dialog
 import widgets/toasts
 import ../../share/performance { end_of, Performance }
 import ../../share/prompt_book { Book }
 import ../../share/scene { Scene }
 import ../../share/square { Square }
-import ../../src/books
 import ../../src/runs { RunView }
-import ../../src/shows { Playbill }
-import ./book_status { BookStatus }
+import ./curtain_call { CurtainCall }
 import ./figures { Costume, Legend }
-import ./live_run { CurtainCall }
 import ./names { Name }
 import ./run_stage { RunStage, ScoreCard, viewing }
-import ./show_layout { ShowLayout }
-
-view RehearsalScreen(id: Text) at "/shows/{id}/rehearse" in ShowLayout {
-  live show = await Server.shows.playbill(id)
-
-  <Rehearsal
-    key={@show.scene}
-    scene={@show.scene}
-    names={@show.cast.map(actor => actor.name)}
-    me={@show.my_part}
-  >
-    view ovation(book) {
-      if @show.is_director { <KeepButton show={@show} book={book}/> }
-    }
-    <BookStatus show={@show}/>
-    <p class="muted">
-      "Work the scene out by yourself. Nobody else sees this, and it isn't saved"
-      if @show.is_director { " unless you win, and keep it as the prompt book." } else { "." }
-    </p>
-  </Rehearsal>
-}
-
-view KeepButton(show: Playbill, book: Book) {
-  // The screen may be behind, so the server can name another book to ask about.
-  action keep(rehearsed: Book) {
-    skip if running
-
-    actors = rehearsed.tracks.size
-    var replacing = show.book_actors else actors
-    loop {
-      if replacing != actors and not await confirm_replacing(replacing, actors) { return }
-      replacing = (await Server.books.keep(show.id, rehearsed, replacing)) else break
-    }
-
-    toasts.show("That's the prompt book now.")
-  }
-
-  <button class="primary" on.click={keep(book)}>"Keep as the prompt book"</button>
-}
-
-fn confirm_replacing(old_count: Size, new_count: Size) -> Bool {
-  (was, now) = (old_count.with_noun("actor", "actors"), new_count.with_noun("actor", "actors"))
-  detail = "The book is for {was}, and this rehearsal has {now}."
-    + " If you replace it, only a run with {now} can be prompted."
-  await dialog.confirm("Replace the prompt book?", detail, accept: "Replace it")
-}
-
-const understudies: List<Text> = ["Viola", "Puck", "Rosalind", "Oberon", "Miranda", "Touchstone"]
-
-// An understudy who has an actor's name gives way to another.
-pub fn with_understudies(names: List<Text>, part_count: Size) -> List<Text> {
-  in_turn = understudies[names.size..] + understudies[..names.size]
-  (names + in_turn.filter(name => not names.has(name)))[..part_count]
-}
+import ./understudies { with_understudies }
 
 // Understudies play the parts that `names` doesn't cover. `children` go under the cues, and
 // `ovation` is drawn once every cue has been hit.
