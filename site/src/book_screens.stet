@@ -1,11 +1,11 @@
 // Where the director replays the prompt book, and the company a run's solution.
 import ../../src/books
 import ../../src/prompts
-import ../../src/runs { RunView }
 import ../../src/shows
 import ./names { Name }
 import ./replay { Replay }
 import ./show_layout { ShowLayout }
+import ./staging { Staging }
 import ./understudies { with_understudies }
 
 view BookScreen(id: Text) at "/shows/{id}/book" in ShowLayout {
@@ -15,17 +15,9 @@ view BookScreen(id: Text) at "/shows/{id}/book" in ShowLayout {
   if not @show.is_director {
     <p class="empty">"Only " <Name name={@show.director}/> " can read the prompt book."</p>
   } else if @book is some(book) {
-    performed = book.performed(@show.scene)
-    run = RunView {
-      number: 0,
-      cast: with_understudies(@show.cast.map(actor => actor.name), book.tracks.size),
-      performance: performed,
-      routes: performed.tracks,
-      my_part: none,
-      is_over: true,
-    }
-
-    <Replay run={run} title="The prompt book" billing="Prompt book"/>
+    cast = with_understudies(@show.cast.map(actor => actor.name), book.tracks.size)
+    staging = Staging.of_steps(book.performed(@show.scene), cast)
+    <Replay staging={staging} title="The prompt book" billing="Prompt book"/>
   } else {
     <div class="empty">
       <h2>"No prompt book yet"</h2>
@@ -38,7 +30,7 @@ view SolutionScreen(id: Text, number: Int) at "/shows/{id}/runs/{number}/solutio
   live solution = await Server.prompts.solution(id, number)
 
   <Replay
-    run={@solution}
+    staging={Staging.of_run(@solution)}
     title="The solution to run {number}, not what was played"
     billing="Solution"
   >

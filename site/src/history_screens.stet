@@ -6,6 +6,7 @@ import ../../src/shows
 import ./directing { SolutionButton }
 import ./replay { Replay }
 import ./show_layout { ShowLayout }
+import ./staging { Staging }
 
 view RunsScreen(id: Text) at "/shows/{id}/runs" in ShowLayout {
   live summaries = await Server.history.list(id)
@@ -46,5 +47,7 @@ view ReplayScreen(id: Text, number: Int) at "/shows/{id}/runs/{number}" in ShowL
   live show = await Server.shows.playbill(id)
   live run = await Server.history.replay(id, number)
 
-  <Replay run={@run} title="Run {number}"><SolutionButton show={@show} run={@run}/></Replay>
+  <Replay staging={Staging.of_run(@run)} title="Run {number}">
+    <SolutionButton show={@show} run={@run}/>
+  </Replay>
 }

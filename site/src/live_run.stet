@@ -15,10 +15,12 @@ import ./figures { Costume, Legend }
 import ./names { Name, Names }
 import ./prompt_views { PromptKey }
 import ./run_stage { RunStage, ScoreCard, viewing }
+import ./staging { Staging }
 
 pub view LiveRun(show: Playbill, saved: RunView, on.move_on) {
   live run = acting.with_route(saved, Server.pencil.draw.pending_for(show.id)?.route)
-  live shown = viewing(@run)
+  live staging = Staging.of_run(@run)
+  live shown = viewing(@staging)
   live hand = pencilling(show.id, @run, on.draw: @shown.go_to(value), on.commit: @shown.follow())
   live is_directing = show.is_director and not @run.is_over
   live is_current_scene = @run.performance.scene.is_same_as(show.scene)
@@ -33,7 +35,7 @@ pub view LiveRun(show: Playbill, saved: RunView, on.move_on) {
   >
     <div class="stack">
       <RunStage
-        run={@run}
+        staging={@staging}
         shown={@shown}
         offered={@hand.offered}
         is_pickable={@hand.part is not none}
@@ -70,7 +72,7 @@ pub view LiveRun(show: Playbill, saved: RunView, on.move_on) {
     </div>
     <aside class="stack">
       if not @run.is_over { <CallBoard run={@run} expected={@shown.expected}/> }
-      <ScoreCard run={@run} shown={@shown}>
+      <ScoreCard staging={@staging} shown={@shown}>
         view unprompted(cue) {
           if @is_directing and @run.has_book and not @run.performance.is_played(cue.beat) {
             <PromptButton id={show.id} number={@run.number} cue={cue}/>

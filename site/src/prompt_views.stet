@@ -1,17 +1,17 @@
 // Draws a prompt: its lines under the cue, its tags on the marks, and the key to those.
 import ../../share/performance { shadow_delay }
 import ../../share/prompt { Filler, Prompt }
-import ../../src/runs { RunView }
 import ./labels { labels_for }
+import ./staging { Staging }
 import ./tags { LabelledTag, TagKind }
 
-pub view PromptLines(given: Prompt, run: RunView) {
+pub view PromptLines(given: Prompt, staging: Staging) {
   <ul class="prompt-lines" aria-label="The prompt for beat {given.beat}">
     for filler in given.fillers key filler.mark.name() {
       <li>
-        <FillerLabel filler={filler} cast={run.cast}/>
-        <span class="names">"{filler.mark.name()}: {filler.who(run.cast)}"</span>
-        if filler.is_too_late(run.performance, given.beat) {
+        <FillerLabel filler={filler} cast={staging.cast}/>
+        <span class="names">"{filler.mark.name()}: {filler.who(staging.cast)}"</span>
+        if filler.is_too_late(staging.performance, given.beat) {
           <span class="badge danger">"too late"</span>
         }
       </li>

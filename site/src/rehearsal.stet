@@ -6,11 +6,11 @@ import ../../share/performance { end_of, Performance }
 import ../../share/prompt_book { Book }
 import ../../share/scene { Scene }
 import ../../share/square { Square }
-import ../../src/runs { RunView }
 import ./curtain_call { CurtainCall }
 import ./figures { Costume, Legend }
 import ./names { Name }
 import ./run_stage { RunStage, ScoreCard, viewing }
+import ./staging { Staging }
 import ./understudies { with_understudies }
 
 // Understudies play the parts that `names` doesn't cover. `children` go under the cues, and
@@ -27,16 +27,9 @@ pub view Rehearsal(
 
   live cast = with_understudies(names, scene.entrances.size)
   live played = @moments.last() else Performance(scene, scene.entrances.size)
-  live run = RunView {
-    number: 0,
-    cast: @cast,
-    performance: @played,
-    routes: @played.tracks,
-    my_part: if me is some(part) and part < @cast.size { part } else { none },
-    is_over: @played.is_finished(),
-  }
-
-  live shown = viewing(@run)
+  live my_part: Size? = if me is some(part) and part < @cast.size { part } else { none }
+  live staging = Staging.of_steps(@played, @cast, @my_part)
+  live shown = viewing(@staging)
   live due = @played.actors_due()
   live mover: Size = if @due.has(@preferred) { @preferred } else { @due[0] }
   live here = end_of(@played.tracks[@mover])
@@ -53,14 +46,14 @@ pub view Rehearsal(
   <div class="house">
     <div class="stack">
       <RunStage
-        run={@run}
+        staging={@staging}
         shown={@shown}
         offered={@here.neighbors().filter(to => @played.refusal(@mover, @beat, to) is none)}
-        is_pickable={not @run.is_over}
+        is_pickable={not @staging.is_over}
         on.pick={walk(value)}
       />
       <div class="card panel" tabindex="-1">
-        if @run.is_over {
+        if @staging.is_over {
           <CurtainCall played={@played}/>
         } else {
           <div role="status">
@@ -72,7 +65,7 @@ pub view Rehearsal(
           </div>
         }
         <div class="row">
-          for actor in @due if actor != @mover and not @run.is_over {
+          for actor in @due if actor != @mover and not @staging.is_over {
             <button
               class="icon ghost"
               aria-label="Move {@cast[actor]} first"
@@ -83,7 +76,7 @@ pub view Rehearsal(
             </button>
           }
           if @played.score() == scene.cues.size { ovation(Book { tracks: @played.tracks }) }
-          if not @run.is_over { <button on.click={walk(@here)}>"Stand still"</button> }
+          if not @staging.is_over { <button on.click={walk(@here)}>"Stand still"</button> }
           <button disabled={@moments.is_empty()} on.click={_ = @moments.pop()}>
             <Icon name={icons.undo_2}/>
             "Undo"
@@ -93,10 +86,10 @@ pub view Rehearsal(
           </button>
         </div>
       </div>
-      <Legend has_me={@run.my_part is not none}/>
+      <Legend has_me={@my_part is not none}/>
     </div>
     <aside class="stack">
-      <ScoreCard run={@run} shown={@shown}/>
+      <ScoreCard staging={@staging} shown={@shown}/>
       children()
     </aside>
   </div>

@@ -1,26 +1,26 @@
-// Shows a run on any of its beats: as it was played, or else as the routes forecast it.
+// Shows a run, a rehearsal or a book on any beat: as it was played, or as the routes forecast it.
 import icons { Icon }
 import ../../share/forecast
 import ../../share/performance { Performance }
 import ../../share/scene { Cue }
 import ../../share/square { Square }
-import ../../src/runs { RunView }
 import ./cue_sheet { CueSheet }
 import ./figures { Figures, RouteLine }
 import ./prompt_views { PromptLines }
 import ./stage { Stage }
+import ./staging { Staging }
 
 // Which beat of a run is on show. It follows the run unless someone has chosen a beat to look at.
-pub helper viewing(run: RunView) {
+pub helper viewing(staging: Staging) {
   var chosen: Int? = none
-  live latest = run.performance.beat()
+  live latest = staging.performance.beat()
 
-  pub live expected = forecast.following(run.routes, run.performance)
-  pub live last_shown: Int = if run.is_over { @latest } else { @expected.scene.last_beat() }
+  pub live expected = forecast.following(staging.routes, staging.performance)
+  pub live last_shown: Int = if staging.is_over { @latest } else { @expected.scene.last_beat() }
   pub live beat = min(@chosen else @latest, @last_shown)
 
   // While it follows a run, the marks that matter are those still to come.
-  live looks_ahead = @chosen is none and not run.is_over
+  live looks_ahead = @chosen is none and not staging.is_over
   pub live cue = @expected.scene.next_cue(if @looks_ahead { @beat + 1 } else { @chosen else @beat })
 
   pub fn look_at(wanted: Int) { @chosen = wanted }
@@ -45,14 +45,14 @@ pub helper viewing(run: RunView) {
 }
 
 pub view RunStage(
-  run: RunView,
+  staging: Staging,
   shown: viewing,
   offered: [Square] = [],
   is_pickable: Bool = false,
   billing: Str? = none,
   on.pick: Square,
 ) {
-  live played = run.performance
+  live played = staging.performance
   live filled: List<Square> = if shown.cue is some(cue) and cue.beat == shown.beat {
     forecast.filled_marks(shown.expected, cue)
   } else {
@@ -64,8 +64,8 @@ pub view RunStage(
     cue={shown.cue}
     filled={@filled}
     offered={offered}
-    prompts={run.prompts}
-    cast={run.cast}
+    prompts={staging.prompts}
+    cast={staging.cast}
     is_pickable={is_pickable}
     on.pick={on.pick(value)}
   >
@@ -75,7 +75,7 @@ pub view RunStage(
       preserveAspectRatio="none"
       aria-hidden="true"
     >
-      for actor, route in run.routes key actor {
+      for actor, route in staging.routes key actor {
         if shown.beat < @played.beat() { continue }
         <RouteLine
           route={route}
@@ -88,9 +88,9 @@ pub view RunStage(
     <Figures
       expected={shown.expected}
       played={@played}
-      cast={run.cast}
+      cast={staging.cast}
       beat={shown.beat}
-      me={run.my_part}
+      me={staging.my_part}
     />
     <p class="plaque" class.previewing={shown.beat > @played.beat()}>
       if billing is some(words) { "{words} · " }
@@ -138,22 +138,22 @@ view Timeline(played: Performance, shown: viewing) {
 }
 
 // `unprompted` goes under each cue that has no prompt, and `children` go above them all.
-pub view ScoreCard(run: RunView, shown: viewing, unprompted: view(Cue), children: view()) {
-  live scene = run.performance.scene
+pub view ScoreCard(staging: Staging, shown: viewing, unprompted: view(Cue), children: view()) {
+  live scene = staging.performance.scene
 
   <section class="card stack">
     <div class="row">
       <h2>"Cues"</h2>
-      <strong class="end score">"{run.performance.score()} of {@scene.cues.size} hit"</strong>
+      <strong class="end score">"{staging.performance.score()} of {@scene.cues.size} hit"</strong>
     </div>
     children()
     <CueSheet scene={@scene} shown={shown.cue} on.pick={shown.look_at(value.beat)}>
       view status(cue) {
-        <CueStatus run={run} expected={shown.expected} cue={cue}/>
+        <CueStatus staging={staging} expected={shown.expected} cue={cue}/>
       }
       view notes(cue) {
-        if run.prompts.first_where(it => it.beat == cue.beat) is some(given) {
-          <PromptLines given={given} run={run}/>
+        if staging.prompts.first_where(it => it.beat == cue.beat) is some(given) {
+          <PromptLines given={given} staging={staging}/>
         } else {
           unprompted(cue)
         }
@@ -162,11 +162,11 @@ pub view ScoreCard(run: RunView, shown: viewing, unprompted: view(Cue), children
   </section>
 }
 
-view CueStatus(run: RunView, expected: Performance, cue: Cue) {
-  match run.performance.verdict(cue) {
+view CueStatus(staging: Staging, expected: Performance, cue: Cue) {
+  match staging.performance.verdict(cue) {
     :hit => <span class="badge success"><Icon name={icons.check}/>"Hit"</span>
     :missed => <span class="badge danger"><Icon name={icons.x}/>"Missed"</span>
-    :to_come if run.is_over => <span class="badge">"Not played"</span>
+    :to_come if staging.is_over => <span class="badge">"Not played"</span>
     :to_come => {
       planned = forecast.filled_marks(expected, cue).size
       <span class="badge" class.primary={planned == cue.marks.size}>
