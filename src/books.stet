@@ -21,8 +21,8 @@ pub fn book_for(db: State, member: Member) -> Book? {
   access.open_book(member, stored)
 }
 
-// With `replacing`, it only takes the place of a book for that many actors, or for as many as its
-// own. Any other stays, and this returns its number of actors, for the page to ask about.
+// Keeps the book, unless the show has one that's in its way. The reply is that one's number of
+// actors, for the page to ask about, so none means that the new book was kept.
 export mutation keep(
   user: User,
   edit db: State,
@@ -46,15 +46,18 @@ export mutation keep(
 
   director = access.director(db, user, id)
   new_book = fitted(book, director.show.scene)
-  if replacing is some(agreed)
-      and director.book_actors(db) is some(actors)
-      and actors != agreed
-      and actors != book.tracks.size {
-    return actors
-  }
+  in_the_way = book_in_the_way(db, director, new_book, replacing)
+  if in_the_way is none { set(edit db, id, new_book) }
+  in_the_way
+}
 
-  set(edit db, id, new_book)
-  none
+// Gives the number of actors in the show's book, if that has to stay. It may go if it's for as many
+// as the new one, or for the number that the director agreed to be `replacing`. A request that
+// names no number replaces any book.
+fn book_in_the_way(db: State, director: Member, new_book: Book, replacing: Size?) -> Size? {
+  agreed = try replacing
+  actors = try director.book_actors(db)
+  if actors == new_book.tracks.size or actors == agreed { none } else { actors }
 }
 
 // A run that hits every cue becomes the book, if the show has none and still has that scene.
