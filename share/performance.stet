@@ -97,6 +97,12 @@ pub fn Performance.score(self) -> Int {
   @scene.cues.count(cue => @verdict(cue) is :hit)
 }
 
+pub fn Performance.is_won(self) -> Bool {
+  claim result == (@score() == @scene.cues.size)
+
+  @scene.cues.all(cue => @verdict(cue) is :hit)
+}
+
 // ## Steps
 
 // A square is `claimed` by an actor who has stepped there for the coming beat, and `occupied` by

@@ -1,4 +1,4 @@
-import ./samples { cue_of, duet, duet_with, winning_steps }
+import ./samples { cue_of, duet, duet_with, losing_steps, up_to_the_bow, winning_steps }
 import ./square { at, squares }
 
 // Takes the actor's next step.
@@ -27,6 +27,11 @@ test "a shadow enters on beat 2, and repeats each step" {
 test "actors and shadows hit cues together" {
   played = duet_after(winning_steps)
   expect played.score() == 2 and played.is_finished()
+}
+
+test "a performance is won once every cue has been hit, and not before" {
+  expect duet_after(winning_steps).is_won()
+  expect not duet_after(each("", up_to_the_bow, losing_steps)).is_won()
 }
 
 test "a cue is missed if its marks are filled a beat early or late, or if one is empty" {

@@ -7,6 +7,8 @@ import ./scene { Scene }
 // Has a track for each actor, from the first entrances in order.
 pub data Book { tracks: List<Track> }
 
+pub fn Book.of(played: Performance) -> Book { Book { tracks: played.tracks } }
+
 // How the scene goes if everyone follows the book, and stands still where it ends.
 pub fn Book.performed(self, scene: Scene) -> Performance {
   forecast.following(@tracks, Performance { scene, tracks: @tracks })

@@ -63,7 +63,7 @@ fn book_in_the_way(db: State, director: Member, new_book: Book, replacing: Size?
 // A run that hits every cue becomes the book, if the show has none and still has that scene.
 pub fn learn_from(edit db: State, member: Member, played: Performance) {
   if not played.is_finished() or not played.scene.is_same_as(member.show.scene) { return }
-  book = Book { tracks: played.tracks }
+  book = Book.of(played)
   if not db.books.has(member.show_id) and book.wins(member.show.scene) {
     set(edit db, member.show_id, book)
   }

@@ -87,8 +87,8 @@ fn seen_book(db: State, member: Member) -> Book? {
 
   for number in 1..=latest {
     played = member.run(db, number).performance
-    if played.tracks.size != actors or played.score() < played.scene.cues.size { continue }
-    if (Book { tracks: played.tracks }).fitted_to(scene) is some(book) { return book }
+    if played.tracks.size != actors or not played.is_won() { continue }
+    if Book.of(played).fitted_to(scene) is some(book) { return book }
   }
 
   none

@@ -48,19 +48,18 @@ export query list(user: User, db: State, id: Text) -> List<RunSummary> {
 
 fn summary(db: State, member: Member, names: Roster, number: Int) -> RunSummary {
   run = member.run(db, number)
-  (hit, cues) = (run.performance.score(), run.performance.scene.cues.size)
   RunSummary {
     number,
     started: run.started,
     cast: names.names_of(run.cast).map(name => bidi.isolated_name(name)).join(", "),
-    hit,
-    cues,
+    hit: run.performance.score(),
+    cues: run.performance.scene.cues.size,
     prompts: member.run_book(db, number)?.prompts.size else 0,
-    ending: ending_of(run.is_over(), run.is_stopped, hit == cues),
+    ending: ending_of(run.is_over(), run.is_stopped, run.performance.is_won()),
   }
 }
 
-table ending_of(is_over: Bool, is_stopped: Bool, hit_all: Bool) -> Ending {
+table ending_of(is_over: Bool, is_stopped: Bool, is_won: Bool) -> Ending {
   false | _     | _     => :under_way
   true  | true  | _     => :stopped
   true  | false | false => :finished

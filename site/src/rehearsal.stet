@@ -75,7 +75,7 @@ pub view Rehearsal(
               <Costume actor={actor} cast={@cast}/>
             </button>
           }
-          if @played.score() == scene.cues.size { ovation(Book { tracks: @played.tracks }) }
+          if @played.is_won() { ovation(Book.of(@played)) }
           if not @staging.is_over { <button on.click={walk(@here)}>"Stand still"</button> }
           <button disabled={@moments.is_empty()} on.click={_ = @moments.pop()}>
             <Icon name={icons.undo_2}/>

@@ -96,7 +96,7 @@ pub view RunStage(
       if billing is some(words) { "{words} · " }
       if shown.beat > @played.beat() { "Preview of beat {shown.beat}" } else { "Beat {shown.beat}" }
     </p>
-    if @played.score() == @played.scene.cues.size and shown.beat == @played.beat() { <Roses/> }
+    if @played.is_won() and shown.beat == @played.beat() { <Roses/> }
   </Stage>
   <Timeline played={@played} shown={shown}/>
 }
