@@ -2,6 +2,7 @@
 // and their shadows, so there's always a way to hit every cue.
 import random { Rng }
 import ./performance { end_of, Performance }
+import ./prompt_book { Book }
 import ./scene { Columns, Cue, CueBeat, max_actors, Rows, Scene }
 import ./square { Square }
 
@@ -34,15 +35,17 @@ const cue_names: List<Text> = [
   "The last waltz", "Footsteps above", "The ghost walks", "A secret is told", "Snow begins to fall",
 ]
 
-pub fn new_scene(actors: ActorCount, level: Level, seed: Int) -> Scene {
-  solved_scene(actors, level, seed).scene
-}
+// The book is a way to win the scene.
+pub data Improvised { scene: Scene, book: Book }
 
 // A scene's seed gives its book too, so there are too many for an actor to try them all.
-pub const seed_count = 1 << 62
+const seed_count = 1 << 62
 
-// Returns a performance of a new scene which hits all of its cues.
-pub fn solved_scene(actors: ActorCount, level: Level, seed: Int) -> Performance {
+pub fn at_random(actors: ActorCount, level: Level) -> Improvised {
+  from_seed(actors, level, Random.below(seed_count))
+}
+
+pub fn from_seed(actors: ActorCount, level: Level, seed: Int) -> Improvised {
   var rng = random.new(seed)
   var walk = Performance(unmarked_scene(actors, level, edit rng), actors)
   for beat in 1..=walk.scene.last_beat() {
@@ -55,7 +58,7 @@ pub fn solved_scene(actors: ActorCount, level: Level, seed: Int) -> Performance 
     walk.scene.cues[index].marks = marks.sorted_by(mark => mark.name())
   }
 
-  walk
+  Improvised { scene: walk.scene, book: Book.of(walk) }
 }
 
 // The scenery stays off the edge, where the entrances are, so nobody starts walled in.

@@ -1,21 +1,18 @@
-import ./prompt_book { Book }
-
 test "an improvised scene is ready to play, and every cue can be hit" (
   actors: ActorCount,
   level: Level,
   seed: Int,
 ) {
-  solution = solved_scene(actors, level, seed)
-  made = new_scene(actors, level, seed)
+  Improvised { scene: made, book } = from_seed(actors, level, seed)
   expect made.problem() is none and made.entrances.size == actors
 
   var replay = Performance(made, actors)
   for beat in 1..=made.last_beat() {
-    for actor, track in solution.tracks { replay.step(actor, beat, track[beat]) }
+    for actor, track in book.tracks { replay.step(actor, beat, track[beat]) }
   }
 
   expect replay.score() == made.cues.size
-  expect Book { tracks: solution.tracks }.wins(made)
+  expect book.wins(made)
 }
 
 test "an improvised scene can't be won without shadows" (
@@ -23,5 +20,5 @@ test "an improvised scene can't be won without shadows" (
   level: Level,
   seed: Int,
 ) {
-  expect new_scene(actors, level, seed).cues.any(cue => cue.marks.size > actors)
+  expect from_seed(actors, level, seed).scene.cues.any(cue => cue.marks.size > actors)
 }

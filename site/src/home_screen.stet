@@ -1,7 +1,6 @@
 // The first screen lists a member's shows, and lets them start another.
 import router
 import ../../share/improvise { ActorCount, Level }
-import ../../share/prompt_book { Book }
 import ../../share/scene { max_actors, Scene }
 import ../../src/shows { Playbill, Standing, Title }
 import ./book_status { BookStatus }
@@ -74,8 +73,8 @@ view NewShowForm() {
   action create(title: Title, actors: ActorCount, level: Level) {
     skip if running
 
-    solved = improvise.solved_scene(actors, level, Random.below(improvise.seed_count))
-    id = await Server.shows.create(title, solved.scene, Book { tracks: solved.tracks })
+    improvised = improvise.at_random(actors, level)
+    id = await Server.shows.create(title, improvised.scene, improvised.book)
     router.push("/shows/{id}")
   }
 

@@ -25,6 +25,6 @@ test "a cue is flagged if it has too many marks, or the way round the scenery is
 }
 
 test "a cue that can be hit is never flagged" (actors: ActorCount, level: Level, seed: Int) {
-  solvable = improvise.new_scene(actors, level, seed)
+  solvable = improvise.from_seed(actors, level, seed).scene
   expect solvable.cues.all(cue => warning(solvable, cue) is none)
 }

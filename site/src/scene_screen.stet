@@ -57,9 +57,9 @@ view SceneEditor(show: Playbill, saved_book: Book?) {
 
   fn improvise_scene(level: Level) {
     actors = if show.cast.is_empty() { show.scene.entrances.size } else { show.cast.size }
-    solved = improvise.solved_scene(actors, level, Random.below(improvise.seed_count))
-    @draft.scene.set(solved.scene)
-    @draft.new_book.set(Book { tracks: solved.tracks })
+    improvised = improvise.at_random(actors, level)
+    @draft.scene.set(improvised.scene)
+    @draft.new_book.set(improvised.book)
     @picked = 0
   }
 

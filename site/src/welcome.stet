@@ -78,10 +78,7 @@ view Practice() at "/practice" in Layout {
         <div class="row">
           <span class="muted">"A new scene for two:"</span>
           for level in Level.all {
-            <button
-              class="small"
-              on.click={@scene = improvise.new_scene(2, level, Random.below(1 << 30))}
-            >
+            <button class="small" on.click={@scene = improvise.at_random(2, level).scene}>
               {level.label}
             </button>
           }
