@@ -143,6 +143,12 @@ pub fn run_in_play(db: State, member: Member, number: Int) -> Run {
   run
 }
 
+// Any new step may win the run, and so give the show its book.
+fn save_steps(edit db: State, member: Member, number: Int, take run: Run) {
+  books.learn_from(edit db, member, run.performance)
+  db.runs.put((member.show_id, number), run)
+}
+
 export mutation step(user: User, edit db: State, id: Text, number: Int, beat: Size, to: Square) {
   claim if going_run(old db, id, number) is some(was)
       and part_of(old db, user, id, number) is some(me) {
@@ -163,8 +169,7 @@ export mutation step(user: User, edit db: State, id: Text, number: Int, beat: Si
     fail calls.invalid(refusal.message(to, cast_names(db, member, run)))
   }
 
-  books.learn_from(edit db, member, played)
-  db.runs.put((id, number), Run { ..run, performance: played })
+  save_steps(edit db, member, number, Run { ..run, performance: played })
 }
 
 export mutation call_beat(user: User, edit db: State, id: Text, number: Int, beat: Size) {
@@ -182,8 +187,7 @@ export mutation call_beat(user: User, edit db: State, id: Text, number: Int, bea
   if played.is_played(beat) { fail calls.invalid("Beat {beat} has already been played.") }
   if not played.is_played(beat - 1) { fail calls.invalid("Beat {beat} isn't the next one.") }
   played.call_beat()
-  books.learn_from(edit db, director, played)
-  db.runs.put((id, number), Run { ..run, performance: played })
+  save_steps(edit db, director, number, Run { ..run, performance: played })
 }
 
 export mutation stop(user: User, edit db: State, id: Text, number: Int) {
