@@ -146,7 +146,7 @@ pub fn Scene.problem(self) -> Text? {
   @cues.filter_map(cue => @problem_with(cue)).first()
 }
 
-// The limits are written out as NOTES.md gives them, so that a slip in a constant is noticed.
+// The limits are written out as README.md gives them, so that a slip in a constant is noticed.
 spec fn Scene.is_playable(self) -> Bool {
   1 <= @entrances.size <= 6
     and @are_open_and_apart(@entrances)

@@ -214,7 +214,7 @@ fn is_pushed_out(key: (Text, Text, Text), before: State, after: State) -> Bool {
 
 // ## Quotas
 
-// The limits are written out as NOTES.md gives them, so that a slip in a constant is noticed. Only
+// The limits are written out as README.md gives them, so that a slip in a constant is noticed. Only
 // a new row is tested, so someone who is already over a limit keeps what they have.
 fn quotas_are_kept(before: State, after: State) -> Bool {
   // A new table won't compile until it's listed here. An account has one name, a show has one code
